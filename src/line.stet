@@ -1,0 +1,72 @@
+// A line of text as a reader sees it, so that text which looks the same is matched the same.
+import unicode
+
+// A run of characters or of bytes, from `start` to just before `end`.
+pub data Span { start: Size, end: Size } where start <= end
+
+pub type Line {
+  pub readonly chars: List<Char>,
+  pub readonly in_word: List<Bool>,  // whether each character is part of a word
+  sources: List<Span>,               // the bytes that each character was read from
+}
+
+// Joins syllables that are stored letter by letter, as a Mac's may be, leaves out invisible
+// characters, and reads every kind of space as a plain one.
+pub fn Line.new(text: Str) -> Line {
+  var chars = List<Char>(), sources = List<Span>()
+  for (start, char) in unicode.char_indices(text) {
+    if unicode.is_default_ignorable(char) { continue }
+    end = start + char.utf8_size()
+    if chars.last() is some(before) and unicode.compose_chars(before, char) is some(joined) {
+      chars[chars.size - 1] = joined
+      sources[sources.size - 1].end = end
+    } else {
+      chars.push(if unicode.category(char) is :space_separator { ' ' } else { char })
+      sources.push(Span { start, end })
+    }
+  }
+
+  in_word = List.filled_by(chars.size, at => is_word_char(chars[at]) or joins_code(chars, at))
+  Line { chars, in_word, sources }
+}
+
+// The characters that `text` has when it's found in a Line.
+pub fn spelling(text: Str) -> List<Char> { Line(text).chars }
+
+fn is_word_char(char: Char) -> Bool {
+  // Unicode counts this as a letter, but Korean notices use it as the dot between a list's items.
+  if char == 'ㆍ' { return false }
+
+  match unicode.category(char) {
+    :uppercase_letter | :lowercase_letter | :titlecase_letter | :modifier_letter => true
+    :other_letter | :nonspacing_mark | :spacing_mark => true
+    :decimal_number | :letter_number | :connector_punctuation => true
+    else => false
+  }
+}
+
+// Whether this is a hyphen or a point inside a number or a code, as in 3-2구역, B-1 or 2.5층.
+fn joins_code(chars: [Char], at: Int) -> Bool {
+  if at < 1 or at + 1 >= chars.size { return false }
+  before = chars[at - 1]
+  after = chars[at + 1]
+  match chars[at] {
+    '-' => is_code_char(before) and is_code_char(after)
+    '.' => before.is_digit() and after.is_digit()
+    else => false
+  }
+}
+
+fn is_code_char(char: Char) -> Bool { char is '0'..='9' | 'A'..='Z' | 'a'..='z' }
+
+// Whether the characters on both sides of this position belong to one word.
+pub fn Line.splits_word(self, at: Int) -> Bool {
+  0 < at < @in_word.size and @in_word[at - 1] and @in_word[at]
+}
+
+// The bytes that these characters were read from.
+pub fn Line.source_of(self, span: Span) -> Span {
+  require span.start < span.end
+
+  Span { start: @sources[span.start].start, end: @sources[span.end - 1].end }
+}

@@ -1,0 +1,30 @@
+import unicode
+
+// Marks each position between two characters where a name could begin or end.
+fn boundaries(text: Str) -> Text {
+  line = Line(text)
+  var marked = ""
+  for at, char in line.chars {
+    if at > 0 and not line.splits_word(at) { marked.add("|") }
+    marked.push_char(char)
+  }
+
+  marked
+}
+
+expect boundaries("제2회관은 ‘본관’") == "제2회관은| |‘|본관|’"
+expect boundaries("①新회관·OLD_HUB") == "①|新회관|·|OLD_HUB"
+expect boundaries("회관ㆍ본관") == "회관|ㆍ|본관"
+expect boundaries("3-2구역-2.5층") == "3-2구역|-|2.5층"
+expect boundaries("1.B동.") == "1|.|B동|."
+
+test "text that looks the same has the same spelling" {
+  text = each(unicode.nfd("한빛 관"), "한빛\u{a0}관", "한빛\u{3000}관", "\u{feff}한\u{200b}빛 관")
+  expect spelling(text) == "한빛 관".char_list()
+}
+
+test "characters lead back to their bytes" {
+  line = Line("\u{feff}a{unicode.nfd("회관")}\u{200b}은")
+  expect line.source_of(Span { start: 1, end: 3 }) == Span { start: 4, end: 19 }
+  expect line.source_of(Span { start: 3, end: 4 }) == Span { start: 22, end: 25 }
+}
