@@ -1,0 +1,82 @@
+// The table of particles: which endings may be attached to a name, and which form each takes.
+import ./hangul { Ending }
+import ./lexicon { Lexicon }
+import ./line { Line, spelling }
+import ./sheet { Row }
+
+pub data Particle {
+  after_consonant: Text,
+  after_vowel: Text,
+  exceptions: List<Ending>,  // the final consonants that take the form for a vowel
+}
+
+pub fn Particle.form_after(self, ending: Ending) -> Str {
+  claim if ending == hangul.vowel { result == @after_vowel }
+  claim every exception in @exceptions {
+    if ending == exception { result == @after_vowel }
+  }
+
+  claim if ending != hangul.vowel and not @exceptions.has(ending) { result == @after_consonant }
+
+  if ending == hangul.vowel or @exceptions.has(ending) { @after_vowel } else { @after_consonant }
+}
+
+pub fn Particle.varies(self) -> Bool { @after_consonant != @after_vowel }
+
+// A particle, and the one of its forms that a text has.
+pub data Written { particle: Particle, form: Text }
+
+pub fn Written.agrees_with(self, ending: Ending) -> Bool { @particle.form_after(ending) == @form }
+
+// Each key is a whole attachment, such as 으로 or 으로부터, and leads to the rows that it may begin
+// with. Particles aren't chained freely, since 도로 (a road) would then pass for 도 and 로.
+pub type Particles { attachments: Lexicon<List<Written>> }
+
+pub fn parse(text: Str) -> Particles {
+  var particles = Particles { attachments: Lexicon() }
+  for row in sheet.rows(text, ["after_consonant", "after_vowel", "exceptions", "followed_by"]) {
+    particle = Particle {
+      after_consonant: parse_syllables(row, row.cells[0]),
+      after_vowel: parse_syllables(row, row.cells[1]),
+      exceptions: parse_exceptions(row, row.cells[2]),
+    }
+
+    particles.add(particle, "")
+    for tail in row.cells[3].words() { particles.add(particle, parse_syllables(row, tail)) }
+  }
+
+  particles
+}
+
+fn parse_syllables(row: Row, cell: Str) -> Text {
+  chars = spelling(cell)
+  if chars.is_empty() or not chars.all(char => hangul.is_syllable(char)) {
+    fail row.mistake("expected a particle in Hangul syllables, but found \"{cell}\"")
+  }
+
+  Text.from_chars(chars)
+}
+
+fn parse_exceptions(row: Row, cell: Str) -> List<Ending> {
+  spelling(cell).filter(char => char != ' ').map(letter => {
+    hangul.ending_named(letter)
+      else fail row.mistake("expected a final consonant such as ㄹ, but found \"{letter}\"")
+  })
+}
+
+fn Particles.add(edit self, particle: Particle, tail: Str) {
+  for form in [particle.after_consonant, particle.after_vowel] {
+    attachment = "{form}{tail}".char_list()
+    var rows = copy (@attachments.entries.get(attachment) else [])
+    rows.push_unique(Written { particle, form })
+    @attachments.put(attachment, rows)
+  }
+}
+
+// Returns the particles that could stand at `start`, in the table's order. There are none unless
+// the table accounts for all the rest of the word.
+pub fn Particles.written_at(self, line: Line, start: Size) -> List<Written> {
+  ends = @attachments.ends_from(line.chars, start)
+  end = ends.first_where(each_end => not line.splits_word(each_end)) else return []
+  @attachments.entries.get(line.chars[start..end]) else panic("the lexicon found this spelling")
+}
