@@ -4,6 +4,8 @@ import unicode
 // A run of characters or of bytes, from `start` to just before `end`.
 pub data Span { start: Size, end: Size } where start <= end
 
+pub fn Span.size(self) -> Size { @end - @start }
+
 pub type Line {
   pub readonly chars: List<Char>,
   pub readonly in_word: List<Bool>,  // whether each character is part of a word

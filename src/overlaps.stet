@@ -1,0 +1,67 @@
+// Chooses among names that overlap.
+import ./line { Span }
+
+// Returns the spans that win, in the order of the text. Of two of one size, the earlier wins.
+pub fn keep_longest(spans: [Span]) -> List<Span> {
+  claim every winner in result { spans.has(winner) }
+  claim are_apart(result)
+
+  // A span only ever gives way to a winner that's at least as long.
+  claim every span in spans { result.has(span) or gives_way(span, result) }
+
+  longest_first = spans.sorted_by(span => (-span.size(), span.start))
+  var winners = List<Span>(), holders = Map<Int, Span>()
+  for done, span in longest_first {
+    invariant every winner in winners { longest_first[..done].has(winner) }
+    invariant every at, holder in holders {
+      winners.has(holder) and holder.start <= at < holder.end
+    }
+
+    invariant every winner in winners {
+      every at in winner.start..winner.end { holders.has(at) }
+    }
+
+    invariant are_apart(winners)
+    invariant every seen in longest_first[..done] { winners.has(seen) or gives_way(seen, winners) }
+
+    if not is_free(holders, span) { continue }
+
+    // A winner that overlapped this span would hold the first position that they share.
+    prove every winner in winners {
+      if overlap(span, winner) { holders.has(max(span.start, winner.start)) }
+    }
+
+    prove every winner in winners { not overlap(span, winner) }
+    hold(edit holders, span)
+    winners.push(span)
+  }
+
+  winners.sorted_by(winner => winner.start)
+}
+
+fn is_free(holders: Map<Int, Span>, span: Span) -> Bool {
+  claim result == every at, _ in holders { not (span.start <= at < span.end) }
+
+  every at in span.start..span.end { not holders.has(at) }
+}
+
+// Records that `span` has won each of its positions.
+fn hold(edit holders: Map<Int, Span>, span: Span) {
+  claim every at: Int {
+    holders.get(at) == if span.start <= at < span.end { span } else { (old holders).get(at) }
+  }
+
+  for at in span.start..span.end { holders[at] = span }
+}
+
+pub spec fn overlap(a: Span, b: Span) -> Bool { max(a.start, b.start) < min(a.end, b.end) }
+
+pub spec fn are_apart(spans: [Span]) -> Bool {
+  every a in spans {
+    every b in spans { a == b or not overlap(a, b) }
+  }
+}
+
+pub spec fn gives_way(span: Span, winners: [Span]) -> Bool {
+  any winner in winners { overlap(span, winner) and winner.size() >= span.size() }
+}
