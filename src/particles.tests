@@ -1,12 +1,12 @@
+import ./helpers { standard_particles }
 import ./sheet { Mistake }
 
-const standard: Str = embed "../tables/particles.csv"
 const header = "after_consonant,after_vowel,exceptions,followed_by\n"
 
 // The forms that the rows which account for `attachment` take after `syllable`.
 fn forms_after(syllable: Char, attachment: Str) -> List<Text> {
   ending = hangul.ending_of(syllable) else panic("that's a syllable")
-  parse(standard)
+  parse(standard_particles)
     .written_at(Line(attachment), 0)
     .map(found => "{found.particle.form_after(ending)}")
 }

@@ -1,0 +1,62 @@
+// Finds the listed names in a line, and tells those that stand alone from parts of longer words.
+import ./line { Line, Span }
+import ./names { Names, Renaming }
+import ./overlaps
+import ./particles { Particles }
+
+pub data Tables { names: Names, particles: Particles }
+
+// Every place where a listed name is spelled, even inside a word or another name.
+pub fn Tables.occurrences(self, line: Line) -> List<Span> {
+  claim every span in result { @is_listed(line, span) }
+  claim every span: Span {
+    if @is_listed(line, span) { result.has(span) }
+  }
+
+  var spans = List<Span>()
+  for start in 0..line.chars.size {
+    invariant every span: Span {
+      if span.start < start and @is_listed(line, span) { spans.has(span) }
+    }
+
+    spans.append(@names.ends_from(line.chars, start).map(end => Span { start, end }))
+  }
+
+  spans
+}
+
+// The occurrences that are taken to be names, in the order of the line.
+pub fn Tables.mentions(self, line: Line, occurrences: [Span]) -> List<Span> {
+  // No word is cut, except just before a particle from the table.
+  claim every span in result {
+    occurrences.has(span)
+      and not line.splits_word(span.start)
+      and (not line.splits_word(span.end) or @particles.written_at(line, span.end).size > 0)
+  }
+
+  claim overlaps.are_apart(result)
+  claim every span in occurrences {
+    if @stands_alone(line, span) { result.has(span) or overlaps.gives_way(span, result) }
+  }
+
+  overlaps.keep_longest(occurrences.filter(span => @stands_alone(line, span)))
+}
+
+fn Tables.stands_alone(self, line: Line, span: Span) -> Bool {
+  if line.splits_word(span.start) { return false }
+  if not line.splits_word(span.end) { return true }
+
+  // A syllable that doesn't agree with the name isn't its particle: 한빛로 is a street, since
+  // "to 한빛" would be 한빛으로.
+  attached = @particles.written_at(line, span.end)
+  ending = @renaming_at(line, span).from.ending else return attached.size > 0
+  attached.any(written => written.agrees_with(ending))
+}
+
+pub fn Tables.renaming_at(self, line: Line, span: Span) -> read Renaming {
+  @names.entries.get(line.chars[span.start..span.end]) else panic("an occurrence is a listed name")
+}
+
+pub spec fn Tables.is_listed(self, line: Line, span: Span) -> Bool {
+  span.start < span.end <= line.chars.size and @names.entries.has(line.chars[span.start..span.end])
+}

@@ -1,0 +1,35 @@
+// The table of renamings.
+import ./hangul { Ending }
+import ./lexicon { Lexicon }
+import ./line { spelling }
+import ./readings { Readings }
+import ./sheet
+
+// `ending` is none if the name's reading is unknown.
+pub data Name { text: Text, ending: Ending? }
+
+pub data Renaming { from: Name, to: Name }
+
+// A name that's renamed to itself is listed only to protect it from shorter names.
+pub fn Renaming.keeps_name(self) -> Bool { @from.text == @to.text }
+
+// Each renaming, by the spelling of its old name.
+pub type Names = Lexicon<Renaming>
+
+pub fn parse(text: Str, readings: Readings) -> Names {
+  var names = Lexicon<Renaming>()
+  for row in sheet.rows(text, ["old", "new"]) {
+    if row.cells.any(cell => cell.is_empty()) { fail row.mistake("a name is missing") }
+    renaming = Renaming { from: name(row.cells[0], readings), to: name(row.cells[1], readings) }
+    key = spelling(renaming.from.text)
+    if names.entries.get(key) is some(earlier) and earlier.to != renaming.to {
+      fail row.mistake("\"{earlier.from.text}\" is already renamed to \"{earlier.to.text}\"")
+    }
+
+    names.put(key, renaming)
+  }
+
+  names
+}
+
+fn name(text: Str, readings: Readings) -> Name { Name { text, ending: readings.ending_of(text) } }
