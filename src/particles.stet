@@ -25,6 +25,7 @@ pub fn Particle.varies(self) -> Bool { @after_consonant != @after_vowel }
 
 // A particle, and the one of its forms that a text has.
 pub data Written { particle: Particle, form: Text }
+  where form == particle.after_consonant or form == particle.after_vowel
 
 pub fn Written.agrees_with(self, ending: Ending) -> Bool { @particle.form_after(ending) == @form }
 

@@ -1,0 +1,86 @@
+// Decides how each name in a line changes, and the particle with it.
+import ./line { Line, Span, is_closer }
+import ./mentions { Tables }
+import ./names { Renaming }
+import ./particles { Written }
+
+pub data Edit { span: Span, from: Text, to: Text }
+
+// What comes of one occurrence of a name.
+pub type Outcome =
+  | renamed(name: Edit, particle: Edit?)
+  | unknown_reading(name: Text, particle: Text)
+
+// `at` is the position of the name in its line.
+pub data Decision { at: Size, outcome: Outcome }
+
+// What a new name means for the particle that's attached to the old one.
+type Correction = unchanged | corrected(from: Text, to: Text) | needs_reading(particle: Text)
+
+// Returns the decisions in the order of the line.
+pub fn decide(line: Line, tables: Tables) -> List<Decision> {
+  mentions = tables.mentions(line, tables.occurrences(line))
+
+  // A syllable that's part of a name can't be a particle as well.
+  var taken = Set<Int>()
+  for span in mentions {
+    for at in span.start..span.end { taken.add(at) }
+  }
+
+  var decisions = List<Decision>()
+  for span in mentions {
+    renaming = tables.renaming_at(line, span)
+    if renaming.keeps_name() { continue }
+    var site: Size = span.end
+    while line.chars.get(site) is some(char) and is_closer(char) { site += 1 }
+    attached = if taken.has(site) { [] } else { tables.particles.written_at(line, site) }
+    outcome = rename(renaming, span, particle_of(renaming, attached), site)
+    decisions.push(Decision { at: span.start, outcome })
+  }
+
+  decisions
+}
+
+// Of the rows that have the written form, chooses the first that explains it after the old name.
+fn particle_of(renaming: Renaming, attached: [Written]) -> Written? {
+  ending = renaming.from.ending else return attached.first()
+  attached.first_where(written => written.agrees_with(ending)) else attached.first()
+}
+
+fn rename(renaming: Renaming, span: Span, particle: Written?, particle_start: Size) -> Outcome {
+  name = Edit { span, from: renaming.from.text, to: renaming.to.text }
+  written = particle else return :renamed(name, none)
+  match correction(renaming, written) {
+    :unchanged => :renamed(name, none)
+    :corrected(from, to) => {
+      particle_span = Span { start: particle_start, end: particle_start + from.char_count() }
+      :renamed(name, Edit { span: particle_span, from, to })
+    }
+    :needs_reading(form) => :unknown_reading(renaming.to.text, form)
+  }
+}
+
+fn correction(renaming: Renaming, written: Written) -> Correction {
+  // Whether it's changed or not, the form that ends up after the new name agrees with it.
+  claim if renaming.to.ending is some(ending) {
+    match result {
+      :unchanged => written.form == written.particle.form_after(ending)
+      :corrected(from, to) => from == written.form and to == written.particle.form_after(ending)
+      :needs_reading(_) => false
+    }
+  }
+
+  // With no reading, to keep one of two forms would be as much of a guess as to change it.
+  claim if renaming.to.ending is none {
+    if written.particle.after_consonant == written.particle.after_vowel {
+      result is :unchanged
+    } else {
+      result is :needs_reading(_)
+    }
+  }
+
+  if not written.particle.varies() { return :unchanged }
+  ending = renaming.to.ending else return :needs_reading(written.form)
+  if written.agrees_with(ending) { return :unchanged }
+  :corrected(written.form, written.particle.form_after(ending))
+}

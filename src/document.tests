@@ -1,0 +1,61 @@
+import unicode
+import ./helpers { tables_of }
+
+fn revised_by(renamings: [Str], text: Str) -> Text? { revise(text, tables_of(renamings)).text }
+
+fn revised(text: Str) -> Text? {
+  revised_by(
+    ["회관,센터", "위원회,운영단", "강당,누리홀", "별관,타워1", "쉼터,타워3", "공방,LAB"],
+    text,
+  )
+}
+
+test "particles follow the new name" {
+  expect revised("회관은 회관이 회관을 회관과 회관으로") == "센터는 센터가 센터를 센터와 센터로"
+  expect revised("위원회는 위원회가 위원회를 위원회와") == "운영단은 운영단이 운영단을 운영단과"
+  expect revised("위원회로부터 회관과의 회관에서는") == "운영단으로부터 센터와의 센터에서는"
+  expect revised("강당으로 강당은") == "누리홀로 누리홀은"
+}
+
+test "so does the verb 이다, whose 이 is kept where it's optional" {
+  expect revised("회관이었다 위원회였다 회관이에요") == "센터였다 운영단이었다 센터예요"
+  expect revised("회관이다 위원회이다 위원회다") == "센터이다 운영단이다 운영단이다"
+}
+
+test "readings decide after digits, exceptions included" {
+  expect revised("별관으로 별관은 쉼터로 쉼터는") == "타워1로 타워1은 타워3으로 타워3은"
+}
+
+test "a particle is found past closing quotes and brackets" {
+  (open, close) = each(("\"", "\""), ("‘", "’"), ("(「", "」)"), ("<", ">"), ("**[", "]**"))
+  expect revised("{open}회관{close}은") == "{open}센터{close}는"
+}
+
+test "a wrong particle after a quote is mended" {
+  expect revised("‘강당’를 ‘회관’를") == "‘누리홀’을 ‘센터’를"
+}
+
+test "a separate word isn't a particle" {
+  expect revised("회관 이 층, 회관\n은, ‘회관’이사회") == "센터 이 층, 센터\n은, ‘센터’이사회"
+  expect revised_by(["회관,센터", "이 대표,박 대표"], "[회관]이 대표") == "[센터]박 대표"
+}
+
+test "an unknown reading only matters before a particle with two forms" {
+  expect revised("공방에서 공방") == "LAB에서 LAB"
+  expect revised("회관은\n‘공방’은") is none
+}
+
+test "names are replaced once, so two can be swapped" {
+  expect revised_by(["회관,센터", "센터,회관"], "회관과 센터를") == "센터와 회관을"
+}
+
+test "a name that's renamed to itself is protected" {
+  expect revised_by(["한빛,누리", "한빛 은행,한빛 은행"], "한빛과 한빛 은행") == "누리와 한빛 은행"
+}
+
+test "every other byte is kept" {
+  expect revised("") == ""
+  expect revised("\u{feff}회관은\r\n\r\n\t회관\u{200b}을 😀")
+    == "\u{feff}센터는\r\n\r\n\t센터\u{200b}를 😀"
+  expect revised(unicode.nfd("회관은 열림")) == "센터는 {unicode.nfd("열림")}"
+}
