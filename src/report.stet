@@ -1,0 +1,23 @@
+// Words the findings for the person who runs the command.
+import printf
+import ./changes { Edit, Outcome }
+import ./document { Finding }
+
+// A line for each finding, in the form that editors can jump to.
+pub fn lines(document_name: Str, findings: [Finding]) -> List<Text> {
+  findings.map(finding => {
+    place = "{document_name}:{finding.line}:{finding.column}"
+    printf.replace_control_chars("{place}: {describe(finding.outcome)}")
+  })
+}
+
+fn describe(outcome: Outcome) -> Text {
+  match outcome {
+    :renamed(name, none) => describe_edit(name)
+    :renamed(name, some(particle)) => "{describe_edit(name)}, {describe_edit(particle)}"
+    :unknown_reading(name, particle) =>
+      "unknown reading: the form of {particle} depends on how \"{name}\" is read"
+  }
+}
+
+fn describe_edit(change: Edit) -> Text { "{change.from} → {change.to}" }
