@@ -1,8 +1,9 @@
 // The command: reads the tables and the documents, and writes the results.
 import cli
+import file_changes { Snapshot }
 import io
 import system
-import ./document { Finding }
+import ./document { Finding, Revision }
 import ./mentions { Tables }
 import ./names
 import ./particles
@@ -10,14 +11,19 @@ import ./readings { Readings }
 import ./report
 import ./sheet { Mistake }
 
-// Replaces names in Korean text, and corrects the particles that are attached to them.
+// Replaces names in Korean documents, and corrects the particles that are attached to them.
 data Options {
-  names: cli.File,      // CSV: old, new
-  particles: cli.File,  // CSV: after_consonant, after_vowel, exceptions, followed_by
-  readings: cli.File?,  // CSV: written, reading
+  documents: List<cli.File>,  // edited in place; with none, rewrite standard input
+  names: cli.File,            // CSV: old, new
+  particles: cli.File,        // CSV: after_consonant, after_vowel, exceptions, followed_by
+  readings: cli.File?,        // CSV: written, reading
+  dry_run: Bool,              // only list the changes
 }
 
-Options is cli.Cli
+Options is cli.Cli { documents as "DOCUMENT", dry_run as "-n --dry-run" }
+
+// A document that has been revised, but not yet saved.
+data Draft { file: cli.File, original: Text, revision: Revision }
 
 // Why a run ended early.
 data Stop { exit_code: u8, message: Text }
@@ -35,7 +41,18 @@ fn main() -> u8 {
   0
 }
 
-fn run(options: Options) { filter(read_tables(options)) }
+fn run(options: Options) {
+  claim never uses files except [files.read, io.sync_parent, Snapshot.replace_if_unchanged]
+  claim if options.dry_run { Snapshot.replace_if_unchanged never called }
+
+  tables = read_tables(options)
+  if options.documents.is_empty() { return filter(tables, options.dry_run) }
+
+  refuse_repeated_files(options)
+  drafts = options.documents.map(file => read_draft(file, tables))
+  for draft in drafts { warn(draft.file.text(), draft.revision.findings) }
+  finish(drafts, options.dry_run)
+}
 
 fn read_tables(options: Options) -> Tables {
   supplied = if options.readings is some(file) {
@@ -58,13 +75,87 @@ fn read_table<T: Owned>(file: cli.File, parse: fn(Str) -> T fails Mistake) -> T 
 }
 
 // Rewrites standard input to standard output.
-fn filter(tables: Tables) {
+fn filter(tables: Tables, dry_run: Bool) {
   bytes = io.read_stdin() catch e { fail unreadable(e) }
   original = bytes.utf8()
     else fail Stop { exit_code: bad_input, message: "standard input isn't UTF-8" }
   revision = document.revise(original, tables)
   warn("stdin", revision.findings)
-  print(revision.text else fail readings_needed())
+  text = revision.text else fail readings_needed()
+  print(if dry_run { list_changes("stdin", revision.findings) } else { text })
+}
+
+// A wildcard can easily take in one of the tables, or a document and a link to it.
+fn refuse_repeated_files(options: Options) {
+  var files: List<cli.File> = [options.names, options.particles]
+  if options.readings is some(file) { files.push(file) }
+  var seen = Map.of(files, file => (identity(file), "{file.text()}"))
+  for file in options.documents {
+    key = identity(file)
+    if seen.get(key) is some(earlier) {
+      fail Stop { exit_code: bad_input, message: "{file.text()} was already given, as {earlier}" }
+    }
+
+    seen[key] = file.text()
+  }
+}
+
+fn identity(file: cli.File) -> (Int, Int) {
+  found = io.stat(file.path()) catch e { fail unreadable(e) }
+  stat = found else fail unreadable(io.error(file.path(), :missing))
+  (stat.device, stat.inode)
+}
+
+fn read_draft(file: cli.File, tables: Tables) -> Draft {
+  original = io.read_text(file.path()) catch e { fail unreadable(e) }
+  revision = document.revise(original, tables)
+  Draft { file, original, revision }
+}
+
+// Saves the drafts and lists their changes. The list comes last, so that a reader who stops early,
+// as `head` does, can't end the run between two saves.
+fn finish(drafts: [Draft], dry_run: Bool) {
+  // One unknown reading holds up every document.
+  claim if any draft in drafts { draft.revision.text is none } {
+    Snapshot.replace_if_unchanged never called
+  }
+
+  if drafts.any(draft => draft.revision.text is none) { fail readings_needed() }
+
+  var changes = "", unsaved = 0
+  for draft in drafts {
+    if not dry_run {
+      save(draft) catch e {
+        io.print_error("josa: couldn't save {e}")
+        unsaved += 1
+        continue
+      }
+    }
+
+    changes.add(list_changes(draft.file.text(), draft.revision.findings))
+  }
+
+  print(changes)
+  if unsaved > 0 {
+    message = "{unsaved} of {drafts.size.with_noun("document", "documents")} couldn't be saved"
+    fail Stop { exit_code: write_failed, message }
+  }
+}
+
+// Fails if someone has edited the document since it was read.
+fn save(draft: Draft) {
+  text = draft.revision.text else panic("a draft that lacks a reading isn't saved")
+  if text != draft.original {
+    Snapshot { bytes: draft.original.bytes }.replace_if_unchanged(draft.file.path(), text)
+  } else {
+    // An interrupted run may have made the changes without getting them onto the disk.
+    io.sync_parent(draft.file.path())
+  }
+}
+
+fn list_changes(document_name: Str, findings: [Finding]) -> Text {
+  renamed = findings.filter(finding => finding.outcome is :renamed(_, _))
+  report.lines(document_name, renamed).map(change => "{change}\n").join("")
 }
 
 // Reports what needs a person's attention.

@@ -1,5 +1,8 @@
 // These tests run the real main on a simulated machine.
-import server/scenarios { CommandResult, run_command, write_file }
+import server/scenarios {
+  CommandResult, check_all_or_nothing, check_concurrent, main_host, read_file, run_command,
+  write_file,
+}
 import ./helpers { standard_particles }
 
 const tables = "--names names.csv --particles particles.csv"
@@ -13,6 +16,8 @@ fn with_tool(scene: fn()) {
       ("names.csv", "old,new\n회관,센터\n공방,청년HUB\n"),
       ("particles.csv", standard_particles),
       ("readings.csv", "written,reading\nHUB,허브\n"),
+      ("a.txt", "안내\n새 회관은 회관에\n"),
+      ("b.txt", "공방을"),
     ],
     scene,
   )
@@ -45,5 +50,72 @@ test "bad input is refused" with scenarios {
       == refusal("standard input isn't UTF-8")
     write_file("names.csv", "old,new\n회관,\n")
     expect run_command(tables) == refusal("names.csv:2: a name is missing")
+  })
+}
+
+const changes_to_a = "a.txt:2:3: 회관 → 센터, 은 → 는\na.txt:2:7: 회관 → 센터\n"
+const changes_to_b = "b.txt:1:1: 공방 → 청년HUB, 을 → 를\n"
+const edit_both = "{tables} --readings readings.csv a.txt b.txt"
+
+fn is_a_untouched() -> Bool { read_file("a.txt") == "안내\n새 회관은 회관에\n" }
+
+test "edits documents in place, and lists the changes" with scenarios {
+  with_tool(() => {
+    expect run_command(edit_both) == CommandResult { stdout: changes_to_a + changes_to_b }
+    expect read_file("a.txt") == "안내\n새 센터는 센터에\n"
+    expect read_file("b.txt") == "청년HUB를"
+    expect run_command(edit_both) == CommandResult {}
+  })
+}
+
+test "a dry run only lists the changes" with scenarios {
+  with_tool(() => {
+    expect run_command("{tables} --dry-run a.txt") == CommandResult { stdout: changes_to_a }
+    expect is_a_untouched()
+    expect run_command("{tables} -n", input: "회관")
+      == CommandResult { stdout: "stdin:1:1: 회관 → 센터\n" }
+  })
+}
+
+test "an unknown reading in one document holds up the others" with scenarios {
+  with_tool(() => {
+    warning = "b.txt:1:1: unknown reading: the form of 을 depends on how \"청년HUB\" is read\n"
+    expect run_command("{tables} a.txt b.txt")
+      == CommandResult { exit_code: 1, stderr: warning + held_up }
+    expect is_a_untouched()
+  })
+}
+
+test "so does a document that's unreadable, repeated or one of the tables" with scenarios {
+  with_tool(() => {
+    write_file("old.txt", [0xc8, 0xb8, 0xb0, 0xfc])
+    expect run_command("{tables} a.txt old.txt") == refusal("\"old.txt\": it isn't UTF-8 text")
+    expect run_command("{tables} a.txt x") == refusal("\"x\": no such file or folder")
+    expect run_command("{tables} a.txt ./a.txt") == refusal("./a.txt was already given, as a.txt")
+    expect run_command("{tables} a.txt ./names.csv")
+      == refusal("./names.csv was already given, as names.csv")
+    expect is_a_untouched()
+  })
+}
+
+test "a document that can't be saved is reported, and isn't listed as changed" with scenarios {
+  with_tool(() => {
+    main_host().edit_disk(disk => { disk.free_bytes = 0 })
+    stderr =
+      "josa: couldn't save \"a.txt\": the disk is full\njosa: 1 of 1 document couldn't be saved\n"
+    expect run_command("{tables} a.txt") == CommandResult { exit_code: 3, stderr }
+    expect is_a_untouched()
+  })
+}
+
+test "whatever fails, a document is the old one or the new one" with scenarios {
+  with_tool(() => check_all_or_nothing("{tables} a.txt"))
+}
+
+test "two runs at once don't lose each other's changes" with scenarios {
+  with_tool(() => {
+    write_file("other.csv", "old,new\n안내,알림\n")
+    other = "--names other.csv --particles particles.csv a.txt"
+    check_concurrent("{tables} a.txt", other, busy: ["couldn't be saved"])
   })
 }
