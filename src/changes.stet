@@ -1,4 +1,5 @@
 // Decides how each name in a line changes, and the particle with it.
+import ./hangul
 import ./line { Line, Span, is_closer }
 import ./mentions { Tables }
 import ./names { Renaming }
@@ -10,8 +11,10 @@ pub data Edit { span: Span, from: Text, to: Text }
 pub type Outcome =
   | renamed(name: Edit, particle: Edit?)
   | unknown_reading(name: Text, particle: Text)
+  | inside_word(name: Text, word: Text)
+  | unlisted_ending(word: Text)
 
-// `at` is the position of the name in its line.
+// `at` is a position in the line.
 pub data Decision { at: Size, outcome: Outcome }
 
 // What a new name means for the particle that's attached to the old one.
@@ -19,7 +22,8 @@ type Correction = unchanged | corrected(from: Text, to: Text) | needs_reading(pa
 
 // Returns the decisions in the order of the line.
 pub fn decide(line: Line, tables: Tables) -> List<Decision> {
-  mentions = tables.mentions(line, tables.occurrences(line))
+  occurrences = tables.occurrences(line)
+  mentions = tables.mentions(line, occurrences)
 
   // A syllable that's part of a name can't be a particle as well.
   var taken = Set<Int>()
@@ -36,9 +40,27 @@ pub fn decide(line: Line, tables: Tables) -> List<Decision> {
     attached = if taken.has(site) { [] } else { tables.particles.written_at(line, site) }
     outcome = rename(renaming, span, particle_of(renaming, attached), site)
     decisions.push(Decision { at: span.start, outcome })
+    if attached.is_empty() and not taken.has(site) and hangul_word_at(line, site) is some(word) {
+      decisions.push(Decision { at: site, outcome: :unlisted_ending(word) })
+    }
   }
 
+  // The rest of such a word may be a mistyped particle, or one that the table lacks.
+  for span in occurrences {
+    renaming = tables.renaming_at(line, span)
+    is_within_names = every at in span.start..span.end { taken.has(at) }
+    if renaming.keeps_name() or is_within_names or tables.stands_alone(line, span) { continue }
+    outcome = Outcome.inside_word(renaming.from.text, line.excerpt(span))
+    decisions.push(Decision { at: span.start, outcome })
+  }
+
+  decisions.sort_by(decision => decision.at)
   decisions
+}
+
+fn hangul_word_at(line: Line, start: Size) -> Text? {
+  if not hangul.is_syllable(try line.chars.get(start)) { return none }
+  line.excerpt(Span { start, end: start + 1 })
 }
 
 // Of the rows that have the written form, chooses the first that explains it after the old name.

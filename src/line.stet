@@ -1,6 +1,9 @@
 // A line of text as a reader sees it, so that text which looks the same is matched the same.
 import unicode
 
+// How many characters an excerpt shows on each side, in text that has no spaces.
+const excerpt_reach = 20
+
 // A run of characters or of bytes, from `start` to just before `end`.
 pub data Span { start: Size, end: Size } where start <= end
 
@@ -64,6 +67,14 @@ fn is_code_char(char: Char) -> Bool { char is '0'..='9' | 'A'..='Z' | 'a'..='z' 
 // Whether the characters on both sides of this position belong to one word.
 pub fn Line.splits_word(self, at: Int) -> Bool {
   0 < at < @in_word.size and @in_word[at - 1] and @in_word[at]
+}
+
+// Returns these characters with the rest of the words that they cut, to quote in a message.
+pub fn Line.excerpt(self, span: Span) -> Text {
+  var start = span.start, end = span.end
+  while @splits_word(start) and span.start - start < excerpt_reach { start -= 1 }
+  while @splits_word(end) and end - span.end < excerpt_reach { end += 1 }
+  Text.from_chars(@chars[start..end])
 }
 
 // The bytes that these characters were read from.

@@ -119,3 +119,16 @@ test "two runs at once don't lose each other's changes" with scenarios {
     check_concurrent("{tables} a.txt", other, busy: ["couldn't be saved"])
   })
 }
+
+test "what's left alone is pointed out, without failing the run" with scenarios {
+  with_tool(() => {
+    write_file("names.csv", "old,new\n회관,센터\n시민회관,시민회관\n")
+    stderr = """
+      stdin:1:1: note: "회관" isn't renamed inside "회관장은"
+      stdin:2:5: note: "이라니" isn't in the particle table, and is left as it is
+
+      """
+    expect run_command(tables, input: "회관장은 시민회관을\n‘회관’이라니")
+      == CommandResult { stdout: "회관장은 시민회관을\n‘센터’이라니", stderr }
+  })
+}

@@ -42,7 +42,7 @@ pub fn Tables.mentions(self, line: Line, occurrences: [Span]) -> List<Span> {
   overlaps.keep_longest(occurrences.filter(span => @stands_alone(line, span)))
 }
 
-fn Tables.stands_alone(self, line: Line, span: Span) -> Bool {
+pub fn Tables.stands_alone(self, line: Line, span: Span) -> Bool {
   if line.splits_word(span.start) { return false }
   if not line.splits_word(span.end) { return true }
 

@@ -17,6 +17,8 @@ fn describe(outcome: Outcome) -> Text {
     :renamed(name, some(particle)) => "{describe_edit(name)}, {describe_edit(particle)}"
     :unknown_reading(name, particle) =>
       "unknown reading: the form of {particle} depends on how \"{name}\" is read"
+    :inside_word(name, word) => "note: \"{name}\" isn't renamed inside \"{word}\""
+    :unlisted_ending(word) => "note: \"{word}\" isn't in the particle table, and is left as it is"
   }
 }
 
