@@ -1,9 +1,10 @@
 // Decides how each name in a line changes, and the particle with it.
 import ./hangul
-import ./line { Line, Span, is_closer }
+import ./line { Line, Span }
 import ./mentions { Tables }
 import ./names { Renaming }
 import ./particles { Written }
+import ./sites { Site }
 
 pub data Edit { span: Span, from: Text, to: Text }
 
@@ -23,9 +24,11 @@ type Correction = unchanged | corrected(from: Text, to: Text) | needs_reading(pa
 // Returns the decisions in the order of the line.
 pub fn decide(line: Line, tables: Tables) -> List<Decision> {
   occurrences = tables.occurrences(line)
+  if occurrences.is_empty() { return [] }
   mentions = tables.mentions(line, occurrences)
+  site_after = sites.of_line(line)
 
-  // A syllable that's part of a name can't be a particle as well.
+  // The positions where no particle can start: in a name, or at another name's particle.
   var taken = Set<Int>()
   for span in mentions {
     for at in span.start..span.end { taken.add(at) }
@@ -35,13 +38,15 @@ pub fn decide(line: Line, tables: Tables) -> List<Decision> {
   for span in mentions {
     renaming = tables.renaming_at(line, span)
     if renaming.keeps_name() { continue }
-    var site: Size = span.end
-    while line.chars.get(site) is some(char) and is_closer(char) { site += 1 }
-    attached = if taken.has(site) { [] } else { tables.particles.written_at(line, site) }
-    outcome = rename(renaming, span, particle_of(renaming, attached), site)
+    site = site_after[span.end]
+    is_free = not taken.has(site.start)
+    attached = if is_free { tables.particles.written_at(line, site.start) } else { [] }
+    particle = particle_of(renaming, attached, site)
+    if particle is not none { taken.add(site.start) }
+    outcome = rename(renaming, span, particle, site.start)
     decisions.push(Decision { at: span.start, outcome })
-    if attached.is_empty() and not taken.has(site) and hangul_word_at(line, site) is some(word) {
-      decisions.push(Decision { at: site, outcome: :unlisted_ending(word) })
+    if is_free and attached.is_empty() and hangul_word_at(line, site.start) is some(word) {
+      decisions.push(Decision { at: site.start, outcome: :unlisted_ending(word) })
     }
   }
 
@@ -64,9 +69,11 @@ fn hangul_word_at(line: Line, start: Size) -> Text? {
 }
 
 // Of the rows that have the written form, chooses the first that explains it after the old name.
-fn particle_of(renaming: Renaming, attached: [Written]) -> Written? {
+// If none does, the form is a slip to mend, unless it can be another word's particle.
+fn particle_of(renaming: Renaming, attached: [Written], site: Site) -> Written? {
   ending = renaming.from.ending else return attached.first()
-  attached.first_where(written => written.agrees_with(ending)) else attached.first()
+  if attached.first_where(written => written.agrees_with(ending)) is some(own) { return own }
+  if site.follows_aside { none } else { attached.first() }
 }
 
 fn rename(renaming: Renaming, span: Span, particle: Written?, particle_start: Size) -> Outcome {

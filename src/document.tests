@@ -59,3 +59,19 @@ test "every other byte is kept" {
     == "\u{feff}센터는\r\n\r\n\t센터\u{200b}를 😀"
   expect revised(unicode.nfd("회관은 열림")) == "센터는 {unicode.nfd("열림")}"
 }
+
+test "a particle is found past an aside" {
+  expect revised("위원회(이하 ‘회’)는") == "운영단(이하 ‘회’)은"
+  expect revised("‘회관’(3층(동))（옛）으로") == "‘센터’(3층(동))（옛）로"
+  expect revised("회관 (3층)은 회관(3층은") == "센터 (3층)은 센터(3층은"
+}
+
+test "a name that ends an aside gets the particle, unless it agreed with another word" {
+  expect revised("본관(회관)은") == "본관(센터)는"
+  expect revised("본부(강당)는") == "본부(누리홀)는"
+}
+
+test "with a name both before an aside and in it, the one before has the first claim" {
+  expect revised("회관(강당)은 강당(회관)은") == "센터(누리홀)는 누리홀(센터)은"
+  expect revised("강당(위원회)는") == "누리홀(운영단)은"
+}
