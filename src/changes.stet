@@ -26,7 +26,7 @@ pub fn decide(line: Line, tables: Tables) -> List<Decision> {
   occurrences = tables.occurrences(line)
   if occurrences.is_empty() { return [] }
   mentions = tables.mentions(line, occurrences)
-  site_after = sites.of_line(line)
+  site_after = sites.of_line(line, tables.particles)
 
   // The positions where no particle can start: in a name, or at another name's particle.
   var taken = Set<Int>()
@@ -39,13 +39,14 @@ pub fn decide(line: Line, tables: Tables) -> List<Decision> {
     renaming = tables.renaming_at(line, span)
     if renaming.keeps_name() { continue }
     site = site_after[span.end]
-    is_free = not taken.has(site.start)
-    attached = if is_free { tables.particles.written_at(line, site.start) } else { [] }
+    may_change =
+      not taken.has(site.start) and not tables.particles.has_both_forms_at(line, site.start)
+    attached = if may_change { tables.particles.written_at(line, site.start) } else { [] }
     particle = particle_of(renaming, attached, site)
     if particle is not none { taken.add(site.start) }
     outcome = rename(renaming, span, particle, site.start)
     decisions.push(Decision { at: span.start, outcome })
-    if is_free and attached.is_empty() and hangul_word_at(line, site.start) is some(word) {
+    if may_change and attached.is_empty() and hangul_word_at(line, site.start) is some(word) {
       decisions.push(Decision { at: site.start, outcome: :unlisted_ending(word) })
     }
   }

@@ -75,3 +75,17 @@ test "with a name both before an aside and in it, the one before has the first c
   expect revised("회관(강당)은 강당(회관)은") == "센터(누리홀)는 누리홀(센터)은"
   expect revised("강당(위원회)는") == "누리홀(운영단)은"
 }
+
+test "a particle that's written in both forms suits any name" {
+  both = each(
+    "은(는)",
+    "(이)가",
+    "을/를",
+    "와(과)의",
+    "(으)로",
+    "(으)로부터",
+    "’(이)라는",
+    "(3층)(으)로",
+  )
+  expect revised("회관{both} 위원회{both} 공방{both}") == "센터{both} 운영단{both} LAB{both}"
+}

@@ -31,7 +31,9 @@ pub fn Tables.mentions(self, line: Line, occurrences: [Span]) -> List<Span> {
   claim every span in result {
     occurrences.has(span)
       and not line.splits_word(span.start)
-      and (not line.splits_word(span.end) or @particles.written_at(line, span.end).size > 0)
+      and (not line.splits_word(span.end)
+        or @particles.written_at(line, span.end).size > 0
+        or @particles.has_both_forms_at(line, span.end))
   }
 
   claim overlaps.are_apart(result)
@@ -44,7 +46,7 @@ pub fn Tables.mentions(self, line: Line, occurrences: [Span]) -> List<Span> {
 
 pub fn Tables.stands_alone(self, line: Line, span: Span) -> Bool {
   if line.splits_word(span.start) { return false }
-  if not line.splits_word(span.end) { return true }
+  if not line.splits_word(span.end) or @particles.has_both_forms_at(line, span.end) { return true }
 
   // A syllable that doesn't agree with the name isn't its particle: 한빛로 is a street, since
   // "to 한빛" would be 한빛으로.

@@ -29,12 +29,16 @@ pub data Written { particle: Particle, form: Text }
 
 pub fn Written.agrees_with(self, ending: Ending) -> Bool { @particle.form_after(ending) == @form }
 
-// Each key is a whole attachment, such as 으로 or 으로부터, and leads to the rows that it may begin
-// with. Particles aren't chained freely, since 도로 (a road) would then pass for 도 and 로.
-pub type Particles { attachments: Lexicon<List<Written>> }
+pub type Particles {
+  // Each key is a whole attachment, such as 으로 or 으로부터, and leads to the rows that it may
+  // begin with. Particles aren't chained freely, since 도로 (a road) would then pass for 도 and 로.
+  attachments: Lexicon<List<Written>>,
+  // Spellings that offer both of a particle's forms, such as 은(는) and (으)로.
+  both_forms: Lexicon<Particle>,
+}
 
 pub fn parse(text: Str) -> Particles {
-  var particles = Particles { attachments: Lexicon() }
+  var particles = Particles { attachments: Lexicon(), both_forms: Lexicon() }
   for row in sheet.rows(text, ["after_consonant", "after_vowel", "exceptions", "followed_by"]) {
     particle = Particle {
       after_consonant: parse_syllables(row, row.cells[0]),
@@ -72,6 +76,27 @@ fn Particles.add(edit self, particle: Particle, tail: Str) {
     rows.push_unique(Written { particle, form })
     @attachments.put(attachment, rows)
   }
+
+  for pair in particle.paired_forms() { @both_forms.put("{pair}{tail}".char_list(), particle) }
+}
+
+fn Particle.paired_forms(self) -> List<Text> {
+  if not @varies() { return [] }
+  var pairs = List<Text>()
+  for (first, second) in [(@after_consonant, @after_vowel), (@after_vowel, @after_consonant)] {
+    pairs.append(["{first}({second})", "({first}){second}", "{first}/{second}"])
+  }
+
+  if @after_consonant.strip_suffix(@after_vowel) is some(extra) {
+    pairs.push("({extra}){@after_vowel}")
+  }
+
+  pairs
+}
+
+// Whether the particle at `start` is written in both its forms, and so suits any name.
+pub fn Particles.has_both_forms_at(self, line: Line, start: Size) -> Bool {
+  @both_forms.ends_from(line.chars, start).any(end => not line.splits_word(end))
 }
 
 // Returns the particles that could stand at `start`, in the table's order. There are none unless

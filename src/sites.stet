@@ -1,18 +1,19 @@
 // Finds where a word's particle would stand: past closing quotes and brackets, and past any aside
 // in parentheses that's attached to the word, as in 회관(3층)은.
 import ./line { Line, is_closer }
+import ./particles { Particles }
 
 // After an aside, a particle may belong to the word before it or to the last word in it.
 pub data Site { start: Size, follows_aside: Bool = false }
 
 // Returns the site for a word that ends at each position, up to and including the line's end.
 // Working backward keeps this linear, however deeply brackets nest.
-pub fn of_line(line: Line) -> List<Site> {
+pub fn of_line(line: Line, particles: Particles) -> List<Site> {
   asides = find_asides(line)
   aside_closers = Set.of(asides.values())
   var sites = List.filled_by(line.chars.size + 1, start => Site { start })
   for at, char in reverse line.chars {
-    if asides.get(at) is some(closer) {
+    if asides.get(at) is some(closer) and not particles.has_both_forms_at(line, at) {
       sites[at] = sites[closer]
     } else if is_closer(char) {
       next = sites[at + 1]
