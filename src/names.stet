@@ -29,7 +29,18 @@ pub fn parse(text: Str, readings: Readings) -> Names {
     names.put(key, renaming)
   }
 
+  protect_extended_names(edit names)
   names
+}
+
+// If 회관 becomes 새 회관, a document that already says 새 회관 mustn't come to say 새 새 회관.
+fn protect_extended_names(edit names: Names) {
+  for renaming in names.entries.values() {
+    key = spelling(renaming.to.text)
+    if renaming.to.text.contains(renaming.from.text) and not names.entries.has(key) {
+      names.put(key, Renaming { from: renaming.to, to: renaming.to })
+    }
+  }
 }
 
 fn name(text: Str, readings: Readings) -> Name { Name { text, ending: readings.ending_of(text) } }
