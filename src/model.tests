@@ -1,0 +1,113 @@
+// Builds a notice from phrases, once with the old names and once with the new, by grammar that's
+// written out here. Revising the first has to give the second.
+import unicode
+import ./document
+import ./helpers { tables_of }
+
+type Sound = vowel | rieul | other_consonant
+
+table Noun  | old_name: Str  | old_sound: Sound | new_name: Str | new_sound: Sound {
+  hall      | "회관"         | :other_consonant | "센터"        | :vowel
+  center    | "센터"         | :vowel           | "회관"        | :other_consonant
+  annex     | "회관 별채"    | :vowel           | "타워1"       | :rieul
+  old_annex | "옛 회관 별채" | :vowel           | "타워3"       | :other_consonant
+  village   | "한빛마을"     | :rieul           | "「누리동」"  | :other_consonant
+  block     | "단지3"        | :other_consonant | "청년 HUB"    | :vowel
+  office    | "사무국"       | :other_consonant | "사무실"      | :rieul
+}
+
+table Suffix | vowel: Str | rieul: Str | other_consonant: Str {
+  bare       | ""         | ""         | ""
+  topic      | "는"       | "은"       | "은"
+  subject    | "가"       | "이"       | "이"
+  object     | "를"       | "을"       | "을"
+  together   | "와의"     | "과의"     | "과의"
+  toward     | "로"       | "로"       | "으로"
+  away       | "로부터"   | "로부터"   | "으로부터"
+  place      | "에서는"   | "에서는"   | "에서는"
+  was        | "였다"     | "이었다"   | "이었다"
+  called     | "라는"     | "이라는"   | "이라는"
+  either     | "을(를)"   | "을(를)"   | "을(를)"
+}
+
+table Wrapping | opening: Str | closing: Str {
+  plain        | ""           | ""
+  quoted       | "“"          | "”"
+  nested       | "[『"        | "』]"
+  with_aside   | ""           | "(2층)"
+}
+
+// Words that contain a name, or look like a particle.
+table Decoy | word: Str {
+  prefixed  | "시민회관은"
+  suffixed  | "센터장이"
+  bank      | "회관은행"
+  road      | "회관로"
+  number    | "단지30을"
+  this      | "이"
+}
+
+table Gap    | between: Str {
+  space      | " "
+  dot        | "·"
+  line_break | ".\r\n"
+}
+
+type Phrase = noun(Noun, Wrapping, Suffix) | decoy(Decoy)
+
+fn phrase_text(phrase: Phrase, is_renamed: Bool) -> Text {
+  match phrase {
+    :decoy(decoy) => decoy.word
+    :noun(noun, wrapping, suffix) => {
+      name = if is_renamed { noun.new_name } else { noun.old_name }
+      sound = if is_renamed { noun.new_sound } else { noun.old_sound }
+      particle = match sound {
+        :vowel => suffix.vowel
+        :rieul => suffix.rieul
+        :other_consonant => suffix.other_consonant
+      }
+
+      "{wrapping.opening}{name}{wrapping.closing}{particle}"
+    }
+  }
+}
+
+fn notice(phrases: [(Phrase, Gap)], is_renamed: Bool) -> Text {
+  phrases.map(((phrase, gap)) => phrase_text(phrase, is_renamed) + gap.between).join("")
+}
+
+fn revise(text: Str) -> document.Revision {
+  rows = Noun.all.map(noun => "{noun.old_name},{noun.new_name}").join("\n")
+  document.revise(text, tables_of([rows]))
+}
+
+test "a revised notice is the one that the new names would give" (phrases: List<(Phrase, Gap)>) {
+  original = notice(phrases, is_renamed: false)
+  expected = notice(phrases, is_renamed: true)
+  expect revise(original).text == expected
+  expect revise(unicode.nfd(original)).text.map(text => unicode.nfc(text)) == expected
+}
+
+const scraps: List<Text> = [
+  "회관", "센터", " 별채", "은", "는", "이", "으", "로", "(", ")", "\"", "/", " ", "\n", "3", "é",
+]
+
+type Scrap = Int where 0 <= it < 16
+
+test "in any jumble, only the listed changes are made" (choices: List<Scrap>) {
+  original = choices.map(choice => scraps[choice]).join("")
+  tables = tables_of(["회관,센터", "센터,(회관)", "(으),홀", ")은,터", "이,3"])
+  revision = document.revise(original, tables)
+  var gained = original, lost = revision.text else panic("every reading is known")
+  for finding in revision.findings {
+    :renamed(name, particle) = finding.outcome else continue
+    gained.add("{name.to}{particle?.to else ""}")
+    lost.add("{name.from}{particle?.from else ""}")
+  }
+
+  expect gained.char_list().sorted() == lost.char_list().sorted()
+}
+
+test "text without a listed name comes back as it was" (text: Text) {
+  expect document.revise(text, tables_of([])).text == text
+}
