@@ -1,0 +1,32 @@
+#!/bin/sh
+# Runs large and awkward documents through the built program, $PROGRAM.
+set -eu
+
+repeat() {
+  awk -v count="$1" -v text="$2" 'BEGIN { for (i = 0; i < count; i++) printf "%s", text }'
+}
+
+# A long document, one long line, one long word, and asides that nest deeply.
+write_document() {
+  repeat 100000 "다음 달부터 「$1」$2 오전 아홉 시에 문을 엽니다.\n"
+  repeat 100000 "$1$2 "
+  echo
+  repeat 20000 회관
+  echo
+  repeat 50000 "$1("
+  repeat 50000 ')'
+  echo "$2"
+}
+
+{
+  printf 'old,new\n회관,센터\n'
+  awk 'BEGIN { for (i = 1; i <= 10000; i++) printf "회관 %d호실,센터 %d호\n", i, i }'
+} > names.csv
+printf 'after_consonant,after_vowel,exceptions,followed_by\n은,는,,\n' > particles.csv
+write_document 회관 은 > notice.txt
+write_document 센터 는 > expected.txt
+
+"$PROGRAM" --names names.csv --particles particles.csv notice.txt > changes 2> notes
+cmp expected.txt notice.txt
+[ "$(wc -l < changes)" -eq 250000 ]
+[ "$(wc -l < notes)" -eq 20000 ]
