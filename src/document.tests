@@ -94,3 +94,12 @@ test "a new name that contains the old one isn't renamed again" {
   expect revised_by(["회관,새 회관"], "회관과 새 회관") == "새 회관과 새 회관"
   expect revised_by(["회관,새 회관", "새 회관,센터"], "회관과 새 회관") == "새 회관과 센터"
 }
+
+test "a particle is found past a footnote mark, or the mark that ends a quotation" {
+  gap = each("[1]", "¹²", "!’", ".\"")
+  expect revised("회관{gap}이라고") == "센터{gap}라고"
+}
+
+test "a particle isn't looked for in the next sentence" {
+  expect revised("장소는 회관.이 날은") == "장소는 센터.이 날은"
+}

@@ -1,5 +1,5 @@
 // Finds where a word's particle would stand: past closing quotes and brackets, and past any aside
-// in parentheses that's attached to the word, as in 회관(3층)은.
+// or footnote mark that's attached to the word, as in 회관(3층)은 or 회관[1]은.
 import ./line { Line, is_closer }
 import ./particles { Particles }
 
@@ -15,7 +15,7 @@ pub fn of_line(line: Line, particles: Particles) -> List<Site> {
   for at, char in reverse line.chars {
     if asides.get(at) is some(closer) and not particles.has_both_forms_at(line, at) {
       sites[at] = sites[closer]
-    } else if is_closer(char) {
+    } else if is_closer(char) or is_raised_mark(char) or ends_quotation(line, at) {
       next = sites[at + 1]
       sites[at] = Site { ..next, follows_aside: next.follows_aside or aside_closers.has(at) }
     }
@@ -24,13 +24,23 @@ pub fn of_line(line: Line, particles: Particles) -> List<Site> {
   sites
 }
 
-// Returns the position of each aside's closing parenthesis, by that of its opening one.
+fn is_raised_mark(char: Char) -> Bool { char is '⁰' | '¹' | '²' | '³' | '⁴'..='⁹' | '™' | '®' }
+
+// Whether this is a sentence's last mark, inside its closing quote, as in ‘가자, 회관!’은.
+fn ends_quotation(line: Line, at: Int) -> Bool {
+  next = line.chars.get(at + 1) else return false
+  line.chars[at] is '.' | '!' | '?' | '…' and is_closer(next)
+}
+
+// Returns the position of each aside's closing bracket, by that of its opening one.
 fn find_asides(line: Line) -> Map<Int, Int> {
   var asides = Map<Int, Int>(), unclosed = List<Int>()
   for at, char in line.chars {
-    if char is '(' | '（' {
+    if char is '(' | '（' | '[' {
       unclosed.push(at)
-    } else if char is ')' | '）' and unclosed.pop() is some(opener) and is_attached(line, opener) {
+    } else if char is ')' | '）' | ']'
+        and unclosed.pop() is some(opener)
+        and is_attached(line, opener) {
       asides[opener] = at
     }
   }
