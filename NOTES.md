@@ -5,6 +5,9 @@
   shows the changes first.
 - Should the rest be renamed when one reading is unknown? Nothing is, so that the same command can
   be run again once the reading is supplied. After a partial run, that would swap two names back.
+- Whose particle is it in 본관(회관)은, when 회관 is renamed? The spec says to look past closing
+  brackets, so it follows the new name, though editors usually make it agree with 본관. Likewise a
+  new name such as 누리(별관) ends in 관, unless it's given a reading.
 
 ## Rules that must always hold
 1. Every particle that's changed agrees with the new name's spoken ending, including the table's
@@ -14,3 +17,25 @@
 4. An unknown reading is reported, and never guessed.
 5. Nothing in my document changes but the names and their particles.
 6. A document is never left half written, and a dry run writes nothing.
+
+## Other rules
+- A syllable that's joined to the old name and doesn't agree with it makes a longer word: 한빛로 is
+  a street, and is left alone with a note. If the old name has no reading, either form is a particle.
+- After a closing quote or bracket the name is always replaced. A particle there is corrected even
+  if it was wrong before, and an ending that the table lacks is left, with a note.
+- A particle is also found past an attached aside, a footnote mark, Markdown's `*` and backtick, and
+  the mark that ends a quotation: 회관(3층)은, 회관[1]은, ‘가자, 회관!’은. It isn't found past a
+  space, a line break or an HTML tag.
+- After an aside, a particle that didn't agree with the old name is another word's, and stays. If it
+  agreed with renamed names both before the aside and in it, it follows the one before.
+- A particle that's written in both forms, as in 은(는), 을/를 or (으)로, stays.
+- A reading is only needed where a particle with two forms follows the name.
+- Of two overlapping names of one length, the earlier wins. A name that's inside a longer word
+  doesn't compete, so 한빛 is renamed in 한빛 관리소 even if 한빛 관 is listed.
+- A new name that contains its own old name is protected, as if it were renamed to itself.
+- A word is a run of letters, digits and underscores, with any hyphen or point in a code such as
+  3-2구역 or 2.5층.
+- Names match in their exact case and spacing, within one line. Decomposed Hangul matches composed,
+  every kind of space matches a plain one, and invisible characters are ignored. Columns count the
+  characters that remain.
+- A document that's named twice, or is one of the tables, is refused.

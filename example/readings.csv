@@ -1,0 +1,3 @@
+written,reading
+3,삼
+HUB,허브
