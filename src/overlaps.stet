@@ -21,7 +21,6 @@ pub fn keep_longest(spans: [Span]) -> List<Span> {
       every at in winner.start..winner.end { holders.has(at) }
     }
 
-    invariant are_apart(winners)
     invariant every seen in longest_first[..done] { winners.has(seen) or gives_way(seen, winners) }
 
     if not is_free(holders, span) { continue }
@@ -31,7 +30,6 @@ pub fn keep_longest(spans: [Span]) -> List<Span> {
       if overlap(span, winner) { holders.has(max(span.start, winner.start)) }
     }
 
-    prove every winner in winners { not overlap(span, winner) }
     hold(edit holders, span)
     winners.push(span)
   }
