@@ -73,6 +73,7 @@ in Hangul. A reading covers the name's whole last number or word, in the same ca
   that's at least as long.
 - No document is replaced in a dry run, or once any is found to need an unknown reading.
 
-These are only tested: reading the tables, telling which characters make up a word, telling which
-particle belongs to a name, putting the chosen names and forms into the text with every other byte
-kept, the messages, and saving safely through crashes, disk faults and simultaneous runs.
+These are only tested: reading the tables, telling which characters make up a word, recognizing a
+particle and so whether a name stands alone, telling whose particle it is, telling where a reading
+applies, putting the chosen names and forms into the text with every other byte kept, the messages,
+and saving safely through crashes, disk faults and simultaneous runs.
