@@ -3,6 +3,13 @@ import ./helpers { tables_of }
 
 fn revised_by(renamings: [Str], text: Str) -> Text? { revise(text, tables_of(renamings)).text }
 
+// The names that get a note for being inside a longer word.
+fn noted_by(renamings: [Str], text: Str) -> List<Text> {
+  revise(text, tables_of(renamings)).findings.filter_map(finding => {
+    if finding.outcome is :inside_word(name, _) { name } else { none }
+  })
+}
+
 fn revised(text: Str) -> Text? {
   revised_by(
     ["회관,센터", "위원회,운영단", "강당,누리홀", "별관,타워1", "쉼터,타워3", "공방,LAB"],
@@ -102,4 +109,32 @@ test "a particle is found past a footnote mark, or the mark that ends a quotatio
 
 test "a particle isn't looked for in the next sentence" {
   expect revised("장소는 회관.이 날은") == "장소는 센터.이 날은"
+}
+
+test "a name whose last word runs on is left whole, with a note" {
+  renamings = ["한빛,누리", "한빛 회관,누리홀"]
+  text = "장소가 한빛 회관인 경우 한빛은 한빛 회관으로 갑니다."
+  expect revised_by(renamings, text) == "장소가 한빛 회관인 경우 누리는 누리홀로 갑니다."
+  expect noted_by(renamings, text) == ["한빛 회관"]
+}
+
+test "so is a protected name that runs on" {
+  renamings = ["한빛,누리", "한빛 은행,한빛 은행"]
+  text = "한빛 은행장이 한빛을 찾았습니다."
+  expect revised_by(renamings, text) == "한빛 은행장이 누리를 찾았습니다."
+  expect noted_by(renamings, text) == ["한빛 은행"]
+}
+
+test "so is a new name that contains the old one and runs on" {
+  renamings = ["조합,조합 사무소"]
+  text = "조합은 조합 사무소내 흡연을 금합니다."
+  expect revised_by(renamings, text) == "조합 사무소는 조합 사무소내 흡연을 금합니다."
+  expect noted_by(renamings, text) == ["조합 사무소"]
+}
+
+test "a longer name only holds a shorter one back if it starts a word" {
+  renamings = ["한빛,누리", "한빛 관,새터", "회관,새 회관"]
+  text = "한빛 관리소는 밤새 회관을 지킵니다."
+  expect revised_by(renamings, text) == "한빛 관리소는 밤새 새 회관을 지킵니다."
+  expect noted_by(renamings, text) == ["한빛 관"]
 }
