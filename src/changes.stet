@@ -23,6 +23,11 @@ type Correction = unchanged | corrected(from: Text, to: Text) | needs_reading(pa
 
 // Returns the decisions in the order of the line.
 pub fn decide(line: Line, tables: Tables) -> List<Decision> {
+  // No name is renamed within a listed one that starts a word and runs on.
+  claim every decision in result {
+    if decision.outcome is :renamed(name, _) { not tables.is_held_back(line, name.span) }
+  }
+
   occurrences = tables.occurrences(line)
   if occurrences.is_empty() { return [] }
   mentions = tables.mentions(line, occurrences)

@@ -62,3 +62,13 @@ pub fn Tables.renaming_at(self, line: Line, span: Span) -> read Renaming {
 pub spec fn Tables.is_listed(self, line: Line, span: Span) -> Bool {
   span.start < span.end <= line.chars.size and @names.entries.has(line.chars[span.start..span.end])
 }
+
+pub spec fn Tables.is_held_back(self, line: Line, span: Span) -> Bool {
+  any longer: Span {
+    @is_listed(line, longer)
+      and not line.splits_word(longer.start)
+      and not @stands_alone(line, longer)
+      and longer.start <= span.start
+      and span.end <= longer.end
+  }
+}

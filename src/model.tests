@@ -14,6 +14,7 @@ table Noun  | old_name: Str  | old_sound: Sound | new_name: Str | new_sound: Sou
   village   | "한빛마을"     | :rieul           | "「누리동」"  | :other_consonant
   block     | "단지3"        | :other_consonant | "청년 HUB"    | :vowel
   office    | "사무국"       | :other_consonant | "사무실"      | :rieul
+  union     | "조합"         | :other_consonant | "조합 사무소" | :vowel
 }
 
 table Suffix | vowel: Str | rieul: Str | other_consonant: Str {
@@ -47,17 +48,38 @@ table Decoy | word: Str {
   this      | "이"
 }
 
+const protected_names: List<Text> = ["센터 앞뜰", "구립 센터 사무국 분실"]
+
+// Listed and protected names that have shorter ones before their last word.
+table LongName | words: Str {
+  annex        | "회관 별채"
+  old_annex    | "옛 회관 별채"
+  new_union    | "조합 사무소"
+  yard         | "센터 앞뜰"
+  branch       | "구립 센터 사무국 분실"
+}
+
+// What makes a long name's last word run on. None of those names takes 으로.
+table Tail   | letters: Str {
+  unlisted   | "인"
+  noun       | "장이"
+  wrong_form | "으로"
+  digit      | "2"
+  latin      | "_B"
+}
+
 table Gap    | between: Str {
   space      | " "
   dot        | "·"
   line_break | ".\r\n"
 }
 
-type Phrase = noun(Noun, Wrapping, Suffix) | decoy(Decoy)
+type Phrase = noun(Noun, Wrapping, Suffix) | decoy(Decoy) | run_on(LongName, Tail)
 
 fn phrase_text(phrase: Phrase, is_renamed: Bool) -> Text {
   match phrase {
     :decoy(decoy) => decoy.word
+    :run_on(name, tail) => name.words + tail.letters
     :noun(noun, wrapping, suffix) => {
       name = if is_renamed { noun.new_name } else { noun.old_name }
       sound = if is_renamed { noun.new_sound } else { noun.old_sound }
@@ -78,7 +100,8 @@ fn notice(phrases: [(Phrase, Gap)], is_renamed: Bool) -> Text {
 
 fn revise(text: Str) -> document.Revision {
   rows = Noun.all.map(noun => "{noun.old_name},{noun.new_name}").join("\n")
-  document.revise(text, tables_of([rows]))
+  protections = protected_names.map(name => "{name},{name}").join("\n")
+  document.revise(text, tables_of([rows, protections]))
 }
 
 test "a revised notice is the one that the new names would give" (phrases: List<(Phrase, Gap)>) {
@@ -86,6 +109,20 @@ test "a revised notice is the one that the new names would give" (phrases: List<
   expected = notice(phrases, is_renamed: true)
   expect revise(original).text == expected
   expect revise(unicode.nfd(original)).text.map(text => unicode.nfc(text)) == expected
+}
+
+test "every long name that runs on gets a note" (phrases: List<(Phrase, Gap)>) {
+  findings = revise(notice(phrases, is_renamed: false)).findings
+  for index, (phrase, _) in phrases {
+    :run_on(name, tail) = phrase else continue
+    line_sizes =
+      notice(phrases[..index], is_renamed: false).split('\n').map(line => line.char_count())
+    expect findings.has(document.Finding {
+      line: line_sizes.size,
+      column: line_sizes[line_sizes.size - 1] + 1,
+      outcome: :inside_word(name.words, name.words + tail.letters),
+    })
+  }
 }
 
 const scraps: List<Text> = [
