@@ -8,6 +8,9 @@
 - Whose particle is it in 본관(회관)은, when 회관 is renamed? The spec says to look past closing
   brackets, so it follows the new name, though editors usually make it agree with 본관. Likewise a
   new name such as 누리(별관) ends in 관, unless it's given a reading.
+- Should a name that loses to a longer, overlapping one hold back the names within it, as one that
+  runs on does? It doesn't: in 서울 한빛 주민 회관, where 한빛 주민 회관 wins over 서울 한빛, a listed
+  서울 is still renamed.
 
 ## Rules that must always hold
 1. Every particle that's changed agrees with the new name's spoken ending, including the table's
@@ -17,6 +20,8 @@
 4. An unknown reading is reported, and never guessed.
 5. Nothing in my document changes but the names and their particles.
 6. A document is never left half written, and a dry run writes nothing.
+7. No part of a listed name that starts a word and runs on is renamed by a shorter name within it,
+   and I'm told wherever that leaves it unrenamed.
 
 ## Other rules
 - A syllable that's joined to the old name and doesn't agree with it makes a longer word: 한빛로 is
@@ -30,8 +35,10 @@
   agreed with renamed names both before the aside and in it, it follows the one before.
 - A particle that's written in both forms, as in 은(는), 을/를 or (으)로, stays.
 - A reading is only needed where a particle with two forms follows the name.
-- Of two overlapping names of one length, the earlier wins. A name that's inside a longer word
-  doesn't compete, so 한빛 is renamed in 한빛 관리소 even if 한빛 관 is listed.
+- Of two overlapping names of one length, the earlier wins.
+- A name that begins inside a word holds nothing back. One that runs on has no effect on a name that
+  only partly overlaps it, so a name that it holds back still wins over shorter ones.
+- A protected name that runs on only gets a note where it has held back a renaming.
 - A new name that contains its own old name is protected, as if it were renamed to itself.
 - A word is a run of letters, digits and underscores, with any hyphen or point in a code such as
   3-2구역 or 2.5층.

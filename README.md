@@ -46,6 +46,11 @@ Each is a CSV file with a header. Other columns are ignored, so they can hold no
 rename it to itself. That's needed where a word looks just like a name and its particle, as
 기획과 (a department) does if 기획 is renamed.
 
+Where a listed name starts a word but its last word runs on, as in 한빛 회관인, it's left whole with
+a note, and no shorter name within it is renamed. The text can't settle whether 한빛 관리소 holds a
+listed 한빛 관, so that's left too, even if 한빛 is listed. Listing the whole phrase settles it, as
+in `한빛 관리소,누리 관리소`.
+
 **`--particles`** lists every ending that may be attached to a name, even those with only one form.
 Start from [tables/particles.csv](tables/particles.csv).
 
@@ -68,9 +73,10 @@ in Hangul. A reading covers the name's whole last number or word, in the same ca
 - A name's ending comes from the longest reading that applies, or else from its last character if
   that's a Hangul syllable. Otherwise it's unknown. No reading applies to just the tail of a run of
   ASCII digits and letters.
-- Every occurrence of a listed name in a line is found. Those chosen for renaming cut no word, except
+- Every occurrence of a listed name in a line is found. Those taken to be names cut no word, except
   before a particle from the table, and don't overlap. One that stands alone only gives way to one
   that's at least as long.
+- No name is renamed within a listed or protected name that starts a word and runs on.
 - No document is replaced in a dry run, or once any is found to need an unknown reading.
 
 These are only tested: reading the tables, telling which characters make up a word, recognizing a

@@ -3,6 +3,7 @@ import ./hangul
 import ./line { Line, Span }
 import ./mentions { Tables }
 import ./names { Renaming }
+import ./overlaps
 import ./particles { Written }
 import ./sites { Site }
 
@@ -31,6 +32,12 @@ pub fn decide(line: Line, tables: Tables) -> List<Decision> {
   occurrences = tables.occurrences(line)
   if occurrences.is_empty() { return [] }
   mentions = tables.mentions(line, occurrences)
+
+  // A name that runs on doesn't compete with those that overlap it, but holds back any within it.
+  candidates = mentions.filter(span => not tables.renaming_at(line, span).keeps_name())
+  holds = overlaps.nestings(occurrences.filter(span => tables.runs_on(line, span)), candidates)
+  held_back = Set.of(holds.map(hold => hold.inner))
+  to_rename = candidates.filter(span => not held_back.has(span))
   site_after = sites.of_line(line, tables.particles)
 
   // The positions where no particle can start: in a name, or at another name's particle.
@@ -40,9 +47,8 @@ pub fn decide(line: Line, tables: Tables) -> List<Decision> {
   }
 
   var decisions = List<Decision>()
-  for span in mentions {
+  for span in to_rename {
     renaming = tables.renaming_at(line, span)
-    if renaming.keeps_name() { continue }
     site = site_after[span.end]
     may_change =
       not taken.has(site.start) and not tables.particles.has_both_forms_at(line, site.start)
@@ -57,10 +63,12 @@ pub fn decide(line: Line, tables: Tables) -> List<Decision> {
   }
 
   // The rest of such a word may be a mistyped particle, or one that the table lacks.
+  holders = Set.of(holds.map(hold => hold.outer))
   for span in occurrences {
     renaming = tables.renaming_at(line, span)
     is_within_names = every at in span.start..span.end { taken.has(at) }
-    if renaming.keeps_name() or is_within_names or tables.stands_alone(line, span) { continue }
+    is_settled = renaming.keeps_name() or is_within_names or tables.stands_alone(line, span)
+    if is_settled and not holders.has(span) { continue }
     outcome = Outcome.inside_word(renaming.from.text, line.excerpt(span))
     decisions.push(Decision { at: span.start, outcome })
   }

@@ -138,3 +138,35 @@ test "a longer name only holds a shorter one back if it starts a word" {
   expect revised_by(renamings, text) == "한빛 관리소는 밤새 새 회관을 지킵니다."
   expect noted_by(renamings, text) == ["한빛 관"]
 }
+
+test "a protected name that runs on only gets a note if it held back a renaming" {
+  renamings = [
+    "한빛,누리",
+    "한빛 은행,한빛 은행",
+    "한빛 은행 본점,한빛 은행 본점",
+    "구 청사,구 청사",
+  ]
+  expect noted_by(renamings, "구 청사내, 한빛 은행 본점장").is_empty()
+}
+
+test "a name that only partly overlaps one that runs on is treated as any other" {
+  renamings = ["한빛,누리", "한빛 관,새터", "관리소,사무소", "새 한빛,새누리"]
+  expect revised_by(renamings, "한빛 관리소, 새 한빛 관장") == "한빛 사무소, 새누리 관장"
+  expect noted_by(renamings, "한빛 관리소") == ["한빛 관"]
+}
+
+test "a name that's held back still wins over a shorter one that overlaps it" {
+  renamings = ["새 한빛,새누리", "한빛 회관,누리홀", "한빛 회관 별채,타워1"]
+  expect revised_by(renamings, "새 한빛 회관 별채인") == "새 한빛 회관 별채인"
+}
+
+test "a name that's held back isn't taken for a particle" {
+  renamings = ["회관,센터", "이 대표,박 대표", "이 대표 선거,대표 선거"]
+  expect revised_by(renamings, "[회관]이 대표 선거일") == "[센터]이 대표 선거일"
+}
+
+test "listing the whole phrase settles a name that seems to run on" {
+  renamings = ["한빛,누리", "한빛 관,새터", "한빛 관리소,누리 관리소"]
+  expect revised_by(renamings, "한빛 관리소는") == "누리 관리소는"
+  expect noted_by(renamings, "한빛 관리소는").is_empty()
+}

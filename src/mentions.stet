@@ -25,7 +25,8 @@ pub fn Tables.occurrences(self, line: Line) -> List<Span> {
   spans
 }
 
-// The occurrences that are taken to be names, in the order of the line.
+// The occurrences that are taken to be names, in the order of the line. Not all are renamed: a
+// mention may be protected, or lie within a name that runs on.
 pub fn Tables.mentions(self, line: Line, occurrences: [Span]) -> List<Span> {
   // No word is cut, except just before a particle from the table.
   claim every span in result {
@@ -55,6 +56,12 @@ pub fn Tables.stands_alone(self, line: Line, span: Span) -> Bool {
   attached.any(written => written.agrees_with(ending))
 }
 
+// Whether a name starts a word, but its last word goes on past it, as 한빛 회관 does in 한빛
+// 회관인.
+pub fn Tables.runs_on(self, line: Line, span: Span) -> Bool {
+  not line.splits_word(span.start) and not @stands_alone(line, span)
+}
+
 pub fn Tables.renaming_at(self, line: Line, span: Span) -> read Renaming {
   @names.entries.get(line.chars[span.start..span.end]) else panic("an occurrence is a listed name")
 }
@@ -68,7 +75,6 @@ pub spec fn Tables.is_held_back(self, line: Line, span: Span) -> Bool {
     @is_listed(line, longer)
       and not line.splits_word(longer.start)
       and not @stands_alone(line, longer)
-      and longer.start <= span.start
-      and span.end <= longer.end
+      and overlaps.lies_within(span, longer)
   }
 }

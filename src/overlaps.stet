@@ -52,6 +52,48 @@ fn hold(edit holders: Map<Int, Span>, span: Span) {
   for at in span.start..span.end { holders[at] = span }
 }
 
+pub data Nesting { outer: Span, inner: Span }
+
+// Pairs each of `outers` with each of `inners` that lies wholly within it.
+pub fn nestings(outers: [Span], inners: [Span]) -> List<Nesting> {
+  claim every pair: Nesting {
+    result.has(pair)
+      == (outers.has(pair.outer) and inners.has(pair.inner) and lies_within(pair.inner, pair.outer))
+  }
+
+  if outers.is_empty() { return [] }
+  starting_at = inners.group_by(inner => inner.start)
+  outers.flat_map(outer => spans_within(outer, starting_at).map(inner => Nesting { outer, inner }))
+}
+
+fn spans_within(outer: Span, starting_at: Map<Size, List<Span>>) -> List<Span> {
+  proved require every start, group in starting_at { group.all(span => span.start == start) }
+  claim every span: Span {
+    result.has(span)
+      == (lies_within(span, outer)
+        and starting_at.get(span.start) is some(group)
+        and group.has(span))
+  }
+
+  var nearby = List<Span>()
+  for at in outer.start..outer.end {
+    invariant every span: Span {
+      nearby.has(span)
+        == (outer.start <= span.start < at
+          and starting_at.get(span.start) is some(group)
+          and group.has(span))
+    }
+
+    if starting_at.get(at) is some(group) { nearby.extend(group) }
+  }
+
+  nearby.filter(span => span.end <= outer.end)
+}
+
+pub spec fn lies_within(inner: Span, outer: Span) -> Bool {
+  outer.start <= inner.start < outer.end and inner.end <= outer.end
+}
+
 pub spec fn overlap(a: Span, b: Span) -> Bool { max(a.start, b.start) < min(a.end, b.end) }
 
 pub spec fn are_apart(spans: [Span]) -> Bool {
