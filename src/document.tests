@@ -73,9 +73,31 @@ test "a particle is found past an aside" {
   expect revised("회관 (3층)은 회관(3층은") == "센터 (3층)은 센터(3층은"
 }
 
-test "a name that ends an aside gets the particle, unless it agreed with another word" {
-  expect revised("본관(회관)은") == "본관(센터)는"
+test "a particle after parentheses stays with the unchanged word before them" {
+  expect revised("본관(회관)은") == "본관(센터)은"
   expect revised("본부(강당)는") == "본부(누리홀)는"
+}
+
+test "that word is found past quotes and earlier asides, and needn't be Hangul" {
+  renamings = ["운영위원회,주민운영단", "회관,센터"]
+  expect revised_by(renamings, "사무소(운영위원회)가 맡고, 「본관」(3층)（‘회관’）은 닫습니다.")
+    == "사무소(주민운영단)가 맡고, 「본관」(3층)（‘센터’）은 닫습니다."
+  expect revised_by(renamings, "마을(운영위원회)로부터 B1(회관)을 빌립니다.")
+    == "마을(주민운영단)로부터 B1(센터)을 빌립니다."
+}
+
+test "a name in parentheses needs no reading for another word's particle" {
+  expect revised("본관(공방)은 닫습니다.") == "본관(LAB)은 닫습니다."
+}
+
+test "a particle that doesn't agree with the word before may follow the name inside" {
+  expect revised("본부(회관)은") == "본부(센터)는"
+  expect revised("본부(공방)은 닫습니다.") is none
+}
+
+test "only round parentheses on an unchanged word keep a particle from a name" {
+  expect revised("(회관)은, **(회관)**은, 본관[회관]은, 위원회(회관)는")
+    == "(센터)는, **(센터)**는, 본관[센터]는, 운영단(센터)은"
 }
 
 test "with a name both before an aside and in it, the one before has the first claim" {
