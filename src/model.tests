@@ -68,13 +68,62 @@ table Tail   | letters: Str {
   latin      | "_B"
 }
 
+// Words that aren't renamed, though some are listed or have a name in them.
+table Head  | word: Str     | sound: Sound {
+  office    | "사무소"      | :vowel
+  village   | "마을"        | :rieul
+  building  | "시민회관"    | :other_consonant
+  protected | "센터 앞뜰"   | :rieul
+  run_on    | "회관 별채동" | :other_consonant
+  code      | "B7"          | :rieul
+  hanja     | "本部"        | :vowel
+}
+
+// What may stand between a word and its particle, on either side of parentheses.
+table Mark   | written: Str {
+  quote      | "’"
+  emphasis   | "**"
+  exclaimed  | "!”"
+  footnote   | "[1]"
+  raised     | "¹"
+  aside      | "(2층)"
+  wide_aside | "（지하）"
+}
+
+type Marks = List<Mark> where it.size <= 3
+
+table Parentheses | opening: Str | closing: Str {
+  narrow          | "("          | ")"
+  wide            | "（"         | "）"
+  with_quotes     | "(이하 ‘"    | "’)"
+  with_brackets   | "(["         | "])"
+  nested          | "(별실("     | "))"
+}
+
+// A word with a name in parentheses, as in 사무소(회관)가. The particle is the word's.
+data Glossed { head: Head, before: Marks, parentheses: Parentheses, noun: Noun, after: Marks }
+
 table Gap    | between: Str {
   space      | " "
   dot        | "·"
   line_break | ".\r\n"
 }
 
-type Phrase = noun(Noun, Wrapping, Suffix) | decoy(Decoy) | run_on(LongName, Tail)
+type Phrase =
+  | noun(Noun, Wrapping, Suffix)
+  | decoy(Decoy)
+  | run_on(LongName, Tail)
+  | glossed(Glossed, Suffix)
+
+fn Suffix.after(self, sound: Sound) -> Str {
+  match sound {
+    :vowel => @vowel
+    :rieul => @rieul
+    :other_consonant => @other_consonant
+  }
+}
+
+fn marks_text(marks: Marks) -> Text { marks.map(mark => mark.written).join("") }
 
 fn phrase_text(phrase: Phrase, is_renamed: Bool) -> Text {
   match phrase {
@@ -83,13 +132,12 @@ fn phrase_text(phrase: Phrase, is_renamed: Bool) -> Text {
     :noun(noun, wrapping, suffix) => {
       name = if is_renamed { noun.new_name } else { noun.old_name }
       sound = if is_renamed { noun.new_sound } else { noun.old_sound }
-      particle = match sound {
-        :vowel => suffix.vowel
-        :rieul => suffix.rieul
-        :other_consonant => suffix.other_consonant
-      }
-
-      "{wrapping.opening}{name}{wrapping.closing}{particle}"
+      "{wrapping.opening}{name}{wrapping.closing}{suffix.after(sound)}"
+    }
+    :glossed(Glossed { head, before, parentheses, noun, after }, suffix) => {
+      name = if is_renamed { noun.new_name } else { noun.old_name }
+      aside = "{parentheses.opening}{name}{parentheses.closing}"
+      "{head.word}{marks_text(before)}{aside}{marks_text(after)}{suffix.after(head.sound)}"
     }
   }
 }
