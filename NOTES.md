@@ -1,16 +1,11 @@
 # Notes
 
 ## Open questions
-- Does "in place" mean that the documents' files are overwritten? It's taken to, and `--dry-run`
-  shows the changes first.
-- Should the rest be renamed when one reading is unknown? Nothing is, so that the same command can
-  be run again once the reading is supplied. After a partial run, that would swap two names back.
-- Whose particle is it in 본관(회관)은, when 회관 is renamed? The spec says to look past closing
-  brackets, so it follows the new name, though editors usually make it agree with 본관. Likewise a
-  new name such as 누리(별관) ends in 관, unless it's given a reading.
 - Should a name that loses to a longer, overlapping one hold back the names within it, as one that
   runs on does? It doesn't: in 서울 한빛 주민 회관, where 한빛 주민 회관 wins over 서울 한빛, a listed
   서울 is still renamed.
+- Should a renamed name's particle be found past a raised mark and then an aside, as in
+  회관¹(3층)은? It isn't, so it stays as it is, with no note.
 
 ## Rules that must always hold
 1. Every particle that's changed agrees with the new name's spoken ending, including the table's
@@ -22,6 +17,7 @@
 6. A document is never left half written, and a dry run writes nothing.
 7. No part of a listed name that starts a word and runs on is renamed by a shorter name within it,
    and I'm told wherever that leaves it unrenamed.
+8. A particle after parentheses that agrees with the unchanged word before them is never changed.
 
 ## Other rules
 - A syllable that's joined to the old name and doesn't agree with it makes a longer word: 한빛로 is
@@ -31,10 +27,15 @@
 - A particle is also found past an attached aside, a footnote mark, Markdown's `*` and backtick, and
   the mark that ends a quotation: 회관(3층)은, 회관[1]은, ‘가자, 회관!’은. It isn't found past a
   space, a line break or an HTML tag.
-- After an aside, a particle that didn't agree with the old name is another word's, and stays. If it
-  agreed with renamed names both before the aside and in it, it follows the one before.
+- The word before round parentheses, of either width, is found past closing quotes, footnote marks
+  and earlier asides, within one line. If it isn't renamed, the particle after them is its own, even
+  where they're part of a listed name, unless it ends in a Hangul syllable that the particle doesn't
+  agree with. A word counts as renamed if its last character is.
+- Otherwise, after an aside, a particle that didn't agree with the old name is another word's, and
+  stays. If it agreed with renamed names both before the aside and in it, it follows the one before.
+- A new name that ends in parentheses, such as 누리(별관), ends in 관 unless it's given a reading.
 - A particle that's written in both forms, as in 은(는), 을/를 or (으)로, stays.
-- A reading is only needed where a particle with two forms follows the name.
+- A reading is only needed where the name's own particle has two forms.
 - Of two overlapping names of one length, the earlier wins.
 - A name that begins inside a word holds nothing back. One that runs on has no effect on a name that
   only partly overlaps it, so a name that it holds back still wins over shorter ones.

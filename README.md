@@ -26,6 +26,10 @@ With `--dry-run` they're only listed:
     example/notice.txt:2:1: 별관 → 타워3
     example/notice.txt:2:5: 공방 → 청년HUB, 은 → 는
 
+A particle after round parentheses stays with the unchanged word that they're attached to, so
+본관(공방)은 becomes 본관(청년HUB)은. If that word ends in a Hangul syllable that the particle
+doesn't agree with, as in 본부(공방)은, the particle may follow the name inside.
+
 Read the notes, which go to standard error. A name with a mistyped particle, or one that the table
 lacks, looks like a longer word too.
 
@@ -80,6 +84,7 @@ in Hangul. A reading covers the name's whole last number or word, in the same ca
 - No document is replaced in a dry run, or once any is found to need an unknown reading.
 
 These are only tested: reading the tables, telling which characters make up a word, recognizing a
-particle and so whether a name stands alone, telling whose particle it is, telling where a reading
-applies, putting the chosen names and forms into the text with every other byte kept, the messages,
-and saving safely through crashes, disk faults and simultaneous runs.
+particle and so whether a name stands alone or runs on, telling whose particle it is (after
+parentheses too), telling where a reading applies, putting the chosen names and forms into the text
+with every other byte kept, the notes and other messages, and saving safely through crashes, disk
+faults and simultaneous runs.

@@ -38,7 +38,7 @@ pub fn decide(line: Line, tables: Tables) -> List<Decision> {
   holds = overlaps.nestings(occurrences.filter(span => tables.runs_on(line, span)), candidates)
   held_back = Set.of(holds.map(hold => hold.inner))
   to_rename = candidates.filter(span => not held_back.has(span))
-  site_after = sites.of_line(line, tables.particles)
+  site_after = sites.of_line(line, tables.particles, to_rename)
 
   // The positions where no particle can start: in a name, or at another name's particle.
   var taken = Set<Int>()
@@ -49,13 +49,14 @@ pub fn decide(line: Line, tables: Tables) -> List<Decision> {
   var decisions = List<Decision>()
   for span in to_rename {
     renaming = tables.renaming_at(line, span)
-    site = site_after[span.end]
+    site = sites.of_name(span, site_after)
     may_change =
       not taken.has(site.start) and not tables.particles.has_both_forms_at(line, site.start)
     attached = if may_change { tables.particles.written_at(line, site.start) } else { [] }
     particle = particle_of(renaming, attached, site)
     if particle is not none { taken.add(site.start) }
-    outcome = rename(renaming, span, particle, site.start)
+    own_particle = if site.is_another_words { none } else { particle }
+    outcome = rename(renaming, span, own_particle, site.start)
     decisions.push(Decision { at: span.start, outcome })
     if may_change and attached.is_empty() and hangul_word_at(line, site.start) is some(word) {
       decisions.push(Decision { at: site.start, outcome: :unlisted_ending(word) })

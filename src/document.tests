@@ -100,6 +100,27 @@ test "only round parentheses on an unchanged word keep a particle from a name" {
     == "(센터)는, **(센터)**는, 본관[센터]는, 운영단(센터)은"
 }
 
+test "the word before parentheses isn't looked for past a space, or in an earlier aside" {
+  expect revised("본관 (회관)은 본부(3층)(회관)은 본부[1](회관)은")
+    == "본관 (센터)는 본부(3층)(센터)는 본부[1](센터)는"
+  expect revised("[본관](회관)은 **[본관]**(회관)은") == "[본관](센터)은 **[본관]**(센터)은"
+}
+
+test "a word that doesn't end in Hangul keeps its particle, whatever its reading" {
+  expect revised("타워2(회관)은") == "타워2(센터)은"
+}
+
+test "in nested parentheses, the outermost word that agrees has the particle" {
+  expect revised("회관(본관(강당))은") == "센터(본관(누리홀))는"
+  expect revised("위원회(본관(회관))은") == "운영단(본관(센터))은"
+  expect revised("본관(회관(3층))은") == "본관(센터(3층))은"
+}
+
+test "parentheses that are part of a name leave the particle to the word before them too" {
+  expect revised_by(["(주),(유)"], "한빛(주)은 (주)은") == "한빛(유)은 (유)는"
+  expect revised_by(["한빛(주),누리"], "한빛(주)은") == "누리는"
+}
+
 test "with a name both before an aside and in it, the one before has the first claim" {
   expect revised("회관(강당)은 강당(회관)은") == "센터(누리홀)는 누리홀(센터)은"
   expect revised("강당(위원회)는") == "누리홀(운영단)은"
