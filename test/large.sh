@@ -6,7 +6,8 @@ repeat() {
   awk -v count="$1" -v text="$2" 'BEGIN { for (i = 0; i < count; i++) printf "%s", text }'
 }
 
-# A long document, one long line, one long word, and asides that nest deeply.
+# A long document, one long line, one long word, asides that nest deeply, a line of names that run
+# on, and a long row of asides on one unchanged word.
 write_document() {
   repeat 100000 "다음 달부터 「$1」$2 오전 아홉 시에 문을 엽니다.\n"
   repeat 100000 "$1$2 "
@@ -16,6 +17,11 @@ write_document() {
   repeat 50000 "$1("
   repeat 50000 ')'
   echo "$2"
+  repeat 50000 '회관 1호실인 '
+  echo
+  printf 본관
+  repeat 50000 "($1)"
+  echo 은
 }
 
 {
@@ -28,5 +34,5 @@ write_document 센터 는 > expected.txt
 
 "$PROGRAM" --names names.csv --particles particles.csv notice.txt > changes 2> notes
 cmp expected.txt notice.txt
-[ "$(wc -l < changes)" -eq 250000 ]
-[ "$(wc -l < notes)" -eq 20000 ]
+[ "$(wc -l < changes)" -eq 300000 ]
+[ "$(wc -l < notes)" -eq 70000 ]
