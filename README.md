@@ -80,7 +80,8 @@ in Hangul. A reading covers the name's whole last number or word, in the same ca
 - Every occurrence of a listed name in a line is found. Those taken to be names cut no word, except
   before a particle from the table, and don't overlap. One that stands alone only gives way to one
   that's at least as long.
-- No name is renamed within a listed or protected name that starts a word and runs on.
+- No name is chosen for renaming within a listed or protected name that starts a word and runs on.
+  That the other names are still chosen is only tested.
 - No document is replaced in a dry run, or once any is found to need an unknown reading.
 
 These are only tested: reading the tables, telling which characters make up a word, recognizing a
