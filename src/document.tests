@@ -213,3 +213,8 @@ test "listing the whole phrase settles a name that seems to run on" {
   expect revised_by(renamings, "한빛 관리소는") == "누리 관리소는"
   expect noted_by(renamings, "한빛 관리소는").is_empty()
 }
+
+test "a new name that's already in the text keeps its particle after parentheses" {
+  expect revised_by(["조합,조합 사무소", "단지3,청년 HUB"], "조합 사무소(별실(단지3))로")
+    == "조합 사무소(별실(청년 HUB))로"
+}

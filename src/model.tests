@@ -70,7 +70,7 @@ table Tail   | letters: Str {
 
 // Words that aren't renamed, though some are listed or have a name in them.
 table Head  | word: Str     | sound: Sound {
-  office    | "사무소"      | :vowel
+  office    | "본부"        | :vowel
   village   | "마을"        | :rieul
   building  | "시민회관"    | :other_consonant
   protected | "센터 앞뜰"   | :rieul
