@@ -150,6 +150,38 @@ test "a particle is found past a footnote mark, or the mark that ends a quotatio
   expect revised("회관{gap}이라고") == "센터{gap}라고"
 }
 
+test "so it is past every raised digit and trademark sign" {
+  mark = each("⁰¹²³⁴⁵⁶⁷⁸⁹™®".char_list())
+  expect revised("회관{mark}은 본관{mark}(회관)은 본관(회관){mark}은")
+    == "센터{mark}는 본관{mark}(센터)은 본관(센터){mark}은"
+}
+
+test "and past every mark that ends a quotation, but only inside its closing quote" {
+  mark = each(".!?…".char_list())
+  expect revised("‘회관{mark}’은 ‘본관{mark}’(회관)은") == "‘센터{mark}’는 ‘본관{mark}’(센터)은"
+  expect revised("회관{mark}은 회관{mark}") == "센터{mark}은 센터{mark}"
+}
+
+test "a particle isn't looked for past any other mark" {
+  gap = each(",", ",’", "·", "/", "~", "-", ":", "₁", "①", "‘", "\t", "\r\n", "</b>", "<br>")
+  expect revised("회관{gap}이 층") == "센터{gap}이 층"
+}
+
+test "a name that runs into a Roman numeral, a hanja or a code is part of a longer word" {
+  word = each("회관Ⅱ", "Ⅱ회관", "新회관", "회관A", "회관２", "회관_1")
+  expect revised("{word}은") == "{word}은"
+  expect noted_by(["회관,센터"], "{word}은") == ["회관"]
+}
+
+test "either form is taken for the particle of an old name that has no reading" {
+  expect revised_by(["B7,센터"], "B7은 B7는 ‘B7’을 B7(3층)과")
+    == "센터는 센터는 ‘센터’를 센터(3층)와"
+}
+
+test "a particle that didn't agree with the old name stays after an aside" {
+  expect revised("강당(본부)는 강당[본부]’는") == "누리홀(본부)는 누리홀[본부]’는"
+}
+
 test "a particle isn't looked for in the next sentence" {
   expect revised("장소는 회관.이 날은") == "장소는 센터.이 날은"
 }

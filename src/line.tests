@@ -17,6 +17,28 @@ expect boundaries("①新회관·OLD_HUB") == "①|新회관|·|OLD_HUB"
 expect boundaries("회관ㆍ본관") == "회관|ㆍ|본관"
 expect boundaries("3-2구역-2.5층") == "3-2구역|-|2.5층"
 expect boundaries("1.B동.") == "1|.|B동|."
+expect boundaries("A-b-0-Z-z-9-a") == "A-b-0-Z-z-9-a"
+expect boundaries("-1--2.B.가-3-가-") == "-|1|-|-|2|.|B|.|가|-|3|-|가|-"
+
+test "letters, marks and digits of every kind continue a word, and so does an underscore" {
+  letters = "Aaǅʰ々館のㄱⅡⅳ〇"
+  marks = "\u{301}\u{903}"
+  char = each("{letters}{marks}3３_＿".char_list())
+  expect boundaries("회관{char}관") == "회관{char}관"
+}
+
+test "punctuation, symbols, spaces and list numbers end a word" {
+  char = each(",.·ㆍ/:;!?…~-–&+₩^※★①½¹\u{20dd}()‘’「」 \t\r\u{2028}\u{e000}😀".char_list())
+  expect boundaries("회관{char}관") == "회관|{char}|관"
+}
+
+test "quotes, brackets and marks of emphasis are told from other characters" {
+  (openers, closers, two_way) =
+    ("([\{（［「『〈《【〔‘“«<＜", ")]}）］」』〉》】〕’”»>＞", "\"'\u{ff02}＇*`")
+  char = each("{openers}{closers}{two_way}가A3 _~-.,!/·¹".char_list())
+  expect is_opener(char) == (openers + two_way).char_list().has(char)
+  expect is_closer(char) == (closers + two_way).char_list().has(char)
+}
 
 test "text that looks the same has the same spelling" {
   text = each(unicode.nfd("한빛 관"), "한빛\u{a0}관", "한빛\u{3000}관", "\u{feff}한\u{200b}빛 관")
