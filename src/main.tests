@@ -98,6 +98,36 @@ test "so does a document that's unreadable, repeated or one of the tables" with 
   })
 }
 
+test "no table is taken for a document, in a real run or a dry one" with scenarios {
+  with_tool(() => {
+    table_file = each("names.csv", "particles.csv", "readings.csv")
+    mode = each("", "--dry-run")
+    write_file("readings.csv", "written,reading,note\nHUB,허브,공방은\n")
+    before = read_file(table_file)
+    expect run_command("{edit_both} {table_file} {mode}")
+      == refusal("{table_file} was already given, as {table_file}")
+    expect read_file(table_file) == before and is_a_untouched()
+  })
+}
+
+// How many writes, syncs and other changes the disk has been asked for.
+fn disk_changes() -> Int { main_host().edit_disk(disk => disk.changes_tried) }
+
+test "a dry run doesn't touch the disk, and nor does a run that's held up or refused"
+    with scenarios {
+  with_tool(() => {
+    (arguments, exit_code) = each(
+      ("{edit_both} --dry-run", 0),
+      ("{tables} a.txt b.txt", 1),
+      ("{tables} b.txt a.txt --dry-run", 1),
+      ("{edit_both} missing.txt", 2),
+    )
+    before = disk_changes()
+    expect run_command(arguments).exit_code == exit_code
+    expect disk_changes() == before
+  })
+}
+
 test "a document that can't be saved is reported, and isn't listed as changed" with scenarios {
   with_tool(() => {
     main_host().edit_disk(disk => { disk.free_bytes = 0 })
@@ -105,6 +135,18 @@ test "a document that can't be saved is reported, and isn't listed as changed" w
       "josa: couldn't save \"a.txt\": the disk is full\njosa: 1 of 1 document couldn't be saved\n"
     expect run_command("{tables} a.txt") == CommandResult { exit_code: 3, stderr }
     expect is_a_untouched()
+  })
+}
+
+test "the documents after it are still saved" with scenarios {
+  with_tool(() => {
+    write_file("a.txt", "회관은 {" ".repeat(100)}")
+    main_host().edit_disk(disk => { disk.free_bytes = 50 })
+    stderr =
+      "josa: couldn't save \"a.txt\": the disk is full\njosa: 1 of 2 documents couldn't be saved\n"
+    expect run_command(edit_both) == CommandResult { exit_code: 3, stdout: changes_to_b, stderr }
+    expect read_file("a.txt") == "회관은 {" ".repeat(100)}"
+    expect read_file("b.txt") == "청년HUB를"
   })
 }
 
@@ -130,5 +172,15 @@ test "what's left alone is pointed out, without failing the run" with scenarios 
       """
     expect run_command(tables, input: "회관장은 시민회관을\n‘회관’이라니")
       == CommandResult { stdout: "회관장은 시민회관을\n‘센터’이라니", stderr }
+  })
+}
+
+test "notes name their document, and control characters in them aren't printed" with scenarios {
+  with_tool(() => {
+    write_file("c\u{1b}.txt", "회관\n 회관장")
+    expect run_command("{tables} c\u{1b}.txt") == CommandResult {
+      stdout: "c\u{fffd}.txt:1:1: 회관 → 센터\n",
+      stderr: "c\u{fffd}.txt:2:2: note: \"회관\" isn't renamed inside \"회관장\"\n",
+    }
   })
 }
