@@ -145,6 +145,16 @@ test "a new name that contains the old one isn't renamed again" {
   expect revised_by(["회관,새 회관", "새 회관,센터"], "회관과 새 회관") == "새 회관과 센터"
 }
 
+test "nor is it if the table stores the two names differently" {
+  old_name = each(unicode.nfd("한빛 관"), "한빛\u{a0}관", "한\u{200b}빛 관")
+  expect revised_by(["{old_name},새 한빛 관"], "한빛 관과 새 한빛 관") == "새 한빛 관과 새 한빛 관"
+  expect revised_by(["한빛 관,새 {old_name}"], "새 한빛 관") == "새 한빛 관"
+}
+
+test "a new name isn't protected for sharing a syllable's first letters with the old one" {
+  expect revised_by([unicode.nfd("누리,누린 회관"), "회관,센터"], "누린 회관") == "누린 센터"
+}
+
 test "a particle is found past a footnote mark, or the mark that ends a quotation" {
   gap = each("[1]", "¹²", "!’", ".\"")
   expect revised("회관{gap}이라고") == "센터{gap}라고"

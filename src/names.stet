@@ -37,7 +37,8 @@ pub fn parse(text: Str, readings: Readings) -> Names {
 fn protect_extended_names(edit names: Names) {
   for renaming in names.entries.values() {
     key = spelling(renaming.to.text)
-    if renaming.to.text.contains(renaming.from.text) and not names.entries.has(key) {
+    is_extended = Text.from_chars(key).contains(Text.from_chars(spelling(renaming.from.text)))
+    if is_extended and not names.entries.has(key) {
       names.put(key, Renaming { from: renaming.to, to: renaming.to })
     }
   }
