@@ -1,8 +1,10 @@
 // Builds a notice from phrases, once with the old names and once with the new, by grammar that's
 // written out here. Revising the first has to give the second.
 import unicode
+import ./changes { Edit }
 import ./document
 import ./helpers { tables_of }
+import ./mentions { Tables }
 
 type Sound = vowel | rieul | other_consonant
 
@@ -173,24 +175,107 @@ test "every long name that runs on gets a note" (phrases: List<(Phrase, Gap)>) {
   }
 }
 
+// Pieces of names, particles and marks. The last four aren't stored as they're read.
 const scraps: List<Text> = [
-  "회관", "센터", " 별채", "은", "는", "이", "으", "로", "(", ")", "\"", "/", " ", "\n", "3", "é",
+  "회관",
+  "센터",
+  " 별채",
+  "은",
+  "는",
+  "이",
+  "으",
+  "로",
+  "(",
+  ")",
+  "\"",
+  "/",
+  " ",
+  "\n",
+  "3",
+  "é",
+  "본관",
+  "[",
+  "]",
+  "\r\n",
+  "\u{110b}\u{1173}\u{11ab}",
+  "\u{200b}",
+  "\u{a0}",
+  "e\u{301}",
 ]
 
-type Scrap = Int where 0 <= it < 16
+type Scrap = Int where 0 <= it < 24
 
-test "in any jumble, only the listed changes are made" (choices: List<Scrap>) {
-  original = choices.map(choice => scraps[choice]).join("")
-  tables = tables_of(["회관,센터", "센터,(회관)", "(으),홀", ")은,터", "이,3"])
-  revision = document.revise(original, tables)
-  var gained = original, lost = revision.text else panic("every reading is known")
-  for finding in revision.findings {
-    :renamed(name, particle) = finding.outcome else continue
-    gained.add("{name.to}{particle?.to else ""}")
-    lost.add("{name.from}{particle?.from else ""}")
+// The line and column of each character that a reader sees, and the bytes that store it.
+data Seen { line: Int, column: Int, char: Char, start: Size, end: Size }
+
+fn read_scraps(pieces: [Text]) -> List<Seen> {
+  var seen = List<Seen>(), line = 1, column = 1, start = 0
+  for piece in pieces {
+    chars = unicode.nfc(piece).replace("\u{200b}", "").replace("\u{a0}", " ").char_list()
+    var at = start
+    for char in chars {
+      end = if chars.size == 1 { start + piece.size } else { at + char.utf8_size() }
+      seen.push(Seen { line, column, char, start: at, end })
+      (line, column) = if char == '\n' { (line + 1, 1) } else { (line, column + 1) }
+      at = end
+    }
+
+    start += piece.size
   }
 
-  expect gained.char_list().sorted() == lost.char_list().sorted()
+  seen
+}
+
+// Makes the listed changes, from the last to the first. Each has to find its old text in its place.
+fn replayed(pieces: [Text], findings: [document.Finding]) -> Text {
+  seen = read_scraps(pieces)
+  var replacements = List<(Size, Size, Text)>()
+  for finding in findings {
+    :renamed(name, particle) = finding.outcome else continue
+    expect finding.column == name.span.start + 1
+    var edits: List<Edit> = [name]
+    if particle is some(correction) { edits.push(correction) }
+    for change in edits {
+      place = seen.filter(one => {
+        one.line == finding.line and change.span.start < one.column <= change.span.end
+      })
+
+      expect Text.from_chars(place.map(one => one.char)) == change.from
+      replacements.push((place[0].start, place[place.size - 1].end, change.to))
+    }
+  }
+
+  var text = pieces.join("")
+  for (start, end, to) in reverse replacements.sorted() {
+    text = "{text[..start]}{to}{text[end..]}"
+  }
+
+  text
+}
+
+fn jumble_tables() -> Tables {
+  tables_of(["회관,센터", "센터,(회관)", "(으),홀", ")은,터", "이,3", "회관 별채,타워1"])
+}
+
+test "in any jumble, only the listed changes are made" (choices: List<Scrap>) {
+  pieces = choices.map(choice => scraps[choice])
+  tables = jumble_tables()
+  revision = document.revise(pieces.join(""), tables)
+  expect revision.text == replayed(pieces, revision.findings)
+}
+
+// Drawn jumbles seldom put a name, a mark and a particle side by side.
+test "so it is in every jumble of a name and three more scraps" {
+  tables = jumble_tables()
+  first = each(scraps)
+  for second in scraps {
+    for third in scraps {
+      for pieces in [[first, "회관", second, third], ["회관", first, second, third]] {
+        revision = document.revise(pieces.join(""), tables)
+        expect revision.text == replayed(pieces, revision.findings)
+      }
+    }
+  }
 }
 
 test "text without a listed name comes back as it was" (text: Text) {
