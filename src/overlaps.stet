@@ -5,8 +5,9 @@ import ./line { Span }
 pub fn keep_longest(spans: [Span]) -> List<Span> {
   claim every winner in result { spans.has(winner) }
   claim are_apart(result)
+  claim are_in_order(result)
 
-  // A span only ever gives way to a winner that's at least as long.
+  // A span only ever gives way to a winner that's longer, or as long and earlier.
   claim every span in spans { result.has(span) or gives_way(span, result) }
 
   longest_first = spans.sorted_by(span => (-span.size(), span.start))
@@ -102,6 +103,17 @@ pub spec fn are_apart(spans: [Span]) -> Bool {
   }
 }
 
+pub spec fn are_in_order(spans: [Span]) -> Bool {
+  every later in 0..spans.size {
+    every earlier in 0..later { spans[earlier].start <= spans[later].start }
+  }
+}
+
 pub spec fn gives_way(span: Span, winners: [Span]) -> Bool {
-  any winner in winners { overlap(span, winner) and winner.size() >= span.size() }
+  any winner in winners { overlap(span, winner) and beats(winner, span) }
+}
+
+spec fn beats(a: Span, b: Span) -> Bool {
+  lead = (a.end - a.start) - (b.end - b.start)
+  lead > 0 or (lead == 0 and a.start < b.start)
 }
