@@ -14,6 +14,48 @@ pub type Line {
   pub readonly in_word: List<Bool>,  // whether each character is part of a word
   sources: List<Span>,               // the bytes that each character was read from
 }
+  claim @in_word.size == @chars.size and @sources.size == @chars.size
+  claim every at in 0..@chars.size { @in_word[at] == is_part_of_word(@chars, at) }
+
+  // Each character has bytes of its own, after those of the ones before it.
+  claim follow_each_other(@sources)
+
+spec fn follow_each_other(spans: [Span]) -> Bool {
+  every at, span in spans {
+    span.start < span.end and every earlier in 0..at { spans[earlier].end <= span.start }
+  }
+}
+
+// A word is a run of letters, digits and underscores, with any hyphen or point in a code.
+pub spec fn is_part_of_word(chars: [Char], at: Int) -> Bool {
+  char = chars.get(at) else return false
+  is_letter_or_digit(char)
+    or (0 < at < chars.size - 1 and is_code(chars[at - 1], char, chars[at + 1]))
+}
+
+// By Unicode's categories, which count a letter's marks and an underscore here too.
+spec fn is_letter_or_digit(char: Char) -> Bool {
+  char != 'ㆍ'
+    and unicode.category(char).label is "Lu" | "Ll" | "Lt" | "Lm" | "Lo" | "Mn" | "Mc" | "Nd" | "Nl"
+      | "Pc"
+}
+
+spec fn is_code(before: Char, joint: Char, after: Char) -> Bool {
+  (joint == '.' and before is '0'..='9' and after is '0'..='9')
+    or (joint == '-'
+      and before is '0'..='9' | 'A'..='Z' | 'a'..='z'
+      and after is '0'..='9' | 'A'..='Z' | 'a'..='z')
+}
+
+// The letters and digits that a Korean notice is likely to have.
+pub spec fn is_common_letter(char: Char) -> Bool {
+  char is '가'..='힣' | '一'..='龥' | 'A'..='Z' | 'a'..='z' | '0'..='9' | 'Ⅰ'..='ⅿ'
+}
+
+proof fn common_letters_count(char: Char) {
+  about is_common_letter
+  claim if is_common_letter(char) { is_letter_or_digit(char) }
+}
 
 // Joins syllables that are stored letter by letter, as a Mac's may be, leaves out invisible
 // characters, and reads every kind of space as a plain one.
@@ -39,6 +81,8 @@ pub fn Line.new(text: Str) -> Line {
 pub fn spelling(text: Str) -> List<Char> { Line(text).chars }
 
 fn is_word_char(char: Char) -> Bool {
+  claim result == is_letter_or_digit(char)
+
   // Unicode counts this as a letter, but Korean notices use it as the dot between a list's items.
   if char == 'ㆍ' { return false }
 
@@ -66,6 +110,14 @@ fn is_code_char(char: Char) -> Bool { char is '0'..='9' | 'A'..='Z' | 'a'..='z' 
 
 // Whether the characters on both sides of this position belong to one word.
 pub fn Line.splits_word(self, at: Int) -> Bool {
+  claim result == (is_part_of_word(@chars, at - 1) and is_part_of_word(@chars, at))
+
+  // Whatever the categories say, ordinary letters hold together, and a space or a comma parts them.
+  claim if @chars.get(at - 1) is some(before) and @chars.get(at) is some(after) {
+    (if is_common_letter(before) and is_common_letter(after) { result })
+      and (if before is ' ' | ',' | '·' or after is ' ' | ',' | '·' { not result })
+  }
+
   0 < at < @in_word.size and @in_word[at - 1] and @in_word[at]
 }
 
@@ -80,6 +132,7 @@ pub fn Line.excerpt(self, span: Span) -> Text {
 // The bytes that these characters were read from.
 pub fn Line.source_of(self, span: Span) -> Span {
   require span.start < span.end
+  claim result.start < result.end
 
   Span { start: @sources[span.start].start, end: @sources[span.end - 1].end }
 }

@@ -46,6 +46,15 @@ pub fn Tables.mentions(self, line: Line, occurrences: [Span]) -> List<Span> {
 }
 
 pub fn Tables.stands_alone(self, line: Line, span: Span) -> Bool {
+  claim result == (not line.splits_word(span.start) and @ends_its_word(line, span))
+
+  // A name is never taken from a longer word, unless the table has all the rest of that word.
+  claim if result and line.splits_word(span.end) {
+    any end in span.end + 1..line.chars.size + 1 {
+      @particles.attaches(line, span.end, end) or @particles.offers_both(line, span.end, end)
+    }
+  }
+
   if line.splits_word(span.start) { return false }
   if not line.splits_word(span.end) or @particles.has_both_forms_at(line, span.end) { return true }
 
@@ -68,6 +77,15 @@ pub fn Tables.renaming_at(self, line: Line, span: Span) -> read Renaming {
 
 pub spec fn Tables.is_listed(self, line: Line, span: Span) -> Bool {
   span.start < span.end <= line.chars.size and @names.entries.has(line.chars[span.start..span.end])
+}
+
+// Whether nothing is joined to the end of a name but a particle that could be its own.
+spec fn Tables.ends_its_word(self, line: Line, span: Span) -> Bool {
+  not line.splits_word(span.end)
+    or @particles.has_both_forms_at(line, span.end)
+    or any written in @particles.written_at(line, span.end) {
+      @renaming_at(line, span).from.may_take(written)
+    }
 }
 
 pub spec fn Tables.is_held_back(self, line: Line, span: Span) -> Bool {

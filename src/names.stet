@@ -2,11 +2,17 @@
 import ./hangul { Ending }
 import ./lexicon { Lexicon }
 import ./line { spelling }
+import ./particles { Written }
 import ./readings { Readings }
 import ./sheet
 
 // `ending` is none if the name's reading is unknown.
 pub data Name { text: Text, ending: Ending? }
+
+// Whether this form could be right after the name. Either could, if its reading is unknown.
+pub spec fn Name.may_take(self, written: Written) -> Bool {
+  if @ending is some(ending) { written.form == written.particle.form_after(ending) } else { true }
+}
 
 pub data Renaming { from: Name, to: Name }
 

@@ -36,6 +36,11 @@ pub type Particles {
   // Spellings that offer both of a particle's forms, such as 은(는) and (으)로.
   both_forms: Lexicon<Particle>,
 }
+  claim every attachment, rows in @attachments.entries {
+    rows.size > 0 and every written in rows { attachment.starts_with(chars_of(written.form)) }
+  }
+
+pub spec fn chars_of(text: Str) -> [Char] { text.chars.remaining() }
 
 pub fn parse(text: Str) -> Particles {
   var particles = Particles { attachments: Lexicon(), both_forms: Lexicon() }
@@ -71,7 +76,7 @@ fn parse_exceptions(row: Row, cell: Str) -> List<Ending> {
 
 fn Particles.add(edit self, particle: Particle, tail: Str) {
   for form in [particle.after_consonant, particle.after_vowel] {
-    attachment = "{form}{tail}".char_list()
+    attachment = form.char_list() + tail.char_list()
     var rows = copy (@attachments.entries.get(attachment) else [])
     rows.push_unique(Written { particle, form })
     @attachments.put(attachment, rows)
@@ -96,13 +101,40 @@ fn Particle.paired_forms(self) -> List<Text> {
 
 // Whether the particle at `start` is written in both its forms, and so suits any name.
 pub fn Particles.has_both_forms_at(self, line: Line, start: Size) -> Bool {
+  claim result == any end in start + 1..line.chars.size + 1 { @offers_both(line, start, end) }
+
   @both_forms.ends_from(line.chars, start).any(end => not line.splits_word(end))
 }
 
 // Returns the particles that could stand at `start`, in the table's order. There are none unless
 // the table accounts for all the rest of the word.
 pub fn Particles.written_at(self, line: Line, start: Size) -> List<Written> {
+  claim (result.size > 0)
+    == any end in start + 1..line.chars.size + 1 { @attaches(line, start, end) }
+  claim if result.size > 0 {
+    any end in start + 1..line.chars.size + 1 {
+      @attaches(line, start, end) and @attachments.entries.get(line.chars[start..end]) == result
+    }
+  }
+
+  // The text really has each form there.
+  claim every written in result { line.chars[start..].starts_with(chars_of(written.form)) }
+
   ends = @attachments.ends_from(line.chars, start)
   end = ends.first_where(each_end => not line.splits_word(each_end)) else return []
   @attachments.entries.get(line.chars[start..end]) else panic("the lexicon found this spelling")
+}
+
+// Whether these characters are one of the table's endings, and finish their word.
+pub spec fn Particles.attaches(self, line: Line, start: Int, end: Int) -> Bool {
+  0 <= start < end <= line.chars.size
+    and @attachments.entries.has(line.chars[start..end])
+    and not line.splits_word(end)
+}
+
+// The same, for an ending that's written in both its forms.
+pub spec fn Particles.offers_both(self, line: Line, start: Int, end: Int) -> Bool {
+  0 <= start < end <= line.chars.size
+    and @both_forms.entries.has(line.chars[start..end])
+    and not line.splits_word(end)
 }
