@@ -1,8 +1,12 @@
 // Finds where a word's particle would stand: past closing quotes and brackets, and past any aside
 // or footnote mark that's attached to the word, as in 회관(3층)은 or 회관[1]은.
 import ./hangul
-import ./line { Line, Span, is_closer }
+import ./line { Line, Span, is_closer, is_part_of_word }
+import ./overlaps
 import ./particles { Particles, Written }
+import ./punctuation {
+  closes, could_pair, is_mark, is_silent, is_word_before, only_marks, open_count, opens,
+}
 
 pub data Site {
   start: Size,
@@ -14,15 +18,52 @@ pub data Site {
 
 // `head` is the position of the last character of the word that the brackets follow, past any
 // unspoken marks and earlier asides.
-data Brackets { opener: Size, closer: Size, head: Size? }
+pub data Brackets { opener: Size, closer: Size, head: Size? }
 
 // Returns the site for a word that ends at each position, up to and including the line's end.
 // Working backward keeps this linear, however deeply brackets nest.
-// `renamed` has to be in the order of the line.
 pub fn of_line(line: Line, particles: Particles, renamed: [Span]) -> List<Site> {
+  proved require overlaps.are_in_order(renamed) and overlaps.are_apart(renamed)
+  proved require every span in renamed { span.start < span.end }
+  claim result.size == line.chars.size + 1
+
+  // A site is never past a word or a space, unless there are brackets on both sides of it.
+  claim every at, site in result { is_silent(line, at, site.start) }
+
+  // What follows a word, or its closing quotes, is that word's own.
+  claim every at, site in result {
+    every start in at..line.chars.size {
+      if only_marks(line, at, start) and is_part_of_word(line.chars, start) {
+        site == Site { start }
+      }
+    }
+  }
+
+  // A particle that an unchanged word has after parentheses is marked as another's, from wherever
+  // it's reached.
+  claim every pair: Brackets {
+    every start in 0..line.chars.size {
+      if is_heads_particle(line, particles, pair, start) and not is_head_in(renamed, pair) {
+        is_marked(result, pair.closer, start)
+      }
+    }
+  }
+
   var asides = Map<Int, Int>()            // each aside's closer, by its opener
   var unchanged_heads = Map<Int, Char>()  // by the closer of the parentheses that follow them
-  for pair in pair_brackets(line) {
+  pairs = pair_brackets(line)
+  for done, pair in pairs {
+    invariant every opener, closer in asides { could_pair(line.chars, opener, closer) }
+    invariant every closer, _ in unchanged_heads {
+      line.chars.get(closer) is some(char) and closes(char)
+    }
+
+    invariant every seen in pairs[..done] {
+      if seen.are_round(line) and seen.head is some(head) and not is_head_in(renamed, seen) {
+        unchanged_heads.get(seen.closer) == line.chars[head]
+      }
+    }
+
     if is_attached(line, pair.opener) { asides[pair.opener] = pair.closer }
     if pair.are_round(line) and pair.head is some(head) and not covers(renamed, head) {
       unchanged_heads[pair.closer] = line.chars[head]
@@ -30,8 +71,35 @@ pub fn of_line(line: Line, particles: Particles, renamed: [Span]) -> List<Site> 
   }
 
   aside_closers = Set.of(asides.values())
+  prove every closer in aside_closers { line.chars.get(closer) is some(char) and closes(char) }
   var sites = List.filled_by(line.chars.size + 1, start => Site { start })
   for at in reverse 0..line.chars.size {
+    invariant sites.size == line.chars.size + 1
+    invariant every earlier in 0..at { sites[earlier] == Site { start: earlier } }
+    invariant every done in at..sites.size {
+      is_silent(line, done, sites[done].start)
+        and (if is_mark(line.chars, done) { sites[done].start > done })
+    }
+
+    invariant every done in at..sites.size {
+      every start in done..line.chars.size {
+        if only_marks(line, done, start) and is_part_of_word(line.chars, start) {
+          sites[done] == Site { start }
+        }
+      }
+    }
+
+    invariant every closer, last in unchanged_heads {
+      every start in 0..line.chars.size {
+        if closer >= at
+            and only_marks(line, closer + 1, start)
+            and is_part_of_word(line.chars, start)
+            and could_take(last, particles.written_at(line, start)) {
+          is_marked(sites, closer, start)
+        }
+      }
+    }
+
     if asides.get(at) is some(closer) and not particles.has_both_forms_at(line, at) {
       sites[at] = sites[closer]
     } else if is_unspoken(line, at) {
@@ -61,6 +129,10 @@ pub fn of_name(name: Span, sites: [Site]) -> Site {
 }
 
 fn covers(sorted_spans: [Span], at: Size) -> Bool {
+  proved require overlaps.are_in_order(sorted_spans) and overlaps.are_apart(sorted_spans)
+  proved require every span in sorted_spans { span.start < span.end }
+  claim result == any span in sorted_spans { span.start <= at < span.end }
+
   span = sorted_spans.get(sorted_spans.partition_point(each_span => each_span.end <= at))
     else return false
   span.start <= at
@@ -73,6 +145,8 @@ fn may_follow(last: Char, attached: [Written]) -> Bool {
 }
 
 fn is_unspoken(line: Line, at: Int) -> Bool {
+  claim result == is_mark(line.chars, at)
+
   is_closer(line.chars[at]) or is_raised_mark(line.chars[at]) or ends_quotation(line, at)
 }
 
@@ -85,8 +159,53 @@ fn ends_quotation(line: Line, at: Int) -> Bool {
 }
 
 fn pair_brackets(line: Line) -> List<Brackets> {
+  claim every pair in result {
+    could_pair(line.chars, pair.opener, pair.closer) and (pair.head else 0) <= pair.opener
+  }
+
+  claim every a in result {
+    every b in result { a == b or a.closer != b.closer }
+  }
+
+  // However deeply they nest, brackets are found with the word that they follow.
+  claim every pair: Brackets {
+    if follows_head(line, pair) { result.has(pair) }
+  }
+
   var pairs = List<Brackets>(), unclosed = List<(Size, Size?)>(), word: Size? = none
   for at, char in line.chars {
+    invariant every pair in pairs {
+      could_pair(line.chars, pair.opener, pair.closer)
+        and (pair.head else 0) <= pair.opener
+        and pair.closer < at
+    }
+
+    invariant (word else 0) <= at
+    invariant every (opener, head) in unclosed {
+      (head else 0) <= opener < at and opens(line.chars[opener])
+    }
+
+    invariant every head in 0..at {
+      if is_word_before(line, head, at) { word == head }
+    }
+
+    invariant every opener in 0..at {
+      depth = open_count(line.chars, opener, at)
+      if depth > 0 {
+        depth <= unclosed.size and unclosed[unclosed.size - depth].0 == opener
+      }
+    }
+
+    invariant every (opener, found) in unclosed {
+      every head in 0..opener {
+        if is_word_before(line, head, opener) { found == head }
+      }
+    }
+
+    invariant every pair: Brackets {
+      if pair.closer < at and follows_head(line, pair) { pairs.has(pair) }
+    }
+
     if line.in_word[at] {
       word = at
     } else if char is '(' | '（' | '[' {
@@ -109,4 +228,48 @@ fn Brackets.are_round(self, line: Line) -> Bool {
 
 fn is_attached(line: Line, at: Int) -> Bool {
   at > 0 and (line.in_word[at - 1] or is_closer(line.chars[at - 1]))
+}
+
+// Whether these brackets match, and follow the word that ends at their head.
+spec fn follows_head(line: Line, pair: Brackets) -> Bool {
+  could_pair(line.chars, pair.opener, pair.closer)
+    and open_count(line.chars, pair.opener, pair.closer) == 1
+    and pair.head is some(head)
+    and is_word_before(line, head, pair.opener)
+}
+
+// Whether a particle at `start` follows round parentheses, and could belong to the word before
+// them.
+pub spec fn is_heads_particle(
+  line: Line,
+  particles: Particles,
+  pair: Brackets,
+  start: Size,
+) -> Bool {
+  follows_head(line, pair)
+    and line.chars[pair.opener] != '['
+    and line.chars[pair.closer] != ']'
+    and only_marks(line, pair.closer + 1, start)
+    and is_part_of_word(line.chars, start)
+    and pair.head is some(head)
+    and could_take(line.chars[head], particles.written_at(line, start))
+}
+
+spec fn could_take(last: Char, attached: [Written]) -> Bool {
+  if hangul.ending_of(last) is some(ending) {
+    any written in attached { written.form == written.particle.form_after(ending) }
+  } else {
+    true
+  }
+}
+
+pub spec fn is_head_in(spans: [Span], pair: Brackets) -> Bool {
+  pair.head is some(head) and any span in spans { span.start <= head < span.end }
+}
+
+// Whether `closer` leads to `start`, and all that lead there through it are marked as another's.
+pub spec fn is_marked(sites: [Site], closer: Int, start: Int) -> Bool {
+  0 <= closer < sites.size and sites[closer].start == start and every at in 0..closer + 1 {
+    if sites[at].start == start { sites[at].is_another_words }
+  }
 }

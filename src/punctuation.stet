@@ -1,0 +1,72 @@
+// Terms for the claims about where a particle stands. They describe a line without the code in
+// sites.stet, so that a slip there can't change what's claimed.
+import ./line { Line, is_closer, is_part_of_word }
+
+pub spec fn opens(char: Char) -> Bool { char is '(' | '（' | '[' }
+pub spec fn closes(char: Char) -> Bool { char is ')' | '）' | ']' }
+
+// A closing quote or bracket, a raised mark, or the mark that ends a quotation.
+pub spec fn is_mark(chars: [Char], at: Int) -> Bool {
+  char = chars.get(at) else return false
+  is_closer(char)
+    or char is '⁰' | '¹' | '²' | '³' | '⁴' | '⁵' | '⁶' | '⁷' | '⁸' | '⁹' | '™' | '®'
+    or (char is '.' | '!' | '?' | '…' and chars.get(at + 1) is some(next) and is_closer(next))
+}
+
+// Whether this stretch has nothing but marks, none of which could close an aside.
+pub spec fn only_marks(line: Line, start: Int, end: Int) -> Bool {
+  0 <= start <= end <= line.chars.size
+    and every at in start..end { is_mark(line.chars, at) and not closes(line.chars[at]) }
+}
+
+// Whether all of this stretch is marks, or stands between an opening bracket and a closing one.
+pub spec fn is_silent(line: Line, start: Int, end: Int) -> Bool {
+  0 <= start <= end <= line.chars.size and every at in start..end {
+    is_mark(line.chars, at)
+      or (any opener in start..at + 1 { opens(line.chars[opener]) }
+        and any closer in at..end { closes(line.chars[closer]) })
+  }
+}
+
+pub spec fn could_pair(chars: [Char], opener: Int, closer: Int) -> Bool {
+  0 <= opener < closer < chars.size and opens(chars[opener]) and closes(chars[closer])
+}
+
+// How many brackets are open just before `end`, from the one at `opener` inward.
+pub spec fn open_count(chars: [Char], opener: Int, end: Int) -> Int {
+  decreases end - opener
+  claim result >= 0
+
+  if not (0 <= opener < end <= chars.size) { return 0 }
+  last = chars[end - 1]
+  if end == opener + 1 {
+    return if opens(last) { 1 } else { 0 }
+  }
+
+  before = open_count(chars, opener, end - 1)
+  if before == 0 {
+    0
+  } else if opens(last) {
+    before + 1
+  } else if closes(last) {
+    before - 1
+  } else {
+    before
+  }
+}
+
+pub spec fn is_word_before(line: Line, head: Int, at: Int) -> Bool {
+  is_part_of_word(line.chars, head) and only_marks(line, head + 1, at)
+}
+
+proof fn marks_are_apart(chars: [Char], at: Int) {
+  about is_mark(chars, at)
+  claim if is_mark(chars, at) { not is_part_of_word(chars, at) and not opens(chars[at]) }
+}
+
+proof fn brackets_are_apart(chars: [Char], at: Int) {
+  about is_mark(chars, at)
+  claim if chars.get(at) is some(char) and (opens(char) or closes(char)) {
+    not is_part_of_word(chars, at) and is_mark(chars, at) == closes(char)
+  }
+}
