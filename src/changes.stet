@@ -19,35 +19,129 @@ pub type Outcome =
 // `at` is a position in the line.
 pub data Decision { at: Size, outcome: Outcome }
 
+// The names to rename, and the ones that run on and have held another back.
+data Choice { to_rename: List<Span>, holders: Set<Span> }
+
 // What a new name means for the particle that's attached to the old one.
 type Correction = unchanged | corrected(from: Text, to: Text) | needs_reading(particle: Text)
 
 // Returns the decisions in the order of the line.
 pub fn decide(line: Line, tables: Tables) -> List<Decision> {
+  spec found = tables.mentions(line, tables.occurrences(line))
+
   // No name is renamed within a listed one that starts a word and runs on.
   claim every decision in result {
     if decision.outcome is :renamed(name, _) { not tables.is_held_back(line, name.span) }
   }
 
+  // Every other mention that has a new name gets it, unless a reading is reported as unknown.
+  claim every span in found {
+    if is_due(line, tables, span) {
+      any decision in result { settles(line, tables, span, decision) }
+    }
+  }
+
+  // Nothing else is renamed, or holds up the document.
+  claim every decision in result {
+    if decision.outcome is :renamed(_, _) | :unknown_reading(_, _) {
+      any span in found {
+        is_due(line, tables, span) and settles(line, tables, span, decision)
+      }
+    }
+  }
+
+  // A name that runs on gets a note wherever it has held back a renaming.
+  claim every span in found {
+    every longer: Span {
+      if tables.has_new_name(line, span) and tables.holds_back(line, longer, span) {
+        any decision in result { points_out(line, tables, longer, decision) }
+      }
+    }
+  }
+
   occurrences = tables.occurrences(line)
   if occurrences.is_empty() { return [] }
   mentions = tables.mentions(line, occurrences)
-
-  // A name that runs on doesn't compete with those that overlap it, but holds back any within it.
-  candidates = mentions.filter(span => not tables.renaming_at(line, span).keeps_name())
-  holds = overlaps.nestings(occurrences.filter(span => tables.runs_on(line, span)), candidates)
-  held_back = Set.of(holds.map(hold => hold.inner))
-  to_rename = candidates.filter(span => not held_back.has(span))
-  site_after = sites.of_line(line, tables.particles, to_rename)
+  choice = choose(line, tables, occurrences, mentions)
 
   // The positions where no particle can start: in a name, or at another name's particle.
-  var taken = Set<Int>()
-  for span in mentions {
-    for at in span.start..span.end { taken.add(at) }
+  var taken = positions_in(mentions)
+  var decisions = rename_each(line, tables, choice.to_rename, edit taken)
+  decisions.append(note_longer_words(line, tables, occurrences, choice.holders, taken))
+  decisions.sort_by(decision => decision.at)
+  decisions
+}
+
+// A name that runs on doesn't compete with those that overlap it, but holds back any within it.
+fn choose(line: Line, tables: Tables, occurrences: [Span], mentions: [Span]) -> Choice {
+  proved require every span: Span { occurrences.has(span) == tables.is_listed(line, span) }
+  proved require every span in mentions { occurrences.has(span) }
+  proved require overlaps.are_in_order(mentions)
+  claim overlaps.are_in_order(result.to_rename)
+  claim every span: Span {
+    result.to_rename.has(span) == (mentions.has(span) and is_due(line, tables, span))
   }
 
+  claim every span in mentions {
+    every longer: Span {
+      if tables.has_new_name(line, span) and tables.holds_back(line, longer, span) {
+        result.holders.has(longer)
+      }
+    }
+  }
+
+  candidates = mentions.filter(span => not tables.renaming_at(line, span).keeps_name())
+  running_on = occurrences.filter(span => tables.runs_on(line, span))
+  holds = overlaps.nestings(running_on, candidates)
+  prove every span: Span {
+    candidates.has(span) == (mentions.has(span) and tables.has_new_name(line, span))
+  }
+
+  prove every span in candidates {
+    every longer: Span {
+      tables.holds_back(line, longer, span)
+        == holds.has(overlaps.Nesting { outer: longer, inner: span })
+    }
+  }
+
+  prove every hold in holds { tables.holds_back(line, hold.outer, hold.inner) }
+
+  held_back = Set.of(holds.map(hold => hold.inner))
+  prove every span in candidates { held_back.has(span) == tables.is_held_back(line, span) }
+  Choice {
+    to_rename: candidates.filter(span => not held_back.has(span)),
+    holders: Set.of(holds.map(hold => hold.outer)),
+  }
+}
+
+fn positions_in(spans: [Span]) -> Set<Int> {
+  var positions = Set<Int>()
+  for span in spans {
+    for at in span.start..span.end { positions.add(at) }
+  }
+
+  positions
+}
+
+fn rename_each(line: Line, tables: Tables, spans: [Span], edit taken: Set<Int>) -> List<Decision> {
+  proved require overlaps.are_in_order(spans) and overlaps.are_apart(spans)
+  proved require every span in spans { tables.is_listed(line, span) }
+  claim every span in spans {
+    any decision in result { settles(line, tables, span, decision) }
+  }
+
+  claim every decision in result {
+    decision.outcome is :unlisted_ending(_)
+      or any span in spans { settles(line, tables, span, decision) }
+  }
+
+  site_after = sites.of_line(line, tables.particles, spans)
   var decisions = List<Decision>()
-  for span in to_rename {
+  for done, span in spans {
+    invariant every seen in spans[..done] {
+      any decision in decisions { settles(line, tables, seen, decision) }
+    }
+
     renaming = tables.renaming_at(line, span)
     site = sites.of_name(span, site_after)
     may_change =
@@ -63,19 +157,35 @@ pub fn decide(line: Line, tables: Tables) -> List<Decision> {
     }
   }
 
-  // The rest of such a word may be a mistyped particle, or one that the table lacks.
-  holders = Set.of(holds.map(hold => hold.outer))
+  decisions
+}
+
+// The rest of such a word may be a mistyped particle, or one that the table lacks.
+fn note_longer_words(
+  line: Line,
+  tables: Tables,
+  occurrences: [Span],
+  holders: Set<Span>,
+  taken: Set<Int>,
+) -> List<Decision> {
+  claim every note in result { note.outcome is :inside_word(_, _) }
+  claim every span in occurrences {
+    if holders.has(span) {
+      any note in result { points_out(line, tables, span, note) }
+    }
+  }
+
+  var notes = List<Decision>()
   for span in occurrences {
     renaming = tables.renaming_at(line, span)
     is_within_names = every at in span.start..span.end { taken.has(at) }
     is_settled = renaming.keeps_name() or is_within_names or tables.stands_alone(line, span)
     if is_settled and not holders.has(span) { continue }
     outcome = Outcome.inside_word(renaming.from.text, line.excerpt(span))
-    decisions.push(Decision { at: span.start, outcome })
+    notes.push(Decision { at: span.start, outcome })
   }
 
-  decisions.sort_by(decision => decision.at)
-  decisions
+  notes
 }
 
 fn hangul_word_at(line: Line, start: Size) -> Text? {
@@ -127,4 +237,25 @@ fn correction(renaming: Renaming, written: Written) -> Correction {
   ending = renaming.to.ending else return :needs_reading(written.form)
   if written.agrees_with(ending) { return :unchanged }
   :corrected(written.form, written.particle.form_after(ending))
+}
+
+spec fn is_due(line: Line, tables: Tables, span: Span) -> Bool {
+  tables.has_new_name(line, span) and not tables.is_held_back(line, span)
+}
+
+// Whether this decision gives the name at `span` its new name, or reports that it has no reading.
+spec fn settles(line: Line, tables: Tables, span: Span, decision: Decision) -> Bool {
+  renaming = tables.renaming_at(line, span)
+  decision.at == span.start and match decision.outcome {
+    :renamed(name, _) =>
+      name.span == span and name.from == renaming.from.text and name.to == renaming.to.text
+    :unknown_reading(name, _) => name == renaming.to.text and renaming.to.ending is none
+    :inside_word(_, _) | :unlisted_ending(_) => false
+  }
+}
+
+spec fn points_out(line: Line, tables: Tables, span: Span, decision: Decision) -> Bool {
+  decision.at == span.start
+    and decision.outcome is :inside_word(name, _)
+    and name == tables.renaming_at(line, span).from.text
 }

@@ -88,11 +88,19 @@ spec fn Tables.ends_its_word(self, line: Line, span: Span) -> Bool {
     }
 }
 
+// Whether `longer` is a listed name that starts a word and runs on, with `span` inside it.
+pub spec fn Tables.holds_back(self, line: Line, longer: Span, span: Span) -> Bool {
+  @is_listed(line, longer)
+    and not line.splits_word(longer.start)
+    and not @stands_alone(line, longer)
+    and overlaps.lies_within(span, longer)
+}
+
 pub spec fn Tables.is_held_back(self, line: Line, span: Span) -> Bool {
-  any longer: Span {
-    @is_listed(line, longer)
-      and not line.splits_word(longer.start)
-      and not @stands_alone(line, longer)
-      and overlaps.lies_within(span, longer)
-  }
+  any longer: Span { @holds_back(line, longer, span) }
+}
+
+// Whether this is a listed name, and not one that's only listed to protect it.
+pub spec fn Tables.has_new_name(self, line: Line, span: Span) -> Bool {
+  @is_listed(line, span) and @renaming_at(line, span).from.text != @renaming_at(line, span).to.text
 }
