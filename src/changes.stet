@@ -1,11 +1,12 @@
 // Decides how each name in a line changes, and the particle with it.
 import ./hangul
-import ./line { Line, Span }
+import ./line { Line, Span, is_part_of_word }
 import ./mentions { Tables }
-import ./names { Renaming }
+import ./names { Name, Renaming }
 import ./overlaps
-import ./particles { Written }
-import ./sites { Site }
+import ./particles { Written, chars_of }
+import ./punctuation { is_silent, only_marks }
+import ./sites { Brackets, Site }
 
 pub data Edit { span: Span, from: Text, to: Text }
 
@@ -50,6 +51,33 @@ pub fn decide(line: Line, tables: Tables) -> List<Decision> {
     }
   }
 
+  // A particle that's changed takes the table's form for the new name.
+  claim every decision in result {
+    if decision.outcome is :renamed(name, some(change)) {
+      is_correction(line, tables, name.span, change)
+    }
+  }
+
+  // One that follows the name or its closing quotes always ends up in that form.
+  claim every span in found {
+    every start in 0..line.chars.size {
+      if is_due(line, tables, span)
+          and has_particle_at(line, tables, span, start)
+          and not overlaps.is_in_any(found, start) {
+        any decision in result { fits_particle(line, tables, span, start, decision) }
+      }
+    }
+  }
+
+  // A particle after parentheses that suits the unchanged word before them is never changed.
+  claim every pair: Brackets {
+    if pair.head is some(head) and every span in found {
+      not (span.start <= head < span.end and is_due(line, tables, span))
+    } {
+      every decision in result { not takes_from_head(line, tables, pair, decision) }
+    }
+  }
+
   // A name that runs on gets a note wherever it has held back a renaming.
   claim every span in found {
     every longer: Span {
@@ -66,9 +94,48 @@ pub fn decide(line: Line, tables: Tables) -> List<Decision> {
 
   // The positions where no particle can start: in a name, or at another name's particle.
   var taken = positions_in(mentions)
+  prove every span in found {
+    if is_due(line, tables, span) { choice.to_rename.has(span) }
+  }
+
+  prove every at in taken { overlaps.is_in_any(found, at) }
+  prove every pair: Brackets {
+    if pair.head is some(head) and every span in found {
+      not (span.start <= head < span.end and is_due(line, tables, span))
+    } {
+      not sites.is_head_in(choice.to_rename, pair)
+    }
+  }
+
   var decisions = rename_each(line, tables, choice.to_rename, edit taken)
+  spec renamings = decisions
   decisions.append(note_longer_words(line, tables, occurrences, choice.holders, taken))
+  spec unsorted = decisions
   decisions.sort_by(decision => decision.at)
+  prove every decision in renamings { decisions.has(decision) }
+  prove every decision in unsorted { decisions.has(decision) }
+  prove every span in choice.to_rename {
+    every start in 0..line.chars.size {
+      if has_particle_at(line, tables, span, start) and not overlaps.is_in_any(found, start) {
+        any decision in renamings { fits_particle(line, tables, span, start, decision) }
+      }
+    }
+  }
+
+  prove every span in choice.to_rename {
+    every start in 0..line.chars.size {
+      if has_particle_at(line, tables, span, start) and not overlaps.is_in_any(found, start) {
+        any decision in decisions { fits_particle(line, tables, span, start, decision) }
+      }
+    }
+  }
+
+  prove every span in occurrences {
+    if choice.holders.has(span) {
+      any decision in decisions { points_out(line, tables, span, decision) }
+    }
+  }
+
   decisions
 }
 
@@ -115,6 +182,8 @@ fn choose(line: Line, tables: Tables, occurrences: [Span], mentions: [Span]) -> 
 }
 
 fn positions_in(spans: [Span]) -> Set<Int> {
+  claim every at: Int { result.has(at) == overlaps.is_in_any(spans, at) }
+
   var positions = Set<Int>()
   for span in spans {
     for at in span.start..span.end { positions.add(at) }
@@ -135,6 +204,26 @@ fn rename_each(line: Line, tables: Tables, spans: [Span], edit taken: Set<Int>) 
       or any span in spans { settles(line, tables, span, decision) }
   }
 
+  claim every decision in result {
+    if decision.outcome is :renamed(name, some(change)) {
+      is_correction(line, tables, name.span, change)
+    }
+  }
+
+  claim every span in spans {
+    every start in 0..line.chars.size {
+      if has_particle_at(line, tables, span, start) and not (old taken).has(start) {
+        any decision in result { fits_particle(line, tables, span, start, decision) }
+      }
+    }
+  }
+
+  claim every pair: Brackets {
+    if not sites.is_head_in(spans, pair) {
+      every decision in result { not takes_from_head(line, tables, pair, decision) }
+    }
+  }
+
   site_after = sites.of_line(line, tables.particles, spans)
   var decisions = List<Decision>()
   for done, span in spans {
@@ -142,22 +231,115 @@ fn rename_each(line: Line, tables: Tables, spans: [Span], edit taken: Set<Int>) 
       any decision in decisions { settles(line, tables, seen, decision) }
     }
 
-    renaming = tables.renaming_at(line, span)
+    invariant every decision in decisions {
+      decision.outcome is :unlisted_ending(_)
+        or any seen in spans { settles(line, tables, seen, decision) }
+    }
+
+    invariant every decision in decisions {
+      if decision.outcome is :renamed(name, some(change)) {
+        is_correction(line, tables, name.span, change)
+      }
+    }
+
+    invariant every pair: Brackets {
+      if not sites.is_head_in(spans, pair) {
+        every decision in decisions { not takes_from_head(line, tables, pair, decision) }
+      }
+    }
+
+    invariant every at in taken {
+      (old taken).has(at) or any seen in spans[..done] { is_silent(line, seen.end, at) }
+    }
+
+    invariant every seen in spans[..done] {
+      every start in 0..line.chars.size {
+        if has_particle_at(line, tables, seen, start) and not (old taken).has(start) {
+          any decision in decisions { fits_particle(line, tables, seen, start, decision) }
+        }
+      }
+    }
+
     site = sites.of_name(span, site_after)
-    may_change =
-      not taken.has(site.start) and not tables.particles.has_both_forms_at(line, site.start)
-    attached = if may_change { tables.particles.written_at(line, site.start) } else { [] }
-    particle = particle_of(renaming, attached, site)
-    if particle is not none { taken.add(site.start) }
-    own_particle = if site.is_another_words { none } else { particle }
-    outcome = rename(renaming, span, own_particle, site.start)
-    decisions.push(Decision { at: span.start, outcome })
-    if may_change and attached.is_empty() and hangul_word_at(line, site.start) is some(word) {
+    prove is_silent(line, span.end, site.start)
+    prove every start in 0..line.chars.size {
+      if has_particle_at(line, tables, span, start) { site == Site { start } }
+    } by {
+      prove every at in span.start..span.end { site_after[at].start != start } by {
+        punctuation.words_are_heard(line, at, span.end, start)
+      }
+    }
+
+    prove every start in 0..line.chars.size {
+      if has_particle_at(line, tables, span, start)
+          and not (old taken).has(start)
+          and not spans[..done].has(span) {
+        not taken.has(start)
+      }
+    } by {
+      prove every seen in spans[..done] { not is_silent(line, seen.end, start) } by {
+        prove seen.end <= span.start
+        punctuation.words_are_heard(line, seen.end, span.end, start)
+      }
+    }
+
+    prove every pair: Brackets {
+      if not sites.is_head_in(spans, pair)
+          and span.start <= pair.closer
+          and sites.is_heads_particle(line, tables.particles, pair, site.start) {
+        site.is_another_words
+      }
+    } by {
+      prove sites.is_marked(site_after, pair.closer, site.start)
+    }
+
+    (decision, unlisted) = rename_at(line, tables, span, site, edit taken)
+    decisions.push(decision)
+    if unlisted is some(word) {
       decisions.push(Decision { at: site.start, outcome: :unlisted_ending(word) })
     }
   }
 
   decisions
+}
+
+// Also returns any word at the site that the table of particles lacks.
+fn rename_at(
+  line: Line,
+  tables: Tables,
+  span: Span,
+  site: Site,
+  edit taken: Set<Int>,
+) -> (Decision, Text?) {
+  proved require tables.is_listed(line, span) and is_silent(line, span.end, site.start)
+  claim settles(line, tables, span, result.0)
+  claim every at in taken { (old taken).has(at) or at == site.start }
+  claim if result.0.outcome is :renamed(_, some(change)) {
+    change.span.start == site.start
+      and not site.is_another_words
+      and is_correction(line, tables, span, change)
+  }
+
+  claim if has_particle_at(line, tables, span, site.start)
+      and not (site.follows_aside or site.is_another_words or (old taken).has(site.start)) {
+    fits_particle(line, tables, span, site.start, result.0)
+  }
+
+  renaming = tables.renaming_at(line, span)
+  may_change =
+    not taken.has(site.start) and not tables.particles.has_both_forms_at(line, site.start)
+  attached = if may_change { tables.particles.written_at(line, site.start) } else { [] }
+  particle = particle_of(renaming, attached, site)
+  if particle is not none { taken.add(site.start) }
+  own_particle = if site.is_another_words { none } else { particle }
+  outcome = rename(renaming, span, own_particle, site.start)
+  unlisted = if may_change and attached.is_empty() {
+    hangul_word_at(line, site.start)
+  } else {
+    none
+  }
+
+  (Decision { at: span.start, outcome }, unlisted)
 }
 
 // The rest of such a word may be a mistyped particle, or one that the table lacks.
@@ -196,12 +378,26 @@ fn hangul_word_at(line: Line, start: Size) -> Text? {
 // Of the rows that have the written form, chooses the first that explains it after the old name.
 // If none does, the form is a slip to mend, unless it can be another word's particle.
 fn particle_of(renaming: Renaming, attached: [Written], site: Site) -> Written? {
+  claim if attached.first_where(written => renaming.from.may_take(written)) is some(own) {
+    result == own
+  } else if site.follows_aside {
+    result is none
+  } else {
+    result == attached.first()
+  }
+
   ending = renaming.from.ending else return attached.first()
   if attached.first_where(written => written.agrees_with(ending)) is some(own) { return own }
   if site.follows_aside { none } else { attached.first() }
 }
 
 fn rename(renaming: Renaming, span: Span, particle: Written?, particle_start: Size) -> Outcome {
+  claim if particle is some(written) {
+    follows(renaming.to, written, particle_start, result)
+  } else {
+    result is :renamed(_, none)
+  }
+
   name = Edit { span, from: renaming.from.text, to: renaming.to.text }
   written = particle else return :renamed(name, none)
   match correction(renaming, written) {
@@ -258,4 +454,74 @@ spec fn points_out(line: Line, tables: Tables, span: Span, decision: Decision) -
   decision.at == span.start
     and decision.outcome is :inside_word(name, _)
     and name == tables.renaming_at(line, span).from.text
+}
+
+// Whether this edit is to a particle from the table that follows `name`, and gives it the form for
+// the new name.
+spec fn is_correction(line: Line, tables: Tables, name: Span, change: Edit) -> Bool {
+  opaque
+  ending = tables.renaming_at(line, name).to.ending else return false
+  is_silent(line, name.end, change.span.start)
+    and change.span.end <= line.chars.size
+    and line.chars[change.span.start..change.span.end] == chars_of(change.from)
+    and not tables.particles.has_both_forms_at(line, change.span.start)
+    and any written in tables.particles.written_at(line, change.span.start) {
+      change.from == written.form and change.to == written.particle.form_after(ending)
+    }
+}
+
+// Whether a particle at `start` follows a name's last letter, directly or past closing quotes.
+spec fn has_particle_at(line: Line, tables: Tables, name: Span, start: Size) -> Bool {
+  is_part_of_word(line.chars, name.end - 1)
+    and only_marks(line, name.end, start)
+    and is_part_of_word(line.chars, start)
+    and tables.particles.written_at(line, start).size > 0
+    and not tables.particles.has_both_forms_at(line, start)
+}
+
+// Whether the particle at `start` follows the new name, by a row that fitted the old one if any
+// did.
+spec fn fits_particle(
+  line: Line,
+  tables: Tables,
+  name: Span,
+  start: Size,
+  decision: Decision,
+) -> Bool {
+  opaque
+  renaming = tables.renaming_at(line, name)
+  rows = tables.particles.written_at(line, start)
+  settles(line, tables, name, decision) and any written in rows {
+    follows(renaming.to, written, start, decision.outcome)
+      and (renaming.from.may_take(written) or every row in rows { not renaming.from.may_take(row) })
+  }
+}
+
+// Whether `written` is left in the form for this name, or else the name's reading is reported as
+// unknown.
+spec fn follows(name: Name, written: Written, start: Size, outcome: Outcome) -> Bool {
+  ending = name.ending else {
+    has_one_form = written.particle.after_consonant == written.particle.after_vowel
+    return if has_one_form {
+      outcome is :renamed(_, none)
+    } else {
+      outcome is :unknown_reading(_, _)
+    }
+  }
+
+  match outcome {
+    :renamed(_, none) => written.form == written.particle.form_after(ending)
+    :renamed(_, some(change)) => change.span.start == start
+      and change.span.end == start + chars_of(written.form).size
+      and change.from == written.form
+      and change.to == written.particle.form_after(ending)
+    else => false
+  }
+}
+
+// Whether a name in or before these parentheses changes a particle that suits the word before them.
+spec fn takes_from_head(line: Line, tables: Tables, pair: Brackets, decision: Decision) -> Bool {
+  decision.outcome is :renamed(name, some(change))
+    and name.span.start <= pair.closer
+    and sites.is_heads_particle(line, tables.particles, pair, change.span.start)
 }

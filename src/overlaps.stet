@@ -95,6 +95,10 @@ pub spec fn lies_within(inner: Span, outer: Span) -> Bool {
   outer.start <= inner.start < outer.end and inner.end <= outer.end
 }
 
+pub spec fn is_in_any(spans: [Span], at: Int) -> Bool {
+  any span in spans { span.start <= at < span.end }
+}
+
 pub spec fn overlap(a: Span, b: Span) -> Bool { max(a.start, b.start) < min(a.end, b.end) }
 
 pub spec fn are_apart(spans: [Span]) -> Bool {

@@ -70,3 +70,11 @@ proof fn brackets_are_apart(chars: [Char], at: Int) {
     not is_part_of_word(chars, at) and is_mark(chars, at) == closes(char)
   }
 }
+
+// Where only marks follow a word, nothing earlier is a silent stretch away from what's past them.
+pub proof fn words_are_heard(line: Line, earlier: Int, word_end: Int, start: Int) {
+  require earlier < word_end, is_word_before(line, word_end - 1, start)
+  claim not is_silent(line, earlier, start)
+
+  prove not is_mark(line.chars, word_end - 1)
+}

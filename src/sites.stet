@@ -131,7 +131,7 @@ pub fn of_name(name: Span, sites: [Site]) -> Site {
 fn covers(sorted_spans: [Span], at: Size) -> Bool {
   proved require overlaps.are_in_order(sorted_spans) and overlaps.are_apart(sorted_spans)
   proved require every span in sorted_spans { span.start < span.end }
-  claim result == any span in sorted_spans { span.start <= at < span.end }
+  claim result == overlaps.is_in_any(sorted_spans, at)
 
   span = sorted_spans.get(sorted_spans.partition_point(each_span => each_span.end <= at))
     else return false
@@ -264,7 +264,7 @@ spec fn could_take(last: Char, attached: [Written]) -> Bool {
 }
 
 pub spec fn is_head_in(spans: [Span], pair: Brackets) -> Bool {
-  pair.head is some(head) and any span in spans { span.start <= head < span.end }
+  pair.head is some(head) and overlaps.is_in_any(spans, head)
 }
 
 // Whether `closer` leads to `start`, and all that lead there through it are marked as another's.
