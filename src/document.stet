@@ -1,5 +1,5 @@
 // Rewrites a whole document, a line at a time.
-import ./changes { Edit, Outcome }
+import ./changes { Decision, Edit, Outcome }
 import ./line { Line }
 import ./mentions { Tables }
 
@@ -9,39 +9,185 @@ pub data Finding { line: Int, column: Int, outcome: Outcome }
 // `text` is none if a reading that the document needs is unknown.
 pub data Revision { text: Text?, findings: List<Finding> }
 
+data RevisedLine { text: Text, decisions: List<Decision> }
+
 pub fn revise(original: Str, tables: Tables) -> Revision {
   claim (result.text is none)
     == any finding in result.findings { finding.outcome is :unknown_reading(_, _) }
 
-  var text = "", findings = List<Finding>()
-  for index, source in original.split_inclusive('\n') {
-    line = Line(source)
-    var edits = List<Edit>()
-    for decision in changes.decide(line, tables) {
-      if decision.outcome is :renamed(name, particle) {
-        edits.push(name)
-        if particle is some(correction) { edits.push(correction) }
-      }
+  // The text is each line's revision, in order.
+  claim if result.text is some(whole) {
+    whole
+      == original.split_inclusive('\n').flat_map(source => revise_line(source, tables).text.bytes)
+  }
 
+  // Every decision is reported, with its line and column, and nothing else is.
+  claim every index, source in original.split_inclusive('\n') {
+    every decision in revise_line(source, tables).decisions {
+      any finding in result.findings { reports(finding, index, decision) }
+    }
+  }
+
+  claim every finding in result.findings {
+    any index, source in original.split_inclusive('\n') {
+      any decision in revise_line(source, tables).decisions { reports(finding, index, decision) }
+    }
+  }
+
+  var text = "", findings = List<Finding>()
+  sources = original.split_inclusive('\n')
+  for index, source in sources {
+    invariant text == sources[..index].flat_map(done => revise_line(done, tables).text.bytes)
+
+    revised = revise_line(source, tables)
+    text.add(revised.text)
+    for decision in revised.decisions {
       findings.push(Finding { line: index + 1, column: decision.at + 1, outcome: decision.outcome })
     }
-
-    text.add(edited(source, line, edits))
   }
 
   is_held_up = findings.any(finding => finding.outcome is :unknown_reading(_, _))
   Revision { text: if is_held_up { none } else { text }, findings }
 }
 
+fn revise_line(source: Str, tables: Tables) -> RevisedLine {
+  claim result.decisions == changes.decide(Line(source), tables)
+
+  // The edits that were decided are made, and every other byte is kept in its order.
+  claim result.text == spliced(source, Line(source), edits_in(result.decisions), source.size)
+  claim are_apart(Line(source), edits_in(result.decisions))
+
+  line = Line(source)
+  decisions = changes.decide(line, tables)
+  var edits = List<Edit>()
+  for done, decision in decisions {
+    invariant edits == edits_in(decisions[..done])
+
+    if decision.outcome is :renamed(name, particle) {
+      edits.push(name)
+      if particle is some(correction) { edits.push(correction) }
+    }
+  }
+
+  RevisedLine { text: edited(source, line, edits), decisions }
+}
+
 // What lies between the edits is copied from `source`, byte for byte.
 fn edited(source: Str, line: Line, edits: [Edit]) -> Text {
+  claim result == spliced(source, line, edits, source.size)
+
+  // If two edits shared a byte, this would panic, so none is lost to another.
+  claim are_apart(line, edits)
+
   var text = "", copied = 0
-  for change in edits.sorted_by(each_edit => each_edit.span.start) {
+  in_order = edits.sorted_by(each_edit => each_edit.span.start)
+  for done, change in in_order {
+    invariant 0 <= copied <= source.size or done > 0
+    invariant copied == if done == 0 { 0 } else { line.end_byte(in_order[done - 1].span) }
+    invariant every seen in in_order[..done] {
+      line.first_byte(seen.span) < line.end_byte(seen.span) <= copied
+    }
+
+    invariant follow_each_other(line, in_order[..done])
+    invariant if follow_each_other(line, in_order) and copied <= source.size {
+      text == spliced(source, line, edits, copied)
+    }
+
     bytes = line.source_of(change.span)
     text.add(source[copied..bytes.start])
     text.add(change.to)
+    proof if follow_each_other(line, in_order) and bytes.end <= source.size {
+      prove every other in in_order {
+        other == change
+          or line.end_byte(other.span) <= copied
+          or line.first_byte(other.span) >= bytes.end
+      }
+
+      gap_is_kept(source, line, edits, copied, bytes.start)
+      edit_is_made(source, line, edits, change, bytes.end)
+    }
+
     copied = bytes.end
   }
 
-  text + source[copied..]
+  rest = source[copied..]
+  proof gap_is_kept(source, line, edits, copied, source.size)
+  text + rest
+}
+
+spec fn reports(finding: Finding, index: Int, decision: Decision) -> Bool {
+  finding.line == index + 1
+    and finding.column == decision.at + 1
+    and finding.outcome == decision.outcome
+}
+
+spec fn edits_in(decisions: [Decision]) -> [Edit] {
+  decisions.flat_map(decision => match decision.outcome {
+    :renamed(name, some(particle)) => [name, particle]
+    :renamed(name, none) => [name]
+    else => []
+  })
+}
+
+// What the bytes before `end` become. Each is kept unless it's in an edit, whose new text stands
+// where its first byte did.
+spec fn spliced(source: [u8], line: Line, edits: [Edit], end: Int) -> [u8] {
+  decreases end
+
+  last = source.get(end - 1) else return []
+  before = spliced(source, line, edits, end - 1)
+  change =
+    edits.first_where(each_edit => has_byte(line, each_edit, end - 1)) else return before + [last]
+  if line.first_byte(change.span) == end - 1 { before + change.to.bytes } else { before }
+}
+
+spec fn has_byte(line: Line, change: Edit, at: Int) -> Bool {
+  line.first_byte(change.span) <= at < line.end_byte(change.span)
+}
+
+spec fn are_apart(line: Line, edits: [Edit]) -> Bool {
+  every a in edits {
+    every b in edits {
+      a == b
+        or line.end_byte(a.span) <= line.first_byte(b.span)
+        or line.end_byte(b.span) <= line.first_byte(a.span)
+    }
+  }
+}
+
+spec fn follow_each_other(line: Line, edits: [Edit]) -> Bool {
+  every later in 0..edits.size {
+    every earlier in 0..later {
+      line.end_byte(edits[earlier].span) <= line.first_byte(edits[later].span)
+    }
+  }
+}
+
+proof fn gap_is_kept(source: [u8], line: Line, edits: [Edit], start: Int, end: Int) {
+  require 0 <= start <= end <= source.size
+  require every change in edits {
+    line.end_byte(change.span) <= start or line.first_byte(change.span) >= end
+  }
+
+  decreases end - start
+  claim spliced(source, line, edits, end)
+    == spliced(source, line, edits, start) + source[start..end]
+
+  if start < end { gap_is_kept(source, line, edits, start, end - 1) }
+}
+
+proof fn edit_is_made(source: [u8], line: Line, edits: [Edit], change: Edit, end: Int) {
+  require edits.has(change),
+    0 <= line.first_byte(change.span) < end <= min(line.end_byte(change.span), source.size)
+  require every other in edits {
+    other == change
+      or line.end_byte(other.span) <= line.first_byte(change.span)
+      or line.first_byte(other.span) >= end
+  }
+
+  decreases end
+  claim spliced(source, line, edits, end)
+    == spliced(source, line, edits, line.first_byte(change.span)) + change.to.bytes
+
+  if line.first_byte(change.span) < end - 1 { edit_is_made(source, line, edits, change, end - 1) }
 }

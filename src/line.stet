@@ -133,9 +133,13 @@ pub fn Line.excerpt(self, span: Span) -> Text {
 pub fn Line.source_of(self, span: Span) -> Span {
   require span.start < span.end
   claim result.start < result.end
+  claim result.start == @first_byte(span) and result.end == @end_byte(span)
 
   Span { start: @sources[span.start].start, end: @sources[span.end - 1].end }
 }
+
+pub spec fn Line.first_byte(self, span: Span) -> Int { @sources.get(span.start)?.start else 0 }
+pub spec fn Line.end_byte(self, span: Span) -> Int { @sources.get(span.end - 1)?.end else 0 }
 
 // A closing quote, bracket or mark of emphasis. These aren't spoken, so a particle looks past them.
 pub fn is_closer(char: Char) -> Bool {
