@@ -32,6 +32,22 @@ const reading_unknown: u8 = 1
 const bad_input: u8 = 2
 const write_failed: u8 = 3
 
+// A file is only ever written by replacing it whole.
+claim never uses files except [files.read, io.sync_parent, Snapshot.replace_if_unchanged]
+
+// What's saved is the revision of that file's own text, and only if the file still has that text.
+claim before Snapshot.replace_if_unchanged(seen, path, bytes, _) {
+  any read_draft(_, _) returned draft {
+    path == draft.file.path()
+      and seen.bytes is some(expected)
+      and expected == draft.original.bytes
+      and draft.revision.text is some(revised)
+      and revised.bytes == bytes
+  }
+}
+
+claim before Snapshot.replace_if_unchanged(_, _, _, _) { refuse_repeated_files returned _ }
+
 fn main() -> u8 {
   options = cli.read<Options>("josa", reject_repeats: true) catch e { return cli.report(e) }
   run(options) catch stop {
@@ -42,7 +58,6 @@ fn main() -> u8 {
 }
 
 fn run(options: Options) {
-  claim never uses files except [files.read, io.sync_parent, Snapshot.replace_if_unchanged]
   claim if options.dry_run { Snapshot.replace_if_unchanged never called }
 
   tables = read_tables(options)
@@ -76,6 +91,14 @@ fn read_table<T: Owned>(file: cli.File, parse: fn(Str) -> T fails Mistake) -> T 
 
 // Rewrites standard input to standard output.
 fn filter(tables: Tables, dry_run: Bool) {
+  claim if succeeds and not dry_run {
+    any io.read_stdin(_) returned input {
+      input.utf8() is some(given)
+        and document.revise(given, tables).text is some(revised)
+        and io.printed() == revised.bytes
+    }
+  }
+
   bytes = io.read_stdin() catch e { fail unreadable(e) }
   original = bytes.utf8()
     else fail Stop { exit_code: bad_input, message: "standard input isn't UTF-8" }
@@ -107,6 +130,14 @@ fn identity(file: cli.File) -> (Int, Int) {
 }
 
 fn read_draft(file: cli.File, tables: Tables) -> Draft {
+  claim if succeeds {
+    result.file.path() == file.path()
+      and any io.read_text(path, _) returned text {
+        path == file.path() and text == result.original
+      }
+      and result.revision == document.revise(result.original, tables)
+  }
+
   original = io.read_text(file.path()) catch e { fail unreadable(e) }
   revision = document.revise(original, tables)
   Draft { file, original, revision }
