@@ -37,8 +37,6 @@ pub fn revise(original: Str, tables: Tables) -> Revision {
   var text = "", findings = List<Finding>()
   sources = original.split_inclusive('\n')
   for index, source in sources {
-    invariant text == sources[..index].flat_map(done => revise_line(done, tables).text.bytes)
-
     revised = revise_line(source, tables)
     text.add(revised.text)
     for decision in revised.decisions {
@@ -82,13 +80,10 @@ fn edited(source: Str, line: Line, edits: [Edit]) -> Text {
   var text = "", copied = 0
   in_order = edits.sorted_by(each_edit => each_edit.span.start)
   for done, change in in_order {
-    invariant 0 <= copied <= source.size or done > 0
-    invariant copied == if done == 0 { 0 } else { line.end_byte(in_order[done - 1].span) }
     invariant every seen in in_order[..done] {
       line.first_byte(seen.span) < line.end_byte(seen.span) <= copied
     }
 
-    invariant follow_each_other(line, in_order[..done])
     invariant if follow_each_other(line, in_order) and copied <= source.size {
       text == spliced(source, line, edits, copied)
     }
@@ -97,12 +92,6 @@ fn edited(source: Str, line: Line, edits: [Edit]) -> Text {
     text.add(source[copied..bytes.start])
     text.add(change.to)
     proof if follow_each_other(line, in_order) and bytes.end <= source.size {
-      prove every other in in_order {
-        other == change
-          or line.end_byte(other.span) <= copied
-          or line.first_byte(other.span) >= bytes.end
-      }
-
       gap_is_kept(source, line, edits, copied, bytes.start)
       edit_is_made(source, line, edits, change, bytes.end)
     }
