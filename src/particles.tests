@@ -1,3 +1,4 @@
+import unicode
 import ./helpers { standard_particles }
 import ./sheet { Mistake }
 
@@ -29,6 +30,16 @@ test "the table has to account for the whole word" {
 }
 
 expect forms_after('터', "이다") == ["이다", "다"]
+
+test "a row may have several exceptions, and may be stored decomposed" {
+  row = "{unicode.nfd("으로,로")},{each("ㄹㅇ", "ㄹ ㅇ")},{unicode.nfd("부터")}"
+  expect parse(header + row).written_at(Line("로부터"), 0) == [
+    Written {
+      particle: Particle { after_consonant: "으로", after_vowel: "로", exceptions: [8, 21] },
+      form: "로",
+    },
+  ]
+}
 
 test "mistakes in the table are refused" {
   expect parse("{header}은,,,") fails Mistake {

@@ -67,6 +67,16 @@ fn is_read_apart(name: [Char], start: Size) -> Bool {
   require start < name.size
   claim if start > 0 and name[start - 1] is '0'..='9' | 'A'..='Z' | 'a'..='z' { not result }
 
+  // Nor is the tail of a Hangul word, or of a code such as 2.0, 3-2 or 1,000.
+  claim if start > 0 and name[start - 1] is '가'..='힣' {
+    result == (name[start] is not '가'..='힣')
+  }
+
+  claim if start > 0 and name[start - 1] is '.' | '-' | ',' | '_' { not result }
+
+  // A whole name is, and so is its last word.
+  claim if start == 0 or name[start - 1] == ' ' { result }
+
   if start == 0 { return true }
   before = name[start - 1]
   if hangul.is_syllable(before) { return not hangul.is_syllable(name[start]) }

@@ -1,3 +1,4 @@
+import unicode
 import ./sheet { Mistake }
 
 const supplied = """
@@ -32,6 +33,21 @@ test "a name ends as its last syllable or its reading does" {
 test "a reading isn't guessed from part of a number or a word" {
   name = each("타워10", "타워 2.0", "MP3", "LAB", "hub", "누리+", "누리 7", "」", "")
   expect parse(supplied).ending_of(name) is none
+}
+
+test "nor from part of a Hangul word, or of a code" {
+  readings = parse("written,reading\n관,가\n2,이\n000,영영영")
+  expect readings.ending_of("누리관") == hangul.ending_of('관')
+  expect readings.ending_of(each("구역3-2", "B-2", "1,000", "누리_2", "新2")) is none
+}
+
+test "a reading applies after a closing bracket or quote" {
+  expect parse(supplied).ending_of(each("(주)HUB", "‘누리’HUB")) == hangul.ending_of('브')
+}
+
+test "a reading may be decomposed, or repeated with the same ending" {
+  readings = parse("written,reading\n1,{unicode.nfd("일")}\n1,넘버 일\n")
+  expect readings.ending_of("타워1") == hangul.ending_of('일')
 }
 
 test "mistakes in the table are refused" {
