@@ -190,6 +190,7 @@ test "either form is taken for the particle of an old name that has no reading" 
 
 test "a particle that didn't agree with the old name stays after an aside" {
   expect revised("강당(본부)는 강당[본부]’는") == "누리홀(본부)는 누리홀[본부]’는"
+  expect revised("‘강당’(본부)는 본부[‘강당’]를") == "‘누리홀’(본부)는 본부[‘누리홀’]를"
 }
 
 test "a particle isn't looked for in the next sentence" {
@@ -259,4 +260,38 @@ test "listing the whole phrase settles a name that seems to run on" {
 test "a new name that's already in the text keeps its particle after parentheses" {
   expect revised_by(["조합,조합 사무소", "단지3,청년 HUB"], "조합 사무소(별실(단지3))로")
     == "조합 사무소(별실(청년 HUB))로"
+}
+
+test "brackets are only round parentheses if both of them are" {
+  expect revised("본관(회관]은 본관[회관)은 본관(회관）은")
+    == "본관(센터]는 본관[센터)는 본관(센터）은"
+}
+
+test "a name that runs on gets its note even if part of it is renamed as another name" {
+  renamings = ["한빛 관,새터", "관리소,사무소"]
+  expect revised_by(renamings, "한빛 관리소") == "한빛 사무소"
+  expect noted_by(renamings, "한빛 관리소") == ["한빛 관"]
+}
+
+fn outcomes_of(text: Str) -> List<(Int, Outcome)> {
+  findings = revise(text, tables_of(["회관,센터", "이 대표,박 대표"])).findings
+  findings.map(finding => (finding.column, finding.outcome))
+}
+
+test "notes quote the whole word, and come in the order of the line" {
+  expect outcomes_of("시민회관은 ‘회관’인") is [
+    (3, :inside_word("회관", "시민회관은")),
+    (8, :renamed(_, none)),
+    (11, :unlisted_ending("인")),
+  ]
+}
+
+test "a note quotes only so much of a very long word" {
+  expect outcomes_of("{"가".repeat(21)}회관{"나".repeat(21)}")
+    == [(22, :inside_word("회관", "{"가".repeat(20)}회관{"나".repeat(20)}"))]
+}
+
+test "neither a name nor a particle in both forms is noted as an unlisted ending" {
+  outcomes = outcomes_of(each("‘회관’은(는)", "[회관]이 대표", "‘회관’ 인", "‘회관’B"))
+  expect outcomes.all(((_, outcome)) => outcome is :renamed(_, none))
 }

@@ -45,6 +45,7 @@ test "an unknown reading is reported in place of any output" with scenarios {
 test "bad input is refused" with scenarios {
   with_tool(() => {
     expect run_command("--names names.csv").exit_code == 2
+    expect run_command("{tables} --names names.csv").exit_code == 2
     expect run_command("{tables} --readings x") == refusal("\"x\": no such file or folder")
     expect run_command(tables, input: [0xc8, 0xb8, 0xb0, 0xfc])
       == refusal("standard input isn't UTF-8")
