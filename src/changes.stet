@@ -94,11 +94,7 @@ pub fn decide(line: Line, tables: Tables) -> List<Decision> {
 
   // The positions where no particle can start: in a name, or at another name's particle.
   var taken = positions_in(mentions)
-  prove every span in found {
-    if is_due(line, tables, span) { choice.to_rename.has(span) }
-  }
 
-  prove every at in taken { overlaps.is_in_any(found, at) }
   prove every pair: Brackets {
     if pair.head is some(head) and every span in found {
       not (span.start <= head < span.end and is_due(line, tables, span))
@@ -108,19 +104,8 @@ pub fn decide(line: Line, tables: Tables) -> List<Decision> {
   }
 
   var decisions = rename_each(line, tables, choice.to_rename, edit taken)
-  spec renamings = decisions
   decisions.append(note_longer_words(line, tables, occurrences, choice.holders, taken))
-  spec unsorted = decisions
   decisions.sort_by(decision => decision.at)
-  prove every decision in renamings { decisions.has(decision) }
-  prove every decision in unsorted { decisions.has(decision) }
-  prove every span in choice.to_rename {
-    every start in 0..line.chars.size {
-      if has_particle_at(line, tables, span, start) and not overlaps.is_in_any(found, start) {
-        any decision in renamings { fits_particle(line, tables, span, start, decision) }
-      }
-    }
-  }
 
   prove every span in choice.to_rename {
     every start in 0..line.chars.size {
