@@ -31,6 +31,8 @@
   and earlier asides, within one line. If it isn't renamed, the particle after them is its own, even
   where they're part of a listed name, unless it ends in a Hangul syllable that the particle doesn't
   agree with. A word counts as renamed if its last character is.
+- A name in square brackets that come after the parentheses still has the particle, as in
+  본관(3층)[회관]은, unless a renamed name stands in those parentheses too.
 - Otherwise, after an aside, a particle that didn't agree with the old name is another word's, and
   stays. If it agreed with renamed names both before the aside and in it, it follows the one before.
 - A new name that ends in parentheses, such as 누리(별관), ends in 관 unless it's given a reading.
@@ -40,7 +42,8 @@
 - A name that begins inside a word holds nothing back. One that runs on has no effect on a name that
   only partly overlaps it, so a name that it holds back still wins over shorter ones.
 - A protected name that runs on only gets a note where it has held back a renaming.
-- A new name that contains its own old name is protected, as if it were renamed to itself.
+- A new name that contains its own old name is protected, as if it were renamed to itself, however
+  the table stores the two. A row whose names differ only in how they're stored is a renaming.
 - A word is a run of letters, digits and underscores, with any hyphen or point in a code such as
   3-2구역 or 2.5층.
 - Names match in their exact case and spacing, within one line. Decomposed Hangul matches composed,

@@ -151,6 +151,10 @@ test "nor is it if the table stores the two names differently" {
   expect revised_by(["한빛 관,새 {old_name}"], "새 한빛 관") == "새 한빛 관"
 }
 
+test "a row whose names differ only in how they're stored is a renaming" {
+  expect revised_by(["한빛\u{a0}관,한빛 관"], "한빛\u{3000}관은") == "한빛 관은"
+}
+
 test "a new name isn't protected for sharing a syllable's first letters with the old one" {
   expect revised_by([unicode.nfd("누리,누린 회관"), "회관,센터"], "누린 회관") == "누린 센터"
 }
@@ -294,4 +298,10 @@ test "a note quotes only so much of a very long word" {
 test "neither a name nor a particle in both forms is noted as an unlisted ending" {
   outcomes = outcomes_of(each("‘회관’은(는)", "[회관]이 대표", "‘회관’ 인", "‘회관’B"))
   expect outcomes.all(((_, outcome)) => outcome is :renamed(_, none))
+}
+
+test "the brackets just before a particle settle whether an unchanged word keeps it" {
+  expect revised("본관(3층)[회관]은 본관(회관)[1]은 본관[회관](3층)은")
+    == "본관(3층)[센터]는 본관(센터)[1]은 본관[센터](3층)은"
+  expect revised("본관(강당)[회관]은") == "본관(누리홀)[센터]은"
 }

@@ -72,6 +72,8 @@ pub fn Tables.runs_on(self, line: Line, span: Span) -> Bool {
 }
 
 pub fn Tables.renaming_at(self, line: Line, span: Span) -> read Renaming {
+  claim @names.entries.get(line.chars[span.start..span.end]) == result
+
   @names.entries.get(line.chars[span.start..span.end]) else panic("an occurrence is a listed name")
 }
 
