@@ -71,21 +71,54 @@ in Hangul. A reading covers the name's whole last number or word, in the same ca
 타워3 and 타워 3, but not 타워13 or MP3. A longer one, up to the whole name, wins.
 
 ## What's proved
+The proofs start from the tables as they were read, and from each line as a row of characters. They
+cover every run that doesn't stop with an internal error.
+
+**Names**
+- Every occurrence of a listed name in a line is found. One stands alone just if it starts a word,
+  and either ends it or is followed by an ending from the table that finishes the word and could be
+  the old name's. A word is a run of Unicode's letters and digits, with their marks, underscores
+  and the hyphens and points in codes.
+- Of those that stand alone, the ones taken to be names don't overlap, and one only gives way to a
+  name that's longer, or as long and earlier.
+- Each of those gets its new name or is reported as needing a reading, unless it's protected or lies
+  within a listed name that starts a word and runs on. No other name is renamed.
+- A name that runs on and so holds back a renaming gets a note. The other notes are only tested.
+
+**Particles**
 - A syllable's final consonant is the one that Unicode composed it from.
-- The form that's chosen for a particle is the table's form for the new name's ending, exceptions
-  included. If that ending is unknown and the particle has two forms, none is chosen.
 - A name's ending comes from the longest reading that applies, or else from its last character if
-  that's a Hangul syllable. Otherwise it's unknown. No reading applies to just the tail of a run of
-  ASCII digits and letters.
-- Every occurrence of a listed name in a line is found. Those taken to be names cut no word, except
-  before a particle from the table, and don't overlap. One that stands alone only gives way to one
-  that's at least as long.
-- No name is chosen for renaming within a listed or protected name that starts a word and runs on.
-  That the other names are still chosen is only tested.
+  that's a Hangul syllable. Otherwise it's unknown. A reading applies to a whole name or after a
+  space, and never to just the tail of a Hangul word, or of a run of ASCII digits and letters. Where
+  else it applies, and looking past a name's closing quotes, are only tested.
+- A particle that's changed is one from the table that follows a renamed name, and it takes the
+  table's form for the new name's ending, exceptions included. None is changed for a name whose
+  ending is unknown.
+- A particle that follows a renamed name's last letter or digit, directly or past closing quotes and
+  raised marks, always ends up in that form, unless it's written in both forms or is part of another
+  name. If it has two forms and the ending is unknown, that's reported. Finding a particle past
+  parentheses or square brackets, or after a name that ends in a mark, is only tested. So is
+  choosing between two names that could have it.
+- No name in or before round parentheses changes a particle after them that agrees with the
+  unchanged word before them, however deeply brackets nest inside. Closing quotes and raised marks
+  may stand on either side. Where another aside does, as in 본관(3층)(회관)은, it's only tested.
+
+**Documents**
+- The revised text is the original with just those names and particles replaced, and every other
+  byte kept in its order. That no two replacements overlap is checked on every run, before anything
+  is written. Which bytes each character was read from is only tested.
+- There's no revised text just if a reading is reported as unknown.
+- What's saved to a file is the revision of the text that was read from it, by a call that replaces
+  the file whole if it still has that text. Nothing is written to a file in any other way. With no
+  documents, a real run that succeeds prints just the revision of its input.
 - No document is replaced in a dry run, or once any is found to need an unknown reading.
 
-These are only tested: reading the tables, telling which characters make up a word, recognizing a
-particle and so whether a name stands alone or runs on, telling whose particle it is (after
-parentheses too), telling where a reading applies, putting the chosen names and forms into the text
-with every other byte kept, the notes and other messages, and saving safely through crashes, disk
-faults and simultaneous runs.
+## What's only tested
+Besides what's named above:
+- Reading the options and the tables, and protecting a new name that contains its old one.
+- Every ending in tables/particles.csv, against the grammar in src/grammar.tests. An ending that's
+  added to the table has to be added there too.
+- Matching text that's stored differently, and which characters are quotes and brackets.
+- Refusing a document that's named twice or is one of the tables.
+- Printing the changes, notes and other messages, and the exit codes.
+- That each changed document is saved, safely through crashes, disk faults and simultaneous runs.
