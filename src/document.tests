@@ -73,6 +73,20 @@ test "a particle is found past an aside" {
   expect revised("회관 (3층)은 회관(3층은") == "센터 (3층)은 센터(3층은"
 }
 
+test "so it is where the aside follows a raised mark" {
+  expect revised("회관¹(3층)은 위원회™[1]가") == "센터¹(3층)는 운영단™[1]이"
+  expect revised("공방¹(3층)은") is none
+}
+
+test "brackets after a raised mark are an aside for the name in them too" {
+  expect revised("본부¹[강당]를") == "본부¹[누리홀]를"
+}
+
+test "an aside may follow a name that ends in a sign" {
+  name = each("한빛㈜", "Hanbit Inc.", "C++")
+  expect revised_by(["{name},새빛"], "{name}(이하 ‘회사’)는") == "새빛(이하 ‘회사’)은"
+}
+
 test "a particle after parentheses stays with the unchanged word before them" {
   expect revised("본관(회관)은") == "본관(센터)은"
   expect revised("본부(강당)는") == "본부(누리홀)는"
