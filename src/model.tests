@@ -17,6 +17,8 @@ table Noun  | old_name: Str  | old_sound: Sound | new_name: Str | new_sound: Sou
   block     | "단지3"        | :other_consonant | "청년 HUB"    | :vowel
   office    | "사무국"       | :other_consonant | "사무실"      | :rieul
   union     | "조합"         | :other_consonant | "조합 사무소" | :vowel
+  company   | "대림㈜"       | :vowel           | "새빛"        | :other_consonant
+  festival  | "모이자!"      | :vowel           | "한마당"      | :other_consonant
 }
 
 table Suffix | vowel: Str | rieul: Str | other_consonant: Str {
@@ -112,7 +114,7 @@ table Gap    | between: Str {
 }
 
 type Phrase =
-  | noun(Noun, Wrapping, Suffix)
+  | noun(Noun, Wrapping, Marks, Suffix)
   | decoy(Decoy)
   | run_on(LongName, Tail)
   | glossed(Glossed, Suffix)
@@ -131,10 +133,10 @@ fn phrase_text(phrase: Phrase, is_renamed: Bool) -> Text {
   match phrase {
     :decoy(decoy) => decoy.word
     :run_on(name, tail) => name.words + tail.letters
-    :noun(noun, wrapping, suffix) => {
+    :noun(noun, wrapping, marks, suffix) => {
       name = if is_renamed { noun.new_name } else { noun.old_name }
       sound = if is_renamed { noun.new_sound } else { noun.old_sound }
-      "{wrapping.opening}{name}{wrapping.closing}{suffix.after(sound)}"
+      "{wrapping.opening}{name}{wrapping.closing}{marks_text(marks)}{suffix.after(sound)}"
     }
     :glossed(Glossed { head, before, parentheses, noun, after }, suffix) => {
       name = if is_renamed { noun.new_name } else { noun.old_name }
@@ -148,17 +150,36 @@ fn notice(phrases: [(Phrase, Gap)], is_renamed: Bool) -> Text {
   phrases.map(((phrase, gap)) => phrase_text(phrase, is_renamed) + gap.between).join("")
 }
 
-fn revise(text: Str) -> document.Revision {
+fn notice_tables() -> Tables {
   rows = Noun.all.map(noun => "{noun.old_name},{noun.new_name}").join("\n")
   protections = protected_names.map(name => "{name},{name}").join("\n")
-  document.revise(text, tables_of([rows, protections]))
+  tables_of([rows, protections])
 }
+
+fn revise(text: Str) -> document.Revision { document.revise(text, notice_tables()) }
 
 test "a revised notice is the one that the new names would give" (phrases: List<(Phrase, Gap)>) {
   original = notice(phrases, is_renamed: false)
   expected = notice(phrases, is_renamed: true)
   expect revise(original).text == expected
   expect revise(unicode.nfd(original)).text.map(text => unicode.nfc(text)) == expected
+}
+
+fn expect_revised(phrase: Phrase, tables: Tables) {
+  original = phrase_text(phrase, is_renamed: false)
+  expect document.revise(original, tables).text == phrase_text(phrase, is_renamed: true)
+}
+
+test "every name's particle is found past any two marks" {
+  tables = notice_tables()
+  noun = each(Noun.all)
+  for first in Mark.all {
+    for second in Mark.all {
+      for suffix in Suffix.all {
+        expect_revised(:noun(noun, :plain, [first, second], suffix), tables)
+      }
+    }
+  }
 }
 
 test "every long name that runs on gets a note" (phrases: List<(Phrase, Gap)>) {
