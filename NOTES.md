@@ -4,8 +4,6 @@
 - Should a name that loses to a longer, overlapping one hold back the names within it, as one that
   runs on does? It doesn't: in 서울 한빛 주민 회관, where 한빛 주민 회관 wins over 서울 한빛, a listed
   서울 is still renamed.
-- Should a renamed name's particle be found past a raised mark and then an aside, as in
-  회관¹(3층)은? It isn't, so it stays as it is, with no note.
 
 ## Rules that must always hold
 1. Every particle that's changed agrees with the new name's spoken ending, including the table's

@@ -85,6 +85,7 @@ test "brackets after a raised mark are an aside for the name in them too" {
 test "an aside may follow a name that ends in a sign" {
   name = each("한빛㈜", "Hanbit Inc.", "C++")
   expect revised_by(["{name},새빛"], "{name}(이하 ‘회사’)는") == "새빛(이하 ‘회사’)은"
+  expect revised_by(["{name},새빛"], "{name}[1](2층)는") == "새빛[1](2층)은"
 }
 
 test "a particle after parentheses stays with the unchanged word before them" {

@@ -23,8 +23,7 @@ pub data Brackets { opener: Size, closer: Size, head: Size? }
 // Returns the site for a word that ends at each position, up to and including the line's end.
 // Working backward keeps this linear, however deeply brackets nest.
 pub fn of_line(line: Line, particles: Particles, renamed: [Span]) -> List<Site> {
-  proved require overlaps.are_in_order(renamed) and overlaps.are_apart(renamed)
-  proved require every span in renamed { span.start < span.end }
+  proved require are_sorted_names(renamed)
   claim result.size == line.chars.size + 1
 
   // A site is never past a word or a space, unless there are brackets on both sides of it.
@@ -51,7 +50,7 @@ pub fn of_line(line: Line, particles: Particles, renamed: [Span]) -> List<Site> 
 
   var asides = Map<Int, Int>()            // each aside's closer, by its opener
   var unchanged_heads = Map<Int, Char>()  // by the closer of the parentheses that follow them
-  pairs = pair_brackets(line)
+  pairs = pair_brackets(line, renamed)
   for done, pair in pairs {
     invariant every opener, closer in asides { could_pair(line.chars, opener, closer) }
     invariant every closer, _ in unchanged_heads {
@@ -64,7 +63,7 @@ pub fn of_line(line: Line, particles: Particles, renamed: [Span]) -> List<Site> 
       }
     }
 
-    if is_attached(line, pair.opener) { asides[pair.opener] = pair.closer }
+    if is_attached(line, renamed, pair.opener) { asides[pair.opener] = pair.closer }
     if pair.are_round(line) and pair.head is some(head) and not covers(renamed, head) {
       unchanged_heads[pair.closer] = line.chars[head]
     }
@@ -129,8 +128,7 @@ pub fn of_name(name: Span, sites: [Site]) -> Site {
 }
 
 fn covers(sorted_spans: [Span], at: Size) -> Bool {
-  proved require overlaps.are_in_order(sorted_spans) and overlaps.are_apart(sorted_spans)
-  proved require every span in sorted_spans { span.start < span.end }
+  proved require are_sorted_names(sorted_spans)
   claim result == overlaps.is_in_any(sorted_spans, at)
 
   span = sorted_spans.get(sorted_spans.partition_point(each_span => each_span.end <= at))
@@ -158,7 +156,8 @@ fn ends_quotation(line: Line, at: Int) -> Bool {
   line.chars[at] is '.' | '!' | '?' | '…' and is_closer(next)
 }
 
-fn pair_brackets(line: Line) -> List<Brackets> {
+fn pair_brackets(line: Line, renamed: [Span]) -> List<Brackets> {
+  proved require are_sorted_names(renamed)
   claim every pair in result {
     could_pair(line.chars, pair.opener, pair.closer) and (pair.head else 0) <= pair.opener
   }
@@ -215,7 +214,7 @@ fn pair_brackets(line: Line) -> List<Brackets> {
       pairs.push(Brackets { opener, closer: at, head })
       word = head else word  // Brackets that follow no word only quote the one in them.
     } else if not is_unspoken(line, at) {
-      word = none
+      word = if covers(renamed, at) { at } else { none }  // A name may end in any sign.
     }
   }
 
@@ -226,8 +225,17 @@ fn Brackets.are_round(self, line: Line) -> Bool {
   line.chars[@opener] is '(' | '（' and line.chars[@closer] is ')' | '）'
 }
 
-fn is_attached(line: Line, at: Int) -> Bool {
-  at > 0 and (line.in_word[at - 1] or is_closer(line.chars[at - 1]))
+// Whether this follows a word, a mark that a particle looks past, or a renamed name.
+fn is_attached(line: Line, renamed: [Span], at: Size) -> Bool {
+  proved require are_sorted_names(renamed)
+
+  at > 0 and (line.in_word[at - 1] or is_unspoken(line, at - 1) or covers(renamed, at - 1))
+}
+
+spec fn are_sorted_names(spans: [Span]) -> Bool {
+  overlaps.are_in_order(spans)
+    and overlaps.are_apart(spans)
+    and every span in spans { span.start < span.end }
 }
 
 // Whether these brackets match, and follow the word that ends at their head.
