@@ -125,6 +125,17 @@ test "a word that doesn't end in Hangul keeps its particle, whatever its reading
   expect revised("타워2(회관)은") == "타워2(센터)은"
 }
 
+test "so does a word that ends in a unit or a company's sign" {
+  expect revised("30%(위원회)를 85㎡(위원회)가 대림㈜(위원회)는")
+    == "30%(운영단)를 85㎡(운영단)가 대림㈜(운영단)는"
+  expect revised("85㎡(공방)를 30%[강당]를") == "85㎡(LAB)를 30%[누리홀]를"
+}
+
+test "a bullet or a sign between two words isn't the word before parentheses" {
+  sign = each("※①㈎○▶→:·/+&".char_list())
+  expect revised("본관{sign}(회관)은") == "본관{sign}(센터)는"
+}
+
 test "in nested parentheses, the outermost word that agrees has the particle" {
   expect revised("회관(본관(강당))은") == "센터(본관(누리홀))는"
   expect revised("위원회(본관(회관))은") == "운영단(본관(센터))은"
