@@ -81,6 +81,10 @@ table Head  | word: Str     | sound: Sound {
   run_on    | "회관 별채동" | :other_consonant
   code      | "B7"          | :rieul
   hanja     | "本部"        | :vowel
+  share     | "30%"         | :vowel
+  area      | "85 ㎡"       | :vowel
+  weight    | "3㎏"         | :other_consonant
+  company   | "동아㈜"      | :vowel
 }
 
 // What may stand between a word and its particle, on either side of parentheses.
@@ -177,6 +181,19 @@ test "every name's particle is found past any two marks" {
     for second in Mark.all {
       for suffix in Suffix.all {
         expect_revised(:noun(noun, :plain, [first, second], suffix), tables)
+      }
+    }
+  }
+}
+
+test "every unchanged word keeps its particle, with any mark on either side of the parentheses" {
+  tables = notice_tables()
+  head = each(Head.all)
+  for first in Mark.all {
+    for second in Mark.all {
+      for noun in [Noun.hall, Noun.center] {
+        glossed = Glossed { head, before: [first], parentheses: :narrow, noun, after: [second] }
+        expect_revised(:glossed(glossed, :topic), tables)
       }
     }
   }

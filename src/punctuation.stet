@@ -55,8 +55,14 @@ pub spec fn open_count(chars: [Char], opener: Int, end: Int) -> Int {
   }
 }
 
+// Part of a word, or a sign that's read as one: a unit or a company's.
+spec fn is_heard(chars: [Char], at: Int) -> Bool {
+  char = chars.get(at) else return false
+  is_part_of_word(chars, at) or char is '%' | '％' | '‰' | '°' | '℃' | '℉' | '㎀'..='㏟' | '㈜'
+}
+
 pub spec fn is_word_before(line: Line, head: Int, at: Int) -> Bool {
-  is_part_of_word(line.chars, head) and only_marks(line, head + 1, at)
+  is_heard(line.chars, head) and only_marks(line, head + 1, at)
 }
 
 proof fn marks_are_apart(chars: [Char], at: Int) {
