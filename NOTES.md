@@ -29,6 +29,7 @@
   and earlier asides, within one line. If it isn't renamed, the particle after them is its own, even
   where they're part of a listed name, unless it ends in a Hangul syllable that the particle doesn't
   agree with. A word counts as renamed if its last character is.
+- That word may end in a unit or a company's sign, as 30%, 85㎡ and 대림㈜ do.
 - A name in square brackets that come after the parentheses still has the particle, as in
   본관(3층)[회관]은, unless a renamed name stands in those parentheses too.
 - Otherwise, after an aside, a particle that didn't agree with the old name is another word's, and

@@ -142,6 +142,11 @@ fn may_follow(last: Char, attached: [Written]) -> Bool {
   attached.any(written => written.agrees_with(ending))
 }
 
+// A word may end in a sign that's read aloud, as 30%, 85㎡ and 대림㈜ do.
+fn is_spoken(line: Line, at: Int) -> Bool {
+  line.in_word[at] or line.chars[at] is '%' | '％' | '‰' | '°' | '℃' | '℉' | '㎀'..='㏟' | '㈜'
+}
+
 fn is_unspoken(line: Line, at: Int) -> Bool {
   claim result == is_mark(line.chars, at)
 
@@ -205,7 +210,7 @@ fn pair_brackets(line: Line, renamed: [Span]) -> List<Brackets> {
       if pair.closer < at and follows_head(line, pair) { pairs.has(pair) }
     }
 
-    if line.in_word[at] {
+    if is_spoken(line, at) {
       word = at
     } else if char is '(' | '（' | '[' {
       unclosed.push((at, word))
@@ -229,7 +234,7 @@ fn Brackets.are_round(self, line: Line) -> Bool {
 fn is_attached(line: Line, renamed: [Span], at: Size) -> Bool {
   proved require are_sorted_names(renamed)
 
-  at > 0 and (line.in_word[at - 1] or is_unspoken(line, at - 1) or covers(renamed, at - 1))
+  at > 0 and (is_spoken(line, at - 1) or is_unspoken(line, at - 1) or covers(renamed, at - 1))
 }
 
 spec fn are_sorted_names(spans: [Span]) -> Bool {
