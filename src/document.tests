@@ -202,6 +202,11 @@ test "and past every mark that ends a quotation, but only inside its closing quo
   expect revised("회관{mark}은 회관{mark}") == "센터{mark}은 센터{mark}"
 }
 
+test "a quotation may end in several marks, of either width" {
+  expect revised("‘회관……’은 ‘회관?!’이라는 ‘회관！’을") == "‘센터……’는 ‘센터?!’라는 ‘센터！’를"
+  expect revised("‘본관...’(회관)은") == "‘본관...’(센터)은"
+}
+
 test "a particle isn't looked for past any other mark" {
   gap = each(",", ",’", "·", "/", "~", "-", ":", "₁", "①", "‘", "\t", "\r\n", "</b>", "<br>")
   expect revised("회관{gap}이 층") == "센터{gap}이 층"
