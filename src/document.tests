@@ -197,7 +197,8 @@ test "so it is past every raised digit and trademark sign" {
 }
 
 test "and past every mark that ends a quotation, but only inside its closing quote" {
-  mark = each(".!?…".char_list())
+  stops = ".!?…．。！？".char_list()
+  mark = "{each(stops)}" + "{each(stops)}".repeat(each(0, 1, 5))
   expect revised("‘회관{mark}’은 ‘본관{mark}’(회관)은") == "‘센터{mark}’는 ‘본관{mark}’(센터)은"
   expect revised("회관{mark}은 회관{mark}") == "센터{mark}은 센터{mark}"
 }

@@ -92,6 +92,7 @@ table Mark   | written: Str {
   quote      | "’"
   emphasis   | "**"
   exclaimed  | "!”"
+  trailing   | "……’"
   footnote   | "[1]"
   raised     | "¹"
   aside      | "(2층)"

@@ -5,12 +5,21 @@ import ./line { Line, is_closer, is_part_of_word }
 pub spec fn opens(char: Char) -> Bool { char is '(' | '（' | '[' }
 pub spec fn closes(char: Char) -> Bool { char is ')' | '）' | ']' }
 
-// A closing quote or bracket, a raised mark, or the mark that ends a quotation.
+// A closing quote or bracket, a raised mark, or one of the marks that end a quotation.
 pub spec fn is_mark(chars: [Char], at: Int) -> Bool {
   char = chars.get(at) else return false
   is_closer(char)
     or char is '⁰' | '¹' | '²' | '³' | '⁴' | '⁵' | '⁶' | '⁷' | '⁸' | '⁹' | '™' | '®'
-    or (char is '.' | '!' | '?' | '…' and chars.get(at + 1) is some(next) and is_closer(next))
+    or stops_before_closer(chars, at)
+}
+
+spec fn stops_before_closer(chars: [Char], at: Int) -> Bool {
+  decreases chars.size - at
+
+  char = chars.get(at) else return false
+  next = chars.get(at + 1) else return false
+  char is '.' | '!' | '?' | '…' | '．' | '。' | '！' | '？'
+    and (is_closer(next) or stops_before_closer(chars, at + 1))
 }
 
 // Whether this stretch has nothing but marks, none of which could close an aside.
