@@ -23,7 +23,7 @@
 - After a closing quote or bracket the name is always replaced. A particle there is corrected even
   if it was wrong before, and an ending that the table lacks is left, with a note.
 - A particle is also found past an attached aside, a footnote mark, Markdown's `*` and backtick, and
-  the mark that ends a quotation: 회관(3층)은, 회관[1]은, ‘가자, 회관!’은. It isn't found past a
+  the marks that end a quotation: 회관(3층)은, 회관[1]은, ‘가자, 회관!’은. It isn't found past a
   space, a line break or an HTML tag.
 - The word before round parentheses, of either width, is found past closing quotes, footnote marks
   and earlier asides, within one line. If it isn't renamed, the particle after them is its own, even

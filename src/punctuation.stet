@@ -13,7 +13,7 @@ pub spec fn is_mark(chars: [Char], at: Int) -> Bool {
     or stops_before_closer(chars, at)
 }
 
-spec fn stops_before_closer(chars: [Char], at: Int) -> Bool {
+pub spec fn stops_before_closer(chars: [Char], at: Int) -> Bool {
   decreases chars.size - at
 
   char = chars.get(at) else return false

@@ -6,6 +6,7 @@ import ./overlaps
 import ./particles { Particles, Written }
 import ./punctuation {
   closes, could_pair, is_mark, is_silent, is_word_before, only_marks, open_count, opens,
+  stops_before_closer,
 }
 
 pub data Site {
@@ -50,7 +51,8 @@ pub fn of_line(line: Line, particles: Particles, renamed: [Span]) -> List<Site> 
 
   var asides = Map<Int, Int>()            // each aside's closer, by its opener
   var unchanged_heads = Map<Int, Char>()  // by the closer of the parentheses that follow them
-  pairs = pair_brackets(line, renamed)
+  unspoken = unspoken_marks(line.chars)
+  pairs = pair_brackets(line, unspoken, renamed)
   for done, pair in pairs {
     invariant every opener, closer in asides { could_pair(line.chars, opener, closer) }
     invariant every closer, _ in unchanged_heads {
@@ -63,7 +65,7 @@ pub fn of_line(line: Line, particles: Particles, renamed: [Span]) -> List<Site> 
       }
     }
 
-    if is_attached(line, renamed, pair.opener) { asides[pair.opener] = pair.closer }
+    if is_attached(line, unspoken, renamed, pair.opener) { asides[pair.opener] = pair.closer }
     if pair.are_round(line) and pair.head is some(head) and not covers(renamed, head) {
       unchanged_heads[pair.closer] = line.chars[head]
     }
@@ -101,7 +103,7 @@ pub fn of_line(line: Line, particles: Particles, renamed: [Span]) -> List<Site> 
 
     if asides.get(at) is some(closer) and not particles.has_both_forms_at(line, at) {
       sites[at] = sites[closer]
-    } else if is_unspoken(line, at) {
+    } else if unspoken[at] {
       next = sites[at + 1]
       suits_head = unchanged_heads.get(at) is some(last)
         and may_follow(last, particles.written_at(line, next.start))
@@ -147,22 +149,31 @@ fn is_spoken(line: Line, at: Int) -> Bool {
   line.in_word[at] or line.chars[at] is '%' | '％' | '‰' | '°' | '℃' | '℉' | '㎀'..='㏟' | '㈜'
 }
 
-fn is_unspoken(line: Line, at: Int) -> Bool {
-  claim result == is_mark(line.chars, at)
+// Whether each character is one that a particle looks past.
+fn unspoken_marks(chars: [Char]) -> List<Bool> {
+  claim are_marks_of(chars, result)
 
-  is_closer(line.chars[at]) or is_raised_mark(line.chars[at]) or ends_quotation(line, at)
+  var unspoken = List.filled(chars.size, false)
+  var closes_quotation = false  // at a closing quote, or the stops just inside it: ‘가자, 회관!’은
+  for at in reverse 0..chars.size {
+    invariant unspoken.size == chars.size
+    invariant every done in at..chars.size { unspoken[done] == is_mark(chars, done) }
+    invariant closes_quotation
+      == (at < chars.size and (is_closer(chars[at]) or stops_before_closer(chars, at)))
+
+    closes_quotation = is_closer(chars[at]) or (closes_quotation and is_stop(chars[at]))
+    unspoken[at] = closes_quotation or is_raised_mark(chars[at])
+  }
+
+  unspoken
 }
 
 fn is_raised_mark(char: Char) -> Bool { char is '⁰' | '¹' | '²' | '³' | '⁴'..='⁹' | '™' | '®' }
 
-// Whether this is a sentence's last mark, inside its closing quote, as in ‘가자, 회관!’은.
-fn ends_quotation(line: Line, at: Int) -> Bool {
-  next = line.chars.get(at + 1) else return false
-  line.chars[at] is '.' | '!' | '?' | '…' and is_closer(next)
-}
+fn is_stop(char: Char) -> Bool { char is '.' | '!' | '?' | '…' | '．' | '。' | '！' | '？' }
 
-fn pair_brackets(line: Line, renamed: [Span]) -> List<Brackets> {
-  proved require are_sorted_names(renamed)
+fn pair_brackets(line: Line, unspoken: [Bool], renamed: [Span]) -> List<Brackets> {
+  proved require are_marks_of(line.chars, unspoken) and are_sorted_names(renamed)
   claim every pair in result {
     could_pair(line.chars, pair.opener, pair.closer) and (pair.head else 0) <= pair.opener
   }
@@ -218,7 +229,7 @@ fn pair_brackets(line: Line, renamed: [Span]) -> List<Brackets> {
     } else if char is ')' | '）' | ']' and unclosed.pop() is some((opener, head)) {
       pairs.push(Brackets { opener, closer: at, head })
       word = head else word  // Brackets that follow no word only quote the one in them.
-    } else if not is_unspoken(line, at) {
+    } else if not unspoken[at] {
       word = if covers(renamed, at) { at } else { none }  // A name may end in any sign.
     }
   }
@@ -231,10 +242,14 @@ fn Brackets.are_round(self, line: Line) -> Bool {
 }
 
 // Whether this follows a word, a mark that a particle looks past, or a renamed name.
-fn is_attached(line: Line, renamed: [Span], at: Size) -> Bool {
+fn is_attached(line: Line, unspoken: [Bool], renamed: [Span], at: Size) -> Bool {
   proved require are_sorted_names(renamed)
 
-  at > 0 and (is_spoken(line, at - 1) or is_unspoken(line, at - 1) or covers(renamed, at - 1))
+  at > 0 and (is_spoken(line, at - 1) or unspoken[at - 1] or covers(renamed, at - 1))
+}
+
+spec fn are_marks_of(chars: [Char], unspoken: [Bool]) -> Bool {
+  unspoken.size == chars.size and every at in 0..chars.size { unspoken[at] == is_mark(chars, at) }
 }
 
 spec fn are_sorted_names(spans: [Span]) -> Bool {

@@ -7,7 +7,7 @@ repeat() {
 }
 
 # A long document, one long line, one long word, asides that nest deeply, a line of names that run
-# on, and a long row of asides on one unchanged word.
+# on, a long row of asides on one unchanged word, and a long row of dots that ends a quotation.
 write_document() {
   repeat 100000 "다음 달부터 「$1」$2 오전 아홉 시에 문을 엽니다.\n"
   repeat 100000 "$1$2 "
@@ -22,6 +22,9 @@ write_document() {
   printf 본관
   repeat 50000 "($1)"
   echo 은
+  printf '‘%s' "$1"
+  repeat 500000 .
+  echo "’$2"
 }
 
 {
@@ -34,5 +37,5 @@ write_document 센터 는 > expected.txt
 
 "$PROGRAM" --names names.csv --particles particles.csv notice.txt > changes 2> notes
 cmp expected.txt notice.txt
-[ "$(wc -l < changes)" -eq 300000 ]
+[ "$(wc -l < changes)" -eq 300001 ]
 [ "$(wc -l < notes)" -eq 70000 ]
