@@ -219,6 +219,12 @@ test "a name that runs into a Roman numeral, a hanja or a code is part of a long
   expect noted_by(["회관,센터"], "{word}은") == ["회관"]
 }
 
+test "so is one in a code that's written with another kind of hyphen or digit" {
+  code = each("3\u{2011}2구역", "3－2구역", "３-2구역", "Ⅲ-2구역", "3．2구역")
+  expect revised_by(["2구역,누리"], "{code}은") == "{code}은"
+  expect noted_by(["2구역,누리"], "{code}은") == ["2구역"]
+}
+
 test "either form is taken for the particle of an old name that has no reading" {
   expect revised_by(["B7,센터"], "B7은 B7는 ‘B7’을 B7(3층)과")
     == "센터는 센터는 ‘센터’를 센터(3층)와"
