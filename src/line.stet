@@ -41,10 +41,18 @@ spec fn is_letter_or_digit(char: Char) -> Bool {
 }
 
 spec fn is_code(before: Char, joint: Char, after: Char) -> Bool {
-  (joint == '.' and before is '0'..='9' and after is '0'..='9')
-    or (joint == '-'
-      and before is '0'..='9' | 'A'..='Z' | 'a'..='z'
-      and after is '0'..='9' | 'A'..='Z' | 'a'..='z')
+  match joint {
+    '.' | '．' => is_numeral(before) and is_numeral(after)
+    '-' | '－' | '\u{2010}' | '\u{2011}' =>
+      (is_numeral(before) or is_roman(before)) and (is_numeral(after) or is_roman(after))
+    else => false
+  }
+}
+
+spec fn is_numeral(char: Char) -> Bool { char is '0'..='9' | '０'..='９' }
+
+spec fn is_roman(char: Char) -> Bool {
+  char is 'A'..='Z' | 'a'..='z' | 'Ａ'..='Ｚ' | 'ａ'..='ｚ' | 'Ⅰ'..='ⅿ'
 }
 
 // The letters and digits that a Korean notice is likely to have.
