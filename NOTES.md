@@ -44,7 +44,8 @@
 - A new name that contains its own old name is protected, as if it were renamed to itself, however
   the table stores the two. A row whose names differ only in how they're stored is a renaming.
 - A word is a run of letters, digits and underscores, with any hyphen or point in a code such as
-  3-2구역 or 2.5층.
+  3-2구역 or 2.5층. A code has digits or Latin letters, of either width, or Roman numerals. Its
+  hyphen may be a full-width or a no-break one, but a dash (–) ends it.
 - Names match in their exact case and spacing, within one line. Decomposed Hangul matches composed,
   every kind of space matches a plain one, and invisible characters are ignored. Columns count the
   characters that remain.

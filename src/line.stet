@@ -108,13 +108,17 @@ fn joins_code(chars: [Char], at: Int) -> Bool {
   before = chars[at - 1]
   after = chars[at + 1]
   match chars[at] {
-    '-' => is_code_char(before) and is_code_char(after)
-    '.' => before.is_digit() and after.is_digit()
+    '-' | '－' | '\u{2010}' | '\u{2011}' => is_code_char(before) and is_code_char(after)
+    '.' | '．' => is_digit(before) and is_digit(after)
     else => false
   }
 }
 
-fn is_code_char(char: Char) -> Bool { char is '0'..='9' | 'A'..='Z' | 'a'..='z' }
+fn is_digit(char: Char) -> Bool { char is '0'..='9' | '０'..='９' }
+
+fn is_code_char(char: Char) -> Bool {
+  is_digit(char) or char is 'A'..='Z' | 'a'..='z' | 'Ａ'..='Ｚ' | 'ａ'..='ｚ' | 'Ⅰ'..='ⅿ'
+}
 
 // Whether the characters on both sides of this position belong to one word.
 pub fn Line.splits_word(self, at: Int) -> Bool {
