@@ -47,6 +47,10 @@ test "a separate word isn't a particle" {
   expect revised_by(["회관,센터", "이 대표,박 대표"], "[회관]이 대표") == "[센터]박 대표"
 }
 
+test "nor is it after a Hangul filler, which shows as a space" {
+  expect revised("회관\u{3164}이 층") == "센터\u{3164}이 층"
+}
+
 test "an unknown reading only matters before a particle with two forms" {
   expect revised("공방에서 공방") == "LAB에서 LAB"
   expect revised("회관은\n‘공방’은") is none
