@@ -45,6 +45,15 @@ test "text that looks the same has the same spelling" {
   expect spelling(text) == "한빛 관".char_list()
 }
 
+test "every character that shows as a blank is read as a space" {
+  widths =
+    "\u{2000}\u{2001}\u{2002}\u{2003}\u{2004}\u{2005}\u{2006}\u{2007}\u{2008}\u{2009}\u{200a}"
+  others = "\u{a0}\u{202f}\u{205f}\u{3000}"
+  fillers = "\u{3164}\u{ffa0}"
+  blank = each("{widths}{others}{fillers}".char_list())
+  expect boundaries("회관{blank}이") == "회관| |이"
+}
+
 test "characters lead back to their bytes" {
   line = Line("\u{feff}a{unicode.nfd("회관")}\u{200b}은")
   expect line.source_of(Span { start: 1, end: 3 }) == Span { start: 4, end: 19 }
