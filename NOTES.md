@@ -48,5 +48,5 @@
   hyphen may be a full-width or a no-break one, but a dash (–) ends it.
 - Names match in their exact case and spacing, within one line. Decomposed Hangul matches composed,
   every kind of space matches a plain one, and invisible characters are ignored. Columns count the
-  characters that remain.
+  characters that remain. A Hangul filler is a space.
 - A document that's named twice, or is one of the tables, is refused.

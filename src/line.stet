@@ -70,13 +70,13 @@ proof fn common_letters_count(char: Char) {
 pub fn Line.new(text: Str) -> Line {
   var chars = List<Char>(), sources = List<Span>()
   for (start, char) in unicode.char_indices(text) {
-    if unicode.is_default_ignorable(char) { continue }
+    if unicode.is_default_ignorable(char) and not is_blank(char) { continue }
     end = start + char.utf8_size()
     if chars.last() is some(before) and unicode.compose_chars(before, char) is some(joined) {
       chars[chars.size - 1] = joined
       sources[sources.size - 1].end = end
     } else {
-      chars.push(if unicode.category(char) is :space_separator { ' ' } else { char })
+      chars.push(if is_blank(char) { ' ' } else { char })
       sources.push(Span { start, end })
     }
   }
@@ -87,6 +87,11 @@ pub fn Line.new(text: Str) -> Line {
 
 // The characters that `text` has when it's found in a Line.
 pub fn spelling(text: Str) -> List<Char> { Line(text).chars }
+
+// Unicode counts the Hangul fillers as invisible, but they show as spaces and are used as such.
+fn is_blank(char: Char) -> Bool {
+  unicode.category(char) is :space_separator or char is '\u{3164}' | '\u{ffa0}'
+}
 
 fn is_word_char(char: Char) -> Bool {
   claim result == is_letter_or_digit(char)
