@@ -170,6 +170,10 @@ test "a particle that's written in both forms suits any name" {
   expect revised("회관{both} 위원회{both} 공방{both}") == "센터{both} 운영단{both} LAB{both}"
 }
 
+test "a label in parentheses isn't one of those forms" {
+  expect revised("회관(가)이 열립니다.") == "센터(가)가 열립니다."
+}
+
 test "a new name that contains the old one isn't renamed again" {
   expect revised_by(["회관,새 회관"], "회관과 새 회관") == "새 회관과 새 회관"
   expect revised_by(["회관,새 회관", "새 회관,센터"], "회관과 새 회관") == "새 회관과 센터"
