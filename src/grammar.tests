@@ -92,6 +92,18 @@ test "an optional 이 is added where it's needed, and kept where it's right" {
   expect document.revise("위원회이면 위원회이면서", tables).text == "운영단이면 운영단이면서"
 }
 
+test "every ending follows the new name past every label" {
+  tables = tables_of(["회관,센터", "위원회,운영단"])
+  label = each("가나다라마바사아자차카타파하".char_list())
+  for (open, close) in [("(", ")"), ("（", "）"), ("[", "]")] {
+    aside = "{open}{label}{close}"
+    for Forms { vowel, other_consonant, .. } in settled_endings() {
+      expect document.revise("회관{aside}{other_consonant} 위원회{aside}{vowel}", tables).text
+        == "센터{aside}{vowel} 운영단{aside}{other_consonant}"
+    }
+  }
+}
+
 // Any other would let a name be renamed inside a longer word.
 test "the table has no other endings" {
   var known = Set<Text>()
