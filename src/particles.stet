@@ -4,6 +4,9 @@ import ./lexicon { Lexicon }
 import ./line { Line, spelling }
 import ./sheet { Row }
 
+// Korean's A, B, C. In 회관(가)이, the 가 is one of these and not a particle.
+const labels = "가 나 다 라 마 바 사 아 자 차 카 타 파 하"
+
 pub data Particle {
   after_consonant: Text,
   after_vowel: Text,
@@ -89,7 +92,8 @@ fn Particle.paired_forms(self) -> List<Text> {
   if not @varies() { return [] }
   var pairs = List<Text>()
   for (first, second) in [(@after_consonant, @after_vowel), (@after_vowel, @after_consonant)] {
-    pairs.append(["{first}({second})", "({first}){second}", "{first}/{second}"])
+    pairs.append(["{first}({second})", "{first}/{second}"])
+    if not labels.words().has(first) { pairs.push("({first}){second}") }
   }
 
   if @after_consonant.strip_suffix(@after_vowel) is some(extra) {
