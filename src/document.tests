@@ -166,6 +166,9 @@ test "a particle that's written in both forms suits any name" {
     "(으)로부터",
     "’(이)라는",
     "(3층)(으)로",
+    "은（는）",
+    "（으）로",
+    "이라는(라는)",
   )
   expect revised("회관{both} 위원회{both} 공방{both}") == "센터{both} 운영단{both} LAB{both}"
 }
