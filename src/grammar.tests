@@ -92,6 +92,25 @@ test "an optional 이 is added where it's needed, and kept where it's right" {
   expect document.revise("위원회이면 위원회이면서", tables).text == "운영단이면 운영단이면서"
 }
 
+test "every ending that's written in both forms stays, whatever sets them apart" {
+  tables = tables_of(["회관,센터", "위원회,운영단", "공방,LAB"])
+  (before, between, after) = each(
+    ("", "(", ")"),
+    ("", "（", "）"),
+    ("", "[", "]"),
+    ("(", ")", ""),
+    ("（", "）", ""),
+    ("[", "]", ""),
+    ("", "/", ""),
+    ("", "\u{ff0f}", ""),
+  )
+  for ending in settled_endings().filter(one => one.vowel != one.other_consonant) {
+    both = "{before}{ending.other_consonant}{between}{ending.vowel}{after}"
+    expect document.revise("회관{both} 위원회{both} 공방{both}", tables).text
+      == "센터{both} 운영단{both} LAB{both}"
+  }
+}
+
 test "every ending follows the new name past every label" {
   tables = tables_of(["회관,센터", "위원회,운영단"])
   label = each("가나다라마바사아자차카타파하".char_list())
