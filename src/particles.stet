@@ -85,22 +85,33 @@ fn Particles.add(edit self, particle: Particle, tail: Str) {
     @attachments.put(attachment, rows)
   }
 
-  for pair in particle.paired_forms() { @both_forms.put("{pair}{tail}".char_list(), particle) }
+  for pair in particle.paired_forms(tail) { @both_forms.put(pair.char_list(), particle) }
 }
 
-fn Particle.paired_forms(self) -> List<Text> {
+// The tail may be written once or with each form, as in 과(와)의 and 과의(와의).
+fn Particle.paired_forms(self, tail: Str) -> List<Text> {
   if not @varies() { return [] }
+  pairings(@after_consonant, @after_vowel).map(pair => pair + tail)
+    + pairings(@after_consonant + tail, @after_vowel + tail)
+}
+
+fn pairings(after_consonant: Str, after_vowel: Str) -> List<Text> {
   var pairs = List<Text>()
-  for (first, second) in [(@after_consonant, @after_vowel), (@after_vowel, @after_consonant)] {
-    pairs.append(["{first}({second})", "{first}/{second}"])
-    if not labels.words().has(first) { pairs.push("({first}){second}") }
+  for (first, second) in [(after_consonant, after_vowel), (after_vowel, after_consonant)] {
+    pairs.append(["{first}/{second}", "{first}\u{ff0f}{second}"])
+    pairs.append(bracketed(first, second, ""))
+    if not labels.words().has(first) { pairs.append(bracketed("", first, second)) }
   }
 
-  if @after_consonant.strip_suffix(@after_vowel) is some(extra) {
-    pairs.push("({extra}){@after_vowel}")
+  if after_consonant.strip_suffix(after_vowel) is some(extra) {
+    pairs.append(bracketed("", extra, after_vowel))
   }
 
   pairs
+}
+
+fn bracketed(before: Str, inside: Str, after: Str) -> List<Text> {
+  ["{before}({inside}){after}", "{before}（{inside}）{after}", "{before}[{inside}]{after}"]
 }
 
 // Whether the particle at `start` is written in both its forms, and so suits any name.
