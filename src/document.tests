@@ -151,6 +151,11 @@ test "parentheses that are part of a name leave the particle to the word before 
   expect revised_by(["한빛(주),누리"], "한빛(주)은") == "누리는"
 }
 
+test "an old name that ends in parentheses has its particle past an aside too" {
+  expect revised_by(["한빛(주),누리"], "한빛(주)(이하 ‘회사’)은 [한빛(주)](a.md)을")
+    == "누리(이하 ‘회사’)는 [누리](a.md)를"
+}
+
 test "with a name both before an aside and in it, the one before has the first claim" {
   expect revised("회관(강당)은 강당(회관)은") == "센터(누리홀)는 누리홀(센터)은"
   expect revised("강당(위원회)는") == "누리홀(운영단)은"
