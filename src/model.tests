@@ -8,17 +8,20 @@ import ./mentions { Tables }
 
 type Sound = vowel | rieul | other_consonant
 
-table Noun  | old_name: Str  | old_sound: Sound | new_name: Str | new_sound: Sound {
-  hall      | "회관"         | :other_consonant | "센터"        | :vowel
-  center    | "센터"         | :vowel           | "회관"        | :other_consonant
-  annex     | "회관 별채"    | :vowel           | "타워1"       | :rieul
-  old_annex | "옛 회관 별채" | :vowel           | "타워3"       | :other_consonant
-  village   | "한빛마을"     | :rieul           | "「누리동」"  | :other_consonant
-  block     | "단지3"        | :other_consonant | "청년 HUB"    | :vowel
-  office    | "사무국"       | :other_consonant | "사무실"      | :rieul
-  union     | "조합"         | :other_consonant | "조합 사무소" | :vowel
-  company   | "대림㈜"       | :vowel           | "새빛"        | :other_consonant
-  festival  | "모이자!"      | :vowel           | "한마당"      | :other_consonant
+table Noun   | old_name: Str  | old_sound: Sound | new_name: Str | new_sound: Sound {
+  hall       | "회관"         | :other_consonant | "센터"        | :vowel
+  center     | "센터"         | :vowel           | "회관"        | :other_consonant
+  annex      | "회관 별채"    | :vowel           | "타워1"       | :rieul
+  old_annex  | "옛 회관 별채" | :vowel           | "타워3"       | :other_consonant
+  village    | "한빛마을"     | :rieul           | "「누리동」"  | :other_consonant
+  block      | "단지3"        | :other_consonant | "청년 HUB"    | :vowel
+  office     | "사무국"       | :other_consonant | "사무실"      | :rieul
+  union      | "조합"         | :other_consonant | "조합 사무소" | :vowel
+  company    | "대림㈜"       | :vowel           | "새빛"        | :other_consonant
+  unread_tag | "한울(주)"     | :rieul           | "다오리"      | :vowel
+  read_tag   | "한솔(주)"     | :vowel           | "가온"        | :other_consonant
+  wide_tag   | "쉼터（분관）" | :vowel           | "사랑방"      | :other_consonant
+  festival   | "모이자!"      | :vowel           | "한마당"      | :other_consonant
 }
 
 table Suffix | vowel: Str | rieul: Str | other_consonant: Str {
