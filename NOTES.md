@@ -35,6 +35,7 @@
 - Otherwise, after an aside, a particle that didn't agree with the old name is another word's, and
   stays. If it agreed with renamed names both before the aside and in it, it follows the one before.
 - A new name that ends in parentheses, such as 누리(별관), ends in 관 unless it's given a reading.
+  After such an old name, either form is its particle unless it's given one.
 - A particle that's written in both forms, as in 은(는), 을/를 or (으)로, stays. Its parentheses
   or slash may be full-width, its brackets square, and each form whole, as in 과의(와의).
 - A label, such as (가) or (나), is an aside and not one of those forms: 회관(가)이 becomes 센터(가)가.

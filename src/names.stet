@@ -26,7 +26,7 @@ pub fn parse(text: Str, readings: Readings) -> Names {
   var names = Lexicon<Renaming>()
   for row in sheet.rows(text, ["old", "new"]) {
     if row.cells.any(cell => cell.is_empty()) { fail row.mistake("a name is missing") }
-    renaming = Renaming { from: name(row.cells[0], readings), to: name(row.cells[1], readings) }
+    renaming = Renaming { from: old_name(row.cells[0], readings), to: name(row.cells[1], readings) }
     key = spelling(renaming.from.text)
     if names.entries.get(key) is some(earlier) and earlier.to != renaming.to {
       fail row.mistake("\"{earlier.from.text}\" is already renamed to \"{earlier.to.text}\"")
@@ -51,3 +51,9 @@ fn protect_extended_names(edit names: Names) {
 }
 
 fn name(text: Str, readings: Readings) -> Name { Name { text, ending: readings.ending_of(text) } }
+
+// Some writers make a particle after 한빛(주) agree with 한빛, and some with 주.
+fn old_name(text: Str, readings: Readings) -> Name {
+  is_unsettled = (text.ends_with(")") or text.ends_with("）")) and not readings.covers(text)
+  if is_unsettled { Name { text, ending: none } } else { name(text, readings) }
+}

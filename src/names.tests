@@ -14,3 +14,9 @@ test "both names are needed" {
     message: "a name is missing",
   }
 }
+
+test "only a reading settles how an old name in parentheses ends" {
+  supplied = readings.parse("written,reading\n한빛(주),한빛")
+  expect old_name("한빛(주)", supplied).ending == hangul.ending_of('빛')
+  expect old_name("한울(주)", supplied).ending is none
+}

@@ -33,6 +33,12 @@ pub fn Readings.ending_of(self, name: Str) -> Ending? {
   @spoken_ending(without_closers(spelling(name)))
 }
 
+// Whether the user has said how this name is read.
+pub fn Readings.covers(self, name: Str) -> Bool {
+  chars = spelling(name)
+  @supplied_ending(without_closers(chars)) is not none
+}
+
 fn Readings.spoken_ending(self, name: [Char]) -> Ending? {
   // The longest reading that applies decides.
   claim every start in 0..name.size {
@@ -50,11 +56,15 @@ fn Readings.spoken_ending(self, name: [Char]) -> Ending? {
     }
   }
 
+  @supplied_ending(name) else last_syllable_ending(name)
+}
+
+fn Readings.supplied_ending(self, name: [Char]) -> Ending? {
   for start in 0..name.size {
     if is_read_apart(name, start) and @endings.get(name[start..]) is some(ending) { return ending }
   }
 
-  last_syllable_ending(name)
+  none
 }
 
 spec fn Readings.applies(self, name: [Char], start: Size) -> Bool {
