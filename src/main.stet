@@ -65,8 +65,9 @@ fn run(options: Options) {
 
   refuse_repeated_files(options)
   drafts = options.documents.map(file => read_draft(file, tables))
-  for draft in drafts { warn(draft.file.text(), draft.revision.findings) }
+  was_warned = warn(drafts.flat_map(draft => warnings(draft.file.text(), draft.revision.findings)))
   finish(drafts, options.dry_run)
+  if not was_warned { fail notes_lost() }
 }
 
 fn read_tables(options: Options) -> Tables {
@@ -103,9 +104,10 @@ fn filter(tables: Tables, dry_run: Bool) {
   original = bytes.utf8()
     else fail Stop { exit_code: bad_input, message: "standard input isn't UTF-8" }
   revision = document.revise(original, tables)
-  warn("stdin", revision.findings)
+  was_warned = warn(warnings("stdin", revision.findings))
   text = revision.text else fail readings_needed()
   print(if dry_run { list_changes("stdin", revision.findings) } else { text })
+  if not was_warned { fail notes_lost() }
 }
 
 // A wildcard can easily take in one of the tables, or a document and a link to it.
@@ -189,11 +191,13 @@ fn list_changes(document_name: Str, findings: [Finding]) -> Text {
   report.lines(document_name, renamed).map(change => "{change}\n").join("")
 }
 
-// Reports what needs a person's attention.
-fn warn(document_name: Str, findings: [Finding]) {
-  warnings = findings.filter(finding => finding.outcome is not :renamed(_, _))
-  for warning in report.lines(document_name, warnings) { io.print_error(warning) }
+// What needs a person's attention.
+fn warnings(document_name: Str, findings: [Finding]) -> List<Text> {
+  report.lines(document_name, findings.filter(finding => finding.outcome is not :renamed(_, _)))
 }
+
+// Returns false if a line was lost.
+fn warn(lines: [Text]) -> Bool { lines.all(line => Stderr.write("{line}\n") is :done) }
 
 fn print(text: Str) {
   io.write_stdout(text) catch e {
@@ -202,6 +206,10 @@ fn print(text: Str) {
 }
 
 fn unreadable(reason: io.Error) -> Stop { Stop { exit_code: bad_input, message: "{reason}" } }
+
+fn notes_lost() -> Stop {
+  Stop { exit_code: write_failed, message: "the notes are incomplete" }
+}
 
 fn readings_needed() -> Stop {
   Stop {

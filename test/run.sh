@@ -40,6 +40,9 @@ fi
 # So are lost notes, which are all that shows where a name was left.
 if [ -w /dev/full ]; then
   echo '회관으로 회관장' > noted.txt
+  exits_with 3 josa < noted.txt > out 2> /dev/full
+  exits_with 3 josa --dry-run noted.txt > out 2> /dev/full
+  exits_with 0 josa notice.txt > out 2> /dev/full
   exits_with 3 josa noted.txt > out 2> /dev/full
   echo '누리홀로 회관장' | diff - noted.txt
 fi
