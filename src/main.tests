@@ -151,6 +151,21 @@ test "the documents after it are still saved" with scenarios {
   })
 }
 
+test "a document that's changed before its save fails is listed as changed" with scenarios {
+  with_tool(() => {
+    main_host().edit_disk(disk => { disk.syncs_before_failure = 1 })
+    stderr = """
+      josa: couldn't save "a.txt": the system reported an error
+      josa: it has its changes all the same, but a power cut could undo them
+      josa: 1 of 1 document couldn't be saved
+
+      """
+    expect run_command("{tables} a.txt")
+      == CommandResult { exit_code: 3, stdout: changes_to_a, stderr }
+    expect read_file("a.txt") == "안내\n새 센터는 센터에\n"
+  })
+}
+
 test "whatever fails, a document is the old one or the new one" with scenarios {
   with_tool(() => check_all_or_nothing("{tables} a.txt"))
 }
