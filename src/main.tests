@@ -166,6 +166,17 @@ test "a document that's changed before its save fails is listed as changed" with
   })
 }
 
+test "whichever sync fails, just the documents that changed are listed" with scenarios {
+  with_tool(() => {
+    good_syncs = each(0..6)
+    main_host().edit_disk(disk => { disk.syncs_before_failure = good_syncs })
+    listed = run_command(edit_both).stdout
+    of_a = if is_a_untouched() { "" } else { changes_to_a }
+    of_b = if read_file("b.txt") == "공방을" { "" } else { changes_to_b }
+    expect listed == of_a + of_b
+  })
+}
+
 test "whatever fails, a document is the old one or the new one" with scenarios {
   with_tool(() => check_all_or_nothing("{tables} a.txt"))
 }
