@@ -41,7 +41,8 @@ lacks, looks like a longer word too.
 | 3 | A document couldn't be saved (the others were), or output was lost. |
 
 Each document is saved whole, one after another. If one row's new name is or contains another's old
-name, as in a swap, don't run it again on a document that's already been changed.
+name, as in a swap, don't run it again on a document that's already been changed. A save that
+fails at its last step may have changed its document, and then the run says so and lists the changes.
 
 ## The tables
 Each is a CSV file with a header. Other columns are ignored, so they can hold notes.

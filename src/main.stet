@@ -161,7 +161,8 @@ fn finish(drafts: [Draft], dry_run: Bool) {
       save(draft) catch e {
         io.print_error("josa: couldn't save {e}")
         unsaved += 1
-        continue
+        if not has_its_changes(draft) { continue }
+        io.print_error("josa: it has its changes all the same, but a power cut could undo them")
       }
     }
 
@@ -184,6 +185,16 @@ fn save(draft: Draft) {
     // An interrupted run may have made the changes without getting them onto the disk.
     io.sync_parent(draft.file.path())
   }
+}
+
+// A save can fail after it has replaced the file.
+fn has_its_changes(draft: Draft) -> Bool {
+  text = io.read_text(draft.file.path()) catch e {
+    io.print_error("josa: couldn't tell whether it has changed: {e}")
+    return false
+  }
+
+  text != draft.original and draft.revision.text == text
 }
 
 fn list_changes(document_name: Str, findings: [Finding]) -> Text {
