@@ -306,6 +306,30 @@ test "in any jumble, only the listed changes are made" (choices: List<Scrap>) {
   expect revision.text == replayed(pieces, revision.findings)
 }
 
+// A few scraps from a jumble, to list as a name.
+data Cutting { start: Scrap, size: CuttingSize, ends_in_vowel: Bool }
+type CuttingSize = Int where 1 <= it <= 3
+
+// Such names overlap each other, their particles and their brackets in every way.
+test "so it is when the names are cut from the jumble" (
+  choices: List<Scrap>,
+  cuttings: List<Cutting>,
+) {
+  pieces = choices.map(choice => scraps[choice])
+  var rows = Map<Text, Text>()
+  for cutting in cuttings {
+    seen = read_scraps(pieces.last_items(cutting.start).first_items(cutting.size))
+    spelled = Text.from_chars(seen.map(one => one.char))
+    name = spelled.trim()
+    if name.is_empty() or name.has_controls() { continue }  // The table refuses these.
+    new_name = if cutting.ends_in_vowel { "누리" } else { "새빛" }
+    rows[name] = "\"{name.replace("\"", "\"\"")}\",{new_name}"
+  }
+
+  revision = document.revise(pieces.join(""), tables_of([rows.values().join("\n")]))
+  expect revision.text == replayed(pieces, revision.findings)
+}
+
 // Drawn jumbles seldom put a name, a mark and a particle side by side.
 test "so it is in every jumble of a name and three more scraps" {
   tables = jumble_tables()
