@@ -3,7 +3,20 @@
 ## Open questions
 - Should a name that loses to a longer, overlapping one hold back the names within it, as one that
   runs on does? It doesn't: in 서울 한빛 주민 회관, where 한빛 주민 회관 wins over 서울 한빛, a listed
-  서울 is still renamed.
+  서울 is still renamed. The owner's own wording of rule 7 lacks "and runs on", and would leave it.
+- Should names in links' addresses, file names and e-mail addresses be left, with a note? They're
+  renamed like any others, so `![](img/회관.png)` and `www.HUB.kr` stop working.
+- Should a longer name be found across a line break, two spaces or emphasis? It isn't, so a
+  hard-wrapped 한빛 회관 is half renamed by a listed 한빛, with no note.
+- Should a particle be found past other marks, or at least get a note there? It stays as it was, with
+  none, in `~~회관~~은`, `<u>회관</u>은`, `회관<3층>은`, `회관〔1〕은`, `회관［1］은`, `회관⁽¹⁾은` and `회관†은`.
+- Should a syllable after a quote or a bracket be left, with a note, where it may be a label? It's
+  corrected as a particle, so 가 becomes 이 in `[강당]가. 일시` and in `강당"가"동`.
+- Are 가-2구역, 1·2구역 and 1~2구역 longer words? They aren't, so a listed 2구역 is renamed in them.
+- Do `Inc.` and `A+` keep a particle after parentheses, as 30% does? They don't, since a point may end
+  a sentence and a plus may join two words. In `Inc.(회관)은` it follows the name.
+- Is a bare 여 the verb 이어, or the 이여 that calls to someone? tables/particles.csv takes it for the
+  verb, so 위원회여 becomes 운영단이어. No Korean speaker has reviewed that table.
 
 ## Rules that must always hold
 1. Every particle that's changed agrees with the new name's spoken ending, including the table's
@@ -39,6 +52,8 @@
 - A particle that's written in both forms, as in 은(는), 을/를 or (으)로, stays. Its parentheses
   or slash may be full-width, its brackets square, and each form whole, as in 과의(와의).
 - A label, such as (가) or (나), is an aside and not one of those forms: 회관(가)이 becomes 센터(가)가.
+- Closing quotes and `*` are dropped from what a reading is for, so one for `A*` also serves 타워A.
+- A reading's word starts after Hangul, a space, a quote or a bracket. K-HUB needs one for all of it.
 - A reading is only needed where the name's own particle has two forms.
 - Of two overlapping names of one length, the earlier wins.
 - A name that begins inside a word holds nothing back. One that runs on has no effect on a name that
@@ -53,3 +68,5 @@
   every kind of space matches a plain one, and invisible characters are ignored. Columns count the
   characters that remain. A Hangul filler is a space.
 - A document that's named twice, or is one of the tables, is refused.
+- So is a table with two columns of one name, or a row with more or fewer cells than its header.
+- A document's other hard links keep the old text.

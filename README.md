@@ -83,7 +83,8 @@ cover every run that doesn't stop with an internal error.
 - Of those that stand alone, the ones taken to be names don't overlap, and one only gives way to a
   name that's longer, or as long and earlier.
 - Each of those gets its new name or is reported as needing a reading, unless it's protected or lies
-  within a listed name that starts a word and runs on. No other name is renamed.
+  within a listed name that starts a word and runs on. No other name is renamed. That a reading is
+  only asked for before a particle with two forms is only tested.
 - A name that runs on and so holds back a renaming gets a note. The other notes are only tested.
 
 **Particles**
@@ -91,10 +92,12 @@ cover every run that doesn't stop with an internal error.
 - A name's ending comes from the longest reading that applies, or else from its last character if
   that's a Hangul syllable. Otherwise it's unknown. A reading applies to a whole name or after a
   space, and never to just the tail of a Hangul word, or of a run of ASCII digits and letters. Where
-  else it applies, and looking past a name's closing quotes, are only tested.
+  else it applies, and looking past a name's closing quotes, are only tested. So is the exception
+  for an old name such as 한빛(주), whose ending is unknown without a reading.
 - A particle that's changed is one from the table that follows a renamed name, and it takes the
   table's form for the new name's ending, exceptions included. None is changed for a name whose
-  ending is unknown.
+  ending is unknown. Here "follows" allows any text between an opening bracket and a later closing
+  one. That they make up an aside is only tested.
 - A particle that follows a renamed name's last letter or digit, directly or past closing quotes and
   raised marks, always ends up in that form, unless it's written in both forms or is part of another
   name. If it has two forms and the ending is unknown, that's reported. Finding a particle past
@@ -102,7 +105,8 @@ cover every run that doesn't stop with an internal error.
   choosing between two names that could have it.
 - No name in or before round parentheses changes a particle after them that agrees with the
   unchanged word before them, however deeply brackets nest inside. Closing quotes and raised marks
-  may stand on either side. Where another aside does, as in 본관(3층)(회관)은, it's only tested.
+  may stand on either side. Where another aside does, as in 본관(3층)(회관)은, it's only tested. The
+  word may end in a sign such as %, ㎡ or ㈜, but not in a point or a plus.
 
 **Documents**
 - The revised text is the original with just those names and particles replaced, and every other
