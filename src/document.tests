@@ -359,3 +359,11 @@ test "the brackets just before a particle settle whether an unchanged word keeps
     == "본관(3층)[센터]는 본관(센터)[1]은 본관[센터](3층)은"
   expect revised("본관(강당)[회관]은") == "본관(누리홀)[센터]은"
 }
+
+test "part of a zone's code isn't renamed" {
+  renamings = ["회관,센터", "2구역,나구역"]
+  text = "가-2구역과 1·2구역, 1ㆍ2구역, 1~2구역, 회관-2구역, 1구역·2구역, 1구역~2구역"
+  expect revised_by(renamings, text)
+    == "가-2구역과 1·2구역, 1ㆍ2구역, 1~2구역, 센터-나구역, 1구역·나구역, 1구역~나구역"
+  expect noted_by(renamings, text) == ["2구역", "2구역", "2구역", "2구역"]
+}
