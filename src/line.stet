@@ -26,11 +26,10 @@ spec fn follow_each_other(spans: [Span]) -> Bool {
   }
 }
 
-// A word is a run of letters, digits and underscores, with any hyphen or point in a code.
+// A word is a run of letters, digits and underscores, with the signs that hold a code together.
 pub spec fn is_part_of_word(chars: [Char], at: Int) -> Bool {
   char = chars.get(at) else return false
-  is_letter_or_digit(char)
-    or (0 < at < chars.size - 1 and is_code(chars[at - 1], char, chars[at + 1]))
+  is_letter_or_digit(char) or is_in_code(chars, at)
 }
 
 // By Unicode's categories, which count a letter's marks and an underscore here too.
@@ -40,13 +39,23 @@ spec fn is_letter_or_digit(char: Char) -> Bool {
       | "Pc"
 }
 
-spec fn is_code(before: Char, joint: Char, after: Char) -> Bool {
-  match joint {
-    '.' | '．' => is_numeral(before) and is_numeral(after)
-    '-' | '－' | '\u{2010}' | '\u{2011}' =>
-      (is_numeral(before) or is_roman(before)) and (is_numeral(after) or is_roman(after))
+spec fn is_in_code(chars: [Char], at: Int) -> Bool {
+  before = chars.get(at - 1) else return false
+  after = chars.get(at + 1) else return false
+  match chars[at] {
+    '.' | '．' | '·' | 'ㆍ' | '~' | '～' => is_numeral(before) and is_numeral(after)
+    '-' | '－' | '\u{2010}' | '\u{2011}' => ((is_numeral(before) or is_roman(before))
+        and (is_numeral(after) or is_roman(after)))
+      or (is_word_of_one_syllable(chars, at - 1) and is_numeral(after))
+      or (is_numeral(before) and is_word_of_one_syllable(chars, at + 1))
     else => false
   }
+}
+
+spec fn is_word_of_one_syllable(chars: [Char], at: Int) -> Bool {
+  chars.get(at) is some('가'..='힣')
+    and not (chars.get(at - 1) is some(before) and is_letter_or_digit(before))
+    and not (chars.get(at + 1) is some(after) and is_letter_or_digit(after))
 }
 
 spec fn is_numeral(char: Char) -> Bool { char is '0'..='9' | '０'..='９' }
@@ -130,9 +139,16 @@ pub fn Line.splits_word(self, at: Int) -> Bool {
   claim result == (is_part_of_word(@chars, at - 1) and is_part_of_word(@chars, at))
 
   // Whatever the categories say, ordinary letters hold together, and a space or a comma parts them.
+  // So does a middle dot, unless it's between two digits.
   claim if @chars.get(at - 1) is some(before) and @chars.get(at) is some(after) {
     (if is_common_letter(before) and is_common_letter(after) { result })
-      and (if before is ' ' | ',' | '·' or after is ' ' | ',' | '·' { not result })
+      and (if before is ' ' | ',' or after is ' ' | ',' { not result })
+  }
+
+  claim every dot in at - 1..at + 1 {
+    if @chars.get(dot) == '·' and result {
+      0 < dot < @chars.size - 1 and is_numeral(@chars[dot - 1]) and is_numeral(@chars[dot + 1])
+    }
   }
 
   0 < at < @in_word.size and @in_word[at - 1] and @in_word[at]
