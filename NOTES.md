@@ -12,7 +12,8 @@
   none, in `~~회관~~은`, `<u>회관</u>은`, `회관<3층>은`, `회관〔1〕은`, `회관［1］은`, `회관⁽¹⁾은` and `회관†은`.
 - Should a syllable after a quote or a bracket be left, with a note, where it may be a label? It's
   corrected as a particle, so 가 becomes 이 in `[강당]가. 일시` and in `강당"가"동`.
-- Are 가-2구역, 1·2구역 and 1~2구역 longer words? They aren't, so a listed 2구역 is renamed in them.
+- Does a hyphen also make a code where the one syllable comes after the digit? It does, so a listed
+  단지3 is left in 단지3-가, with a note. In 단지3-가는 the word has two syllables, and it's renamed.
 - Do `Inc.` and `A+` keep a particle after parentheses, as 30% does? They don't, since a point may end
   a sentence and a plus may join two words. In `Inc.(회관)은` it follows the name.
 - Is a bare 여 the verb 이어, or the 이여 that calls to someone? tables/particles.csv takes it for the
@@ -64,6 +65,8 @@
 - A word is a run of letters, digits and underscores, with any hyphen or point in a code such as
   3-2구역 or 2.5층. A code has digits or Latin letters, of either width, or Roman numerals. Its
   hyphen may be a full-width or a no-break one, but a dash (–) ends it.
+- A code also holds together at `·`, `ㆍ` or a tilde of either width between two digits, and at a
+  hyphen between a word of one Hangul syllable and a digit: 1·2구역, 가-2구역. 회관-2구역 is two words.
 - Names match in their exact case and spacing, within one line. Decomposed Hangul matches composed,
   every kind of space matches a plain one, and invisible characters are ignored. Columns count the
   characters that remain. A Hangul filler is a space.

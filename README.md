@@ -79,7 +79,7 @@ cover every run that doesn't stop with an internal error.
 - Every occurrence of a listed name in a line is found. One stands alone just if it starts a word,
   and either ends it or is followed by an ending from the table that finishes the word and could be
   the old name's. A word is a run of Unicode's letters and digits, with their marks, underscores
-  and the hyphens and points in codes.
+  and the signs that hold a code together, as in 가-2구역, 1·2구역 and 2.5층.
 - Of those that stand alone, the ones taken to be names don't overlap, and one only gives way to a
   name that's longer, or as long and earlier.
 - Each of those gets its new name or is reported as needing a reading, unless it's protected or lies

@@ -1,5 +1,6 @@
 // A line of text as a reader sees it, so that text which looks the same is matched the same.
 import unicode
+import ./hangul
 
 // How many characters an excerpt shows on each side, in text that has no spaces.
 const excerpt_reach = 20
@@ -116,16 +117,24 @@ fn is_word_char(char: Char) -> Bool {
   }
 }
 
-// Whether this is a hyphen or a point inside a number or a code, as in 3-2구역, B-1 or 2.5층.
+// Whether this is a sign inside a number or a code, as in 3-2구역, 가-2구역, 1·2구역 or 2.5층.
 fn joins_code(chars: [Char], at: Int) -> Bool {
   if at < 1 or at + 1 >= chars.size { return false }
   before = chars[at - 1]
   after = chars[at + 1]
   match chars[at] {
-    '-' | '－' | '\u{2010}' | '\u{2011}' => is_code_char(before) and is_code_char(after)
-    '.' | '．' => is_digit(before) and is_digit(after)
+    '-' | '－' | '\u{2010}' | '\u{2011}' => (is_code_char(before) and is_code_char(after))
+      or (is_digit(after) and is_lone_syllable(chars, at - 1))
+      or (is_digit(before) and is_lone_syllable(chars, at + 1))
+    '.' | '．' | '·' | 'ㆍ' | '~' | '～' => is_digit(before) and is_digit(after)
     else => false
   }
+}
+
+fn is_lone_syllable(chars: [Char], at: Int) -> Bool {
+  hangul.is_syllable(chars[at])
+    and (at == 0 or not is_word_char(chars[at - 1]))
+    and (at == chars.size - 1 or not is_word_char(chars[at + 1]))
 }
 
 fn is_digit(char: Char) -> Bool { char is '0'..='9' | '０'..='９' }

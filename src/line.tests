@@ -18,7 +18,8 @@ expect boundaries("회관ㆍ본관") == "회관|ㆍ|본관"
 expect boundaries("3-2구역-2.5층") == "3-2구역|-|2.5층"
 expect boundaries("1.B동.") == "1|.|B동|."
 expect boundaries("A-b-0-Z-z-9-a") == "A-b-0-Z-z-9-a"
-expect boundaries("-1--2.B.가-3-가-") == "-|1|-|-|2|.|B|.|가|-|3|-|가|-"
+expect boundaries("-1--2.B.가-3-가-") == "-|1|-|-|2|.|B|.|가-3-가|-"
+expect boundaries("가-나-B 가나-3-가나 3가-1~~2") == "가|-|나|-|B| |가나|-|3|-|가나| |3가|-|1|~|~|2"
 
 test "letters, marks and digits of every kind continue a word, and so does an underscore" {
   letters = "Aaǅʰ々館のㄱⅡⅳ〇"

@@ -155,7 +155,20 @@ fn phrase_text(phrase: Phrase, is_renamed: Bool) -> Text {
 }
 
 fn notice(phrases: [(Phrase, Gap)], is_renamed: Bool) -> Text {
-  phrases.map(((phrase, gap)) => phrase_text(phrase, is_renamed) + gap.between).join("")
+  var text = ""
+  for at, (phrase, gap) in phrases {
+    if at > 0 and would_make_code(phrases[at - 1], phrase) { text.add(" ") }
+    text.add(phrase_text(phrase, is_renamed) + gap.between)
+  }
+
+  text
+}
+
+// A dot alone doesn't part two digits, as in 단지3·30%.
+fn would_make_code(before: (Phrase, Gap), after: Phrase) -> Bool {
+  before.1 is :dot
+    and phrase_text(before.0, is_renamed: false).char_list().last() is some('0'..='9')
+    and phrase_text(after, is_renamed: false).char_list().first() is some('0'..='9')
 }
 
 fn notice_tables() -> Tables {
