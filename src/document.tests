@@ -367,3 +367,21 @@ test "part of a zone's code isn't renamed" {
     == "가-2구역과 1·2구역, 1ㆍ2구역, 1~2구역, 센터-나구역, 1구역·나구역, 1구역~나구역"
   expect noted_by(renamings, text) == ["2구역", "2구역", "2구역", "2구역"]
 }
+
+test "a name in a link, a file's name or an e-mail address stays" {
+  renamings = ["회관,센터", "HUB,허브"]
+  expect revised_by(renamings, "![회관](img/회관.png) [회관](docs/회관.md)은 www.HUB.kr,")
+    == "![센터](img/회관.png) [센터](docs/회관.md)는 www.HUB.kr,"
+  expect revised_by(renamings, "회관@example.org, http://intranet/회관 참고.\n")
+    == "회관@example.org, http://intranet/회관 참고.\n"
+  expect revised_by(renamings, "회관(www.example.org)은 <a href=\"회관.html\">회관")
+    == "센터(www.example.org)는 <a href=\"회관.html\">센터"
+}
+
+test "it needs no reading, and still wins over shorter names" {
+  renamings = ["회관,센터", "한빛,누리", "한빛 회관,누리홀", "공방,LAB", "J.H타워,새빛관"]
+  expect revised_by(renamings, "첨부: 한빛 회관.hwp, example.org/공방을 보세요. J.H타워는 한빛.")
+    == "첨부: 한빛 회관.hwp, example.org/공방을 보세요. 새빛관은 누리."
+  expect revised_by(renamings, "docs/회관 |회관|www.example.org| 회관 안내.hwp")
+    == "docs/센터 |센터|www.example.org| 센터 안내.hwp"
+}
