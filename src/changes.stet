@@ -1,4 +1,5 @@
 // Decides how each name in a line changes, and the particle with it.
+import ./addresses { is_in_address }
 import ./hangul
 import ./line { Line, Span, is_part_of_word }
 import ./mentions { Tables }
@@ -33,6 +34,11 @@ pub fn decide(line: Line, tables: Tables) -> List<Decision> {
   // No name is renamed within a listed one that starts a word and runs on.
   claim every decision in result {
     if decision.outcome is :renamed(name, _) { not tables.is_held_back(line, name.span) }
+  }
+
+  // Nor is one in an address.
+  claim every decision in result {
+    if decision.outcome is :renamed(name, _) { not is_in_address(line.chars, name.span) }
   }
 
   // Every other mention that has a new name gets it, unless a reading is reported as unknown.

@@ -267,6 +267,38 @@ test "a name is left, with a note, just where it's part of a code" {
   }
 }
 
+// What stands on each side of a name, and whether that makes an address of it.
+table Setting | before: Str           | after: Str     | is_address: Bool {
+  picture     | "img/"                | ".png"         | true
+  file        | ""                    | ".HWP"         | true
+  folder      | "../"                 | "/안내-1.a"    | true
+  mail        | ""                    | "@example.org" | true
+  page        | "http://intranet/"    | ""             | true
+  query       | "example.org/찾기?q=" | "&쪽=2"        | true
+  redirect    | ""                    | "=ftp://서버"  | true
+  bare_path   | "docs/"               | "/안내"        | false
+  sentences   | "끝."                 | ".다음"        | false
+  numbered    | "1./"                 | "/v2.0"        | false
+  one_slash   | "C:/"                 | "//:/"         | false
+}
+
+test "a name stays with its particle just where it's in an address, and its neighbors don't" {
+  tables = notice_tables()
+  setting = each(Setting.all)
+  for bound in " \u{a0}\t\n\"'‘’「」<>\{},，*|`".chars {
+    for noun in Noun.all {
+      for suffix in [Suffix.bare, Suffix.topic] {
+        phrase = Phrase.noun(noun, :plain, [], suffix)
+        original = setting.before + phrase_text(phrase, is_renamed: false) + setting.after
+        renamed = setting.before + phrase_text(phrase, is_renamed: true) + setting.after
+        expected = if setting.is_address { original } else { renamed }
+        expect document.revise("회관은{bound}{original}{bound}회관은", tables).text
+          == "센터는{bound}{expected}{bound}센터는"
+      }
+    }
+  }
+}
+
 // Pieces of names, particles and marks. The last four aren't stored as they're read.
 const scraps: List<Text> = [
   "회관",
