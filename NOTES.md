@@ -4,8 +4,6 @@
 - Should a name that loses to a longer, overlapping one hold back the names within it, as one that
   runs on does? It doesn't: in 서울 한빛 주민 회관, where 한빛 주민 회관 wins over 서울 한빛, a listed
   서울 is still renamed. The owner's own wording of rule 7 lacks "and runs on", and would leave it.
-- Should names in links' addresses, file names and e-mail addresses be left, with a note? They're
-  renamed like any others, so `![](img/회관.png)` and `www.HUB.kr` stop working.
 - Should a longer name be found across a line break, two spaces or emphasis? It isn't, so a
   hard-wrapped 한빛 회관 is half renamed by a listed 한빛, with no note.
 - Should a particle be found past other marks, or at least get a note there? It stays as it was, with
@@ -30,6 +28,7 @@
 7. No part of a listed name that starts a word and runs on is renamed by a shorter name within it,
    and I'm told wherever that leaves it unrenamed.
 8. A particle after parentheses that agrees with the unchanged word before them is never changed.
+9. No name in an address is changed, and I'm told of each one that would otherwise have been renamed.
 
 ## Other rules
 - A syllable that's joined to the old name and doesn't agree with it makes a longer word: 한빛로 is
@@ -59,6 +58,9 @@
 - Of two overlapping names of one length, the earlier wins.
 - A name that begins inside a word holds nothing back. One that runs on has no effect on a name that
   only partly overlaps it, so a name that it holds back still wins over shorter ones.
+- A name in an address stays with its particle, needs no reading, and still wins over shorter names.
+  If it's part of a longer word there, it gets the note for that. A tab or a full-width comma ends
+  an address too. In www.HUB the point is outside the name, so that's an address.
 - A protected name that runs on only gets a note where it has held back a renaming.
 - A new name that contains its own old name is protected, as if it were renamed to itself, however
   the table stores the two. A row whose names differ only in how they're stored is a renaming.

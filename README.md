@@ -30,6 +30,11 @@ A particle after round parentheses stays with the unchanged word that they're at
 본관(공방)은 becomes 본관(청년HUB)은. If that word ends in a Hangul syllable that the particle
 doesn't agree with, as in 본부(공방)은, the particle may follow the name inside.
 
+A name in a link, a file's name or an e-mail address is left, with a note. It's taken to be in one if
+the text around it, out to the nearest space, quote, bracket, comma, `*`, `|` or backtick, has `://`
+or a point directly before an ASCII letter, outside the name itself. So `docs/회관` and
+`회관 안내.hwp` aren't recognized, and are renamed.
+
 Read the notes, which go to standard error. A name with a mistyped particle, or one that the table
 lacks, looks like a longer word too.
 
@@ -82,10 +87,11 @@ cover every run that doesn't stop with an internal error.
   and the signs that hold a code together, as in 가-2구역, 1·2구역 and 2.5층.
 - Of those that stand alone, the ones taken to be names don't overlap, and one only gives way to a
   name that's longer, or as long and earlier.
-- Each of those gets its new name or is reported as needing a reading, unless it's protected or lies
-  within a listed name that starts a word and runs on. No other name is renamed. That a reading is
-  only asked for before a particle with two forms is only tested.
-- A name that runs on and so holds back a renaming gets a note. The other notes are only tested.
+- Each of those gets its new name or is reported as needing a reading, unless it's protected, is in
+  an address, or lies within a listed name that starts a word and runs on. No other name is renamed.
+  That a reading is only asked for before a particle with two forms is only tested.
+- Each that's in an address and isn't protected gets a note. So does a name that runs on and so
+  holds back a renaming. The other notes are only tested.
 
 **Particles**
 - A syllable's final consonant is the one that Unicode composed it from.

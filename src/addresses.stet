@@ -1,8 +1,63 @@
 // Tells which names are in links, file names and e-mail addresses, which a new name would break.
 import ./line { Span, is_closer, is_opener }
 
+// Returns those of these names that are in an address. One pass each way keeps this linear, however
+// many names an address has.
+pub fn names_within(chars: [Char], names: [Span]) -> List<Span> {
+  proved require every name in names { name.end <= chars.size }
+  claim every name: Span {
+    result.has(name) == (names.has(name) and is_in_address(chars, name))
+  }
+
+  follows_sign = positions_after_signs(chars)
+  precedes_sign = positions_before_signs(chars)
+  names.filter(name => follows_sign[name.start] or precedes_sign[name.end])
+}
+
+fn positions_after_signs(chars: [Char]) -> List<Bool> {
+  claim result.size == chars.size + 1
+  claim every at in 0..result.size { result[at] == has_sign_before(chars, at) }
+
+  var follows = List.filled(chars.size + 1, false)
+  for at, char in chars {
+    invariant every done in 0..at + 1 { follows[done] == has_sign_before(chars, done) }
+
+    ends_sign = has_extension_at(chars, at) or has_scheme_at(chars, at - 2)
+    follows[at + 1] = ends_sign or (follows[at] and not ends_address(char))
+  }
+
+  follows
+}
+
+fn positions_before_signs(chars: [Char]) -> List<Bool> {
+  claim result.size == chars.size + 1
+  claim every at in 0..result.size { result[at] == has_sign_after(chars, at) }
+
+  var precedes = List.filled(chars.size + 1, false)
+  for at in reverse 0..chars.size {
+    invariant every done in at..precedes.size { precedes[done] == has_sign_after(chars, done) }
+
+    starts_sign = has_extension_at(chars, at) or has_scheme_at(chars, at)
+    precedes[at] = starts_sign or (precedes[at + 1] and not ends_address(chars[at]))
+  }
+
+  precedes
+}
+
+// A file's extension, or the next part of a host's name.
+fn has_extension_at(chars: [Char], at: Size) -> Bool {
+  chars[at..] is ['.', 'A'..='Z' | 'a'..='z', ..]
+}
+
+fn has_scheme_at(chars: [Char], at: Int) -> Bool { at >= 0 and chars[at..] is [':', '/', '/', ..] }
+
+fn ends_address(char: Char) -> Bool {
+  char is ' ' | '\t' | '\r' | '\n' | ',' | '，' | '|' or is_opener(char) or is_closer(char)
+}
+
 // Whether the text around a name has the sign of an address, outside the name itself.
 pub spec fn is_in_address(chars: [Char], name: Span) -> Bool {
+  opaque
   has_sign_before(chars, name.start) or has_sign_after(chars, name.end)
 }
 

@@ -16,13 +16,17 @@ pub type Outcome =
   | renamed(name: Edit, particle: Edit?)
   | unknown_reading(name: Text, particle: Text)
   | inside_word(name: Text, word: Text)
+  | in_address(name: Text)
   | unlisted_ending(word: Text)
 
 // `at` is a position in the line.
 pub data Decision { at: Size, outcome: Outcome }
 
-// The names to rename, and the ones that run on and have held another back.
-data Choice { to_rename: List<Span>, holders: Set<Span> }
+data Choice {
+  to_rename: List<Span>,
+  in_addresses: List<Span>,  // the names that are left there, though they have new ones
+  holders: Set<Span>,        // the names that run on and have held another back
+}
 
 // What a new name means for the particle that's attached to the old one.
 type Correction = unchanged | corrected(from: Text, to: Text) | needs_reading(particle: Text)
@@ -93,6 +97,13 @@ pub fn decide(line: Line, tables: Tables) -> List<Decision> {
     }
   }
 
+  // So does each name in an address, unless it's protected.
+  claim every span in found {
+    if tables.has_new_name(line, span) and is_in_address(line.chars, span) {
+      result.has(address_note(line, tables, span))
+    }
+  }
+
   occurrences = tables.occurrences(line)
   if occurrences.is_empty() { return [] }
   mentions = tables.mentions(line, occurrences)
@@ -111,6 +122,7 @@ pub fn decide(line: Line, tables: Tables) -> List<Decision> {
 
   var decisions = rename_each(line, tables, choice.to_rename, edit taken)
   decisions.append(note_longer_words(line, tables, occurrences, choice.holders, taken))
+  decisions.append(choice.in_addresses.map(span => address_note(line, tables, span)))
   decisions.sort_by(decision => decision.at)
 
   prove every span in choice.to_rename {
@@ -141,6 +153,12 @@ fn choose(line: Line, tables: Tables, occurrences: [Span], mentions: [Span]) -> 
   }
 
   claim every span in mentions {
+    if tables.has_new_name(line, span) and is_in_address(line.chars, span) {
+      result.in_addresses.has(span)
+    }
+  }
+
+  claim every span in mentions {
     every longer: Span {
       if tables.has_new_name(line, span) and tables.holds_back(line, longer, span) {
         result.holders.has(longer)
@@ -166,8 +184,11 @@ fn choose(line: Line, tables: Tables, occurrences: [Span], mentions: [Span]) -> 
 
   held_back = Set.of(holds.map(hold => hold.inner))
   prove every span in candidates { held_back.has(span) == tables.is_held_back(line, span) }
+  in_addresses = addresses.names_within(line.chars, candidates)
+  addressed = Set.of(in_addresses)
   Choice {
-    to_rename: candidates.filter(span => not held_back.has(span)),
+    to_rename: candidates.filter(span => not held_back.has(span) and not addressed.has(span)),
+    in_addresses,
     holders: Set.of(holds.map(hold => hold.outer)),
   }
 }
@@ -361,6 +382,12 @@ fn note_longer_words(
   notes
 }
 
+fn address_note(line: Line, tables: Tables, span: Span) -> Decision {
+  claim result.at == span.start and result.outcome is :in_address(_)
+
+  Decision { at: span.start, outcome: :in_address(tables.renaming_at(line, span).from.text) }
+}
+
 fn hangul_word_at(line: Line, start: Size) -> Text? {
   if not hangul.is_syllable(try line.chars.get(start)) { return none }
   line.excerpt(Span { start, end: start + 1 })
@@ -427,7 +454,9 @@ fn correction(renaming: Renaming, written: Written) -> Correction {
 }
 
 spec fn is_due(line: Line, tables: Tables, span: Span) -> Bool {
-  tables.has_new_name(line, span) and not tables.is_held_back(line, span)
+  tables.has_new_name(line, span)
+    and not tables.is_held_back(line, span)
+    and not is_in_address(line.chars, span)
 }
 
 // Whether this decision gives the name at `span` its new name, or reports that it has no reading.
@@ -437,7 +466,7 @@ spec fn settles(line: Line, tables: Tables, span: Span, decision: Decision) -> B
     :renamed(name, _) =>
       name.span == span and name.from == renaming.from.text and name.to == renaming.to.text
     :unknown_reading(name, _) => name == renaming.to.text and renaming.to.ending is none
-    :inside_word(_, _) | :unlisted_ending(_) => false
+    else => false
   }
 }
 

@@ -385,3 +385,12 @@ test "it needs no reading, and still wins over shorter names" {
   expect revised_by(renamings, "docs/회관 |회관|www.example.org| 회관 안내.hwp")
     == "docs/센터 |센터|www.example.org| 센터 안내.hwp"
 }
+
+test "the point of an address has to be outside the name, but the letter after it needn't be" {
+  renamings = ["HUB,허브", "Inc.,회사", "a://b,누리"]
+  expect revised_by(renamings, "www.HUB Inc.com a://b") == "www.HUB 회사com 누리"
+}
+
+test "a name in an address is an unchanged word, and keeps its particle after parentheses" {
+  expect revised("a.kr/강당(회관)은") == "a.kr/강당(센터)은"
+}

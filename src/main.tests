@@ -211,3 +211,16 @@ test "notes name their document, and control characters in them aren't printed" 
     }
   })
 }
+
+test "a name in an address gets a note, unless it's protected" with scenarios {
+  with_tool(() => {
+    write_file("names.csv", "old,new\n회관,센터\n공방,LAB\n새 회관,새 회관\n")
+    stderr = """
+      stdin:1:10: note: "회관" isn't renamed in an address
+      stdin:2:6: note: "공방" isn't renamed in an address
+
+      """
+    expect run_command(tables, input: "[회관](img/회관.png) 새 회관.hwp\na.kr/공방을")
+      == CommandResult { stdout: "[센터](img/회관.png) 새 회관.hwp\na.kr/공방을", stderr }
+  })
+}

@@ -7,7 +7,8 @@ repeat() {
 }
 
 # A long document, one long line, one long word, asides that nest deeply, a line of names that run
-# on, a long row of asides on one unchanged word, and a long row of dots that ends a quotation.
+# on, a long row of asides on one unchanged word, a long row of dots that ends a quotation, and a
+# long address.
 write_document() {
   repeat 100000 "다음 달부터 「$1」$2 오전 아홉 시에 문을 엽니다.\n"
   repeat 100000 "$1$2 "
@@ -25,6 +26,8 @@ write_document() {
   printf '‘%s' "$1"
   repeat 500000 .
   echo "’$2"
+  repeat 100000 회관/
+  echo 안내.hwp
 }
 
 {
@@ -38,4 +41,4 @@ write_document 센터 는 > expected.txt
 "$PROGRAM" --names names.csv --particles particles.csv notice.txt > changes 2> notes
 cmp expected.txt notice.txt
 [ "$(wc -l < changes)" -eq 300001 ]
-[ "$(wc -l < notes)" -eq 70000 ]
+[ "$(wc -l < notes)" -eq 170000 ]
