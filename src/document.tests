@@ -394,3 +394,15 @@ test "the point of an address has to be outside the name, but the letter after i
 test "a name in an address is an unchanged word, and keeps its particle after parentheses" {
   expect revised("a.kr/강당(회관)은") == "a.kr/강당(센터)은"
 }
+
+test "a particle is found past strikethrough, closing tags, daggers and other square brackets" {
+  expect revised("~~회관~~은 <u><b>회관</b></u>을 회관†이 회관※과 회관⁽¹⁾은")
+    == "~~센터~~는 <u><b>센터</b></u>를 센터†가 센터※와 센터⁽¹⁾는"
+  expect revised("회관〔1〕은 회관［1］으로 <a href=\"회관.html\">회관</a>으로")
+    == "센터〔1〕는 센터［1］로 <a href=\"회관.html\">센터</a>로"
+  expect revised("<b>공방</b>은 닫습니다.") is none
+}
+
+test "so is the word before parentheses" {
+  expect revised("~~본관~~(회관)은 <b>본부</b>(회관)은") == "~~본관~~(센터)은 <b>본부</b>(센터)는"
+}
