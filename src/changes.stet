@@ -1,12 +1,12 @@
 // Decides how each name in a line changes, and the particle with it.
 import ./addresses { is_in_address }
 import ./hangul
-import ./line { Line, Span, is_part_of_word }
+import ./line { Line, Span }
 import ./mentions { Tables }
 import ./names { Name, Renaming }
 import ./overlaps
 import ./particles { Written, chars_of }
-import ./punctuation { is_silent, only_marks }
+import ./punctuation { is_in_text, is_silent, only_marks }
 import ./sites { Brackets, Site }
 
 pub data Edit { span: Span, from: Text, to: Text }
@@ -492,9 +492,9 @@ spec fn is_correction(line: Line, tables: Tables, name: Span, change: Edit) -> B
 
 // Whether a particle at `start` follows a name's last letter, directly or past closing quotes.
 spec fn has_particle_at(line: Line, tables: Tables, name: Span, start: Size) -> Bool {
-  is_part_of_word(line.chars, name.end - 1)
+  is_in_text(line.chars, name.end - 1)
     and only_marks(line, name.end, start)
-    and is_part_of_word(line.chars, start)
+    and is_in_text(line.chars, start)
     and tables.particles.written_at(line, start).size > 0
     and not tables.particles.has_both_forms_at(line, start)
 }

@@ -98,9 +98,13 @@ test "every ending that's written in both forms stays, whatever sets them apart"
     ("", "(", ")"),
     ("", "（", "）"),
     ("", "[", "]"),
+    ("", "［", "］"),
+    ("", "〔", "〕"),
     ("(", ")", ""),
     ("（", "）", ""),
     ("[", "]", ""),
+    ("［", "］", ""),
+    ("〔", "〕", ""),
     ("", "/", ""),
     ("", "\u{ff0f}", ""),
   )
@@ -114,7 +118,7 @@ test "every ending that's written in both forms stays, whatever sets them apart"
 test "every ending follows the new name past every label" {
   tables = tables_of(["회관,센터", "위원회,운영단"])
   label = each("가나다라마바사아자차카타파하".char_list())
-  for (open, close) in [("(", ")"), ("（", "）"), ("[", "]")] {
+  for (open, close) in [("(", ")"), ("（", "）"), ("[", "]"), ("［", "］"), ("〔", "〕")] {
     aside = "{open}{label}{close}"
     for Forms { vowel, other_consonant, .. } in settled_endings() {
       expect document.revise("회관{aside}{other_consonant} 위원회{aside}{vowel}", tables).text

@@ -91,15 +91,23 @@ table Head  | word: Str     | sound: Sound {
 }
 
 // What may stand between a word and its particle, on either side of parentheses.
-table Mark   | written: Str {
-  quote      | "’"
-  emphasis   | "**"
-  exclaimed  | "!”"
-  trailing   | "……’"
-  footnote   | "[1]"
-  raised     | "¹"
-  aside      | "(2층)"
-  wide_aside | "（지하）"
+table Mark    | written: Str {
+  quote       | "’"
+  emphasis    | "**"
+  exclaimed   | "!”"
+  trailing    | "……’"
+  footnote    | "[1]"
+  raised      | "¹"
+  aside       | "(2층)"
+  wide_aside  | "（지하）"
+  struck      | "~~"
+  tag         | "</b>"
+  long_tag    | "</H1 >"
+  daggers     | "†‡"
+  reference   | "※"
+  raised_pair | "⁽²⁾"
+  shell       | "〔주〕"
+  wide_square | "［1］"
 }
 
 type Marks = List<Mark> where it.size <= 3

@@ -1,16 +1,26 @@
 // Terms for the claims about where a particle stands. They describe a line without the code in
 // sites.stet, so that a slip there can't change what's claimed.
 import ./line { Line, is_closer, is_part_of_word }
+import ./tags { is_in_closing_tag }
 
-pub spec fn opens(char: Char) -> Bool { char is '(' | '（' | '[' }
-pub spec fn closes(char: Char) -> Bool { char is ')' | '）' | ']' }
+pub spec fn opens(char: Char) -> Bool { char is '(' | '（' | '[' | '［' | '〔' }
+pub spec fn closes(char: Char) -> Bool { char is ')' | '）' | ']' | '］' | '〕' }
 
-// A closing quote or bracket, a raised mark, or one of the marks that end a quotation.
+// A closing quote, bracket or tag, a footnote mark, Markdown's ~~, or one of the marks that end a
+// quotation.
 pub spec fn is_mark(chars: [Char], at: Int) -> Bool {
   char = chars.get(at) else return false
   is_closer(char)
     or char is '⁰' | '¹' | '²' | '³' | '⁴' | '⁵' | '⁶' | '⁷' | '⁸' | '⁹' | '™' | '®'
+    or char is '⁽' | '⁾' | '†' | '‡' | '※'
+    or (char == '~' and (chars.get(at - 1) == '~' or chars.get(at + 1) == '~'))
+    or is_in_closing_tag(chars, at)
     or stops_before_closer(chars, at)
+}
+
+// Part of a word that a reader sees, as the b of </b> isn't.
+pub spec fn is_in_text(chars: [Char], at: Int) -> Bool {
+  is_part_of_word(chars, at) and not is_in_closing_tag(chars, at)
 }
 
 pub spec fn stops_before_closer(chars: [Char], at: Int) -> Bool {
@@ -67,7 +77,7 @@ pub spec fn open_count(chars: [Char], opener: Int, end: Int) -> Int {
 // Part of a word, or a sign that's read as one: a unit or a company's.
 spec fn is_heard(chars: [Char], at: Int) -> Bool {
   char = chars.get(at) else return false
-  is_part_of_word(chars, at) or char is '%' | '％' | '‰' | '°' | '℃' | '℉' | '㎀'..='㏟' | '㈜'
+  is_in_text(chars, at) or char is '%' | '％' | '‰' | '°' | '℃' | '℉' | '㎀'..='㏟' | '㈜'
 }
 
 pub spec fn is_word_before(line: Line, head: Int, at: Int) -> Bool {
@@ -76,7 +86,7 @@ pub spec fn is_word_before(line: Line, head: Int, at: Int) -> Bool {
 
 proof fn marks_are_apart(chars: [Char], at: Int) {
   about is_mark(chars, at)
-  claim if is_mark(chars, at) { not is_part_of_word(chars, at) and not opens(chars[at]) }
+  claim if is_mark(chars, at) { not is_heard(chars, at) and not opens(chars[at]) }
 }
 
 proof fn brackets_are_apart(chars: [Char], at: Int) {

@@ -1,11 +1,11 @@
 // Finds where a word's particle would stand: past closing quotes and brackets, and past any aside
 // or footnote mark that's attached to the word, as in 회관(3층)은 or 회관[1]은.
 import ./hangul
-import ./line { Line, Span, is_closer, is_part_of_word }
+import ./line { Line, Span, is_closer }
 import ./overlaps
 import ./particles { Particles, Written }
 import ./punctuation {
-  closes, could_pair, is_mark, is_silent, is_word_before, only_marks, open_count, opens,
+  closes, could_pair, is_in_text, is_mark, is_silent, is_word_before, only_marks, open_count, opens,
   stops_before_closer,
 }
 
@@ -33,9 +33,7 @@ pub fn of_line(line: Line, particles: Particles, renamed: [Span]) -> List<Site> 
   // What follows a word, or its closing quotes, is that word's own.
   claim every at, site in result {
     every start in at..line.chars.size {
-      if only_marks(line, at, start) and is_part_of_word(line.chars, start) {
-        site == Site { start }
-      }
+      if only_marks(line, at, start) and is_in_text(line.chars, start) { site == Site { start } }
     }
   }
 
@@ -84,7 +82,7 @@ pub fn of_line(line: Line, particles: Particles, renamed: [Span]) -> List<Site> 
 
     invariant every done in at..sites.size {
       every start in done..line.chars.size {
-        if only_marks(line, done, start) and is_part_of_word(line.chars, start) {
+        if only_marks(line, done, start) and is_in_text(line.chars, start) {
           sites[done] == Site { start }
         }
       }
@@ -94,7 +92,7 @@ pub fn of_line(line: Line, particles: Particles, renamed: [Span]) -> List<Site> 
       every start in 0..line.chars.size {
         if closer >= at
             and only_marks(line, closer + 1, start)
-            and is_part_of_word(line.chars, start)
+            and is_in_text(line.chars, start)
             and could_take(last, particles.written_at(line, start)) {
           is_marked(sites, closer, start)
         }
@@ -274,10 +272,10 @@ pub spec fn is_heads_particle(
   start: Size,
 ) -> Bool {
   follows_head(line, pair)
-    and line.chars[pair.opener] != '['
-    and line.chars[pair.closer] != ']'
+    and line.chars[pair.opener] is '(' | '（'
+    and line.chars[pair.closer] is ')' | '）'
     and only_marks(line, pair.closer + 1, start)
-    and is_part_of_word(line.chars, start)
+    and is_in_text(line.chars, start)
     and pair.head is some(head)
     and could_take(line.chars[head], particles.written_at(line, start))
 }
