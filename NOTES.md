@@ -6,8 +6,8 @@
   서울 is still renamed. The owner's own wording of rule 7 lacks "and runs on", and would leave it.
 - Should a longer name be found across a line break, two spaces or emphasis? It isn't, so a
   hard-wrapped 한빛 회관 is half renamed by a listed 한빛, with no note.
-- Should a particle be found past other marks, or at least get a note there? It stays as it was, with
-  none, in `~~회관~~은`, `<u>회관</u>은`, `회관<3층>은`, `회관〔1〕은`, `회관［1］은`, `회관⁽¹⁾은` and `회관†은`.
+- Is an opening tag the word before parentheses? It is, since any `<…>` but a closing tag may be read
+  aloud. So the particle stays, with no note, in `<b>(회관)</b>은`, as it does in `<HUB>(회관)은`.
 - Should a syllable after a quote or a bracket be left, with a note, where it may be a label? It's
   corrected as a particle, so 가 becomes 이 in `[강당]가. 일시` and in `강당"가"동`.
 - Does a hyphen also make a code where the one syllable comes after the digit? It does, so a listed
@@ -29,6 +29,8 @@
    and I'm told wherever that leaves it unrenamed.
 8. A particle after parentheses that agrees with the unchanged word before them is never changed.
 9. No name in an address is changed, and I'm told of each one that would otherwise have been renamed.
+10. A particle past `~~`, a closing tag, †, ‡, ※, raised parentheses, 〔〕 or ［］ agrees with the new
+    name, unless it's an unchanged word's.
 
 ## Other rules
 - A syllable that's joined to the old name and doesn't agree with it makes a longer word: 한빛로 is
@@ -37,7 +39,9 @@
   if it was wrong before, and an ending that the table lacks is left, with a note.
 - A particle is also found past an attached aside, a footnote mark, Markdown's `*` and backtick, and
   the marks that end a quotation: 회관(3층)은, 회관[1]은, ‘가자, 회관!’은. It isn't found past a
-  space, a line break or an HTML tag.
+  space, a line break or an opening tag.
+- A raised digit or parenthesis, †, ‡, ※, ™, ®, two or more tildes and a closing HTML tag all count as
+  footnote marks. 〔〕 and ［］ count as square brackets.
 - The word before round parentheses, of either width, is found past closing quotes, footnote marks
   and earlier asides, within one line. If it isn't renamed, the particle after them is its own, even
   where they're part of a listed name, unless it ends in a Hangul syllable that the particle doesn't

@@ -105,12 +105,12 @@ cover every run that doesn't stop with an internal error.
   ending is unknown. Here "follows" allows any text between an opening bracket and a later closing
   one. That they make up an aside is only tested.
 - A particle that follows a renamed name's last letter or digit, directly or past closing quotes and
-  raised marks, always ends up in that form, unless it's written in both forms or is part of another
-  name. If it has two forms and the ending is unknown, that's reported. Finding a particle past
-  parentheses or square brackets, or after a name that ends in a mark, is only tested. So is
-  choosing between two names that could have it.
+  marks (¹, †, ※, `~~`, `</b>` and the like), always ends up in that form, unless it's written in
+  both forms or is part of another name. If it has two forms and the ending is unknown, that's
+  reported. Finding a particle past parentheses or square brackets, or after a name that ends in a
+  mark, is only tested. So is choosing between two names that could have it.
 - No name in or before round parentheses changes a particle after them that agrees with the
-  unchanged word before them, however deeply brackets nest inside. Closing quotes and raised marks
+  unchanged word before them, however deeply brackets nest inside. Closing quotes and those marks
   may stand on either side. Where another aside does, as in 본관(3층)(회관)은, it's only tested. The
   word may end in a sign such as %, ㎡ or ㈜, but not in a point or a plus.
 

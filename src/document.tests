@@ -136,7 +136,7 @@ test "so does a word that ends in a unit or a company's sign" {
 }
 
 test "a bullet or a sign between two words isn't the word before parentheses" {
-  sign = each("※①㈎○▶→:·/+&".char_list())
+  sign = each("①㈎○▶→:·/+&~".char_list())
   expect revised("본관{sign}(회관)은") == "본관{sign}(센터)는"
 }
 
@@ -206,8 +206,8 @@ test "a particle is found past a footnote mark, or the mark that ends a quotatio
   expect revised("회관{gap}이라고") == "센터{gap}라고"
 }
 
-test "so it is past every raised digit and trademark sign" {
-  mark = each("⁰¹²³⁴⁵⁶⁷⁸⁹™®".char_list())
+test "so it is past every footnote mark and trademark sign" {
+  mark = each("⁰¹²³⁴⁵⁶⁷⁸⁹⁽⁾†‡※™®".char_list())
   expect revised("회관{mark}은 본관{mark}(회관)은 본관(회관){mark}은")
     == "센터{mark}는 본관{mark}(센터)은 본관(센터){mark}은"
 }
@@ -225,7 +225,12 @@ test "a quotation may end in several marks, of either width" {
 }
 
 test "a particle isn't looked for past any other mark" {
-  gap = each(",", ",’", "·", "/", "~", "-", ":", "₁", "①", "‘", "\t", "\r\n", "</b>", "<br>")
+  gap = each(",", ",’", "·", "/", "~", "-", ":", "₁", "①", "‘", "\t", "\r\n", "<br>")
+  expect revised("회관{gap}이 층") == "센터{gap}이 층"
+}
+
+test "nor past anything that only looks like a closing tag" {
+  gap = each("</>", "</3>", "</층>", "</b층>", "< /b>", "</b ", "/b>", "<b/>")
   expect revised("회관{gap}이 층") == "센터{gap}이 층"
 }
 
@@ -405,4 +410,8 @@ test "a particle is found past strikethrough, closing tags, daggers and other sq
 
 test "so is the word before parentheses" {
   expect revised("~~본관~~(회관)은 <b>본부</b>(회관)은") == "~~본관~~(센터)은 <b>본부</b>(센터)는"
+}
+
+test "every kind of square bracket leaves the particle to the name in it" {
+  expect revised("본관〔회관〕은 본관［회관］은") == "본관〔센터〕는 본관［센터］는"
 }

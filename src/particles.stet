@@ -111,7 +111,8 @@ fn pairings(after_consonant: Str, after_vowel: Str) -> List<Text> {
 }
 
 fn bracketed(before: Str, inside: Str, after: Str) -> List<Text> {
-  ["{before}({inside}){after}", "{before}（{inside}）{after}", "{before}[{inside}]{after}"]
+  brackets = [('(', ')'), ('（', '）'), ('[', ']'), ('［', '］'), ('〔', '〕')]
+  brackets.map(((opener, closer)) => "{before}{opener}{inside}{closer}{after}")
 }
 
 // Whether the particle at `start` is written in both its forms, and so suits any name.

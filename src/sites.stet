@@ -8,6 +8,7 @@ import ./punctuation {
   closes, could_pair, is_in_text, is_mark, is_silent, is_word_before, only_marks, open_count, opens,
   stops_before_closer,
 }
+import ./tags
 
 pub data Site {
   start: Size,
@@ -151,21 +152,31 @@ fn is_spoken(line: Line, at: Int) -> Bool {
 fn unspoken_marks(chars: [Char]) -> List<Bool> {
   claim are_marks_of(chars, result)
 
-  var unspoken = List.filled(chars.size, false)
+  var unspoken = tags.closing_tag_marks(chars)
   var closes_quotation = false  // at a closing quote, or the stops just inside it: ‘가자, 회관!’은
   for at in reverse 0..chars.size {
     invariant every done in at..chars.size { unspoken[done] == is_mark(chars, done) }
+    invariant every left in 0..at { unspoken[left] == tags.is_in_closing_tag(chars, left) }
     invariant closes_quotation
       == (at < chars.size and (is_closer(chars[at]) or stops_before_closer(chars, at)))
 
     closes_quotation = is_closer(chars[at]) or (closes_quotation and is_stop(chars[at]))
-    unspoken[at] = closes_quotation or is_raised_mark(chars[at])
+    if closes_quotation or is_footnote_mark(chars[at]) or is_strikethrough(chars, at) {
+      unspoken[at] = true
+    }
   }
 
   unspoken
 }
 
-fn is_raised_mark(char: Char) -> Bool { char is '⁰' | '¹' | '²' | '³' | '⁴'..='⁹' | '™' | '®' }
+fn is_footnote_mark(char: Char) -> Bool {
+  char is '⁰' | '¹' | '²' | '³' | '⁴'..='⁹' | '⁽' | '⁾' | '†' | '‡' | '※' | '™' | '®'
+}
+
+// One tilde alone is a range, as in 회관~본관.
+fn is_strikethrough(chars: [Char], at: Size) -> Bool {
+  chars[at] == '~' and (chars.get(at - 1) == '~' or chars.get(at + 1) == '~')
+}
 
 fn is_stop(char: Char) -> Bool { char is '.' | '!' | '?' | '…' | '．' | '。' | '！' | '？' }
 
@@ -218,12 +229,12 @@ fn pair_brackets(line: Line, unspoken: [Bool], renamed: [Span]) -> List<Brackets
       if pair.closer < at and follows_head(line, pair) { pairs.has(pair) }
     }
 
-    if is_spoken(line, at) {
+    if is_spoken(line, at) and not unspoken[at] {
       word = at
-    } else if char is '(' | '（' | '[' {
+    } else if char is '(' | '（' | '[' | '［' | '〔' {
       unclosed.push((at, word))
       word = none
-    } else if char is ')' | '）' | ']' and unclosed.pop() is some((opener, head)) {
+    } else if char is ')' | '）' | ']' | '］' | '〕' and unclosed.pop() is some((opener, head)) {
       pairs.push(Brackets { opener, closer: at, head })
       word = head else word  // Brackets that follow no word only quote the one in them.
     } else if not unspoken[at] {
