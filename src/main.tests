@@ -224,3 +224,18 @@ test "a name in an address gets a note, unless it's protected" with scenarios {
       == CommandResult { stdout: "[센터](img/회관.png) 새 회관.hwp\na.kr/공방을", stderr }
   })
 }
+
+test "a particle past a mark that may be read aloud stays, with a note" with scenarios {
+  with_tool(() => {
+    write_file("names.csv", "old,new\n회관,센터\n공방,LAB\n")
+    stderr = """
+      stdin:1:4: note: check "은", as the mark before it may be read aloud
+      stdin:1:12: note: check "은", as the mark before it may be read aloud
+      stdin:1:17: note: check "을", as the mark before it may be read aloud
+      stdin:1:25: note: check "이", as the mark before it may be read aloud
+
+      """
+    expect run_command(tables, input: "회관①은 회관<3층>은 공방②을 회관<br>이 문서\n")
+      == CommandResult { stdout: "센터①은 센터<3층>은 LAB②을 센터<br>이 문서\n", stderr }
+  })
+}
