@@ -307,6 +307,35 @@ test "a name stays with its particle just where it's in an address, and its neig
   }
 }
 
+// Where a revision has anything but a renaming to report.
+fn noted_columns(revision: document.Revision) -> List<Int> {
+  revision.findings.filter(found => found.outcome is not :renamed(_, _)).map(found => found.column)
+}
+
+test "past a mark that may be read aloud, a particle stays, and is noted if it has two forms" {
+  tables = notice_tables()
+  (mark, renamed_mark) = each(
+    ("①", "①"),
+    ("⑳", "⑳"),
+    ("<br />", "<br />"),
+    ("<3층, 동쪽>", "<3층, 동쪽>"),
+    ("<<별관>>", "<<별관>>"),
+    ("</3>", "</3>"),
+    ("<회관>", "<센터>"),
+    ("<‘센터’>", "<‘회관’>"),
+  )
+  for noun in Noun.all {
+    for suffix in Suffix.all {
+      particle = suffix.after(noun.old_sound)
+      revision = document.revise("{noun.old_name}{mark}{particle}", tables)
+      expect revision.text == "{noun.new_name}{renamed_mark}{particle}"
+      column = "{noun.old_name}{mark}".char_count() + 1
+      has_two_forms = suffix.vowel != suffix.other_consonant
+      expect noted_columns(revision).has(column) == has_two_forms
+    }
+  }
+}
+
 // Pieces of names, particles and marks. The last four aren't stored as they're read.
 const scraps: List<Text> = [
   "회관",
