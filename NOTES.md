@@ -6,6 +6,8 @@
   서울 is still renamed. The owner's own wording of rule 7 lacks "and runs on", and would leave it.
 - Should a longer name be found across a line break, two spaces or emphasis? It isn't, so a
   hard-wrapped 한빛 회관 is half renamed by a listed 한빛, with no note.
+- Should a particle also get a "check" note where more than ① or `<…>` stands before it? It doesn't,
+  as the ticket says "directly". So it stays with no note in `‘회관’①은`, `회관①②은` and `회관〈3층〉은`.
 - Is an opening tag the word before parentheses? It is, since any `<…>` but a closing tag may be read
   aloud. So the particle stays, with no note, in `<b>(회관)</b>은`, as it does in `<HUB>(회관)은`.
 - Should a syllable after a quote or a bracket be left, with a note, where it may be a label? It's
@@ -42,6 +44,8 @@
   space, a line break or an opening tag.
 - A raised digit or parenthesis, †, ‡, ※, ™, ®, two or more tildes and a closing HTML tag all count as
   footnote marks. 〔〕 and ［］ count as square brackets.
+- A particle that's left past ① or `<…>` stays even if the angle brackets end in a renamed name. They
+  may nest. It gets no note if it's written in both forms.
 - The word before round parentheses, of either width, is found past closing quotes, footnote marks
   and earlier asides, within one line. If it isn't renamed, the particle after them is its own, even
   where they're part of a listed name, unless it ends in a Hangul syllable that the particle doesn't

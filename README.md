@@ -30,6 +30,10 @@ A particle after round parentheses stays with the unchanged word that they're at
 본관(공방)은 becomes 본관(청년HUB)은. If that word ends in a Hangul syllable that the particle
 doesn't agree with, as in 본부(공방)은, the particle may follow the name inside.
 
+A circled number (① to ⑳) or a `<…>` that isn't a closing tag may be read aloud. Where one stands
+directly between a renamed name and a particle with two forms, as in 회관①은 or `회관<3층>은`, the
+particle stays, with a note to check it.
+
 A name in a link, a file's name or an e-mail address is left, with a note. It's taken to be in one if
 the text around it, out to the nearest space, quote, bracket, comma, `*`, `|` or backtick, has `://`
 or a point directly before an ASCII letter, outside the name itself. So `docs/회관` and
@@ -108,7 +112,9 @@ cover every run that doesn't stop with an internal error.
   marks (¹, †, ※, `~~`, `</b>` and the like), always ends up in that form, unless it's written in
   both forms or is part of another name. If it has two forms and the ending is unknown, that's
   reported. Finding a particle past parentheses or square brackets, or after a name that ends in a
-  mark, is only tested. So is choosing between two names that could have it.
+  mark, is only tested. So is choosing between two names that could have it, and what becomes of one
+  straight after a `>` if an earlier name has a `<` after it, as in `회관<강당>은`, where neither
+  bracket is a closing tag's.
 - No name in or before round parentheses changes a particle after them that agrees with the
   unchanged word before them, however deeply brackets nest inside. Closing quotes and those marks
   may stand on either side. Where another aside does, as in 본관(3층)(회관)은, it's only tested. The

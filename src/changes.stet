@@ -6,8 +6,9 @@ import ./mentions { Tables }
 import ./names { Name, Renaming }
 import ./overlaps
 import ./particles { Written, chars_of }
-import ./punctuation { is_in_text, is_silent, only_marks }
+import ./punctuation { is_in_text, is_silent, may_be_read_aloud, only_marks }
 import ./sites { Brackets, Site }
+import ./tags
 
 pub data Edit { span: Span, from: Text, to: Text }
 
@@ -18,6 +19,7 @@ pub type Outcome =
   | inside_word(name: Text, word: Text)
   | in_address(name: Text)
   | unlisted_ending(word: Text)
+  | doubtful_particle(form: Text)
 
 // `at` is a position in the line.
 pub data Decision { at: Size, outcome: Outcome }
@@ -68,12 +70,14 @@ pub fn decide(line: Line, tables: Tables) -> List<Decision> {
     }
   }
 
-  // One that follows the name or its closing quotes always ends up in that form.
+  // One that follows the name or its closing quotes always ends up in that form, unless it's also
+  // past another name and a mark that may be read aloud, as in 회관<강당>은.
   claim every span in found {
     every start in 0..line.chars.size {
       if is_due(line, tables, span)
           and has_particle_at(line, tables, span, start)
-          and not overlaps.is_in_any(found, start) {
+          and not overlaps.is_in_any(found, start)
+          and not is_in_doubt(line, found, start) {
         any decision in result { fits_particle(line, tables, span, start, decision) }
       }
     }
@@ -111,6 +115,11 @@ pub fn decide(line: Line, tables: Tables) -> List<Decision> {
 
   // The positions where no particle can start: in a name, or at another name's particle.
   var taken = positions_in(mentions)
+  doubts = doubtful_particles(line, tables, choice.to_rename, taken)
+  taken.extend(doubts.map(doubt => doubt.at))
+  prove every at in taken {
+    overlaps.is_in_any(found, at) or is_in_doubt(line, found, at)
+  }
 
   prove every pair: Brackets {
     if pair.head is some(head) and every span in found {
@@ -123,11 +132,14 @@ pub fn decide(line: Line, tables: Tables) -> List<Decision> {
   var decisions = rename_each(line, tables, choice.to_rename, edit taken)
   decisions.append(note_longer_words(line, tables, occurrences, choice.holders, taken))
   decisions.append(choice.in_addresses.map(span => address_note(line, tables, span)))
+  decisions.append(doubts)
   decisions.sort_by(decision => decision.at)
 
   prove every span in choice.to_rename {
     every start in 0..line.chars.size {
-      if has_particle_at(line, tables, span, start) and not overlaps.is_in_any(found, start) {
+      if has_particle_at(line, tables, span, start)
+          and not overlaps.is_in_any(found, start)
+          and not is_in_doubt(line, found, start) {
         any decision in decisions { fits_particle(line, tables, span, start, decision) }
       }
     }
@@ -202,6 +214,29 @@ fn positions_in(spans: [Span]) -> Set<Int> {
   }
 
   positions
+}
+
+// The particle in 회관①은 or 회관<3층>은 may follow the name or the mark, so it's left to a person.
+fn doubtful_particles(
+  line: Line,
+  tables: Tables,
+  spans: [Span],
+  taken: Set<Int>,
+) -> List<Decision> {
+  claim every note in result {
+    note.outcome is :doubtful_particle(_) and is_in_doubt(line, spans, note.at)
+  }
+
+  tag_ends = tags.other_tag_ends(line.chars)
+  spans.filter_map(span => {
+    is_numbered = line.chars.get(span.end) is some('①'..='⑳')
+    start = if is_numbered { span.end + 1 } else { try tag_ends.get(span.end) }
+    if taken.has(start) or tables.particles.has_both_forms_at(line, start) { return none }
+    attached = tables.particles.written_at(line, start)
+    written = try particle_of(tables.renaming_at(line, span), attached, Site { start })
+    if not written.particle.varies() { return none }
+    Decision { at: start, outcome: :doubtful_particle(written.form) }
+  })
 }
 
 fn rename_each(line: Line, tables: Tables, spans: [Span], edit taken: Set<Int>) -> List<Decision> {
@@ -457,6 +492,10 @@ spec fn is_due(line: Line, tables: Tables, span: Span) -> Bool {
   tables.has_new_name(line, span)
     and not tables.is_held_back(line, span)
     and not is_in_address(line.chars, span)
+}
+
+spec fn is_in_doubt(line: Line, spans: [Span], start: Int) -> Bool {
+  any span in spans { may_be_read_aloud(line.chars, span.end, start) }
 }
 
 // Whether this decision gives the name at `span` its new name, or reports that it has no reading.

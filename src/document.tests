@@ -415,3 +415,13 @@ test "so is the word before parentheses" {
 test "every kind of square bracket leaves the particle to the name in it" {
   expect revised("본관〔회관〕은 본관［회관］은") == "본관〔센터〕는 본관［센터］는"
 }
+
+test "no particle is in doubt past a closing tag or a space, or where a name starts" {
+  outcomes =
+    outcomes_of(each("회관</b>은", "회관 ①은", "회관① 은", "회관①이 대표", "본관①은", "회관<은"))
+  expect outcomes.all(((_, outcome)) => outcome is :renamed(_, _))
+}
+
+test "a name in angle brackets has its particle if no renamed name stands before them" {
+  expect revised("본관<회관>은 회관 <회관>은") == "본관<센터>는 센터 <센터>는"
+}

@@ -1,7 +1,7 @@
 // Terms for the claims about where a particle stands. They describe a line without the code in
 // sites.stet, so that a slip there can't change what's claimed.
 import ./line { Line, is_closer, is_part_of_word }
-import ./tags { is_in_closing_tag }
+import ./tags { is_in_closing_tag, is_other_tag }
 
 pub spec fn opens(char: Char) -> Bool { char is '(' | '（' | '[' | '［' | '〔' }
 pub spec fn closes(char: Char) -> Bool { char is ')' | '）' | ']' | '］' | '〕' }
@@ -36,6 +36,11 @@ pub spec fn stops_before_closer(chars: [Char], at: Int) -> Bool {
 pub spec fn only_marks(line: Line, start: Int, end: Int) -> Bool {
   0 <= start <= end <= line.chars.size
     and every at in start..end { is_mark(line.chars, at) and not closes(line.chars[at]) }
+}
+
+// Whether this stretch could be a mark that some would read aloud, such as ① or <3층>.
+pub spec fn may_be_read_aloud(chars: [Char], start: Int, end: Int) -> Bool {
+  (chars.get(start) is some('①'..='⑳') and end == start + 1) or is_other_tag(chars, start, end)
 }
 
 // Whether all of this stretch is marks, or stands between an opening bracket and a closing one.

@@ -20,6 +20,7 @@ fn describe(outcome: Outcome) -> Text {
     :inside_word(name, word) => "note: \"{name}\" isn't renamed inside \"{word}\""
     :in_address(name) => "note: \"{name}\" isn't renamed in an address"
     :unlisted_ending(word) => "note: \"{word}\" isn't in the particle table, and is left as it is"
+    :doubtful_particle(form) => "note: check \"{form}\", as the mark before it may be read aloud"
   }
 }
 

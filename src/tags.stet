@@ -1,4 +1,4 @@
-// Finds HTML tags in a line.
+// Finds HTML tags in a line, and whatever else is written in angle brackets.
 import ./line { Span }
 
 // Whether each character is part of a closing tag.
@@ -21,6 +21,30 @@ pub fn closing_tag_marks(chars: [Char]) -> List<Bool> {
   marks
 }
 
+// Where each <…> that isn't a closing tag ends, by where it starts. They may nest.
+pub fn other_tag_ends(chars: [Char]) -> Map<Int, Size> {
+  claim every start, end in result { is_other_tag(chars, start, end) }
+
+  var ends = Map<Int, Size>(), unclosed = List<Size>()
+  for at, char in chars {
+    invariant every start, end in ends { is_other_tag(chars, start, end) }
+    invariant every start in unclosed { start < at and chars[start] == '<' }
+    invariant every tag: Span {
+      if is_closing_tag(chars, tag) and tag.start < at < tag.end { unclosed.last() == tag.start }
+    }
+
+    if char == '<' {
+      unclosed.push(at)
+    } else if char == '>'
+        and unclosed.pop() is some(start)
+        and closing_tag_at(chars, start) is none {
+      ends[start] = at + 1
+    }
+  }
+
+  ends
+}
+
 fn closing_tag_at(chars: [Char], start: Size) -> Span? {
   claim every tag: Span {
     (result == tag) == (tag.start == start and is_closing_tag(chars, tag))
@@ -37,6 +61,15 @@ fn may_be_in_tag(char: Char) -> Bool { char is 'A'..='Z' | 'a'..='z' | '0'..='9'
 pub spec fn is_in_closing_tag(chars: [Char], at: Int) -> Bool {
   opaque
   any tag: Span { is_closing_tag(chars, tag) and tag.start <= at < tag.end }
+}
+
+// This doesn't say that the two brackets match.
+pub spec fn is_other_tag(chars: [Char], start: Int, end: Int) -> Bool {
+  0 <= start < end - 1 < chars.size
+    and chars[start] == '<'
+    and chars[end - 1] == '>'
+    and not is_in_closing_tag(chars, start)
+    and not is_in_closing_tag(chars, end - 1)
 }
 
 // Such as </b>, </H1> or </o:p >.

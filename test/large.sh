@@ -7,8 +7,8 @@ repeat() {
 }
 
 # A long document, one long line, one long word, asides that nest deeply, a line of names that run
-# on, a long row of asides on one unchanged word, a long row of dots that ends a quotation, and a
-# long address.
+# on, a long row of asides on one unchanged word, a long row of dots that ends a quotation, a long
+# address, and angle brackets that nest deeply.
 write_document() {
   repeat 100000 "다음 달부터 「$1」$2 오전 아홉 시에 문을 엽니다.\n"
   repeat 100000 "$1$2 "
@@ -28,6 +28,9 @@ write_document() {
   echo "’$2"
   repeat 100000 회관/
   echo 안내.hwp
+  repeat 50000 "$1<"
+  repeat 50000 '>'
+  echo 은
 }
 
 {
@@ -40,5 +43,5 @@ write_document 센터 는 > expected.txt
 
 "$PROGRAM" --names names.csv --particles particles.csv notice.txt > changes 2> notes
 cmp expected.txt notice.txt
-[ "$(wc -l < changes)" -eq 300001 ]
-[ "$(wc -l < notes)" -eq 170000 ]
+[ "$(wc -l < changes)" -eq 350001 ]
+[ "$(wc -l < notes)" -eq 170001 ]
