@@ -425,3 +425,17 @@ test "no particle is in doubt past a closing tag or a space, or where a name sta
 test "a name in angle brackets has its particle if no renamed name stands before them" {
   expect revised("본관<회관>은 회관 <회관>은") == "본관<센터>는 센터 <센터>는"
 }
+
+test "a name that's split by spaces or emphasis stays" {
+  renamings = ["회관,센터", "한빛,누리", "한빛 회관,누리홀"]
+  expect revised_by(renamings, "한빛은 한빛  회관은 **한빛** 회관은 **한빛 회관**으로")
+    == "누리는 한빛  회관은 **한빛** 회관은 **누리홀**로"
+}
+
+test "so does one that's wrapped, though a blank line or a bullet separates two names" {
+  renamings = ["회관,센터", "한빛,누리", "한빛 회관,누리홀", "조합,조합 사무소"]
+  expect revised_by(renamings, "한빛은 한빛\n회관은 한빛 \r\n  회관인 경우 회관을\n")
+    == "누리는 한빛\n회관은 한빛 \r\n  회관인 경우 센터를\n"
+  expect revised_by(renamings, "한빛\n\n회관은\n* 한빛\n* 회관은\n조합\n사무소는 조합이\n")
+    == "누리\n\n센터는\n* 누리\n* 센터는\n조합\n사무소는 조합 사무소가\n"
+}
