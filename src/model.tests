@@ -1,7 +1,7 @@
 // Builds a notice from phrases, once with the old names and once with the new, by grammar that's
 // written out here. Revising the first has to give the second.
 import unicode
-import ./changes { Edit }
+import ./changes { Edit, Outcome }
 import ./document
 import ./helpers { tables_of }
 import ./mentions { Tables }
@@ -75,6 +75,22 @@ table Tail   | letters: Str {
   latin      | "_B"
 }
 
+// What a long name's space may be written as.
+table Spacing  | written: Str {
+  several      | "   "
+  other_kinds  | "\u{a0}\u{3000}"
+  bold_before  | "** "
+  bold_after   | " *"
+  bold_both    | "***  **"
+  wrapped      | "\n"
+  indented     | " \r\n  "
+  bold_wrapped | "**\n**"
+  invisible    | " \u{200b}\n\u{feff}\u{3164}"
+}
+
+// Which of a name's spaces are written that way. Each name has at least a first and a last.
+type Spaces = first | last | each_one
+
 // Words that aren't renamed, though some are listed or have a name in them.
 table Head  | word: Str     | sound: Sound {
   office    | "본부"        | :vowel
@@ -133,6 +149,7 @@ type Phrase =
   | noun(Noun, Wrapping, Marks, Suffix)
   | decoy(Decoy)
   | run_on(LongName, Tail)
+  | split(LongName, Spaces, Spacing, Suffix)
   | glossed(Glossed, Suffix)
 
 fn Suffix.after(self, sound: Sound) -> Str {
@@ -145,10 +162,19 @@ fn Suffix.after(self, sound: Sound) -> Str {
 
 fn marks_text(marks: Marks) -> Text { marks.map(mark => mark.written).join("") }
 
+fn respaced(words: Str, spaces: Spaces, written: Str) -> Text {
+  if spaces is :each_one { return words.replace(" ", written) }
+  halves = if spaces is :first { words.cut(' ') } else { words.cut_last(' ') }
+  (before, some(after)) = halves else panic("a long name has a space")
+  "{before}{written}{after}"
+}
+
 fn phrase_text(phrase: Phrase, is_renamed: Bool) -> Text {
   match phrase {
     :decoy(decoy) => decoy.word
     :run_on(name, tail) => name.words + tail.letters
+    :split(name, spaces, spacing, suffix) =>
+      respaced(name.words, spaces, spacing.written) + suffix.vowel
     :noun(noun, wrapping, marks, suffix) => {
       name = if is_renamed { noun.new_name } else { noun.old_name }
       sound = if is_renamed { noun.new_sound } else { noun.old_sound }
@@ -228,13 +254,59 @@ test "every long name that runs on gets a note" (phrases: List<(Phrase, Gap)>) {
   findings = revise(notice(phrases, is_renamed: false)).findings
   for index, (phrase, _) in phrases {
     :run_on(name, tail) = phrase else continue
-    line_sizes =
-      notice(phrases[..index], is_renamed: false).split('\n').map(line => line.char_count())
-    expect findings.has(document.Finding {
-      line: line_sizes.size,
-      column: line_sizes[line_sizes.size - 1] + 1,
-      outcome: :inside_word(name.words, name.words + tail.letters),
-    })
+    (line, column) = place_after(notice(phrases[..index], is_renamed: false))
+    outcome = Outcome.inside_word(name.words, name.words + tail.letters)
+    expect findings.has(document.Finding { line, column, outcome })
+  }
+}
+
+test "so does every one that's split, at its start" (phrases: List<(Phrase, Gap)>) {
+  findings = revise(notice(phrases, is_renamed: false)).findings
+  for index, (phrase, _) in phrases {
+    if phrase is not :split(_, _, _, _) { continue }
+    place = place_after(notice(phrases[..index], is_renamed: false))
+    expect findings.any(found => (found.line, found.column) == place and is_note(found))
+  }
+}
+
+fn place_after(text: Str) -> (Int, Int) {
+  lines = text.replace("\u{200b}", "").replace("\u{feff}", "").split('\n').list()
+  (lines.size, lines[lines.size - 1].char_count() + 1)
+}
+
+fn is_note(finding: document.Finding) -> Bool { finding.outcome is not :renamed(_, _) }
+
+test "every long name stays, however it's split" {
+  tables = notice_tables()
+  name = each(LongName.all)
+  for spaces in Spaces.all {
+    for spacing in Spacing.all {
+      expect_revised(:split(name, spaces, spacing, :topic), tables)
+    }
+  }
+}
+
+// The ticket's words: spaces with at most one line break, and asterisks only at either end.
+fn could_be_one_space(gap: Str) -> Bool {
+  blank = gap.trim_chars("*").replace("\r\n", "\n")
+  not blank.is_empty() and blank.replace(" ", "") is "" | "\n"
+}
+
+test "of all the gaps between two words, just those that could be one space hold them back" {
+  tables = tables_of(["한빛,누리", "회관,센터", "한빛 회관,누리홀"])
+  pieces = ["", " ", "*", "\n", "\r", "-", "\t"]
+  start = "{each(pieces)}{each(pieces)}"
+  for third in pieces {
+    for fourth in pieces {
+      for fifth in pieces {
+        gap = "{start}{third}{fourth}{fifth}"
+        if gap is "" | " " { continue }  // These make a longer word, and the name itself.
+        revision = document.revise("한빛{gap}회관은", tables)
+        is_split = could_be_one_space(gap)
+        expect revision.text == if is_split { "한빛{gap}회관은" } else { "누리{gap}센터는" }
+        expect noted_columns(revision) == if is_split { [1] } else { [] }
+      }
+    }
   }
 }
 
@@ -309,7 +381,7 @@ test "a name stays with its particle just where it's in an address, and its neig
 
 // Where a revision has anything but a renaming to report.
 fn noted_columns(revision: document.Revision) -> List<Int> {
-  revision.findings.filter(found => found.outcome is not :renamed(_, _)).map(found => found.column)
+  revision.findings.filter(is_note).map(found => found.column)
 }
 
 test "past a mark that may be read aloud, a particle stays, and is noted if it has two forms" {
