@@ -8,6 +8,7 @@ import ./overlaps
 import ./particles { Written, chars_of }
 import ./punctuation { is_in_text, is_silent, may_be_read_aloud, only_marks }
 import ./sites { Brackets, Site }
+import ./splits { Split }
 import ./tags
 
 pub data Edit { span: Span, from: Text, to: Text }
@@ -17,6 +18,7 @@ pub type Outcome =
   | renamed(name: Edit, particle: Edit?)
   | unknown_reading(name: Text, particle: Text)
   | inside_word(name: Text, word: Text)
+  | split(name: Text)
   | in_address(name: Text)
   | unlisted_ending(word: Text)
   | doubtful_particle(form: Text)
@@ -27,7 +29,7 @@ pub data Decision { at: Size, outcome: Outcome }
 data Choice {
   to_rename: List<Span>,
   in_addresses: List<Span>,  // the names that are left there, though they have new ones
-  holders: Set<Span>,        // the names that run on and have held another back
+  holders: Set<Span>,        // the names that run on or are split, and have held another back
 }
 
 // What a new name means for the particle that's attached to the old one.
@@ -37,7 +39,7 @@ type Correction = unchanged | corrected(from: Text, to: Text) | needs_reading(pa
 pub fn decide(line: Line, tables: Tables) -> List<Decision> {
   spec found = tables.mentions(line, tables.occurrences(line))
 
-  // No name is renamed within a listed one that starts a word and runs on.
+  // No name is renamed within a listed one that starts a word and runs on, or is split.
   claim every decision in result {
     if decision.outcome is :renamed(name, _) { not tables.is_held_back(line, name.span) }
   }
@@ -92,7 +94,7 @@ pub fn decide(line: Line, tables: Tables) -> List<Decision> {
     }
   }
 
-  // A name that runs on gets a note wherever it has held back a renaming.
+  // A name that runs on or is split gets a note wherever it has held back a renaming.
   claim every span in found {
     every longer: Span {
       if tables.has_new_name(line, span) and tables.holds_back(line, longer, span) {
@@ -109,9 +111,10 @@ pub fn decide(line: Line, tables: Tables) -> List<Decision> {
   }
 
   occurrences = tables.occurrences(line)
-  if occurrences.is_empty() { return [] }
+  split_names = tables.splits(line)
+  if occurrences.is_empty() and split_names.is_empty() { return [] }
   mentions = tables.mentions(line, occurrences)
-  choice = choose(line, tables, occurrences, mentions)
+  choice = choose(line, tables, tables.unsettled(line, occurrences, split_names), mentions)
 
   // The positions where no particle can start: in a name, or at another name's particle.
   var taken = positions_in(mentions)
@@ -131,6 +134,7 @@ pub fn decide(line: Line, tables: Tables) -> List<Decision> {
 
   var decisions = rename_each(line, tables, choice.to_rename, edit taken)
   decisions.append(note_longer_words(line, tables, occurrences, choice.holders, taken))
+  decisions.append(note_splits(split_names, choice.holders, taken))
   decisions.append(choice.in_addresses.map(span => address_note(line, tables, span)))
   decisions.append(doubts)
   decisions.sort_by(decision => decision.at)
@@ -151,13 +155,20 @@ pub fn decide(line: Line, tables: Tables) -> List<Decision> {
     }
   }
 
+  prove every split in split_names {
+    if choice.holders.has(split.span) {
+      any decision in decisions { points_out(line, tables, split.span, decision) }
+    }
+  }
+
   decisions
 }
 
-// A name that runs on doesn't compete with those that overlap it, but holds back any within it.
-fn choose(line: Line, tables: Tables, occurrences: [Span], mentions: [Span]) -> Choice {
-  proved require every span: Span { occurrences.has(span) == tables.is_listed(line, span) }
-  proved require every span in mentions { occurrences.has(span) }
+// A name that runs on or is split doesn't compete with those that overlap it, but holds back any
+// within it.
+fn choose(line: Line, tables: Tables, unsettled: [Span], mentions: [Span]) -> Choice {
+  proved require every span: Span { unsettled.has(span) == tables.is_unsettled(line, span) }
+  proved require every span in mentions { tables.is_listed(line, span) }
   proved require overlaps.are_in_order(mentions)
   claim overlaps.are_in_order(result.to_rename)
   claim every span: Span {
@@ -179,8 +190,7 @@ fn choose(line: Line, tables: Tables, occurrences: [Span], mentions: [Span]) -> 
   }
 
   candidates = mentions.filter(span => not tables.renaming_at(line, span).keeps_name())
-  running_on = occurrences.filter(span => tables.runs_on(line, span))
-  holds = overlaps.nestings(running_on, candidates)
+  holds = overlaps.nestings(unsettled, candidates)
   prove every span: Span {
     candidates.has(span) == (mentions.has(span) and tables.has_new_name(line, span))
   }
@@ -397,6 +407,7 @@ fn note_longer_words(
   holders: Set<Span>,
   taken: Set<Int>,
 ) -> List<Decision> {
+  proved require every span in occurrences { tables.is_listed(line, span) }
   claim every note in result { note.outcome is :inside_word(_, _) }
   claim every span in occurrences {
     if holders.has(span) {
@@ -407,14 +418,35 @@ fn note_longer_words(
   var notes = List<Decision>()
   for span in occurrences {
     renaming = tables.renaming_at(line, span)
-    is_within_names = every at in span.start..span.end { taken.has(at) }
-    is_settled = renaming.keeps_name() or is_within_names or tables.stands_alone(line, span)
+    is_settled = is_accounted_for(renaming, span, taken) or tables.stands_alone(line, span)
     if is_settled and not holders.has(span) { continue }
     outcome = Outcome.inside_word(renaming.from.text, line.excerpt(span))
     notes.push(Decision { at: span.start, outcome })
   }
 
   notes
+}
+
+fn note_splits(split_names: [Split], holders: Set<Span>, taken: Set<Int>) -> List<Decision> {
+  claim every note in result { note.outcome is :split(_) }
+  claim every split in split_names {
+    if holders.has(split.span) {
+      any note in result { note.at == split.span.start }
+    }
+  }
+
+  var notes = List<Decision>()
+  for Split { span, renaming } in split_names {
+    if is_accounted_for(renaming, span, taken) and not holders.has(span) { continue }
+    notes.push(Decision { at: span.start, outcome: :split(renaming.from.text) })
+  }
+
+  notes
+}
+
+// Whether a name that's left is protected, or lies wholly within other names and their particles.
+fn is_accounted_for(renaming: Renaming, span: Span, taken: Set<Int>) -> Bool {
+  renaming.keeps_name() or every at in span.start..span.end { taken.has(at) }
 }
 
 fn address_note(line: Line, tables: Tables, span: Span) -> Decision {
@@ -511,8 +543,11 @@ spec fn settles(line: Line, tables: Tables, span: Span, decision: Decision) -> B
 
 spec fn points_out(line: Line, tables: Tables, span: Span, decision: Decision) -> Bool {
   decision.at == span.start
-    and decision.outcome is :inside_word(name, _)
-    and name == tables.renaming_at(line, span).from.text
+    and if tables.is_listed(line, span) {
+      decision.outcome is :inside_word(name, _) and name == tables.renaming_at(line, span).from.text
+    } else {
+      decision.outcome is :split(_)
+    }
 }
 
 // Whether this edit is to a particle from the table that follows `name`, and gives it the form for

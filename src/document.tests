@@ -432,7 +432,44 @@ test "a name that's split by spaces or emphasis stays" {
     == "누리는 한빛  회관은 **한빛** 회관은 **누리홀**로"
 }
 
-test "so does one that's wrapped, though a blank line or a bullet separates two names" {
+// The line, column and name of each note about a split name.
+fn splits_by(renamings: [Str], text: Str) -> List<(Int, Int, Text)> {
+  revise(text, tables_of(renamings)).findings.filter_map(finding => {
+    if finding.outcome is :split(name) { (finding.line, finding.column, name) } else { none }
+  })
+}
+
+test "a split name gets a note, unless it's protected and holds nothing back" {
+  renamings = ["한빛 회관,누리홀", "구 청사,구 청사", "새 본관,새 본관", "본관,별관"]
+  expect splits_by(renamings, "구  청사, 한빛  회관인, 새  본관, 새  본관장")
+    == [(1, 8, "한빛 회관"), (1, 17, "새 본관")]
+}
+
+test "a name is only split where it starts a word" {
+  expect revised_by(["회관,센터", "새 회관,누리홀"], "밤새  회관은") == "밤새  센터는"
+}
+
+test "a name that only partly overlaps a split one is treated as any other" {
+  renamings = ["한빛,누리", "한빛 관,새터", "관리소,사무소"]
+  expect revised_by(renamings, "한빛  관리소") == "한빛  사무소"
+  expect splits_by(renamings, "한빛  관리소") == [(1, 1, "한빛 관")]
+}
+
+test "listing a name as it's written settles it" {
+  renamings = ["한빛,누리", "한빛 회관,누리홀", "한빛  회관,누리홀", "새 한빛** 회관,새누리"]
+  expect revised_by(renamings, "한빛  회관은 새 한빛** 회관은") == "누리홀은 새누리는"
+  expect splits_by(renamings, "한빛  회관은 새 한빛** 회관은").is_empty()
+}
+
+test "a name's own asterisks and spaces aren't taken for a split, and don't hide one" {
+  renamings = ["타워,누리", "A* 타워,새빛", "타워 *B*,새빛", "옛  타워,새빛"]
+  expect revised_by(renamings, "A  타워, 타워  B, 옛 타워") == "A  누리, 누리  B, 옛 누리"
+  text = each("A*  타워", "**A*** 타워", "타워 ***B***", "옛   타워")
+  expect revised_by(renamings, text) == text
+  expect splits_by(renamings, text).size == 1
+}
+
+test "a name that's wrapped stays, though a blank line or a bullet separates two names" {
   renamings = ["회관,센터", "한빛,누리", "한빛 회관,누리홀", "조합,조합 사무소"]
   expect revised_by(renamings, "한빛은 한빛\n회관은 한빛 \r\n  회관인 경우 회관을\n")
     == "누리는 한빛\n회관은 한빛 \r\n  회관인 경우 센터를\n"

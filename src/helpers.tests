@@ -8,8 +8,8 @@ pub const some_readings = "written,reading\n1,일\n2,이\n3,삼\nHUB,허브\n"
 
 // Each renaming is a row such as "회관,센터".
 pub fn tables_of(renamings: [Str]) -> Tables {
-  Tables {
-    names: names.parse("old,new\n{renamings.join("\n")}", readings.parse(some_readings)),
-    particles: particles.parse(standard_particles),
-  }
+  Tables(
+    names.parse("old,new\n{renamings.join("\n")}", readings.parse(some_readings)),
+    particles.parse(standard_particles),
+  )
 }

@@ -77,10 +77,10 @@ fn read_tables(options: Options) -> Tables {
     Readings()
   }
 
-  Tables {
-    names: read_table(options.names, text => names.parse(text, supplied)),
-    particles: read_table(options.particles, particles.parse),
-  }
+  Tables(
+    read_table(options.names, text => names.parse(text, supplied)),
+    read_table(options.particles, particles.parse),
+  )
 }
 
 fn read_table<T: Owned>(file: cli.File, parse: fn(Str) -> T fails Mistake) -> T {

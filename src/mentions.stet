@@ -3,8 +3,14 @@ import ./line { Line, Span }
 import ./names { Names, Renaming }
 import ./overlaps
 import ./particles { Particles }
+import ./splits { Phrases, Split }
 
-pub data Tables { names: Names, particles: Particles }
+pub type Tables { pub readonly names: Names, pub readonly particles: Particles, phrases: Phrases }
+
+pub fn Tables.new(take listed: Names, take endings: Particles) -> Tables {
+  phrases = Phrases(listed)
+  Tables { names: listed, particles: endings, phrases }
+}
 
 // Every place where a listed name is spelled, even inside a word or another name.
 pub fn Tables.occurrences(self, line: Line) -> List<Span> {
@@ -26,7 +32,7 @@ pub fn Tables.occurrences(self, line: Line) -> List<Span> {
 }
 
 // The occurrences that are taken to be names, in the order of the line. Not all are renamed: a
-// mention may be protected, or lie within a name that runs on.
+// mention may be protected, be in an address, or lie within a name that runs on or is split.
 pub fn Tables.mentions(self, line: Line, occurrences: [Span]) -> List<Span> {
   // No word is cut, except just before a particle from the table.
   claim every span in result {
@@ -67,8 +73,26 @@ pub fn Tables.stands_alone(self, line: Line, span: Span) -> Bool {
 
 // Whether a name starts a word, but its last word goes on past it, as 한빛 회관 does in 한빛
 // 회관인.
-pub fn Tables.runs_on(self, line: Line, span: Span) -> Bool {
+fn Tables.runs_on(self, line: Line, span: Span) -> Bool {
   not line.splits_word(span.start) and not @stands_alone(line, span)
+}
+
+// The names that are split. A stretch that's itself listed, just as it's written, isn't one.
+pub fn Tables.splits(self, line: Line) -> List<Split> {
+  claim every split in result { not @is_listed(line, split.span) }
+
+  @phrases.splits(line).filter(split => {
+    not @names.entries.has(line.chars[split.span.start..split.span.end])
+  })
+}
+
+// Where the text can't settle whether it has a listed name.
+pub fn Tables.unsettled(self, line: Line, occurrences: [Span], split_names: [Split]) -> List<Span> {
+  proved require every span: Span { occurrences.has(span) == @is_listed(line, span) }
+  proved require split_names == @splits(line)
+  claim every span: Span { result.has(span) == @is_unsettled(line, span) }
+
+  occurrences.filter(span => @runs_on(line, span)) + split_names.map(split => split.span)
 }
 
 pub fn Tables.renaming_at(self, line: Line, span: Span) -> read Renaming {
@@ -90,12 +114,17 @@ spec fn Tables.ends_its_word(self, line: Line, span: Span) -> Bool {
     }
 }
 
-// Whether `longer` is a listed name that starts a word and runs on, with `span` inside it.
+// Whether this is a listed name that starts a word, and runs on or is split.
+pub spec fn Tables.is_unsettled(self, line: Line, span: Span) -> Bool {
+  if @is_listed(line, span) {
+    not line.splits_word(span.start) and not @stands_alone(line, span)
+  } else {
+    any split in @splits(line) { split.span == span }
+  }
+}
+
 pub spec fn Tables.holds_back(self, line: Line, longer: Span, span: Span) -> Bool {
-  @is_listed(line, longer)
-    and not line.splits_word(longer.start)
-    and not @stands_alone(line, longer)
-    and overlaps.lies_within(span, longer)
+  @is_unsettled(line, longer) and overlaps.lies_within(span, longer)
 }
 
 pub spec fn Tables.is_held_back(self, line: Line, span: Span) -> Bool {

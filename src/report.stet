@@ -18,6 +18,7 @@ fn describe(outcome: Outcome) -> Text {
     :unknown_reading(name, particle) =>
       "unknown reading: the form of {particle} depends on how \"{name}\" is read"
     :inside_word(name, word) => "note: \"{name}\" isn't renamed inside \"{word}\""
+    :split(name) => "note: \"{name}\" may be split here, and is left as it is"
     :in_address(name) => "note: \"{name}\" isn't renamed in an address"
     :unlisted_ending(word) => "note: \"{word}\" isn't in the particle table, and is left as it is"
     :doubtful_particle(form) => "note: check \"{form}\", as the mark before it may be read aloud"
