@@ -4,8 +4,8 @@
 - Should a name that loses to a longer, overlapping one hold back the names within it, as one that
   runs on does? It doesn't: in 서울 한빛 주민 회관, where 한빛 주민 회관 wins over 서울 한빛, a listed
   서울 is still renamed. The owner's own wording of rule 7 lacks "and runs on", and would leave it.
-- Should a longer name be found across a line break, two spaces or emphasis? It isn't, so a
-  hard-wrapped 한빛 회관 is half renamed by a listed 한빛, with no note.
+- Should a name also count as split across a tab, or a quotation's `>` at the start of a line? It
+  doesn't, since the ticket names neither, so its halves are renamed apart, with no note.
 - Should a particle also get a "check" note where more than ① or `<…>` stands before it? It doesn't,
   as the ticket says "directly". So it stays with no note in `‘회관’①은`, `회관①②은` and `회관〈3층〉은`.
 - Is an opening tag the word before parentheses? It is, since any `<…>` but a closing tag may be read
@@ -31,7 +31,9 @@
    and I'm told wherever that leaves it unrenamed.
 8. A particle after parentheses that agrees with the unchanged word before them is never changed.
 9. No name in an address is changed, and I'm told of each one that would otherwise have been renamed.
-10. A particle past `~~`, a closing tag, †, ‡, ※, raised parentheses, 〔〕 or ［］ agrees with the new
+10. A split name is never partly renamed by a shorter name within it, and I'm told wherever that
+    leaves something unrenamed.
+11. A particle past `~~`, a closing tag, †, ‡, ※, raised parentheses, 〔〕 or ［］ agrees with the new
     name, unless it's an unchanged word's.
 
 ## Other rules
@@ -69,6 +71,9 @@
 - A name in an address stays with its particle, needs no reading, and still wins over shorter names.
   If it's part of a longer word there, it gets the note for that. A tab or a full-width comma ends
   an address too. In www.HUB the point is outside the name, so that's an address.
+- A split name is treated as one that runs on. The ways to split one may be mixed, as where a bold
+  word ends a line. Asterisks alone are no space, so `**한빛**회관` is two names.
+- Text that's listed just as it's written, with its two spaces or its asterisks, isn't a split name.
 - A protected name that runs on only gets a note where it has held back a renaming.
 - A new name that contains its own old name is protected, as if it were renamed to itself, however
   the table stores the two. A row whose names differ only in how they're stored is a renaming.

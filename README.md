@@ -65,6 +65,10 @@ a note, and no shorter name within it is renamed. The text can't settle whether 
 listed 한빛 관, so that's left too, even if 한빛 is listed. Listing the whole phrase settles it, as
 in `한빛 관리소,누리 관리소`.
 
+A listed name is also left whole, with a note, where it's split: one of its spaces is written as
+several, as a line break, or with asterisks that touch a word, as in `**한빛** 회관`. A blank line or
+a list's bullet separates two names, and so does any other mark, such as a tab or a quotation's `>`.
+
 **`--particles`** lists every ending that may be attached to a name, even those with only one form.
 Start from [tables/particles.csv](tables/particles.csv).
 
@@ -81,8 +85,9 @@ in Hangul. A reading covers the name's whole last number or word, in the same ca
 타워3 and 타워 3, but not 타워13 or MP3. A longer one, up to the whole name, wins.
 
 ## What's proved
-The proofs start from the tables as they were read, and from each line as a row of characters. They
-cover every run that doesn't stop with an internal error.
+The proofs start from the tables as they were read, and from each line as a row of characters.
+Lines that a name may be wrapped across count as one. The proofs cover every run that doesn't stop
+with an internal error.
 
 **Names**
 - Every occurrence of a listed name in a line is found. One stands alone just if it starts a word,
@@ -92,10 +97,11 @@ cover every run that doesn't stop with an internal error.
 - Of those that stand alone, the ones taken to be names don't overlap, and one only gives way to a
   name that's longer, or as long and earlier.
 - Each of those gets its new name or is reported as needing a reading, unless it's protected, is in
-  an address, or lies within a listed name that starts a word and runs on. No other name is renamed.
-  That a reading is only asked for before a particle with two forms is only tested.
-- Each that's in an address and isn't protected gets a note. So does a name that runs on and so
-  holds back a renaming. The other notes are only tested.
+  an address, or lies within a listed name that starts a word and runs on, or that was found to be
+  split. No other name is renamed. Finding the split names, on one line or across several, is only
+  tested. So is that a reading is only asked for before a particle with two forms.
+- Each that's in an address and isn't protected gets a note. So does a name that runs on or was
+  found to be split, and so holds back a renaming. The other notes are only tested.
 
 **Particles**
 - A syllable's final consonant is the one that Unicode composed it from.

@@ -35,9 +35,10 @@ data Choice {
 // What a new name means for the particle that's attached to the old one.
 type Correction = unchanged | corrected(from: Text, to: Text) | needs_reading(particle: Text)
 
-// Returns the decisions in the order of the line.
 pub fn decide(line: Line, tables: Tables) -> List<Decision> {
   spec found = tables.mentions(line, tables.occurrences(line))
+
+  claim are_in_order(result)
 
   // No name is renamed within a listed one that starts a word and runs on, or is split.
   claim every decision in result {
@@ -518,6 +519,10 @@ fn correction(renaming: Renaming, written: Written) -> Correction {
   ending = renaming.to.ending else return :needs_reading(written.form)
   if written.agrees_with(ending) { return :unchanged }
   :corrected(written.form, written.particle.form_after(ending))
+}
+
+pub spec fn are_in_order(decisions: [Decision]) -> Bool {
+  every later in 1..decisions.size { decisions[later - 1].at <= decisions[later].at }
 }
 
 spec fn is_due(line: Line, tables: Tables, span: Span) -> Bool {

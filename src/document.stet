@@ -9,39 +9,45 @@ pub data Finding { line: Int, column: Int, outcome: Outcome }
 // `text` is none if a reading that the document needs is unknown.
 pub data Revision { text: Text?, findings: List<Finding> }
 
-data RevisedLine { text: Text, decisions: List<Decision> }
+// Its findings count lines from its own first.
+data RevisedLine { text: Text, findings: List<Finding> }
 
 pub fn revise(original: Str, tables: Tables) -> Revision {
+  spec pieces = tables.phrases.lines_of(original)
+
   claim (result.text is none)
     == any finding in result.findings { finding.outcome is :unknown_reading(_, _) }
 
   // The text is each line's revision, in order.
   claim if result.text is some(whole) {
-    whole
-      == original.split_inclusive('\n').flat_map(source => revise_line(source, tables).text.bytes)
+    whole == pieces.flat_map(source => revise_line(source, tables).text.bytes)
   }
 
-  // Every decision is reported, with its line and column, and nothing else is.
-  claim every index, source in original.split_inclusive('\n') {
-    every decision in revise_line(source, tables).decisions {
-      any finding in result.findings { reports(finding, index, decision) }
+  // Every finding is reported, with its line and column, and nothing else is.
+  claim every index, source in pieces {
+    every local in revise_line(source, tables).findings {
+      any finding in result.findings { reports(finding, pieces[..index], local) }
     }
   }
 
   claim every finding in result.findings {
-    any index, source in original.split_inclusive('\n') {
-      any decision in revise_line(source, tables).decisions { reports(finding, index, decision) }
+    any index, source in pieces {
+      any local in revise_line(source, tables).findings { reports(finding, pieces[..index], local) }
     }
   }
 
-  var text = "", findings = List<Finding>()
-  sources = original.split_inclusive('\n')
+  var text = "", findings = List<Finding>(), lines_before = 0
+  sources = tables.phrases.lines_of(original)
   for index, source in sources {
+    invariant lines_before == line_breaks_in(sources[..index])
+
     revised = revise_line(source, tables)
     text.add(revised.text)
-    for decision in revised.decisions {
-      findings.push(Finding { line: index + 1, column: decision.at + 1, outcome: decision.outcome })
+    for finding in revised.findings {
+      findings.push(Finding { ..finding, line: lines_before + finding.line })
     }
+
+    lines_before += source.bytes.count(byte => byte == '\n')
   }
 
   is_held_up = findings.any(finding => finding.outcome is :unknown_reading(_, _))
@@ -49,11 +55,13 @@ pub fn revise(original: Str, tables: Tables) -> Revision {
 }
 
 fn revise_line(source: Str, tables: Tables) -> RevisedLine {
-  claim result.decisions == changes.decide(Line(source), tables)
+  spec decided = changes.decide(Line(source), tables)
+
+  claim are_findings_of(Line(source).chars, decided, result.findings)
 
   // The edits that were decided are made, and every other byte is kept in its order.
-  claim result.text == spliced(source, Line(source), edits_in(result.decisions), source.size)
-  claim are_apart(Line(source), edits_in(result.decisions))
+  claim result.text == spliced(source, Line(source), edits_in(decided), source.size)
+  claim are_apart(Line(source), edits_in(decided))
 
   line = Line(source)
   decisions = changes.decide(line, tables)
@@ -67,7 +75,30 @@ fn revise_line(source: Str, tables: Tables) -> RevisedLine {
     }
   }
 
-  RevisedLine { text: edited(source, line, edits), decisions }
+  RevisedLine { text: edited(source, line, edits), findings: located(line.chars, decisions) }
+}
+
+fn located(chars: [Char], decisions: [Decision]) -> List<Finding> {
+  proved require changes.are_in_order(decisions)
+  claim are_findings_of(chars, decisions, result)
+
+  var findings = List<Finding>(), at = 0, line = 1, column = 1
+  for done, decision in decisions {
+    invariant are_findings_of(chars, decisions[..done], findings)
+    invariant at == if done == 0 { 0 } else { decisions[done - 1].at }
+    invariant (line, column) == place_of(chars, at)
+
+    while at < decision.at {
+      invariant at <= decision.at and (line, column) == place_of(chars, at)
+
+      (line, column) = if chars[at] == '\n' { (line + 1, 1) } else { (line, column + 1) }
+      at += 1
+    }
+
+    findings.push(Finding { line, column, outcome: decision.outcome })
+  }
+
+  findings
 }
 
 // What lies between the edits is copied from `source`, byte for byte.
@@ -104,10 +135,30 @@ fn edited(source: Str, line: Line, edits: [Edit]) -> Text {
   text + rest
 }
 
-spec fn reports(finding: Finding, index: Int, decision: Decision) -> Bool {
-  finding.line == index + 1
-    and finding.column == decision.at + 1
-    and finding.outcome == decision.outcome
+spec fn reports(finding: Finding, earlier: [Str], local: Finding) -> Bool {
+  finding.line == line_breaks_in(earlier) + local.line
+    and finding.column == local.column
+    and finding.outcome == local.outcome
+}
+
+spec fn line_breaks_in(sources: [Str]) -> Int {
+  sources.sum(source => source.bytes.count(byte => byte == '\n'))
+}
+
+spec fn are_findings_of(chars: [Char], decisions: [Decision], findings: [Finding]) -> Bool {
+  findings.size == decisions.size and every index, finding in findings {
+    (finding.line, finding.column) == place_of(chars, decisions[index].at)
+      and finding.outcome == decisions[index].outcome
+  }
+}
+
+// The line and the column of a position.
+spec fn place_of(chars: [Char], at: Int) -> (Int, Int) {
+  decreases at
+
+  before = chars.get(at - 1) else return (1, 1)
+  (line, column) = place_of(chars, at - 1)
+  if before == '\n' { (line + 1, 1) } else { (line, column + 1) }
 }
 
 spec fn edits_in(decisions: [Decision]) -> [Edit] {

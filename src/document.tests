@@ -464,7 +464,15 @@ test "listing a name as it's written settles it" {
 test "a name's own asterisks and spaces aren't taken for a split, and don't hide one" {
   renamings = ["타워,누리", "A* 타워,새빛", "타워 *B*,새빛", "옛  타워,새빛"]
   expect revised_by(renamings, "A  타워, 타워  B, 옛 타워") == "A  누리, 누리  B, 옛 누리"
-  text = each("A*  타워", "**A*** 타워", "타워 ***B***", "옛   타워")
+  text = each(
+    "A*  타워",
+    "**A*** 타워",
+    "타워 ***B***",
+    "옛   타워",
+    "A*\n타워",
+    "타워\n*B*",
+    "옛\n타워",
+  )
   expect revised_by(renamings, text) == text
   expect splits_by(renamings, text).size == 1
 }
@@ -475,4 +483,21 @@ test "a name that's wrapped stays, though a blank line or a bullet separates two
     == "누리는 한빛\n회관은 한빛 \r\n  회관인 경우 센터를\n"
   expect revised_by(renamings, "한빛\n\n회관은\n* 한빛\n* 회관은\n조합\n사무소는 조합이\n")
     == "누리\n\n센터는\n* 누리\n* 센터는\n조합\n사무소는 조합 사무소가\n"
+}
+
+test "a wrapped name holds back the names on each of its lines, and has one note, at its start" {
+  renamings = ["구립 한빛 회관,구립 한빛 회관", "회관,센터"]
+  text = "안내\n회관은 구립\n한빛\r\n회관은 회관은\n구립\n한빛"
+  expect revised_by(renamings, text) == "안내\n센터는 구립\n한빛\r\n회관은 센터는\n구립\n한빛"
+  findings = revise(text, tables_of(renamings)).findings
+  expect findings.map(finding => (finding.line, finding.column)) == [(2, 1), (2, 5), (4, 5)]
+  expect splits_by(renamings, text) == [(2, 5, "구립 한빛 회관")]
+}
+
+test "brackets and addresses end with their line, even where a name is wrapped" {
+  renamings = ["회관,센터", "새 집,누리"]
+  expect revised_by(
+    renamings,
+    "회관(새\n집)은 본관(새\n집 회관)은 회관<새\n집 회관>은 회관/새\n집.hwp",
+  ) == "센터(새\n집)은 본관(새\n집 센터)는 센터<새\n집 센터>는 센터/새\n집.hwp"
 }

@@ -1,4 +1,5 @@
-// A line of text as a reader sees it, so that text which looks the same is matched the same.
+// A line of text as a reader sees it, so that text which looks the same is matched the same. Lines
+// that a name may be wrapped across are read as one, with their line breaks in it.
 import unicode
 import ./hangul
 

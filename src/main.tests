@@ -239,3 +239,13 @@ test "a particle past a mark that may be read aloud stays, with a note" with sce
       == CommandResult { stdout: "센터①은 센터<3층>은 LAB②을 센터<br>이 문서\n", stderr }
   })
 }
+
+test "a split name gets a note at its start" with scenarios {
+  with_tool(() => {
+    write_file("names.csv", "old,new\n회관,센터\n한빛 회관,누리홀\n")
+    expect run_command(tables, input: "새 한빛\n회관은 회관은") == CommandResult {
+      stdout: "새 한빛\n회관은 센터는",
+      stderr: "stdin:1:3: note: \"한빛 회관\" may be split here, and is left as it is\n",
+    }
+  })
+}

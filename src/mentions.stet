@@ -5,7 +5,11 @@ import ./overlaps
 import ./particles { Particles }
 import ./splits { Phrases, Split }
 
-pub type Tables { pub readonly names: Names, pub readonly particles: Particles, phrases: Phrases }
+pub type Tables {
+  pub readonly names: Names,
+  pub readonly particles: Particles,
+  pub readonly phrases: Phrases,
+}
 
 pub fn Tables.new(take listed: Names, take endings: Particles) -> Tables {
   phrases = Phrases(listed)

@@ -4,7 +4,9 @@ import unicode
 import ./changes { Edit, Outcome }
 import ./document
 import ./helpers { tables_of }
+import ./line { spelling }
 import ./mentions { Tables }
+import ./report
 
 type Sound = vowel | rieul | other_consonant
 
@@ -465,12 +467,12 @@ fn replayed(pieces: [Text], findings: [document.Finding]) -> Text {
   var replacements = List<(Size, Size, Text)>()
   for finding in findings {
     :renamed(name, particle) = finding.outcome else continue
-    expect finding.column == name.span.start + 1
+    line_start = name.span.start + 1 - finding.column  // Spans may count from an earlier line.
     var edits: List<Edit> = [name]
     if particle is some(correction) { edits.push(correction) }
     for change in edits {
       place = seen.filter(one => {
-        one.line == finding.line and change.span.start < one.column <= change.span.end
+        one.line == finding.line and change.span.start < line_start + one.column <= change.span.end
       })
 
       expect Text.from_chars(place.map(one => one.char)) == change.from
@@ -519,6 +521,19 @@ test "so it is when the names are cut from the jumble" (
 
   revision = document.revise(pieces.join(""), tables_of([rows.values().join("\n")]))
   expect revision.text == replayed(pieces, revision.findings)
+}
+
+// The names that join these lines are never finished, so they have to change nothing.
+test "lines that are read as one are revised just as they are apart" (choices: List<Scrap>) {
+  text = choices.map(choice => scraps[choice]).join("")
+  rows = "회관,센터\n센터,(회관)\n이,3"
+  edges = Set.of(spelling(scraps.join("")).filter(char => not char.is_space())).keys()
+  joiners = edges.flat_map(last => edges.map(first => "※{last} {first}※".replace("\"", "\"\"")))
+  together =
+    document.revise(text, tables_of([rows, joiners.map(name => "\"{name}\",홀").join("\n")]))
+  apart = document.revise(text, tables_of([rows]))
+  expect together.text == apart.text
+  expect report.lines("", together.findings) == report.lines("", apart.findings)
 }
 
 // Drawn jumbles seldom put a name, a mark and a particle side by side.

@@ -56,7 +56,8 @@ pub spec fn could_pair(chars: [Char], opener: Int, closer: Int) -> Bool {
   0 <= opener < closer < chars.size and opens(chars[opener]) and closes(chars[closer])
 }
 
-// How many brackets are open just before `end`, from the one at `opener` inward.
+// How many brackets are open just before `end`, from the one at `opener` inward. None stays
+// open past a line break.
 pub spec fn open_count(chars: [Char], opener: Int, end: Int) -> Int {
   decreases end - opener
   claim result >= 0
@@ -68,7 +69,7 @@ pub spec fn open_count(chars: [Char], opener: Int, end: Int) -> Int {
   }
 
   before = open_count(chars, opener, end - 1)
-  if before == 0 {
+  if before == 0 or last == '\n' {
     0
   } else if opens(last) {
     before + 1

@@ -238,6 +238,7 @@ fn pair_brackets(line: Line, unspoken: [Bool], renamed: [Span]) -> List<Brackets
       pairs.push(Brackets { opener, closer: at, head })
       word = head else word  // Brackets that follow no word only quote the one in them.
     } else if not unspoken[at] {
+      if char == '\n' { unclosed.clear() }
       word = if covers(renamed, at) { at } else { none }  // A name may end in any sign.
     }
   }

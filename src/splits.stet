@@ -1,5 +1,7 @@
-// Finds the listed names whose spaces are written some other way, as in **한빛** 회관.
-import ./line { Line, Span }
+// Finds the listed names whose spaces are written some other way, as in **한빛** 회관, or as a
+// line break.
+import unicode
+import ./line { Line, Span, spelling }
 import ./names { Names, Renaming }
 
 pub data Split { span: Span, renaming: Renaming }
@@ -13,6 +15,7 @@ const root: Node = 0
 pub type Phrases {
   children: Map<(Node, Char), Node> = Map(),
   renamings: Map<Node, List<Renaming>> = Map(),
+  joints: Map<Char, Set<Char>> = Map(),  // what comes after a space, by what comes before it
 }
 
 pub fn Phrases.new(listed: Names) -> Phrases {
@@ -28,11 +31,58 @@ fn Phrases.add(edit self, name: [Char], renaming: Renaming) {
   var node = root
   for at, char in name {
     if char == ' ' and name.get(at - 1) == ' ' { continue }
+    if char == ' ' {
+      @joints.get_or_insert(name[at - 1], Set()).add(name[skip(name, at, ' ')])
+    }
+
     unused = @children.size + 1
     node = @children.get_or_insert((node, char), unused)
   }
 
   @renamings.get_or_insert(node, []).push(renaming)
+}
+
+// Cuts a text into lines, but keeps together any that a name may be wrapped across.
+pub fn Phrases.lines_of(self, text: Str) -> List<Str> {
+  claim result.flat_map(source => source.bytes) == text.bytes
+
+  var joined = List<Str>(), start = 0, end = 0
+  while end < text.size {
+    invariant 0 <= start <= end <= text.size and (start == end or end < text.size)
+    invariant joined.flat_map(source => source.bytes) == text.bytes[..start]
+
+    source = first_line(text[end..])
+    end += source.size
+    if end < text.size and @may_wrap(source, text[end..]) { continue }
+    joined.push(text[start..end])
+    start = end
+  }
+
+  joined
+}
+
+fn first_line(text: Str) -> Str { text[..(text.find('\n') else return text) + 1] }
+
+// This reads no more than one word of each line, since they'll be read again whole.
+fn Phrases.may_wrap(self, source: Str, rest: Str) -> Bool {
+  if @joints.is_empty() { return false }
+  (only_word, last_word) = visible_part(source).cut_last(' ')
+  before = spelling(last_word else only_word)
+
+  // Asterisks there may be emphasis, or the name's own.
+  for last in [before.last(), before.last_where(char => char != '*')] {
+    followers = @joints.get(last else continue) else continue
+    after = spelling(visible_part(first_line(rest)).cut(' ').0)
+    for first in [after.first(), after.first_where(char => char != '*')] {
+      if first is some(char) and followers.has(char) { return true }
+    }
+  }
+
+  false
+}
+
+fn visible_part(text: Str) -> Str {
+  unicode.trim_where(text, char => char.is_space() or unicode.is_default_ignorable(char))
 }
 
 // A stretch of the line that spells the start of a name.
@@ -67,7 +117,7 @@ fn Phrases.advance(self, chars: [Char], attempt: Attempt, edit attempts: List<At
 
   node = @children.get((attempt.node, ' ')) else return
   blank_start = skip(chars, at, '*')
-  blank_end = skip(chars, blank_start, ' ')
+  blank_end = skip(chars, skip_line_break(chars, skip(chars, blank_start, ' ')), ' ')
   if blank_end == blank_start { return }
   for end in blank_end..=skip(chars, blank_end, '*') {
     is_split = attempt.is_split or chars[at..end] != [' ']
@@ -80,4 +130,12 @@ fn skip(chars: [Char], start: Size, repeated: Char) -> Size {
   var at = start
   while chars.get(at) == repeated { at += 1 }
   at
+}
+
+fn skip_line_break(chars: [Char], at: Size) -> Size {
+  match chars[at..] {
+    ['\n', ..] => at + 1
+    ['\r', '\n', ..] => at + 2
+    else => at
+  }
 }

@@ -35,6 +35,8 @@ pub fn other_tag_ends(chars: [Char]) -> Map<Int, Size> {
 
     if char == '<' {
       unclosed.push(at)
+    } else if char == '\n' {
+      unclosed.clear()
     } else if char == '>'
         and unclosed.pop() is some(start)
         and closing_tag_at(chars, start) is none {

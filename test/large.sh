@@ -8,7 +8,7 @@ repeat() {
 
 # A long document, one long line, one long word, asides that nest deeply, a line of names that run
 # on, a long row of asides on one unchanged word, a long row of dots that ends a quotation, a long
-# address, and angle brackets that nest deeply.
+# address, angle brackets that nest deeply, a long chain of wrapped names, and a very wide gap.
 write_document() {
   repeat 100000 "다음 달부터 「$1」$2 오전 아홉 시에 문을 엽니다.\n"
   repeat 100000 "$1$2 "
@@ -31,6 +31,11 @@ write_document() {
   repeat 50000 "$1<"
   repeat 50000 '>'
   echo 은
+  repeat 50000 '1호실 회관\n'
+  echo 1호실 회관
+  repeat 500000 ' '
+  repeat 500000 '*'
+  echo 1호실
 }
 
 {
@@ -44,4 +49,4 @@ write_document 센터 는 > expected.txt
 "$PROGRAM" --names names.csv --particles particles.csv notice.txt > changes 2> notes
 cmp expected.txt notice.txt
 [ "$(wc -l < changes)" -eq 350001 ]
-[ "$(wc -l < notes)" -eq 170001 ]
+[ "$(wc -l < notes)" -eq 220002 ]
