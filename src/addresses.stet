@@ -9,6 +9,8 @@ pub fn names_within(chars: [Char], names: [Span]) -> List<Span> {
     result.has(name) == (names.has(name) and is_in_address(chars, name))
   }
 
+  has_sign = any at in 0..chars.size { has_extension_at(chars, at) or has_scheme_at(chars, at) }
+  if not has_sign { return [] }
   follows_sign = positions_after_signs(chars)
   precedes_sign = positions_before_signs(chars)
   names.filter(name => follows_sign[name.start] or precedes_sign[name.end])

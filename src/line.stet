@@ -80,10 +80,18 @@ proof fn common_letters_count(char: Char) {
 // characters, and reads every kind of space as a plain one.
 pub fn Line.new(text: Str) -> Line {
   var chars = List<Char>(), sources = List<Span>()
+  most = text.char_count()
+  chars.reserve(most)
+  sources.reserve(most)
   for (start, char) in unicode.char_indices(text) {
-    if unicode.is_default_ignorable(char) and not is_blank(char) { continue }
     end = start + char.utf8_size()
-    if chars.last() is some(before) and unicode.compose_chars(before, char) is some(joined) {
+    if hangul.is_syllable(char) or char is ' '..='~' {
+      // Nearly every character is one of these, and needs no lookup in Unicode's tables.
+      chars.push(char)
+      sources.push(Span { start, end })
+    } else if unicode.is_default_ignorable(char) and not is_blank(char) {
+      continue
+    } else if chars.last() is some(before) and unicode.compose_chars(before, char) is some(joined) {
       chars[chars.size - 1] = joined
       sources[sources.size - 1].end = end
     } else {

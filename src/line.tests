@@ -46,6 +46,16 @@ test "text that looks the same has the same spelling" {
   expect spelling(text) == "한빛 관".char_list()
 }
 
+// Line.new relies on this.
+test "no syllable or printed ASCII character is invisible, or joins the one before it" {
+  before = each('가', '\u{1100}', '\u{1161}', 'e', '=')
+  (first, last) = each((' ', '~'), ('가', '힣'))
+  for code in Int(first)..=Int(last) {
+    char = Char.of(u32(code)) else panic("these are all characters")
+    expect not unicode.is_default_ignorable(char) and unicode.compose_chars(before, char) is none
+  }
+}
+
 test "every character that shows as a blank is read as a space" {
   widths =
     "\u{2000}\u{2001}\u{2002}\u{2003}\u{2004}\u{2005}\u{2006}\u{2007}\u{2008}\u{2009}\u{200a}"

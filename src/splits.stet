@@ -90,9 +90,10 @@ data Attempt { span: Span, node: Node, is_split: Bool }
 
 // Returns each name that starts a word, and has a space that isn't written as a plain one.
 pub fn Phrases.splits(self, line: Line) -> List<Split> {
+  if not has_unusual_space(line.chars) { return [] }
   var found = List<Split>(), attempts = List<Attempt>()
   for start, first in line.chars {
-    if line.splits_word(start) { continue }
+    if first == ' ' or line.splits_word(start) { continue }
     node = @children.get((root, first)) else continue
     attempts.push(Attempt { span: Span { start, end: start + 1 }, node, is_split: false })
     while attempts.pop() is some(attempt) {
@@ -105,6 +106,13 @@ pub fn Phrases.splits(self, line: Line) -> List<Split> {
   }
 
   found
+}
+
+// Most lines have none, and needn't be searched.
+fn has_unusual_space(chars: [Char]) -> Bool {
+  any at in 1..chars.size {
+    (chars[at - 1], chars[at]) is (' ', ' ' | '*') | ('*', ' ') | ('\n', _)
+  }
 }
 
 // There may be several ways to go on, since an asterisk could be emphasis or the name's own.
