@@ -1,23 +1,15 @@
 # Notes
 
 ## Open questions
-- Should a name that loses to a longer, overlapping one hold back the names within it, as one that
-  runs on does? It doesn't: in 서울 한빛 주민 회관, where 한빛 주민 회관 wins over 서울 한빛, a listed
-  서울 is still renamed. The owner's own wording of rule 7 lacks "and runs on", and would leave it.
 - Should a name also count as split across a tab, or a quotation's `>` at the start of a line? It
   doesn't, since the ticket names neither, so its halves are renamed apart, with no note.
 - Should a particle also get a "check" note where more than ① or `<…>` stands before it? It doesn't,
-  as the ticket says "directly". So it stays with no note in `‘회관’①은`, `회관①②은` and `회관〈3층〉은`.
+  as the ticket says "directly". So it stays with no note in `‘회관’①은`, `회관①②은` and
+  `회관<sup>1</sup>은`. Nor does it past other angle brackets, as in 회관〈3층〉은.
 - Is an opening tag the word before parentheses? It is, since any `<…>` but a closing tag may be read
   aloud. So the particle stays, with no note, in `<b>(회관)</b>은`, as it does in `<HUB>(회관)은`.
-- Should a syllable after a quote or a bracket be left, with a note, where it may be a label? It's
-  corrected as a particle, so 가 becomes 이 in `[강당]가. 일시` and in `강당"가"동`.
 - Does a hyphen also make a code where the one syllable comes after the digit? It does, so a listed
   단지3 is left in 단지3-가, with a note. In 단지3-가는 the word has two syllables, and it's renamed.
-- Do `Inc.` and `A+` keep a particle after parentheses, as 30% does? They don't, since a point may end
-  a sentence and a plus may join two words. In `Inc.(회관)은` it follows the name.
-- Is a bare 여 the verb 이어, or the 이여 that calls to someone? tables/particles.csv takes it for the
-  verb, so 위원회여 becomes 운영단이어. No Korean speaker has reviewed that table.
 
 ## Rules that must always hold
 1. Every particle that's changed agrees with the new name's spoken ending, including the table's
@@ -39,8 +31,8 @@
 ## Other rules
 - A syllable that's joined to the old name and doesn't agree with it makes a longer word: 한빛로 is
   a street, and is left alone with a note. If the old name has no reading, either form is a particle.
-- After a closing quote or bracket the name is always replaced. A particle there is corrected even
-  if it was wrong before, and an ending that the table lacks is left, with a note.
+- What follows a closing quote or bracket never makes a longer word. A particle there is corrected
+  even if it was wrong before, and an ending that the table lacks is left, with a note.
 - A particle is also found past an attached aside, a footnote mark, Markdown's `*` and backtick, and
   the marks that end a quotation: 회관(3층)은, 회관[1]은, ‘가자, 회관!’은. It isn't found past a
   space, a line break or an opening tag.
@@ -52,7 +44,8 @@
   and earlier asides, within one line. If it isn't renamed, the particle after them is its own, even
   where they're part of a listed name, unless it ends in a Hangul syllable that the particle doesn't
   agree with. A word counts as renamed if its last character is.
-- That word may end in a unit or a company's sign, as 30%, 85㎡ and 대림㈜ do.
+- That word may end in a unit or a company's sign, as 30%, 85㎡ and 대림㈜ do. It can't end in a point
+  or a plus, so in `Inc.(회관)은` and `A+(회관)은` the particle follows the name.
 - A name in square brackets that come after the parentheses still has the particle, as in
   본관(3층)[회관]은, unless a renamed name stands in those parentheses too.
 - Otherwise, after an aside, a particle that didn't agree with the old name is another word's, and
@@ -65,7 +58,10 @@
 - Closing quotes and `*` are dropped from what a reading is for, so one for `A*` also serves 타워A.
 - A reading's word starts after Hangul, a space, a quote or a bracket. K-HUB needs one for all of it.
 - A reading is only needed where the name's own particle has two forms.
+- A bare 여 is the verb 이어 in tables/particles.csv, so 위원회여 becomes 운영단이어.
 - Of two overlapping names of one length, the earlier wins.
+- A name that loses to a longer, overlapping one holds nothing back. In 서울 한빛 주민 회관, where
+  한빛 주민 회관 wins over 서울 한빛, a listed 서울 is still renamed.
 - A name that begins inside a word holds nothing back. One that runs on has no effect on a name that
   only partly overlaps it, so a name that it holds back still wins over shorter ones.
 - A name in an address stays with its particle, needs no reading, and still wins over shorter names.
@@ -82,9 +78,9 @@
   hyphen may be a full-width or a no-break one, but a dash (–) ends it.
 - A code also holds together at `·`, `ㆍ` or a tilde of either width between two digits, and at a
   hyphen between a word of one Hangul syllable and a digit: 1·2구역, 가-2구역. 회관-2구역 is two words.
-- Names match in their exact case and spacing, within one line. Decomposed Hangul matches composed,
-  every kind of space matches a plain one, and invisible characters are ignored. Columns count the
-  characters that remain. A Hangul filler is a space.
+- A name is only renamed in its exact case and spacing, within one line. Decomposed Hangul matches
+  composed, every kind of space matches a plain one, and invisible characters are ignored. Columns
+  count the characters that remain. A Hangul filler is a space.
 - A document that's named twice, or is one of the tables, is refused.
 - So is a table with two columns of one name, or a row with more or fewer cells than its header.
 - A document's other hard links keep the old text.

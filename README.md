@@ -30,6 +30,9 @@ A particle after round parentheses stays with the unchanged word that they're at
 본관(공방)은 becomes 본관(청년HUB)은. If that word ends in a Hangul syllable that the particle
 doesn't agree with, as in 본부(공방)은, the particle may follow the name inside.
 
+A syllable straight after a closing quote or bracket is taken for a particle, even where it may be a
+label. So 가 may become 이 in `[강당]가. 일시` and in `강당"가"동`.
+
 A circled number (① to ⑳) or a `<…>` that isn't a closing tag may be read aloud. Where one stands
 directly between a renamed name and a particle with two forms, as in 회관①은 or `회관<3층>은`, the
 particle stays, with a note to check it.
@@ -140,7 +143,7 @@ with an internal error.
 Besides what's named above:
 - Reading the options and the tables, and protecting a new name that contains its old one.
 - Every ending in tables/particles.csv, against the grammar in src/grammar.tests. An ending that's
-  added to the table has to be added there too.
+  added to the table has to be added there too. No Korean speaker has reviewed either.
 - Matching text that's stored differently, and which characters are quotes and brackets.
 - Refusing a document that's named twice or is one of the tables.
 - Printing the changes, notes and other messages, and the exit codes.
