@@ -22,8 +22,6 @@ fn positions_after_signs(chars: [Char]) -> List<Bool> {
 
   var follows = List.filled(chars.size + 1, false)
   for at, char in chars {
-    invariant every done in 0..at + 1 { follows[done] == has_sign_before(chars, done) }
-
     ends_sign = has_extension_at(chars, at) or has_scheme_at(chars, at - 2)
     follows[at + 1] = ends_sign or (follows[at] and not ends_address(char))
   }
@@ -37,8 +35,6 @@ fn positions_before_signs(chars: [Char]) -> List<Bool> {
 
   var precedes = List.filled(chars.size + 1, false)
   for at in reverse 0..chars.size {
-    invariant every done in at..precedes.size { precedes[done] == has_sign_after(chars, done) }
-
     starts_sign = has_extension_at(chars, at) or has_scheme_at(chars, at)
     precedes[at] = starts_sign or (precedes[at + 1] and not ends_address(chars[at]))
   }

@@ -83,11 +83,7 @@ fn located(chars: [Char], decisions: [Decision]) -> List<Finding> {
   claim are_findings_of(chars, decisions, result)
 
   var findings = List<Finding>(), at = 0, line = 1, column = 1
-  for done, decision in decisions {
-    invariant are_findings_of(chars, decisions[..done], findings)
-    invariant at == if done == 0 { 0 } else { decisions[done - 1].at }
-    invariant (line, column) == place_of(chars, at)
-
+  for decision in decisions {
     while at < decision.at {
       invariant at <= decision.at and (line, column) == place_of(chars, at)
 

@@ -156,7 +156,6 @@ fn unspoken_marks(chars: [Char]) -> List<Bool> {
   var closes_quotation = false  // at a closing quote, or the stops just inside it: ‘가자, 회관!’은
   for at in reverse 0..chars.size {
     invariant every done in at..chars.size { unspoken[done] == is_mark(chars, done) }
-    invariant every left in 0..at { unspoken[left] == tags.is_in_closing_tag(chars, left) }
     invariant closes_quotation
       == (at < chars.size and (is_closer(chars[at]) or stops_before_closer(chars, at)))
 

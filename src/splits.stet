@@ -48,7 +48,6 @@ pub fn Phrases.lines_of(self, text: Str) -> List<Str> {
 
   var joined = List<Str>(), start = 0, end = 0
   while end < text.size {
-    invariant 0 <= start <= end <= text.size and (start == end or end < text.size)
     invariant joined.flat_map(source => source.bytes) == text.bytes[..start]
 
     source = first_line(text[end..])

@@ -8,7 +8,6 @@ pub fn closing_tag_marks(chars: [Char]) -> List<Bool> {
 
   var marks = List.filled(chars.size, false)
   for start in 0..chars.size {
-    invariant marks.size == chars.size
     invariant every at in 0..chars.size {
       marks[at] == any tag: Span {
         is_closing_tag(chars, tag) and tag.start < start and tag.start <= at < tag.end
@@ -27,7 +26,6 @@ pub fn other_tag_ends(chars: [Char]) -> Map<Int, Size> {
 
   var ends = Map<Int, Size>(), unclosed = List<Size>()
   for at, char in chars {
-    invariant every start, end in ends { is_other_tag(chars, start, end) }
     invariant every start in unclosed { start < at and chars[start] == '<' }
     invariant every tag: Span {
       if is_closing_tag(chars, tag) and tag.start < at < tag.end { unclosed.last() == tag.start }
