@@ -6,8 +6,8 @@
 - Should a particle also get a "check" note where more than ① or `<…>` stands before it? It doesn't,
   as the ticket says "directly". So it stays with no note in `‘회관’①은`, `회관①②은` and
   `회관<sup>1</sup>은`. Nor does it past other angle brackets, as in 회관〈3층〉은.
-- Is an opening tag the word before parentheses? It is, since any `<…>` but a closing tag may be read
-  aloud. So the particle stays, with no note, in `<b>(회관)</b>은`, as it does in `<HUB>(회관)은`.
+- Is an opening tag the word before parentheses? It is, since any `<…>` but a closing tag may be
+  read aloud. So the particle stays, with no note, in `<b>(회관)</b>은`, as it does in `<HUB>(회관)은`.
 - Does a hyphen also make a code where the one syllable comes after the digit? It does, so a listed
   단지3 is left in 단지3-가, with a note. In 단지3-가는 the word has two syllables, and it's renamed.
 
@@ -22,24 +22,25 @@
 7. No part of a listed name that starts a word and runs on is renamed by a shorter name within it,
    and I'm told wherever that leaves it unrenamed.
 8. A particle after parentheses that agrees with the unchanged word before them is never changed.
-9. No name in an address is changed, and I'm told of each one that would otherwise have been renamed.
+9. No name in an address is changed, and I'm told of each one that would otherwise have been
+   renamed.
 10. A split name is never partly renamed by a shorter name within it, and I'm told wherever that
     leaves something unrenamed.
 11. A particle past `~~`, a closing tag, †, ‡, ※, raised parentheses, 〔〕 or ［］ agrees with the new
     name, unless it's an unchanged word's.
 
 ## Other rules
-- A syllable that's joined to the old name and doesn't agree with it makes a longer word: 한빛로 is
-  a street, and is left alone with a note. If the old name has no reading, either form is a particle.
+- A syllable that's joined to the old name and doesn't agree with it makes a longer word: 한빛로 is a
+  street, and is left alone with a note. If the old name has no reading, either form is a particle.
 - What follows a closing quote or bracket never makes a longer word. A particle there is corrected
   even if it was wrong before, and an ending that the table lacks is left, with a note.
 - A particle is also found past an attached aside, a footnote mark, Markdown's `*` and backtick, and
   the marks that end a quotation: 회관(3층)은, 회관[1]은, ‘가자, 회관!’은. It isn't found past a
   space, a line break or an opening tag.
-- A raised digit or parenthesis, †, ‡, ※, ™, ®, two or more tildes and a closing HTML tag all count as
-  footnote marks. 〔〕 and ［］ count as square brackets.
-- A particle that's left past ① or `<…>` stays even if the angle brackets end in a renamed name. They
-  may nest. It gets no note if it's written in both forms.
+- A raised digit or parenthesis, †, ‡, ※, ™, ®, two or more tildes and a closing HTML tag all count
+  as footnote marks. 〔〕 and ［］ count as square brackets.
+- A particle that's left past ① or `<…>` stays even if the angle brackets end in a renamed name.
+  They may nest. It gets no note if it's written in both forms.
 - The word before round parentheses, of either width, is found past closing quotes, footnote marks
   and earlier asides, within one line. If it isn't renamed, the particle after them is its own, even
   where they're part of a listed name, unless it ends in a Hangul syllable that the particle doesn't
@@ -56,7 +57,8 @@
   or slash may be full-width, its brackets square, and each form whole, as in 과의(와의).
 - A label, such as (가) or (나), is an aside and not one of those forms: 회관(가)이 becomes 센터(가)가.
 - Closing quotes and `*` are dropped from what a reading is for, so one for `A*` also serves 타워A.
-- A reading's word starts after Hangul, a space, a quote or a bracket. K-HUB needs one for all of it.
+- A reading's word starts after Hangul, a space, a quote or a bracket. K-HUB needs one for all of
+  it.
 - A reading is only needed where the name's own particle has two forms.
 - A bare 여 is the verb 이어 in tables/particles.csv, so 위원회여 becomes 운영단이어.
 - Of two overlapping names of one length, the earlier wins.
@@ -68,7 +70,8 @@
   If it's part of a longer word there, it gets the note for that. A tab or a full-width comma ends
   an address too. In www.HUB the point is outside the name, so that's an address.
 - A split name is treated as one that runs on. The ways to split one may be mixed, as where a bold
-  word ends a line. Asterisks alone are no space, so `**한빛**회관` is two names.
+  word ends a line. Asterisks alone are no space, so `**한빛**회관` is two names. Its first word
+  is never taken for the particle of a name before it.
 - Text that's listed just as it's written, with its two spaces or its asterisks, isn't a split name.
 - A protected name that runs on only gets a note where it has held back a renaming.
 - A new name that contains its own old name is protected, as if it were renamed to itself, however

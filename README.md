@@ -119,11 +119,11 @@ with an internal error.
   one. That they make up an aside is only tested.
 - A particle that follows a renamed name's last letter or digit, directly or past closing quotes and
   marks (¹, †, ※, `~~`, `</b>` and the like), always ends up in that form, unless it's written in
-  both forms or is part of another name. If it has two forms and the ending is unknown, that's
-  reported. Finding a particle past parentheses or square brackets, or after a name that ends in a
-  mark, is only tested. So is choosing between two names that could have it, and what becomes of one
-  straight after a `>` if an earlier name has a `<` after it, as in `회관<강당>은`, where neither
-  bracket is a closing tag's.
+  both forms or is part of another name, whole or split. If it has two forms and the ending is
+  unknown, that's reported. Finding a particle past parentheses or square brackets, or after a name
+  that ends in a mark, is only tested. So is choosing between two names that could have it, and what
+  becomes of one straight after a `>` if an earlier name has a `<` after it, as in `회관<강당>은`, where
+  neither bracket is a closing tag's.
 - No name in or before round parentheses changes a particle after them that agrees with the
   unchanged word before them, however deeply brackets nest inside. Closing quotes and those marks
   may stand on either side. Where another aside does, as in 본관(3층)(회관)은, it's only tested. The

@@ -73,13 +73,14 @@ pub fn decide(line: Line, tables: Tables) -> List<Decision> {
     }
   }
 
-  // One that follows the name or its closing quotes always ends up in that form, unless it's also
-  // past another name and a mark that may be read aloud, as in 회관<강당>은.
+  // One that follows the name or its closing quotes always ends up in that form, unless it's part
+  // of a name, or is also past another and a mark that may be read aloud, as in 회관<강당>은.
   claim every span in found {
     every start in 0..line.chars.size {
       if is_due(line, tables, span)
           and has_particle_at(line, tables, span, start)
           and not overlaps.is_in_any(found, start)
+          and not starts_split(line, tables, start)
           and not is_in_doubt(line, found, start) {
         any decision in result { fits_particle(line, tables, span, start, decision) }
       }
@@ -119,10 +120,11 @@ pub fn decide(line: Line, tables: Tables) -> List<Decision> {
 
   // The positions where no particle can start: in a name, or at another name's particle.
   var taken = positions_in(mentions)
+  taken.extend(split_names.map(split => split.span.start))
   doubts = doubtful_particles(line, tables, choice.to_rename, taken)
   taken.extend(doubts.map(doubt => doubt.at))
   prove every at in taken {
-    overlaps.is_in_any(found, at) or is_in_doubt(line, found, at)
+    overlaps.is_in_any(found, at) or starts_split(line, tables, at) or is_in_doubt(line, found, at)
   }
 
   prove every pair: Brackets {
@@ -144,6 +146,7 @@ pub fn decide(line: Line, tables: Tables) -> List<Decision> {
     every start in 0..line.chars.size {
       if has_particle_at(line, tables, span, start)
           and not overlaps.is_in_any(found, start)
+          and not starts_split(line, tables, start)
           and not is_in_doubt(line, found, start) {
         any decision in decisions { fits_particle(line, tables, span, start, decision) }
       }
@@ -529,6 +532,10 @@ spec fn is_due(line: Line, tables: Tables, span: Span) -> Bool {
   tables.has_new_name(line, span)
     and not tables.is_held_back(line, span)
     and not is_in_address(line.chars, span)
+}
+
+spec fn starts_split(line: Line, tables: Tables, at: Int) -> Bool {
+  any split in tables.splits(line) { split.span.start == at }
 }
 
 spec fn is_in_doubt(line: Line, spans: [Span], start: Int) -> Bool {

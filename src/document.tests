@@ -501,3 +501,10 @@ test "brackets and addresses end with their line, even where a name is wrapped" 
     "회관(새\n집)은 본관(새\n집 회관)은 회관<새\n집 회관>은 회관/새\n집.hwp",
   ) == "센터(새\n집)은 본관(새\n집 센터)는 센터<새\n집 센터>는 센터/새\n집.hwp"
 }
+
+test "a split name's first word isn't taken for a particle" {
+  gap = each("  ", "\n")
+  renamings = ["회관,센터", "이 대표,박 대표"]
+  expect revised_by(renamings, "[회관]이{gap}대표") == "[센터]이{gap}대표"
+  expect splits_by(renamings, "[회관]이{gap}대표") == [(1, 5, "이 대표")]
+}
