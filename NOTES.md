@@ -1,15 +1,11 @@
 # Notes
 
 ## Open questions
-- Should a name also count as split across a tab, or a quotation's `>` at the start of a line? It
-  doesn't, since the ticket names neither, so its halves are renamed apart, with no note.
-- Should a particle also get a "check" note where more than ① or `<…>` stands before it? It doesn't,
-  as the ticket says "directly". So it stays with no note in `‘회관’①은`, `회관①②은` and
-  `회관<sup>1</sup>은`. Nor does it past other angle brackets, as in 회관〈3층〉은.
-- Is an opening tag the word before parentheses? It is, since any `<…>` but a closing tag may be
-  read aloud. So the particle stays, with no note, in `<b>(회관)</b>은`, as it does in `<HUB>(회관)은`.
-- Does a hyphen also make a code where the one syllable comes after the digit? It does, so a listed
-  단지3 is left in 단지3-가, with a note. In 단지3-가는 the word has two syllables, and it's renamed.
+- Which row's reading does a variant have, where it fits several with one new name? It has that of
+  the first that isn't protected, and notes give that row's old name.
+- Is a new name protected if the respaced old name in it has a row of its own? It isn't, since such
+  text "is no variant". With 운영위원회 → 새 운영 위원회 and 운영 위원회 → 협의회, 새 운영 위원회
+  becomes 새 협의회, as it does without `--any-spacing`.
 
 ## Rules that must always hold
 1. Every particle that's changed agrees with the new name's spoken ending, including the table's
@@ -28,6 +24,11 @@
     leaves something unrenamed.
 11. A particle past `~~`, a closing tag, †, ‡, ※, raised parentheses, 〔〕 or ［］ agrees with the new
     name, unless it's an unchanged word's.
+12. Only spaces set a renamed variant apart from its listed name, and no space outside a renamed
+    name changes.
+13. With `--any-spacing`, a variant that starts a word is never partly renamed by a shorter name
+    within it, unless it has lost to an overlapping name.
+14. A variant whose rows give different new names is never renamed by any of them.
 
 ## Other rules
 - A syllable that's joined to the old name and doesn't agree with it makes a longer word: 한빛로 is a
@@ -72,7 +73,10 @@
 - A split name is treated as one that runs on. The ways to split one may be mixed, as where a bold
   word ends a line. Asterisks alone are no space, so `**한빛**회관` is two names. Its first word
   is never taken for the particle of a name before it.
+- A quotation's `>` marks at the start of a line, with any spaces before, among or after them, are
+  part of the line break in a split name. A line with only those is blank. A tab separates two names.
 - Text that's listed just as it's written, with its two spaces or its asterisks, isn't a split name.
+  With `--any-spacing`, nor is text that's a variant just as it's written.
 - A protected name that runs on only gets a note where it has held back a renaming.
 - A new name that contains its own old name is protected, as if it were renamed to itself, however
   the table stores the two. A row whose names differ only in how they're stored is a renaming.
@@ -81,9 +85,19 @@
   hyphen may be a full-width or a no-break one, but a dash (–) ends it.
 - A code also holds together at `·`, `ㆍ` or a tilde of either width between two digits, and at a
   hyphen between a word of one Hangul syllable and a digit: 1·2구역, 가-2구역. 회관-2구역 is two words.
-- A name is only renamed in its exact case and spacing, within one line. Decomposed Hangul matches
-  composed, every kind of space matches a plain one, and invisible characters are ignored. Columns
-  count the characters that remain. A Hangul filler is a space.
+- A name is only renamed in its exact case, within one line, and without `--any-spacing` only in its
+  exact spacing. Decomposed Hangul matches composed, every kind of space matches a plain one, and
+  invisible characters are ignored. Columns count the characters that remain, and the list of
+  changes shows a variant in those. A Hangul filler is a space.
+- A variant keeps the space before a word of the listed name that's an ending, with or without what
+  it's `followed_by`. So neither 센터으로부터 nor 센터가동 is a variant, of 센터 으로부터 or 센터 가 동.
+- Where a listed name has several spaces in a row beside a Hangul syllable, a variant may drop any
+  number of them, but keeps one before an ending.
+- Overlapping names are measured as they're written in the document, spaces included.
+- Notes on a variant give its listed name. An ambiguous one's says "ambiguous" even inside a longer
+  word. New names that differ only in how they're stored make it ambiguous too.
+- A split variant gets a "split" note for each row that it fits. If it's listed as it would be
+  written with plain spaces, only that row counts.
 - A document that's named twice, or is one of the tables, is refused.
 - So is a table with two columns of one name, or a row with more or fewer cells than its header.
 - A document's other hard links keep the old text.
