@@ -35,7 +35,8 @@ label. So 가 may become 이 in `[강당]가. 일시` and in `강당"가"동`.
 
 A circled number (① to ⑳) or a `<…>` that isn't a closing tag may be read aloud. Where one stands
 directly between a renamed name and a particle with two forms, as in 회관①은 or `회관<3층>은`, the
-particle stays, with a note to check it.
+particle stays, with a note to check it. It stays with no note in `‘회관’①은`, `회관<sup>1</sup>은`
+and `<b>(회관)</b>은`.
 
 A name in a link, a file's name or an e-mail address is left, with a note. It's taken to be in one if
 the text around it, out to the nearest space, quote, bracket, comma, `*`, `|` or backtick, has `://`
@@ -69,8 +70,9 @@ listed 한빛 관, so that's left too, even if 한빛 is listed. Listing the who
 in `한빛 관리소,누리 관리소`.
 
 A listed name is also left whole, with a note, where it's split: one of its spaces is written as
-several, as a line break, or with asterisks that touch a word, as in `**한빛** 회관`. A blank line or
-a list's bullet separates two names, and so does any other mark, such as a tab or a quotation's `>`.
+several, as a line break, or with asterisks that touch a word, as in `**한빛** 회관`. A quotation's
+`>` marks at the start of a line are part of the line break. A blank line, even one with such marks,
+separates two names, and so does a list's bullet, a tab or any other mark.
 
 **`--particles`** lists every ending that may be attached to a name, even those with only one form.
 Start from [tables/particles.csv](tables/particles.csv).

@@ -508,3 +508,24 @@ test "a split name's first word isn't taken for a particle" {
   expect revised_by(renamings, "[회관]이{gap}대표") == "[센터]이{gap}대표"
   expect splits_by(renamings, "[회관]이{gap}대표") == [(1, 5, "이 대표")]
 }
+
+test "a name is wrapped within a quotation, but not past one of its blank lines or a tab" {
+  renamings = ["회관,센터", "한빛,누리", "한빛 회관,누리홀"]
+  text = "> 한빛\n> > 회관은 한빛\n> >\n> 회관은 한빛\n>\t회관은 한빛 > 회관은"
+  expect revised_by(renamings, text)
+    == "> 한빛\n> > 회관은 누리\n> >\n> 센터는 누리\n>\t센터는 누리 > 센터는"
+  expect splits_by(renamings, text) == [(1, 3, "한빛 회관")]
+}
+
+test "a > at the start of a line may be the name's own, unless the line is blank" {
+  renamings = ["회관,센터", "안내 > 회관,길잡이"]
+  text = each("안내\n> 회관", "안내\n> > 회관", "안내 >\n> 회관")
+  expect revised_by(renamings, text) == text
+  expect splits_by(renamings, text) == [(1, 1, "안내 > 회관")]
+  expect revised_by(renamings, "안내\n>\n> 회관") == "안내\n>\n> 센터"
+}
+
+test "a particle stays with no note past a quote and a mark, or past an opening tag" {
+  expect outcomes_of(each("‘회관’①은", "회관<sup>1</sup>은", "<b>(회관)</b>은"))
+    is [(_, :renamed(_, none))]
+}

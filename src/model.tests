@@ -87,6 +87,8 @@ table Spacing  | written: Str {
   wrapped      | "\n"
   indented     | " \r\n  "
   bold_wrapped | "**\n**"
+  quoted       | "\n> "
+  quoted_twice | "** \r\n >\u{a0}\u{200b}>**"
   invisible    | " \u{200b}\n\u{feff}\u{3164}"
 }
 
@@ -288,15 +290,17 @@ test "every long name stays, however it's split" {
   }
 }
 
-// The ticket's words: spaces with at most one line break, and asterisks only at either end.
+// The tickets' words: spaces with at most one line break, which a quotation's marks may follow, and
+// asterisks only at either end.
 fn could_be_one_space(gap: Str) -> Bool {
   blank = gap.trim_chars("*").replace("\r\n", "\n")
-  not blank.is_empty() and blank.replace(" ", "") is "" | "\n"
+  (before, after) = blank.replace(" ", "").cut('\n')
+  not blank.is_empty() and before == "" and (after else "").trim_chars(">") == ""
 }
 
 test "of all the gaps between two words, just those that could be one space hold them back" {
   tables = tables_of(["한빛,누리", "회관,센터", "한빛 회관,누리홀"])
-  pieces = ["", " ", "*", "\n", "\r", "-", "\t"]
+  pieces = ["", " ", "*", "\n", "\r", "-", "\t", ">"]
   start = "{each(pieces)}{each(pieces)}"
   for third in pieces {
     for fourth in pieces {

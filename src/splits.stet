@@ -68,10 +68,12 @@ fn Phrases.may_wrap(self, source: Str, rest: Str) -> Bool {
   (only_word, last_word) = visible_part(source).cut_last(' ')
   before = spelling(last_word else only_word)
 
-  // Asterisks there may be emphasis, or the name's own.
+  // Asterisks there may be emphasis, and a > may mark a quotation. Either may be the name's own.
   for last in [before.last(), before.last_where(char => char != '*')] {
     followers = @joints.get(last else continue) else continue
-    after = spelling(visible_part(first_line(rest)).cut(' ').0)
+    next = visible_part(first_line(rest))
+    if next.starts_with(">") and followers.has('>') { return true }
+    after = spelling(unicode.trim_where(next, char => char == '>' or is_unseen(char)).cut(' ').0)
     for first in [after.first(), after.first_where(char => char != '*')] {
       if first is some(char) and followers.has(char) { return true }
     }
@@ -80,9 +82,9 @@ fn Phrases.may_wrap(self, source: Str, rest: Str) -> Bool {
   false
 }
 
-fn visible_part(text: Str) -> Str {
-  unicode.trim_where(text, char => char.is_space() or unicode.is_default_ignorable(char))
-}
+fn visible_part(text: Str) -> Str { unicode.trim_where(text, is_unseen) }
+
+fn is_unseen(char: Char) -> Bool { char.is_space() or unicode.is_default_ignorable(char) }
 
 // A stretch of the line that spells the start of a name.
 data Attempt { span: Span, node: Node, is_split: Bool }
@@ -114,7 +116,8 @@ fn has_unusual_space(chars: [Char]) -> Bool {
   }
 }
 
-// There may be several ways to go on, since an asterisk could be emphasis or the name's own.
+// There may be several ways to go on, since an asterisk or a > could be Markdown's or the name's
+// own.
 fn Phrases.advance(self, chars: [Char], attempt: Attempt, edit attempts: List<Attempt>) {
   Span { start, end: at } = attempt.span
   char = chars.get(at) else return
@@ -124,9 +127,10 @@ fn Phrases.advance(self, chars: [Char], attempt: Attempt, edit attempts: List<At
 
   node = @children.get((attempt.node, ' ')) else return
   blank_start = skip(chars, at, '*')
-  blank_end = skip(chars, skip_line_break(chars, skip(chars, blank_start, ' ')), ' ')
-  if blank_end == blank_start { return }
-  for end in blank_end..=skip(chars, blank_end, '*') {
+  blank_end = skip_line_break(chars, skip(chars, blank_start, ' '))
+  if blank_end == blank_start or chars.get(blank_end) is none | some('\r' | '\n') { return }
+  for end in blank_start + 1..=skip(chars, blank_end, '*') {
+    if end < blank_end and chars[end] != '>' { continue }
     is_split = attempt.is_split or chars[at..end] != [' ']
     attempts.push(Attempt { span: Span { start, end }, node, is_split })
   }
@@ -139,10 +143,14 @@ fn skip(chars: [Char], start: Size, repeated: Char) -> Size {
   at
 }
 
-fn skip_line_break(chars: [Char], at: Size) -> Size {
-  match chars[at..] {
-    ['\n', ..] => at + 1
-    ['\r', '\n', ..] => at + 2
-    else => at
+// A line break takes in the next line's indent, and the marks of a quotation.
+fn skip_line_break(chars: [Char], start: Size) -> Size {
+  var at = match chars[start..] {
+    ['\n', ..] => start + 1
+    ['\r', '\n', ..] => start + 2
+    else => return start
   }
+
+  while chars.get(at) is some(' ' | '>') { at += 1 }
+  at
 }
