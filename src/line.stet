@@ -100,7 +100,7 @@ pub fn Line.new(text: Str) -> Line {
     }
   }
 
-  in_word = List.filled_by(chars.size, at => is_word_char(chars[at]) or joins_code(chars, at))
+  in_word = List.filled_by(chars.size, at => is_in_word(chars, at))
   Line { chars, in_word, sources }
 }
 
@@ -110,6 +110,12 @@ pub fn spelling(text: Str) -> List<Char> { Line(text).chars }
 // Unicode counts the Hangul fillers as invisible, but they show as spaces and are used as such.
 fn is_blank(char: Char) -> Bool {
   unicode.category(char) is :space_separator or char is '\u{3164}' | '\u{ffa0}'
+}
+
+pub fn is_in_word(chars: [Char], at: Size) -> Bool {
+  claim result == is_part_of_word(chars, at)
+
+  at < chars.size and (is_word_char(chars[at]) or joins_code(chars, at))
 }
 
 fn is_word_char(char: Char) -> Bool {

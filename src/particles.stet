@@ -1,7 +1,7 @@
 // The table of particles: which endings may be attached to a name, and which form each takes.
 import ./hangul { Ending }
 import ./lexicon { Lexicon }
-import ./line { Line, spelling }
+import ./line { Line, is_in_word, is_part_of_word, spelling }
 import ./sheet { Row }
 
 // Korean's A, B, C. In 회관(가)이, the 가 is one of these and not a particle.
@@ -139,6 +139,19 @@ pub fn Particles.written_at(self, line: Line, start: Size) -> List<Written> {
   ends = @attachments.ends_from(line.chars, start)
   end = ends.first_where(each_end => not line.splits_word(each_end)) else return []
   @attachments.entries.get(line.chars[start..end]) else panic("the lexicon found this spelling")
+}
+
+// Whether the word that begins at `start` in a name is itself one of the table's endings.
+pub fn Particles.has_ending_at(self, name: [Char], start: Size) -> Bool {
+  claim result == @is_ending(name, start)
+
+  @attachments.ends_from(name, start).any(end => not is_in_word(name, end))
+}
+
+pub spec fn Particles.is_ending(self, name: [Char], start: Int) -> Bool {
+  start >= 0 and any end in start + 1..name.size + 1 {
+    @attachments.entries.has(name[start..end]) and not is_part_of_word(name, end)
+  }
 }
 
 // Whether these characters are one of the table's endings, and finish their word.
