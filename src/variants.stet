@@ -1,6 +1,7 @@
 // Says which other spacings of a name are its variants.
 import ./hangul
 import ./particles { Particles }
+import ./unspaced { without_spaces }
 
 // Whether `text` is this name, with any spaces dropped or added where a variant's may be.
 pub fn is_spacing_of(text: [Char], name: [Char], particles: Particles) -> Bool {
@@ -59,8 +60,6 @@ fn may_drop_space(name: [Char], at: Size, particles: Particles) -> Bool {
 fn has_syllable_at(chars: [Char], at: Int) -> Bool {
   chars.get(at) is some(char) and hangul.is_syllable(char)
 }
-
-pub spec fn without_spaces(chars: [Char]) -> [Char] { chars.filter(char => char != ' ') }
 
 pub spec fn is_spacing(text: [Char], name: [Char], particles: Particles) -> Bool {
   text.size > 0

@@ -1,0 +1,122 @@
+// Finds names by their characters alone, wherever the spaces are. A long name has far too many
+// variants to list.
+
+// A hash of the characters that have been read. A collision only offers a name that doesn't fit.
+pub type Fingerprint = u64
+
+pub const nothing_read: Fingerprint = 0xcbf29ce484222325
+
+// The names that have each fingerprint. Every beginning of a name has an entry too, so that a
+// search can stop at the first character that leads to none.
+pub type Index { names: Map<Fingerprint, List<List<Char>>> = Map() }
+
+pub fn Index.new(names: [List<Char>]) -> Index {
+  claim every name in names { result.has(name) }
+
+  var index = Index {}
+  for name in names { index.add(name) }
+  index
+}
+
+fn Index.add(edit self, name: [Char]) {
+  claim @has(name)
+  claim every other: List<Char> {
+    if (old self).has(other) { @has(other) }
+  }
+
+  letters = name.filter(char => char != ' ')
+  var so_far = nothing_read
+  for done, char in letters {
+    invariant so_far == fingerprint(letters[..done])
+    invariant every size in 0..done { @names.has(fingerprint(letters[..size])) }
+
+    _ = @names.get_or_insert(so_far, [])
+    so_far = extended(so_far, char)
+  }
+
+  @names.get_or_insert(so_far, []).push(name)
+}
+
+// Returns none if no name goes on with this character.
+pub fn Index.after(self, so_far: Fingerprint, char: Char) -> Fingerprint? {
+  next = extended(so_far, char)
+  if @names.has(next) { next } else { none }
+}
+
+// The names that may differ from this text only in their spaces, in the order that they were given.
+pub fn Index.names_like(self, text: [Char]) -> [List<Char>] {
+  claim every name: List<Char> {
+    if @has(name) and without_spaces(name) == without_spaces(text) { result.has(name) }
+  }
+
+  var so_far = nothing_read
+  for done, char in text {
+    invariant so_far == fingerprint(without_spaces(text[..done]))
+
+    if char != ' ' { so_far = extended(so_far, char) }
+  }
+
+  names = @names.get(so_far) else return []
+  names
+}
+
+// Returns where a name that begins at `start` may end, however it's spaced.
+pub fn Index.ends_from(self, text: [Char], start: Size) -> List<Size> {
+  require start <= text.size
+  claim every end in result { start < end <= text.size }
+  claim every end in start + 1..text.size + 1 {
+    if @has_letters_of(text[start..end]) and text[start] != ' ' and text[end - 1] != ' ' {
+      result.has(end)
+    }
+  }
+
+  if text.get(start) == ' ' { return [] }
+  var ends = List<Size>(), so_far = nothing_read
+  for at in start..text.size {
+    invariant so_far == fingerprint(without_spaces(text[start..at]))
+
+    if text[at] == ' ' { continue }
+    so_far = extended(so_far, text[at])
+    prove every end in at + 1..text.size + 1 {
+      if @has_letters_of(text[start..end]) { @names.has(so_far) }
+    } by {
+      beginnings_are_kept(self, text[start..end], at + 1 - start)
+    }
+
+    names = @names.get(so_far) else break
+    if names.size > 0 { ends.push(at + 1) }
+  }
+
+  ends
+}
+
+// This is FNV-1a, a character at a time.
+fn extended(so_far: Fingerprint, char: Char) -> Fingerprint {
+  (so_far ^ u64(Int(char))) *% 0x100000001b3
+}
+
+pub spec fn without_spaces(chars: [Char]) -> [Char] { chars.filter(char => char != ' ') }
+
+spec fn fingerprint(letters: [Char]) -> Fingerprint {
+  last = letters.last() else return nothing_read
+  extended(fingerprint(letters[..letters.size - 1]), last)
+}
+
+pub spec fn Index.has(self, name: [Char]) -> Bool {
+  letters = without_spaces(name)
+  @names.get(fingerprint(letters)) is some(alike)
+    and alike.has(name)
+    and every size in 0..letters.size { @names.has(fingerprint(letters[..size])) }
+}
+
+pub spec fn Index.has_letters_of(self, text: [Char]) -> Bool {
+  any name: List<Char> { @has(name) and without_spaces(name) == without_spaces(text) }
+}
+
+proof fn beginnings_are_kept(index: Index, text: [Char], size: Int) {
+  require 0 <= size <= text.size
+  claim if index.has_letters_of(text) { index.names.has(fingerprint(without_spaces(text[..size]))) }
+
+  prove without_spaces(text) == without_spaces(text[..size]) + without_spaces(text[size..])
+  prove without_spaces(text[..size]) == without_spaces(text)[..without_spaces(text[..size]).size]
+}
