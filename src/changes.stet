@@ -18,6 +18,7 @@ pub type Outcome =
   | renamed(name: Edit, particle: Edit?)
   | unknown_reading(name: Text, particle: Text)
   | inside_word(name: Text, word: Text)
+  | ambiguous(variant: Text, names: List<Text>)
   | split(name: Text)
   | in_address(name: Text)
   | unlisted_ending(word: Text)
@@ -393,7 +394,8 @@ fn rename_at(
   particle = particle_of(renaming, attached, site)
   if particle is not none { taken.add(site.start) }
   own_particle = if site.is_another_words { none } else { particle }
-  outcome = rename(renaming, span, own_particle, site.start)
+  name = Edit { span, from: tables.name_at(line, span), to: renaming.to.text }
+  outcome = rename(renaming, name, own_particle, site.start)
   unlisted = if may_change and attached.is_empty() {
     hangul_word_at(line, site.start)
   } else {
@@ -412,7 +414,7 @@ fn note_longer_words(
   taken: Set<Int>,
 ) -> List<Decision> {
   proved require every span in occurrences { tables.is_listed(line, span) }
-  claim every note in result { note.outcome is :inside_word(_, _) }
+  claim every note in result { note.outcome is :inside_word(_, _) | :ambiguous(_, _) }
   claim every span in occurrences {
     if holders.has(span) {
       any note in result { points_out(line, tables, span, note) }
@@ -424,7 +426,13 @@ fn note_longer_words(
     renaming = tables.renaming_at(line, span)
     is_settled = is_accounted_for(renaming, span, taken) or tables.stands_alone(line, span)
     if is_settled and not holders.has(span) { continue }
-    outcome = Outcome.inside_word(renaming.from.text, line.excerpt(span))
+    outcome = if tables.is_ambiguous(line, span) {
+      text = line.chars[span.start..span.end]
+      Outcome.ambiguous(Text.from_chars(text), tables.variants.old_names(text))
+    } else {
+      Outcome.inside_word(renaming.from.text, line.excerpt(span))
+    }
+
     notes.push(Decision { at: span.start, outcome })
   }
 
@@ -480,14 +488,18 @@ fn particle_of(renaming: Renaming, attached: [Written], site: Site) -> Written? 
   if site.follows_aside { none } else { attached.first() }
 }
 
-fn rename(renaming: Renaming, span: Span, particle: Written?, particle_start: Size) -> Outcome {
+fn rename(
+  renaming: Renaming,
+  take name: Edit,
+  particle: Written?,
+  particle_start: Size,
+) -> Outcome {
   claim if particle is some(written) {
     follows(renaming.to, written, particle_start, result)
   } else {
     result is :renamed(_, none)
   }
 
-  name = Edit { span, from: renaming.from.text, to: renaming.to.text }
   written = particle else return :renamed(name, none)
   match correction(renaming, written) {
     :unchanged => :renamed(name, none)
@@ -547,7 +559,7 @@ spec fn settles(line: Line, tables: Tables, span: Span, decision: Decision) -> B
   renaming = tables.renaming_at(line, span)
   decision.at == span.start and match decision.outcome {
     :renamed(name, _) =>
-      name.span == span and name.from == renaming.from.text and name.to == renaming.to.text
+      name.span == span and name.from == tables.name_at(line, span) and name.to == renaming.to.text
     :unknown_reading(name, _) => name == renaming.to.text and renaming.to.ending is none
     else => false
   }
@@ -555,10 +567,12 @@ spec fn settles(line: Line, tables: Tables, span: Span, decision: Decision) -> B
 
 spec fn points_out(line: Line, tables: Tables, span: Span, decision: Decision) -> Bool {
   decision.at == span.start
-    and if tables.is_listed(line, span) {
-      decision.outcome is :inside_word(name, _) and name == tables.renaming_at(line, span).from.text
-    } else {
+    and if not tables.is_listed(line, span) {
       decision.outcome is :split(_)
+    } else if tables.is_ambiguous(line, span) {
+      decision.outcome is :ambiguous(_, _)
+    } else {
+      decision.outcome is :inside_word(name, _) and name == tables.renaming_at(line, span).from.text
     }
 }
 

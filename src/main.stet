@@ -17,6 +17,7 @@ data Options {
   names: cli.File,            // CSV: old, new
   particles: cli.File,        // CSV: after_consonant, after_vowel, exceptions, followed_by
   readings: cli.File?,        // CSV: written, reading
+  any_spacing: Bool,          // also rename a name that's written with spaces dropped or added
   dry_run: Bool,              // only list the changes
 }
 
@@ -77,10 +78,13 @@ fn read_tables(options: Options) -> Tables {
     Readings()
   }
 
-  Tables(
-    read_table(options.names, text => names.parse(text, supplied)),
-    read_table(options.particles, particles.parse),
-  )
+  listed = read_table(options.names, text => names.parse(text, supplied))
+  endings = read_table(options.particles, particles.parse)
+  if options.any_spacing {
+    Tables.for_any_spacing(listed, endings)
+  } else {
+    Tables(listed, endings)
+  }
 }
 
 fn read_table<T: Owned>(file: cli.File, parse: fn(Str) -> T fails Mistake) -> T {

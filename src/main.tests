@@ -249,3 +249,18 @@ test "a split name gets a note at its start" with scenarios {
     }
   })
 }
+
+test "--any-spacing renames variants, and lists them as they're written" with scenarios {
+  with_tool(() => {
+    write_file("names.csv", "old,new\n운영위원회,주민운영단\n한빛 회관,누리홀\n")
+    input = "운영 위원회는 한빛회관으로\n"
+    expect run_command("{tables} --any-spacing", input: input)
+      == CommandResult { stdout: "주민운영단은 누리홀로\n" }
+    stdout = """
+      stdin:1:1: 운영 위원회 → 주민운영단, 는 → 은
+      stdin:1:9: 한빛회관 → 누리홀, 으로 → 로
+
+      """
+    expect run_command("{tables} --any-spacing --dry-run", input: input) == CommandResult { stdout }
+  })
+}

@@ -4,19 +4,29 @@ import ./names { Names, Renaming }
 import ./overlaps
 import ./particles { Particles }
 import ./splits { Phrases, Split }
+import ./variants { Variants }
 
 pub type Tables {
   pub readonly names: Names,
   pub readonly particles: Particles,
   pub readonly phrases: Phrases,
+  pub readonly variants: Variants,  // There are none without --any-spacing.
 }
 
 pub fn Tables.new(take listed: Names, take endings: Particles) -> Tables {
   phrases = Phrases(listed)
-  Tables { names: listed, particles: endings, phrases }
+  no_variants = Variants(Map(), endings)
+  Tables { names: listed, particles: endings, phrases, variants: no_variants }
 }
 
-// Every place where a listed name is spelled, even inside a word or another name.
+// With these tables, a variant counts as its listed name.
+pub fn Tables.for_any_spacing(take listed: Names, take endings: Particles) -> Tables {
+  phrases = Phrases(listed)
+  respaced = Variants(listed.entries, endings)
+  Tables { names: listed, particles: endings, phrases, variants: respaced }
+}
+
+// Every place where a listed name or a variant is spelled, even inside a word or another name.
 pub fn Tables.occurrences(self, line: Line) -> List<Span> {
   claim every span in result { @is_listed(line, span) }
   claim every span: Span {
@@ -26,13 +36,13 @@ pub fn Tables.occurrences(self, line: Line) -> List<Span> {
   var spans = List<Span>()
   for start in 0..line.chars.size {
     invariant every span: Span {
-      if span.start < start and @is_listed(line, span) { spans.has(span) }
+      if span.start < start and @is_listed_as_written(line, span) { spans.has(span) }
     }
 
     spans.append(@names.ends_from(line.chars, start).map(end => Span { start, end }))
   }
 
-  spans
+  spans + @variants.occurrences(line.chars)
 }
 
 // The occurrences that are taken to be names, in the order of the line. Not all are renamed: a
@@ -56,7 +66,10 @@ pub fn Tables.mentions(self, line: Line, occurrences: [Span]) -> List<Span> {
 }
 
 pub fn Tables.stands_alone(self, line: Line, span: Span) -> Bool {
-  claim result == (not line.splits_word(span.start) and @ends_its_word(line, span))
+  claim result
+    == (not line.splits_word(span.start)
+      and @ends_its_word(line, span)
+      and not @is_ambiguous(line, span))
 
   // A name is never taken from a longer word, unless the table has all the rest of that word.
   claim if result and line.splits_word(span.end) {
@@ -65,7 +78,7 @@ pub fn Tables.stands_alone(self, line: Line, span: Span) -> Bool {
     }
   }
 
-  if line.splits_word(span.start) { return false }
+  if line.splits_word(span.start) or @is_ambiguous(line, span) { return false }
   if not line.splits_word(span.end) or @particles.has_both_forms_at(line, span.end) { return true }
 
   // A syllable that doesn't agree with the name isn't its particle: 한빛로 is a street, since
@@ -76,17 +89,18 @@ pub fn Tables.stands_alone(self, line: Line, span: Span) -> Bool {
 }
 
 // Whether a name starts a word, but its last word goes on past it, as 한빛 회관 does in 한빛
-// 회관인.
+// 회관인. An ambiguous variant is treated the same.
 fn Tables.runs_on(self, line: Line, span: Span) -> Bool {
   not line.splits_word(span.start) and not @stands_alone(line, span)
 }
 
-// The names that are split. A stretch that's itself listed, just as it's written, isn't one.
+// The names that are split. A stretch that's a listed name or a variant as it stands isn't one.
 pub fn Tables.splits(self, line: Line) -> List<Split> {
   claim every split in result { not @is_listed(line, split.span) }
 
   @phrases.splits(line).filter(split => {
-    not @names.entries.has(line.chars[split.span.start..split.span.end])
+    text = line.chars[split.span.start..split.span.end]
+    not @names.entries.has(text) and @variants.names_of(text).is_empty()
   })
 }
 
@@ -100,12 +114,34 @@ pub fn Tables.unsettled(self, line: Line, occurrences: [Span], split_names: [Spl
 }
 
 pub fn Tables.renaming_at(self, line: Line, span: Span) -> read Renaming {
-  claim @names.entries.get(line.chars[span.start..span.end]) == result
+  spec written = line.chars[span.start..span.end]
 
-  @names.entries.get(line.chars[span.start..span.end]) else panic("an occurrence is a listed name")
+  claim if @names.entries.get(written) is some(own) {
+    result == own
+  } else {
+    @variants.is_row_for(written, result)
+  }
+
+  text = line.chars[span.start..span.end]
+  @names.entries.get(text) else @variants.row_for(text)
 }
 
+// The name as it's shown in the list of changes: as the table has it, unless it's a variant.
+pub fn Tables.name_at(self, line: Line, span: Span) -> Text {
+  text = line.chars[span.start..span.end]
+  if @names.entries.get(text) is some(own) { own.from.text } else { Text.from_chars(text) }
+}
+
+pub fn Tables.is_ambiguous(self, line: Line, span: Span) -> Bool {
+  @variants.is_ambiguous(line.chars[span.start..span.end])
+}
+
+// A variant counts as listed.
 pub spec fn Tables.is_listed(self, line: Line, span: Span) -> Bool {
+  @is_listed_as_written(line, span) or @variants.is_at(line.chars, span)
+}
+
+pub spec fn Tables.is_listed_as_written(self, line: Line, span: Span) -> Bool {
   span.start < span.end <= line.chars.size and @names.entries.has(line.chars[span.start..span.end])
 }
 

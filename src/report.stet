@@ -18,6 +18,10 @@ fn describe(outcome: Outcome) -> Text {
     :unknown_reading(name, particle) =>
       "unknown reading: the form of {particle} depends on how \"{name}\" is read"
     :inside_word(name, word) => "note: \"{name}\" isn't renamed inside \"{word}\""
+    :ambiguous(variant, names) => {
+      choices = names.map(name => "\"{name}\"").join(" or ")
+      "note: \"{variant}\" is ambiguous, and is left as it is: it could be {choices}"
+    }
     :split(name) => "note: \"{name}\" may be split here, and is left as it is"
     :in_address(name) => "note: \"{name}\" isn't renamed in an address"
     :unlisted_ending(word) => "note: \"{word}\" isn't in the particle table, and is left as it is"

@@ -1,7 +1,76 @@
-// Says which other spacings of a name are its variants.
+// Finds the variants of the listed names: those that are written with spaces dropped or added.
 import ./hangul
+import ./line { Span }
+import ./names { Renaming }
 import ./particles { Particles }
-import ./unspaced { without_spaces }
+import ./unspaced { Index, without_spaces }
+
+pub type Variants {
+  pub readonly rows: Map<List<Char>, Renaming>,  // by the spelling of the old name
+  pub readonly particles: Particles,
+  index: Index,
+}
+  claim every name, _ in @rows { @index.has(name) }
+
+pub fn Variants.new(take rows: Map<List<Char>, Renaming>, take endings: Particles) -> Variants {
+  claim result.rows == rows and result.particles == endings
+
+  index = Index(rows.keys())
+  Variants { rows, particles: endings, index }
+}
+
+// Every place where a variant is spelled, even inside a word or another name.
+pub fn Variants.occurrences(self, chars: [Char]) -> List<Span> {
+  claim every span: Span { result.has(span) == @is_at(chars, span) }
+
+  if @rows.is_empty() { return [] }
+  var spans = List<Span>()
+  for start in 0..chars.size {
+    invariant every span in spans { span.start < span.end <= chars.size }
+    invariant every span: Span {
+      if span.start < start and @is_at(chars, span) { spans.has(span) }
+    }
+
+    spans.append(@index.ends_from(chars, start).map(end => Span { start, end }))
+  }
+
+  spans.filter(span => @names_of(chars[span.start..span.end]).size > 0)
+}
+
+// The names that this text is a variant of, in the table's order.
+pub fn Variants.names_of(self, text: [Char]) -> List<List<Char>> {
+  claim every name: List<Char> { result.has(name) == @fits(text, name) }
+  claim (result.size > 0) == @has(text)
+
+  if @rows.has(text) { return [] }
+  @index.names_like(text).filter(name => is_spacing_of(text, name, @particles) and @rows.has(name))
+}
+
+// The row that a variant follows, which is only a protected one if they all are.
+pub fn Variants.row_for(self, text: [Char]) -> read Renaming {
+  claim @is_row_for(text, result)
+
+  fitting = @names_of(text)
+  @row(fitting.first_where(name => not @row(name).keeps_name()) else fitting[0])
+}
+
+// Whether this is a variant of rows that give different new names, and aren't all protected.
+pub fn Variants.is_ambiguous(self, text: [Char]) -> Bool {
+  claim result == (@has_rival_rows(text) and not @is_protected(text))
+
+  fitting = @names_of(text)
+  renamed = fitting.first_where(name => not @row(name).keeps_name()) else return false
+  fitting.any(name => @row(name).to.text != @row(renamed).to.text)
+}
+
+// The old names of a variant's rows, as the table has them.
+pub fn Variants.old_names(self, text: [Char]) -> List<Text> {
+  @names_of(text).map(name => @row(name).from.text)
+}
+
+fn Variants.row(self, name: [Char]) -> read Renaming {
+  @rows.get(name) else panic("a variant's name is listed")
+}
 
 // Whether `text` is this name, with any spaces dropped or added where a variant's may be.
 pub fn is_spacing_of(text: [Char], name: [Char], particles: Particles) -> Bool {
@@ -61,8 +130,45 @@ fn has_syllable_at(chars: [Char], at: Int) -> Bool {
   chars.get(at) is some(char) and hangul.is_syllable(char)
 }
 
-pub spec fn is_spacing(text: [Char], name: [Char], particles: Particles) -> Bool {
+// Whether this text is a variant of this name. Text that's itself listed is no variant.
+pub spec fn Variants.fits(self, text: [Char], name: [Char]) -> Bool {
+  @rows.has(name) and not @rows.has(text) and is_spacing(text, name, @particles)
+}
+
+pub spec fn Variants.has(self, text: [Char]) -> Bool {
+  opaque
+  any name, _ in @rows { @fits(text, name) }
+}
+
+pub spec fn Variants.is_at(self, chars: [Char], span: Span) -> Bool {
+  span.start < span.end <= chars.size and @has(chars[span.start..span.end])
+}
+
+pub spec fn Variants.is_row_for(self, text: [Char], chosen: Renaming) -> Bool {
+  opaque
+  any name, row in @rows { @fits(text, name) and row == chosen }
+    and (chosen.from.text == chosen.to.text) == @is_protected(text)
+}
+
+pub spec fn Variants.is_protected(self, text: [Char]) -> Bool {
+  opaque
+  every name, row in @rows {
+    if @fits(text, name) { row.from.text == row.to.text }
+  }
+}
+
+pub spec fn Variants.has_rival_rows(self, text: [Char]) -> Bool {
+  opaque
+  any name, row in @rows {
+    @fits(text, name)
+      and any other, rival in @rows { @fits(text, other) and row.to.text != rival.to.text }
+  }
+}
+
+spec fn is_spacing(text: [Char], name: [Char], particles: Particles) -> Bool {
+  opaque
   text.size > 0
+    and without_spaces(text) == without_spaces(name)
     and text[0] != ' '
     and text[text.size - 1] != ' '
     and agree_from(text, 0, name, 0, particles)
