@@ -21,6 +21,7 @@ pub fn Tables.new(take listed: Names, take endings: Particles) -> Tables {
 
 // With these tables, a variant counts as its listed name.
 pub fn Tables.for_any_spacing(take listed: Names, take endings: Particles) -> Tables {
+  variants.protect_new_names(edit listed, endings)
   phrases = Phrases(listed)
   respaced = Variants(listed.entries, endings)
   Tables { names: listed, particles: endings, phrases, variants: respaced }

@@ -44,10 +44,14 @@ fn protect_extended_names(edit names: Names) {
   for renaming in names.entries.values() {
     key = spelling(renaming.to.text)
     is_extended = Text.from_chars(key).contains(Text.from_chars(spelling(renaming.from.text)))
-    if is_extended and not names.entries.has(key) {
-      names.put(key, Renaming { from: renaming.to, to: renaming.to })
-    }
+    if is_extended { protect(edit names, renaming.to) }
   }
+}
+
+// Renames a new name to itself, unless it has a row of its own.
+pub fn protect(edit names: Names, new_name: Name) {
+  key = spelling(new_name.text)
+  if not names.entries.has(key) { names.put(key, Renaming { from: new_name, to: new_name }) }
 }
 
 fn name(text: Str, readings: Readings) -> Name { Name { text, ending: readings.ending_of(text) } }

@@ -1,7 +1,7 @@
 // Examples of --any-spacing.
 import unicode
 import ./document
-import ./helpers { any_spacing_tables_of }
+import ./helpers { any_spacing_tables_of, tables_of }
 import ./report
 
 fn revised_by(renamings: [Str], text: Str) -> Text? {
@@ -90,4 +90,30 @@ test "otherwise it's ambiguous, and holds back the names within it" {
 test "an ambiguous variant has no effect on a name that only partly overlaps it" {
   renamings = ["주민 공동 시설,쉼터", "주민공동시설,누리홀", "시설 팀,설비반"]
   expect revised_by(renamings, "주민 공동 시설은 주민공동 시설 팀") == "쉼터는 주민공동 설비반"
+}
+
+test "a new name is protected if it is or contains a variant of its own old name" {
+  renamings = [
+    "한빛,누리",
+    "한빛은행,한빛은행",
+    "운영위원회,새 운영 위원회",
+    "주민공동시설,주민 공동 시설",
+  ]
+  expect revised_by(renamings, "한빛 은행은 한빛과 새 운영 위원회는 새 운영위원회를, 운영 위원회가")
+    == "한빛 은행은 누리와 새 운영 위원회는 새 운영위원회를, 새 운영 위원회가"
+  expect reported_by(renamings, "주민 공동시설을 주민 공동 시설로")
+    == [":1:1: 주민 공동시설 → 주민 공동 시설"]
+}
+
+test "not for another name's variant, or for text that has its own row" {
+  renamings = each(
+    ["운영위원회,협의회", "본부,새 운영 위원회"],
+    ["운영 위원회,협의회", "운영위원회,새 운영 위원회"],
+  )
+  expect revised_by(renamings, "새 운영 위원회") == "새 협의회"
+}
+
+test "nor without the option" {
+  tables = tables_of(["운영위원회,새 운영 위원회", "위원회,협의체"])
+  expect document.revise("새 운영 위원회", tables).text == "새 운영 협의체"
 }

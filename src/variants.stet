@@ -1,7 +1,7 @@
 // Finds the variants of the listed names: those that are written with spaces dropped or added.
 import ./hangul
-import ./line { Span }
-import ./names { Renaming }
+import ./line { Span, spelling }
+import ./names { Names, Renaming }
 import ./particles { Particles }
 import ./unspaced { Index, without_spaces }
 
@@ -17,6 +17,19 @@ pub fn Variants.new(take rows: Map<List<Char>, Renaming>, take endings: Particle
 
   index = Index(rows.keys())
   Variants { rows, particles: endings, index }
+}
+
+// If 운영위원회 becomes 새 운영 위원회, a document that already says so mustn't come to say 새 새
+// 운영 위원회.
+pub fn protect_new_names(edit listed: Names, endings: Particles) {
+  known = Variants(listed.entries, endings)
+  for name, renaming in known.rows {
+    new_name = spelling(renaming.to.text)
+    has_own_variant = known.occurrences(new_name)
+      .any(span => { known.names_of(new_name[span.start..span.end]).has(name) })
+
+    if has_own_variant { names.protect(edit listed, renaming.to) }
+  }
 }
 
 // Every place where a variant is spelled, even inside a word or another name.
