@@ -14,7 +14,7 @@ pub type Tables {
 }
 
 pub fn Tables.new(take listed: Names, take endings: Particles) -> Tables {
-  phrases = Phrases(listed)
+  phrases = Phrases(listed, has_variants: false)
   no_variants = Variants(Map(), endings)
   Tables { names: listed, particles: endings, phrases, variants: no_variants }
 }
@@ -22,7 +22,7 @@ pub fn Tables.new(take listed: Names, take endings: Particles) -> Tables {
 // With these tables, a variant counts as its listed name.
 pub fn Tables.for_any_spacing(take listed: Names, take endings: Particles) -> Tables {
   variants.protect_new_names(edit listed, endings)
-  phrases = Phrases(listed)
+  phrases = Phrases(listed, has_variants: true)
   respaced = Variants(listed.entries, endings)
   Tables { names: listed, particles: endings, phrases, variants: respaced }
 }
@@ -99,7 +99,7 @@ fn Tables.runs_on(self, line: Line, span: Span) -> Bool {
 pub fn Tables.splits(self, line: Line) -> List<Split> {
   claim every split in result { not @is_listed(line, split.span) }
 
-  @phrases.splits(line).filter(split => {
+  @phrases.splits(line, @particles).filter(split => {
     text = line.chars[split.span.start..split.span.end]
     not @names.entries.has(text) and @variants.names_of(text).is_empty()
   })

@@ -117,3 +117,30 @@ test "nor without the option" {
   tables = tables_of(["운영위원회,새 운영 위원회", "위원회,협의체"])
   expect document.revise("새 운영 위원회", tables).text == "새 운영 협의체"
 }
+
+test "a variant that's split stays, with a note" {
+  renamings = ["운영위원회,주민운영단", "위원회,협의체", "한빛 회관,누리홀", "회관,센터"]
+  text = "운영\n위원회는 **운영** 위원회는\n> 한빛\n> 회관은 운영\n> > 위원회가 한빛\n>\n> 회관은 한빛회관으로\n"
+  expect reported_by(renamings, text) == [
+    `:1:1: note: "운영위원회" may be split here, and is left as it is`,
+    `:2:8: note: "운영위원회" may be split here, and is left as it is`,
+    `:3:3: note: "한빛 회관" may be split here, and is left as it is`,
+    `:4:7: note: "운영위원회" may be split here, and is left as it is`,
+    ":7:3: 회관 → 센터, 은 → 는",
+    ":7:7: 한빛회관 → 누리홀, 으로 → 로",
+  ]
+}
+
+test "so does one that has dropped one space, and is split at another" {
+  text = each("주민공동\n시설은", "주민공동  시설인", "A\nB동 시설은")
+  expect revised_by(["주민 공동 시설,쉼터", "A  B 동 시설,쉼터", "시설,설비"], text) == text
+}
+
+test "a name is only split where a variant could have a space" {
+  expect reported_by(["운영위원회,주민운영단", "회,모임"], "운영위원\n회 운영 위\n원회")
+    == [":2:1: 회 → 모임", `:3:2: note: "회" isn't renamed inside "원회"`]
+}
+
+test "a split name that's listed with that spacing follows its own row" {
+  expect reported_by(["우리동네,누리", "우리 동네,우리 동네"], "우리\n동네").is_empty()
+}

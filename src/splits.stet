@@ -3,43 +3,38 @@
 import unicode
 import ./line { Line, Span, spelling }
 import ./names { Names, Renaming }
+import ./particles { Particles }
+import ./unspaced { Fingerprint, Index }
+import ./variants
 
 pub data Split { span: Span, renaming: Renaming }
 
-// A place in the trie, which stands for the characters that lead to it.
-type Node = Size
-
-const root: Node = 0
-
-// The listed names that have spaces, as a trie. A run of spaces in a name counts as one.
+// The listed names that may be written with a space. A run of spaces in a name counts as one.
 pub type Phrases {
-  children: Map<(Node, Char), Node> = Map(),
-  renamings: Map<Node, List<Renaming>> = Map(),
+  renamings: Map<List<Char>, List<Renaming>> = Map(),
+  index: Index = Index([]),
   joints: Map<Char, Set<Char>> = Map(),  // what comes after a space, by what comes before it
+  has_variants: Bool,
 }
 
-pub fn Phrases.new(listed: Names) -> Phrases {
-  var phrases = Phrases {}
-  for name, renaming in listed.entries {
-    if name.has(' ') { phrases.add(name, renaming) }
-  }
-
+pub fn Phrases.new(listed: Names, has_variants: Bool) -> Phrases {
+  var phrases = Phrases { has_variants }
+  for name, renaming in listed.entries { phrases.add(name, renaming) }
+  phrases.index = Index(phrases.renamings.keys())
   phrases
 }
 
 fn Phrases.add(edit self, name: [Char], renaming: Renaming) {
-  var node = root
+  var phrase = List<Char>(), joints = List<(Char, Char)>()
   for at, char in name {
     if char == ' ' and name.get(at - 1) == ' ' { continue }
-    if char == ' ' {
-      @joints.get_or_insert(name[at - 1], Set()).add(name[skip(name, at, ' ')])
-    }
-
-    unused = @children.size + 1
-    node = @children.get_or_insert((node, char), unused)
+    if char == ' ' { joints.push((name[at - 1], name[skip(name, at, ' ')])) }
+    phrase.push(char)
   }
 
-  @renamings.get_or_insert(node, []).push(renaming)
+  if @has_variants { joints.append(variants.added_joints(name)) }
+  for (before, after) in joints { @joints.get_or_insert(before, Set()).add(after) }
+  if joints.size > 0 { @renamings.get_or_insert(phrase, []).push(renaming) }
 }
 
 // Cuts a text into lines, but keeps together any that a name may be wrapped across.
@@ -86,20 +81,25 @@ fn visible_part(text: Str) -> Str { unicode.trim_where(text, is_unseen) }
 
 fn is_unseen(char: Char) -> Bool { char.is_space() or unicode.is_default_ignorable(char) }
 
-// A stretch of the line that spells the start of a name.
-data Attempt { span: Span, node: Node, is_split: Bool }
+// A stretch of the line that spells the start of a name. With its gaps read as plain spaces, it has
+// `depth` characters and then `last`.
+data Attempt { end: Size, so_far: Fingerprint, depth: Size, last: Char, is_split: Bool }
 
 // Returns each name that starts a word, and has a space that isn't written as a plain one.
-pub fn Phrases.splits(self, line: Line) -> List<Split> {
+pub fn Phrases.splits(self, line: Line, particles: Particles) -> List<Split> {
   if not has_unusual_space(line.chars) { return [] }
-  var found = List<Split>(), attempts = List<Attempt>()
+  var found = List<Split>(), attempts = List<Attempt>(), phrase = List<Char>()
   for start, first in line.chars {
     if first == ' ' or line.splits_word(start) { continue }
-    node = @children.get((root, first)) else continue
-    attempts.push(Attempt { span: Span { start, end: start + 1 }, node, is_split: false })
+    so_far = @index.after(unspaced.nothing_read, first) else continue
+    attempts.push(Attempt { end: start + 1, so_far, depth: 0, last: first, is_split: false })
     while attempts.pop() is some(attempt) {
-      if attempt.is_split and @renamings.get(attempt.node) is some(renamings) {
-        for renaming in renamings { found.push(Split { span: attempt.span, renaming }) }
+      // The search is depth first, so the phrase still begins with what led to this attempt.
+      phrase.truncate(attempt.depth)
+      phrase.push(attempt.last)
+      if attempt.is_split and attempt.last != ' ' and @index.is_whole(attempt.so_far) {
+        span = Span { start, end: attempt.end }
+        for renaming in @renamings_of(phrase, particles) { found.push(Split { span, renaming }) }
       }
 
       @advance(line.chars, attempt, edit attempts)
@@ -107,6 +107,15 @@ pub fn Phrases.splits(self, line: Line) -> List<Split> {
   }
 
   found
+}
+
+// A phrase that's listed as it stands is no variant.
+fn Phrases.renamings_of(self, phrase: [Char], particles: Particles) -> List<Renaming> {
+  if @renamings.get(phrase) is some(own) { return own }
+  if not @has_variants { return [] }
+  fitting =
+    @index.names_like(phrase).filter(name => variants.is_spacing_of(phrase, name, particles))
+  fitting.flat_map(name => @renamings.get(name) else panic("the index has only these phrases"))
 }
 
 // Most lines have none, and needn't be searched.
@@ -119,20 +128,21 @@ fn has_unusual_space(chars: [Char]) -> Bool {
 // There may be several ways to go on, since an asterisk or a > could be Markdown's or the name's
 // own.
 fn Phrases.advance(self, chars: [Char], attempt: Attempt, edit attempts: List<Attempt>) {
-  Span { start, end: at } = attempt.span
+  at = attempt.end
+  depth = attempt.depth + 1
   char = chars.get(at) else return
-  if char != ' ' and @children.get((attempt.node, char)) is some(node) {
-    attempts.push(Attempt { ..attempt, span: Span { start, end: at + 1 }, node })
+  if char != ' ' and @index.after(attempt.so_far, char) is some(so_far) {
+    attempts.push(Attempt { ..attempt, end: at + 1, so_far, depth, last: char })
   }
 
-  node = @children.get((attempt.node, ' ')) else return
+  if not @joints.has(attempt.last) { return }
   blank_start = skip(chars, at, '*')
   blank_end = skip_line_break(chars, skip(chars, blank_start, ' '))
   if blank_end == blank_start or chars.get(blank_end) is none | some('\r' | '\n') { return }
   for end in blank_start + 1..=skip(chars, blank_end, '*') {
     if end < blank_end and chars[end] != '>' { continue }
     is_split = attempt.is_split or chars[at..end] != [' ']
-    attempts.push(Attempt { span: Span { start, end }, node, is_split })
+    attempts.push(Attempt { ..attempt, end, depth, last: ' ', is_split })
   }
 }
 

@@ -43,6 +43,9 @@ pub fn Index.after(self, so_far: Fingerprint, char: Char) -> Fingerprint? {
   if @names.has(next) { next } else { none }
 }
 
+// Whether what has been read may be all of a name.
+pub fn Index.is_whole(self, so_far: Fingerprint) -> Bool { @names.get(so_far) is some([_, ..]) }
+
 // The names that may differ from this text only in their spaces, in the order that they were given.
 pub fn Index.names_like(self, text: [Char]) -> [List<Char>] {
   claim every name: List<Char> {

@@ -115,6 +115,19 @@ pub fn is_spacing_of(text: [Char], name: [Char], particles: Particles) -> Bool {
   true
 }
 
+// The characters on each side of every space that a variant of this name may add.
+pub fn added_joints(name: [Char]) -> List<(Char, Char)> {
+  letters = name.filter(char => char != ' ')
+  var joints = List<(Char, Char)>()
+  for at in 2..letters.size - 1 {
+    if letters[at - 2..at + 2].all(hangul.is_syllable) {
+      joints.push((letters[at - 1], letters[at]))
+    }
+  }
+
+  joints
+}
+
 // With fewer syllables on one side, it's likely to be two other words, as 한 빛 is.
 fn may_add_space(text: [Char], at: Size) -> Bool {
   claim result == is_addable(text, at)
