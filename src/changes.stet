@@ -19,6 +19,7 @@ pub type Outcome =
   | unknown_reading(name: Text, particle: Text)
   | inside_word(name: Text, word: Text)
   | ambiguous(variant: Text, names: List<Text>)
+  | variant(name: Text)
   | split(name: Text)
   | in_address(name: Text)
   | unlisted_ending(word: Text)
@@ -167,6 +168,33 @@ pub fn decide(line: Line, tables: Tables) -> List<Decision> {
   }
 
   decisions
+}
+
+// Points out each variant that these tables would rename, given any reading that it needs.
+pub fn note_variants(line: Line, tables: Tables) -> List<Decision> {
+  spec found = tables.mentions(line, tables.occurrences(line))
+
+  claim every span in found {
+    if is_due(line, tables, span) and not tables.is_listed_as_written(line, span) {
+      result.has(variant_note(line, tables, span))
+    }
+  }
+
+  claim every note in result {
+    any span in found {
+      is_due(line, tables, span)
+        and not tables.is_listed_as_written(line, span)
+        and note == variant_note(line, tables, span)
+    }
+  }
+
+  if tables.variants.occurrences(line.chars).is_empty() { return [] }
+  occurrences = tables.occurrences(line)
+  unsettled = tables.unsettled(line, occurrences, tables.splits(line))
+  choice = choose(line, tables, unsettled, tables.mentions(line, occurrences))
+  respaced =
+    choice.to_rename.filter(span => not tables.names.entries.has(line.chars[span.start..span.end]))
+  respaced.map(span => variant_note(line, tables, span))
 }
 
 // A name that runs on or is split doesn't compete with those that overlap it, but holds back any
@@ -465,6 +493,12 @@ fn address_note(line: Line, tables: Tables, span: Span) -> Decision {
   claim result.at == span.start and result.outcome is :in_address(_)
 
   Decision { at: span.start, outcome: :in_address(tables.renaming_at(line, span).from.text) }
+}
+
+fn variant_note(line: Line, tables: Tables, span: Span) -> Decision {
+  claim result.at == span.start and result.outcome is :variant(_)
+
+  Decision { at: span.start, outcome: :variant(tables.renaming_at(line, span).from.text) }
 }
 
 fn hangul_word_at(line: Line, start: Size) -> Text? {

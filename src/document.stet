@@ -13,7 +13,7 @@ pub data Revision { text: Text?, findings: List<Finding> }
 data RevisedLine { text: Text, findings: List<Finding> }
 
 pub fn revise(original: Str, tables: Tables) -> Revision {
-  spec pieces = tables.phrases.lines_of(original)
+  spec pieces = tables.lines_of(original)
 
   claim (result.text is none)
     == any finding in result.findings { finding.outcome is :unknown_reading(_, _) }
@@ -37,7 +37,7 @@ pub fn revise(original: Str, tables: Tables) -> Revision {
   }
 
   var text = "", findings = List<Finding>(), lines_before = 0
-  sources = tables.phrases.lines_of(original)
+  sources = tables.lines_of(original)
   for index, source in sources {
     invariant lines_before == line_breaks_in(sources[..index])
 
@@ -57,7 +57,11 @@ pub fn revise(original: Str, tables: Tables) -> Revision {
 fn revise_line(source: Str, tables: Tables) -> RevisedLine {
   spec decided = changes.decide(Line(source), tables)
 
-  claim are_findings_of(Line(source).chars, decided, result.findings)
+  claim are_findings_of(
+    Line(source).chars,
+    with_variant_notes(decided, Line(source), tables),
+    result.findings,
+  )
 
   // The edits that were decided are made, and every other byte is kept in its order.
   claim result.text == spliced(source, Line(source), edits_in(decided), source.size)
@@ -75,7 +79,26 @@ fn revise_line(source: Str, tables: Tables) -> RevisedLine {
     }
   }
 
-  RevisedLine { text: edited(source, line, edits), findings: located(line.chars, decisions) }
+  findings = located(line.chars, with_variant_notes(decisions, line, tables))
+  RevisedLine { text: edited(source, line, edits), findings }
+}
+
+// Without --any-spacing, adds a note on each variant that it would rename.
+fn with_variant_notes(
+  take decisions: List<Decision>,
+  line: Line,
+  tables: Tables,
+) -> List<Decision> {
+  claim changes.are_in_order(result)
+  claim every decision: Decision {
+    result.has(decision)
+      == ((old decisions).has(decision)
+        or (tables.with_option is some(wider) and changes.note_variants(line, wider).has(decision)))
+  }
+
+  if tables.with_option is some(wider) { decisions.append(changes.note_variants(line, wider)) }
+  decisions.sort_by(decision => decision.at)
+  decisions
 }
 
 fn located(chars: [Char], decisions: [Decision]) -> List<Finding> {

@@ -264,3 +264,20 @@ test "--any-spacing renames variants, and lists them as they're written" with sc
     expect run_command("{tables} --any-spacing --dry-run", input: input) == CommandResult { stdout }
   })
 }
+
+test "without it, each variant that it would rename only gets a note" with scenarios {
+  with_tool(() => {
+    write_file("names.csv", "old,new\n운영위원회,주민운영단\n위원회,협의체\n청년 공방,LAB\n")
+    input = "운영 위원회는 청년공방을 운영위원회가\n"
+    stderr = """
+      stdin:1:1: note: "운영위원회" is spaced differently here, and --any-spacing would rename it
+      stdin:1:9: note: "청년 공방" is spaced differently here, and --any-spacing would rename it
+
+      """
+    expect run_command(tables, input: input)
+      == CommandResult { stdout: "운영 협의체는 청년공방을 주민운영단이\n", stderr }
+    warning = "stdin:1:9: unknown reading: the form of 을 depends on how \"LAB\" is read\n"
+    expect run_command("{tables} --any-spacing", input: input)
+      == CommandResult { exit_code: 1, stderr: warning + held_up }
+  })
+}

@@ -11,12 +11,15 @@ pub type Tables {
   pub readonly particles: Particles,
   pub readonly phrases: Phrases,
   pub readonly variants: Variants,  // There are none without --any-spacing.
+  // Without that option, these are the tables that it would give.
+  pub readonly with_option: Box<Tables>? = none,
 }
 
 pub fn Tables.new(take listed: Names, take endings: Particles) -> Tables {
   phrases = Phrases(listed, has_variants: false)
   no_variants = Variants(Map(), endings)
-  Tables { names: listed, particles: endings, phrases, variants: no_variants }
+  with_option = Box.of(Tables.for_any_spacing(listed, endings))
+  Tables { names: listed, particles: endings, phrases, variants: no_variants, with_option }
 }
 
 // With these tables, a variant counts as its listed name.
@@ -25,6 +28,13 @@ pub fn Tables.for_any_spacing(take listed: Names, take endings: Particles) -> Ta
   phrases = Phrases(listed, has_variants: true)
   respaced = Variants(listed.entries, endings)
   Tables { names: listed, particles: endings, phrases, variants: respaced }
+}
+
+// Cuts a text into the same pieces with the option or without it, to tell what it would do in each.
+pub fn Tables.lines_of(self, text: Str) -> List<Str> {
+  claim result.flat_map(source => source.bytes) == text.bytes
+
+  if @with_option is some(wider) { wider.phrases.lines_of(text) } else { @phrases.lines_of(text) }
 }
 
 // Every place where a listed name or a variant is spelled, even inside a word or another name.

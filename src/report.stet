@@ -22,6 +22,8 @@ fn describe(outcome: Outcome) -> Text {
       choices = names.map(name => "\"{name}\"").join(" or ")
       "note: \"{variant}\" is ambiguous, and is left as it is: it could be {choices}"
     }
+    :variant(name) =>
+      "note: \"{name}\" is spaced differently here, and --any-spacing would rename it"
     :split(name) => "note: \"{name}\" may be split here, and is left as it is"
     :in_address(name) => "note: \"{name}\" isn't renamed in an address"
     :unlisted_ending(word) => "note: \"{word}\" isn't in the particle table, and is left as it is"

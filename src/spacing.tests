@@ -144,3 +144,25 @@ test "a name is only split where a variant could have a space" {
 test "a split name that's listed with that spacing follows its own row" {
   expect reported_by(["우리동네,누리", "우리 동네,우리 동네"], "우리\n동네").is_empty()
 }
+
+test "without the option, a variant that it would leave gets no note" {
+  tables = tables_of([
+    "운영위원회,주민운영단",
+    "청년운영위원회,청년단",
+    "한빛은행,한빛은행",
+    "관리사무소,관리 사무소",
+    "주민 공동 시설,쉼터",
+    "주민공동시설,누리홀",
+  ])
+  text = each(
+    "운영 위원회장",
+    "비운영 위원회",
+    "운영 위원회.hwp",
+    "운영\n위원회",
+    "청년\n운영 위원회",
+    "한빛 은행",
+    "관리 사무소",
+    "주민공동 시설",
+  )
+  expect document.revise(text, tables) == document.Revision { text, findings: [] }
+}
