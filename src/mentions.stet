@@ -111,7 +111,7 @@ pub fn Tables.splits(self, line: Line) -> List<Split> {
 
   @phrases.splits(line, @particles).filter(split => {
     text = line.chars[split.span.start..split.span.end]
-    not @names.entries.has(text) and @variants.names_of(text).is_empty()
+    not @names.entries.has(text) and not @variants.is_variant(text)
   })
 }
 

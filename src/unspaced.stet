@@ -1,5 +1,6 @@
 // Finds names by their characters alone, wherever the spaces are. A long name has far too many
 // variants to list.
+import ./line { Span }
 
 // A hash of the characters that have been read. A collision only offers a name that doesn't fit.
 pub type Fingerprint = u64
@@ -63,14 +64,30 @@ pub fn Index.names_like(self, text: [Char]) -> [List<Char>] {
   names
 }
 
-// Returns where a name that begins at `start` may end, however it's spaced.
-pub fn Index.ends_from(self, text: [Char], start: Size) -> List<Size> {
+// Every stretch of a text that may be a name, however it's spaced.
+pub fn Index.spans_in(self, text: [Char]) -> List<Span> {
+  claim every span in result { span.start < span.end <= text.size }
+  claim every span: Span {
+    if @is_spelled(text, span.start, span.end) { result.has(span) }
+  }
+
+  var spans = List<Span>()
+  for start in 0..text.size {
+    invariant every span: Span {
+      if span.start < start and @is_spelled(text, span.start, span.end) { spans.has(span) }
+    }
+
+    spans.append(@ends_from(text, start).map(end => Span { start, end }))
+  }
+
+  spans
+}
+
+fn Index.ends_from(self, text: [Char], start: Size) -> List<Size> {
   require start <= text.size
   claim every end in result { start < end <= text.size }
   claim every end in start + 1..text.size + 1 {
-    if @has_letters_of(text[start..end]) and text[start] != ' ' and text[end - 1] != ' ' {
-      result.has(end)
-    }
+    if @is_spelled(text, start, end) { result.has(end) }
   }
 
   if text.get(start) == ' ' { return [] }
@@ -112,7 +129,14 @@ pub spec fn Index.has(self, name: [Char]) -> Bool {
     and every size in 0..letters.size { @names.has(fingerprint(letters[..size])) }
 }
 
-pub spec fn Index.has_letters_of(self, text: [Char]) -> Bool {
+pub spec fn Index.is_spelled(self, text: [Char], start: Int, end: Int) -> Bool {
+  0 <= start < end <= text.size
+    and text[start] != ' '
+    and text[end - 1] != ' '
+    and @has_letters_of(text[start..end])
+}
+
+spec fn Index.has_letters_of(self, text: [Char]) -> Bool {
   any name: List<Char> { @has(name) and without_spaces(name) == without_spaces(text) }
 }
 

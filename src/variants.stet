@@ -25,8 +25,8 @@ pub fn protect_new_names(edit listed: Names, endings: Particles) {
   known = Variants(listed.entries, endings)
   for name, renaming in known.rows {
     new_name = spelling(renaming.to.text)
-    has_own_variant = known.occurrences(new_name)
-      .any(span => { known.names_of(new_name[span.start..span.end]).has(name) })
+    has_own_variant = known.index.spans_in(new_name)
+      .any(span => { known.is_variant_of(new_name[span.start..span.end], name) })
 
     if has_own_variant { names.protect(edit listed, renaming.to) }
   }
@@ -37,48 +37,54 @@ pub fn Variants.occurrences(self, chars: [Char]) -> List<Span> {
   claim every span: Span { result.has(span) == @is_at(chars, span) }
 
   if @rows.is_empty() { return [] }
-  var spans = List<Span>()
-  for start in 0..chars.size {
-    invariant every span in spans { span.start < span.end <= chars.size }
-    invariant every span: Span {
-      if span.start < start and @is_at(chars, span) { spans.has(span) }
-    }
-
-    spans.append(@index.ends_from(chars, start).map(end => Span { start, end }))
-  }
-
-  spans.filter(span => @names_of(chars[span.start..span.end]).size > 0)
+  @index.spans_in(chars).filter(span => @is_variant(chars[span.start..span.end]))
 }
 
-// The names that this text is a variant of, in the table's order.
-pub fn Variants.names_of(self, text: [Char]) -> List<List<Char>> {
-  claim every name: List<Char> { result.has(name) == @fits(text, name) }
-  claim (result.size > 0) == @has(text)
+pub fn Variants.is_variant(self, text: [Char]) -> Bool {
+  claim result == @has(text)
 
-  if @rows.has(text) { return [] }
-  @index.names_like(text).filter(name => is_spacing_of(text, name, @particles) and @rows.has(name))
+  @candidates(text).any(name => @is_variant_of(text, name))
 }
 
 // The row that a variant follows, which is only a protected one if they all are.
 pub fn Variants.row_for(self, text: [Char]) -> read Renaming {
   claim @is_row_for(text, result)
 
-  fitting = @names_of(text)
-  @row(fitting.first_where(name => not @row(name).keeps_name()) else fitting[0])
+  chosen =
+    @first_renamed(text) else @candidates(text).first_where(name => @is_variant_of(text, name))
+  @row(chosen else panic("an occurrence is a listed name or a variant"))
 }
 
 // Whether this is a variant of rows that give different new names, and aren't all protected.
 pub fn Variants.is_ambiguous(self, text: [Char]) -> Bool {
   claim result == (@has_rival_rows(text) and not @is_protected(text))
 
-  fitting = @names_of(text)
-  renamed = fitting.first_where(name => not @row(name).keeps_name()) else return false
-  fitting.any(name => @row(name).to.text != @row(renamed).to.text)
+  first = @row(@first_renamed(text) else return false)
+  @candidates(text).any(name => @row(name).to.text != first.to.text and @is_variant_of(text, name))
 }
 
 // The old names of a variant's rows, as the table has them.
 pub fn Variants.old_names(self, text: [Char]) -> List<Text> {
-  @names_of(text).map(name => @row(name).from.text)
+  @candidates(text).filter(name => @is_variant_of(text, name)).map(name => @row(name).from.text)
+}
+
+fn Variants.first_renamed(self, text: [Char]) -> read List<Char>? {
+  @candidates(text).first_where(name => not @row(name).keeps_name() and @is_variant_of(text, name))
+}
+
+// The names that this text may be a variant of, in the table's order.
+fn Variants.candidates(self, text: [Char]) -> [List<Char>] {
+  claim every name, _ in @rows {
+    if @fits(text, name) { result.has(name) }
+  }
+
+  if @rows.has(text) { [] } else { @index.names_like(text) }
+}
+
+fn Variants.is_variant_of(self, text: [Char], name: [Char]) -> Bool {
+  claim result == @fits(text, name)
+
+  is_spacing_of(text, name, @particles) and @rows.has(name) and not @rows.has(text)
 }
 
 fn Variants.row(self, name: [Char]) -> read Renaming {

@@ -43,10 +43,40 @@ write_document() {
   awk 'BEGIN { for (i = 1; i <= 10000; i++) printf "회관 %d호실,센터 %d호\n", i, i }'
 } > names.csv
 printf 'after_consonant,after_vowel,exceptions,followed_by\n은,는,,\n' > particles.csv
-write_document 회관 은 > notice.txt
 write_document 센터 는 > expected.txt
 
+for option in '' --any-spacing; do
+  write_document 회관 은 > notice.txt
+  "$PROGRAM" --names names.csv --particles particles.csv $option notice.txt > changes 2> notes
+  cmp expected.txt notice.txt
+  [ "$(wc -l < changes)" -eq 350001 ]
+  [ "$(wc -l < notes)" -eq 220002 ]
+done
+
+# A thousand names of sixty syllables, which differ only in their last three. The argument is the
+# size of each word.
+write_long_names() {
+  awk -v size="$1" 'BEGIN {
+    split("가 나 다 라 마 바 사 아 자 차", digits, " ")
+    for (number = 0; number < 1000; number++) {
+      for (at = 0; at < 60; at++) {
+        if (at > 0 && at % size == 0) printf " "
+        printf "%s", at < 57 ? "회" : digits[int(number / 10 ^ (59 - at)) % 10 + 1]
+      }
+      print ""
+    }
+  }'
+}
+
+{
+  echo old,new
+  write_long_names 3 | sed 's/$/,누리홀/'
+} > names.csv
+for size in 2 5 60; do write_long_names $size; done | sed 's/$/는/' > notice.txt
+repeat 3000 '누리홀은\n' > expected.txt
+
 "$PROGRAM" --names names.csv --particles particles.csv notice.txt > changes 2> notes
+[ ! -s changes ]
+[ "$(grep -c -e --any-spacing notes)" -eq 3000 ]
+"$PROGRAM" --names names.csv --particles particles.csv --any-spacing notice.txt > changes
 cmp expected.txt notice.txt
-[ "$(wc -l < changes)" -eq 350001 ]
-[ "$(wc -l < notes)" -eq 220002 ]
