@@ -10,6 +10,7 @@ import ./punctuation { is_in_text, is_silent, may_be_read_aloud, only_marks }
 import ./sites { Brackets, Site }
 import ./splits { Split }
 import ./tags
+import ./variants { differs_only_in_spaces }
 
 pub data Edit { span: Span, from: Text, to: Text }
 
@@ -168,6 +169,58 @@ pub fn decide(line: Line, tables: Tables) -> List<Decision> {
   }
 
   decisions
+}
+
+// Only spaces set what's renamed apart from an old name, and it gets that row's new one.
+pub proof fn only_spaces_differ(line: Line, tables: Tables, decision: Decision) {
+  claim if decide(line, tables).has(decision) and decision.outcome is :renamed(change, _) {
+    any name, row in tables.names.entries {
+      differs_only_in_spaces(line.chars[change.span.start..change.span.end], name)
+        and change.to == row.to.text
+    }
+  }
+
+  if decide(line, tables).has(decision) and decision.outcome is :renamed(change, _) {
+    prove tables.is_listed(line, change.span)
+      and change.to == tables.renaming_at(line, change.span).to.text
+    prove any name, row in tables.names.entries {
+      differs_only_in_spaces(line.chars[change.span.start..change.span.end], name)
+        and row == tables.renaming_at(line, change.span)
+    }
+  }
+}
+
+// No part of a variant that starts a word is renamed, unless it has lost to an overlapping name.
+pub proof fn variants_stay_whole(line: Line, tables: Tables, variant: Span, decision: Decision) {
+  require tables.variants.is_at(line.chars, variant), not line.splits_word(variant.start)
+  claim if decide(line, tables).has(decision)
+      and decision.outcome is :renamed(change, _)
+      and overlaps.lies_within(change.span, variant) {
+    change.span == variant
+      or overlaps.gives_way(variant, tables.mentions(line, tables.occurrences(line)))
+  }
+}
+
+// A variant is only renamed to the new name that every one of its rows gives.
+pub proof fn rows_agree(line: Line, tables: Tables, decision: Decision) {
+  claim if decide(line, tables).has(decision) and decision.outcome is :renamed(change, _) {
+    every name, row in tables.names.entries {
+      if tables.variants.fits(line.chars[change.span.start..change.span.end], name) {
+        change.to == row.to.text
+      }
+    }
+  }
+
+  if decide(line, tables).has(decision) and decision.outcome is :renamed(change, _) {
+    text = line.chars[change.span.start..change.span.end]
+    renaming = tables.renaming_at(line, change.span)
+    prove tables.has_new_name(line, change.span) and change.to == renaming.to.text
+    prove tables.stands_alone(line, change.span)
+    prove not tables.variants.is_ambiguous(text)
+    prove if not tables.names.entries.has(text) { tables.variants.is_row_for(text, renaming) }
+    prove if not tables.names.entries.has(text) { not tables.variants.is_protected(text) }
+    prove if not tables.names.entries.has(text) { not tables.variants.has_rival_rows(text) }
+  }
 }
 
 // Points out each variant that these tables would rename, given any reading that it needs.

@@ -4,7 +4,7 @@ import ./names { Names, Renaming }
 import ./overlaps
 import ./particles { Particles }
 import ./splits { Phrases, Split }
-import ./variants { Variants }
+import ./variants { Variants, differs_only_in_spaces }
 
 pub type Tables {
   pub readonly names: Names,
@@ -14,8 +14,12 @@ pub type Tables {
   // Without that option, these are the tables that it would give.
   pub readonly with_option: Box<Tables>? = none,
 }
+  claim @variants.rows.is_empty() or @variants.rows == @names.entries
 
 pub fn Tables.new(take listed: Names, take endings: Particles) -> Tables {
+  claim result.names.entries == listed.entries and result.variants.rows.is_empty()
+  claim result.with_option is some(wider) and wider.value == Tables.for_any_spacing(listed, endings)
+
   phrases = Phrases(listed, has_variants: false)
   no_variants = Variants(Map(), endings)
   with_option = Box.of(Tables.for_any_spacing(listed, endings))
@@ -24,6 +28,9 @@ pub fn Tables.new(take listed: Names, take endings: Particles) -> Tables {
 
 // With these tables, a variant counts as its listed name.
 pub fn Tables.for_any_spacing(take listed: Names, take endings: Particles) -> Tables {
+  claim result.variants.rows == result.names.entries and result.variants.particles == endings
+  claim result.with_option is none
+
   variants.protect_new_names(edit listed, endings)
   phrases = Phrases(listed, has_variants: true)
   respaced = Variants(listed.entries, endings)
@@ -127,6 +134,7 @@ pub fn Tables.unsettled(self, line: Line, occurrences: [Span], split_names: [Spl
 pub fn Tables.renaming_at(self, line: Line, span: Span) -> read Renaming {
   spec written = line.chars[span.start..span.end]
 
+  claim any name, row in @names.entries { differs_only_in_spaces(written, name) and row == result }
   claim if @names.entries.get(written) is some(own) {
     result == own
   } else {

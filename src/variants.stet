@@ -178,8 +178,9 @@ pub spec fn Variants.is_at(self, chars: [Char], span: Span) -> Bool {
 
 pub spec fn Variants.is_row_for(self, text: [Char], chosen: Renaming) -> Bool {
   opaque
-  any name, row in @rows { @fits(text, name) and row == chosen }
-    and (chosen.from.text == chosen.to.text) == @is_protected(text)
+  any name, row in @rows {
+    @fits(text, name) and differs_only_in_spaces(text, name) and row == chosen
+  } and (chosen.from.text == chosen.to.text) == @is_protected(text)
 }
 
 pub spec fn Variants.is_protected(self, text: [Char]) -> Bool {
@@ -195,6 +196,12 @@ pub spec fn Variants.has_rival_rows(self, text: [Char]) -> Bool {
     @fits(text, name)
       and any other, rival in @rows { @fits(text, other) and row.to.text != rival.to.text }
   }
+}
+
+// A variant takes in no space on either side.
+pub spec fn differs_only_in_spaces(text: [Char], name: [Char]) -> Bool {
+  text == name
+    or (without_spaces(text) == without_spaces(name) and text.first() != ' ' and text.last() != ' ')
 }
 
 spec fn is_spacing(text: [Char], name: [Char], particles: Particles) -> Bool {
