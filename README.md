@@ -57,6 +57,30 @@ Each document is saved whole, one after another. If one row's new name is or con
 name, as in a swap, don't run it again on a document that's already been changed. A save that
 fails at its last step may have changed its document, and then the run says so and lists the changes.
 
+## Names that are spaced differently
+With `--any-spacing`, a name's *variants* are renamed too, by all the same rules:
+
+    $ echo '운영 위원회는 한빛회관으로' | tmp/josa --names example/names.csv \
+        --particles tables/particles.csv --any-spacing --dry-run
+    stdin:1:1: 운영 위원회 → 주민운영단, 는 → 은
+    stdin:1:9: 한빛회관 → 누리홀, 으로 → 로
+
+Without the option, each variant that it would rename gets a note. A variant is a listed or
+protected name with any mix of these changes:
+- A space is dropped beside a Hangul syllable, but not before a word that's an ending in the particle
+  table. So 타워3 is a variant of 타워 3, but B1 isn't one of B 1, nor 센터가 of 센터 가.
+- A space is added, with two Hangul syllables on each side. So 운영 위원회 is a variant of 운영위원회,
+  but 한 빛 isn't one of 한빛.
+
+**Ordinary words may happen to spell a name.** If 우리동네 is listed, 우리 동네 (our neighborhood) is
+renamed too. Text that's listed just as it's written follows its own row, so `우리 동네,우리 동네`
+protects it.
+
+A protected name's variants stay as they're written. With the option, a new name is protected if it
+is or contains a variant of its own old name. A variant of several rows is protected if they all
+are, and renamed if they all have the same new name. Otherwise it's left whole, with a note that
+it's ambiguous.
+
 ## The tables
 Each is a CSV file with a header. Other columns are ignored, so they can hold notes.
 
@@ -98,7 +122,8 @@ with an internal error.
 - Every occurrence of a listed name in a line is found. One stands alone just if it starts a word,
   and either ends it or is followed by an ending from the table that finishes the word and could be
   the old name's. A word is a run of Unicode's letters and digits, with their marks, underscores
-  and the signs that hold a code together, as in 가-2구역, 1·2구역 and 2.5층.
+  and the signs that hold a code together, as in 가-2구역, 1·2구역 and 2.5층. An ambiguous variant
+  never stands alone, and counts as running on.
 - Of those that stand alone, the ones taken to be names don't overlap, and one only gives way to a
   name that's longer, or as long and earlier.
 - Each of those gets its new name or is reported as needing a reading, unless it's protected, is in
@@ -107,6 +132,18 @@ with an internal error.
   tested. So is that a reading is only asked for before a particle with two forms.
 - Each that's in an address and isn't protected gets a note. So does a name that runs on or was
   found to be split, and so holds back a renaming. The other notes are only tested.
+
+**Variants**
+- With `--any-spacing`, every variant in a line is found, and nothing else is taken for one. All that's
+  said here of a listed name holds for it. It follows one of its rows, and is protected just if they
+  all are. Which row that is, and which old names an "ambiguous" note gives, are only tested.
+- Only spaces set a renamed variant apart from its listed name, and it takes in no space on either
+  side. That a particle's forms have no spaces is checked when their table is read.
+- No shorter name is renamed within a variant that starts a word, unless the variant has lost to an
+  overlapping name.
+- A variant is only renamed to a new name that every one of its rows gives.
+- Without the option, no variant is renamed as one, and just those that the option would rename or
+  ask a reading for get the note that suggests it.
 
 **Particles**
 - A syllable's final consonant is the one that Unicode composed it from.
@@ -143,7 +180,8 @@ with an internal error.
 
 ## What's only tested
 Besides what's named above:
-- Reading the options and the tables, and protecting a new name that contains its old one.
+- Reading the options and the tables, and protecting a new name that contains its old one or a
+  variant of it.
 - Every ending in tables/particles.csv, against the grammar in src/grammar.tests. An ending that's
   added to the table has to be added there too. No Korean speaker has reviewed either.
 - Matching text that's stored differently, and which characters are quotes and brackets.

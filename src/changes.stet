@@ -125,6 +125,7 @@ pub fn decide(line: Line, tables: Tables) -> List<Decision> {
   var taken = positions_in(mentions)
   taken.extend(split_names.map(split => split.span.start))
   doubts = doubtful_particles(line, tables, choice.to_rename, taken)
+  prove every doubt in doubts { is_in_doubt(line, found, doubt.at) }
   taken.extend(doubts.map(doubt => doubt.at))
   prove every at in taken {
     overlaps.is_in_any(found, at) or starts_split(line, tables, at) or is_in_doubt(line, found, at)
@@ -193,11 +194,23 @@ pub proof fn only_spaces_differ(line: Line, tables: Tables, decision: Decision) 
 // No part of a variant that starts a word is renamed, unless it has lost to an overlapping name.
 pub proof fn variants_stay_whole(line: Line, tables: Tables, variant: Span, decision: Decision) {
   require tables.variants.is_at(line.chars, variant), not line.splits_word(variant.start)
+
+  spec found = tables.mentions(line, tables.occurrences(line))
+
   claim if decide(line, tables).has(decision)
       and decision.outcome is :renamed(change, _)
       and overlaps.lies_within(change.span, variant) {
-    change.span == variant
-      or overlaps.gives_way(variant, tables.mentions(line, tables.occurrences(line)))
+    change.span == variant or overlaps.gives_way(variant, found)
+  }
+
+  if decide(line, tables).has(decision)
+      and decision.outcome is :renamed(change, _)
+      and overlaps.lies_within(change.span, variant) {
+    prove found.has(change.span) and is_due(line, tables, change.span)
+    prove tables.occurrences(line).has(variant)
+    prove not tables.holds_back(line, variant, change.span)
+    prove tables.stands_alone(line, variant)
+    prove overlaps.overlap(change.span, variant)
   }
 }
 
@@ -276,6 +289,7 @@ fn choose(line: Line, tables: Tables, unsettled: [Span], mentions: [Span]) -> Ch
   }
 
   candidates = mentions.filter(span => not tables.renaming_at(line, span).keeps_name())
+  prove overlaps.are_in_order(candidates)
   holds = overlaps.nestings(unsettled, candidates)
   prove every span: Span {
     candidates.has(span) == (mentions.has(span) and tables.has_new_name(line, span))

@@ -166,3 +166,13 @@ test "without the option, a variant that it would leave gets no note" {
   )
   expect document.revise(text, tables) == document.Revision { text, findings: [] }
 }
+
+test "a variant of several rows goes by the first that isn't protected" {
+  renamings = [
+    "주민 공동 시설,주민 공동 시설",
+    "주민공동시설,주민 공동 시설",
+    "주민 공동시설,주민 공동 시설",
+  ]
+  expect reported_by(renamings, "주민공동 시설물")
+    == [`:1:1: note: "주민공동시설" isn't renamed inside "주민공동 시설물"`]
+}
