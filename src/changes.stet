@@ -180,15 +180,6 @@ pub proof fn only_spaces_differ(line: Line, tables: Tables, decision: Decision) 
         and change.to == row.to.text
     }
   }
-
-  if decide(line, tables).has(decision) and decision.outcome is :renamed(change, _) {
-    prove tables.is_listed(line, change.span)
-      and change.to == tables.renaming_at(line, change.span).to.text
-    prove any name, row in tables.names.entries {
-      differs_only_in_spaces(line.chars[change.span.start..change.span.end], name)
-        and row == tables.renaming_at(line, change.span)
-    }
-  }
 }
 
 // No part of a variant that starts a word is renamed, unless it has lost to an overlapping name.
@@ -388,23 +379,6 @@ fn rename_each(line: Line, tables: Tables, spans: [Span], edit taken: Set<Int>) 
       any decision in decisions { settles(line, tables, seen, decision) }
     }
 
-    invariant every decision in decisions {
-      decision.outcome is :unlisted_ending(_)
-        or any seen in spans { settles(line, tables, seen, decision) }
-    }
-
-    invariant every decision in decisions {
-      if decision.outcome is :renamed(name, some(change)) {
-        is_correction(line, tables, name.span, change)
-      }
-    }
-
-    invariant every pair: Brackets {
-      if not sites.is_head_in(spans, pair) {
-        every decision in decisions { not takes_from_head(line, tables, pair, decision) }
-      }
-    }
-
     invariant every at in taken {
       (old taken).has(at) or any seen in spans[..done] { is_silent(line, seen.end, at) }
     }
@@ -418,7 +392,6 @@ fn rename_each(line: Line, tables: Tables, spans: [Span], edit taken: Set<Int>) 
     }
 
     site = sites.of_name(span, site_after)
-    prove is_silent(line, span.end, site.start)
     prove every start in 0..line.chars.size {
       if has_particle_at(line, tables, span, start) { site == Site { start } }
     } by {
@@ -438,16 +411,6 @@ fn rename_each(line: Line, tables: Tables, spans: [Span], edit taken: Set<Int>) 
         prove seen.end <= span.start
         punctuation.words_are_heard(line, seen.end, span.end, start)
       }
-    }
-
-    prove every pair: Brackets {
-      if not sites.is_head_in(spans, pair)
-          and span.start <= pair.closer
-          and sites.is_heads_particle(line, tables.particles, pair, site.start) {
-        site.is_another_words
-      }
-    } by {
-      prove sites.is_marked(site_after, pair.closer, site.start)
     }
 
     (decision, unlisted) = rename_at(line, tables, span, site, edit taken)

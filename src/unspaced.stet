@@ -144,6 +144,5 @@ proof fn beginnings_are_kept(index: Index, text: [Char], size: Int) {
   require 0 <= size <= text.size
   claim if index.has_letters_of(text) { index.names.has(fingerprint(without_spaces(text[..size]))) }
 
-  prove without_spaces(text) == without_spaces(text[..size]) + without_spaces(text[size..])
   prove without_spaces(text[..size]) == without_spaces(text)[..without_spaces(text[..size]).size]
 }
