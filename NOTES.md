@@ -74,7 +74,8 @@
   word ends a line. Asterisks alone are no space, so `**한빛**회관` is two names. Its first word
   is never taken for the particle of a name before it.
 - A quotation's `>` marks at the start of a line, with any spaces before, among or after them, are
-  part of the line break in a split name. A line with only those is blank. A tab separates two names.
+  part of the line break in a split name. A line with only those is blank. A tab separates two
+  names.
 - Text that's listed just as it's written, with its two spaces or its asterisks, isn't a split name.
   With `--any-spacing`, nor is text that's a variant just as it's written.
 - A protected name that runs on only gets a note where it has held back a renaming.

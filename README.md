@@ -67,8 +67,8 @@ With `--any-spacing`, a name's *variants* are renamed too, by all the same rules
 
 Without the option, each variant that it would rename gets a note. A variant is a listed or
 protected name with any mix of these changes:
-- A space is dropped beside a Hangul syllable, but not before a word that's an ending in the particle
-  table. So 타워3 is a variant of 타워 3, but B1 isn't one of B 1, nor 센터가 of 센터 가.
+- A space is dropped beside a Hangul syllable, but not before a word that's an ending in the
+  particle table. So 타워3 is a variant of 타워 3, but B1 isn't one of B 1, nor 센터가 of 센터 가.
 - A space is added, with two Hangul syllables on each side. So 운영 위원회 is a variant of 운영위원회,
   but 한 빛 isn't one of 한빛.
 
@@ -134,9 +134,10 @@ with an internal error.
   found to be split, and so holds back a renaming. The other notes are only tested.
 
 **Variants**
-- With `--any-spacing`, every variant in a line is found, and nothing else is taken for one. All that's
-  said here of a listed name holds for it. It follows one of its rows, and is protected just if they
-  all are. Which row that is, and which old names an "ambiguous" note gives, are only tested.
+- With `--any-spacing`, every variant in a line is found, and nothing else is taken for one. All
+  that's said here of a listed name holds for it. It follows one of its rows, and is protected
+  just if they all are. Which row that is, and which old names an "ambiguous" note gives, are only
+  tested.
 - Only spaces set a renamed variant apart from its listed name, and it takes in no space on either
   side. That a particle's forms have no spaces is checked when their table is read.
 - No shorter name is renamed within a variant that starts a word, unless the variant has lost to an
