@@ -7,9 +7,15 @@ pub type Fingerprint = u64
 
 pub const nothing_read: Fingerprint = 0xcbf29ce484222325
 
+const slot_count = 4096
+
 // The names that have each fingerprint. Every beginning of a name has an entry too, so that a
 // search can stop at the first character that leads to none.
-pub type Index { names: Map<Fingerprint, List<List<Char>>> = Map() }
+pub type Index {
+  names: Map<Fingerprint, List<List<Char>>> = Map(),
+  // Whether a name starts with a character in each slot. This spares most of a text any lookup.
+  may_start: [Bool; slot_count] = [false; slot_count],
+}
 
 pub fn Index.new(names: [List<Char>]) -> Index {
   claim every name in names { result.has(name) }
@@ -26,6 +32,7 @@ fn Index.add(edit self, name: [Char]) {
   }
 
   letters = name.filter(char => char != ' ')
+  if letters.first() is some(first) { @may_start[slot_of(first)] = true }
   var so_far = nothing_read
   for done, char in letters {
     invariant so_far == fingerprint(letters[..done])
@@ -77,6 +84,13 @@ pub fn Index.spans_in(self, text: [Char]) -> List<Span> {
       if span.start < start and @is_spelled(text, span.start, span.end) { spans.has(span) }
     }
 
+    prove every end in start + 1..text.size + 1 {
+      if @is_spelled(text, start, end) { @may_start[slot_of(text[start])] }
+    } by {
+      starts_are_kept(self, text[start..end])
+    }
+
+    if not @may_start[slot_of(text[start])] { continue }
     spans.append(@ends_from(text, start).map(end => Span { start, end }))
   }
 
@@ -110,6 +124,8 @@ fn Index.ends_from(self, text: [Char], start: Size) -> List<Size> {
   ends
 }
 
+fn slot_of(char: Char) -> Size { Int(char) % slot_count }
+
 // This is FNV-1a, a character at a time.
 fn extended(so_far: Fingerprint, char: Char) -> Fingerprint {
   (so_far ^ u64(Int(char))) *% 0x100000001b3
@@ -126,6 +142,7 @@ pub spec fn Index.has(self, name: [Char]) -> Bool {
   letters = without_spaces(name)
   @names.get(fingerprint(letters)) is some(alike)
     and alike.has(name)
+    and (letters.is_empty() or @may_start[slot_of(letters[0])])
     and every size in 0..letters.size { @names.has(fingerprint(letters[..size])) }
 }
 
@@ -145,4 +162,11 @@ proof fn beginnings_are_kept(index: Index, text: [Char], size: Int) {
   claim if index.has_letters_of(text) { index.names.has(fingerprint(without_spaces(text[..size]))) }
 
   prove without_spaces(text[..size]) == without_spaces(text)[..without_spaces(text[..size]).size]
+}
+
+proof fn starts_are_kept(index: Index, text: [Char]) {
+  require text.size > 0
+  claim if index.has_letters_of(text) and text[0] != ' ' { index.may_start[slot_of(text[0])] }
+
+  prove without_spaces(text) == without_spaces(text[..1]) + without_spaces(text[1..])
 }
