@@ -167,6 +167,4 @@ proof fn beginnings_are_kept(index: Index, text: [Char], size: Int) {
 proof fn starts_are_kept(index: Index, text: [Char]) {
   require text.size > 0
   claim if index.has_letters_of(text) and text[0] != ' ' { index.may_start[slot_of(text[0])] }
-
-  prove without_spaces(text) == without_spaces(text[..1]) + without_spaces(text[1..])
 }
