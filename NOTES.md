@@ -1,11 +1,10 @@
 # Notes
 
 ## Open questions
-- Which row's reading does a variant have, where it fits several with one new name? It has that of
-  the first that isn't protected, and notes give that row's old name.
-- Is a new name protected if the respaced old name in it has a row of its own? It isn't, since such
-  text "is no variant". With 운영위원회 → 새 운영 위원회 and 운영 위원회 → 협의회, 새 운영 위원회
-  becomes 새 협의회, as it does without `--any-spacing`.
+- Should a name be cited past a backtick, `~~` or an opening tag, or after a full-width comma, point
+  or colon, as in `（구： 회관）`? The ticket lists none of those, so it's renamed.
+- Is a name cited if it loses to a longer one that overlaps it? It isn't, since the longest has to
+  win. If 옛 회관 and 회관 are both listed, 옛 회관 follows its own row, with no note.
 
 ## Rules that must always hold
 1. Every particle that's changed agrees with the new name's spoken ending, including the table's
@@ -29,6 +28,9 @@
 13. With `--any-spacing`, a variant that starts a word is never partly renamed by a shorter name
     within it, unless it has lost to an overlapping name.
 14. A variant whose rows give different new names is never renamed by any of them.
+15. A cited name is never renamed, and I'm told of each one that would otherwise have been.
+16. A document with none of the forms that cite a name gets the same text, changes, notes and exit
+    code as it would without that rule.
 
 ## Other rules
 - A syllable that's joined to the old name and doesn't agree with it makes a longer word: 한빛로 is a
@@ -97,8 +99,17 @@
 - Overlapping names are measured as they're written in the document, spaces included.
 - Notes on a variant give its listed name. An ambiguous one's says "ambiguous" even inside a longer
   word. New names that differ only in how they're stored make it ambiguous too.
+- A variant of several rows with one new name has the reading of the first that isn't protected, and
+  notes give that row's old name.
+- A new name isn't protected if the respaced old name in it has a row of its own. With 운영위원회 →
+  새 운영 위원회 and 운영 위원회 → 협의회, 새 운영 위원회 becomes 새 협의회.
 - A split variant gets a "split" note for each row that it fits. If it's listed as it would be
   written with plain spaces, only that row counts.
+- A cited name still wins over shorter names, and is an unchanged word before round parentheses or
+  `<…>`. If it's in an address, runs on or is split, it gets just the note for that.
+- A cited name's own particle is the one that would have followed its new name, so the 은 in
+  `옛 회관[강당]은` stays. Its ending gets no note.
+- Without `--any-spacing`, a cited variant gets no note, and a shorter name later in it is renamed.
 - A document that's named twice, or is one of the tables, is refused.
 - So is a table with two columns of one name, or a row with more or fewer cells than its header.
 - A document's other hard links keep the old text.
