@@ -1,5 +1,6 @@
 // Decides how each name in a line changes, and the particle with it.
 import ./addresses { is_in_address }
+import ./citations { is_cited }
 import ./hangul
 import ./line { Line, Span }
 import ./mentions { Tables }
@@ -23,6 +24,7 @@ pub type Outcome =
   | variant(name: Text)
   | split(name: Text)
   | in_address(name: Text)
+  | former(name: Text)
   | unlisted_ending(word: Text)
   | doubtful_particle(form: Text)
 
@@ -31,6 +33,7 @@ pub data Decision { at: Size, outcome: Outcome }
 
 data Choice {
   to_rename: List<Span>,
+  cited: List<Span>,         // the names that are only left for being cited as former ones
   in_addresses: List<Span>,  // the names that are left there, though they have new ones
   holders: Set<Span>,        // the names that run on or are split, and have held another back
 }
@@ -51,6 +54,13 @@ pub fn decide(line: Line, tables: Tables) -> List<Decision> {
   // Nor is one in an address.
   claim every decision in result {
     if decision.outcome is :renamed(name, _) { not is_in_address(line.chars, name.span) }
+  }
+
+  // Nor is one that's cited, which needs no reading either.
+  claim every decision in result {
+    if decision.outcome is :renamed(_, _) | :unknown_reading(_, _) {
+      not is_cited(line.chars, decision.at)
+    }
   }
 
   // Every other mention that has a new name gets it, unless a reading is reported as unknown.
@@ -115,6 +125,19 @@ pub fn decide(line: Line, tables: Tables) -> List<Decision> {
     }
   }
 
+  // Each cited name that would otherwise be renamed is noted as a former one, and nothing else is.
+  claim every span in found {
+    if is_former(line, tables, span) { result.has(former_note(line, tables, span)) }
+  }
+
+  claim every decision in result {
+    if decision.outcome is :former(_) {
+      any span in found {
+        is_former(line, tables, span) and decision == former_note(line, tables, span)
+      }
+    }
+  }
+
   occurrences = tables.occurrences(line)
   split_names = tables.splits(line)
   if occurrences.is_empty() and split_names.is_empty() { return [] }
@@ -143,6 +166,7 @@ pub fn decide(line: Line, tables: Tables) -> List<Decision> {
   decisions.append(note_longer_words(line, tables, occurrences, choice.holders, taken))
   decisions.append(note_splits(split_names, choice.holders, taken))
   decisions.append(choice.in_addresses.map(span => address_note(line, tables, span)))
+  decisions.append(choice.cited.map(span => former_note(line, tables, span)))
   decisions.append(doubts)
   decisions.sort_by(decision => decision.at)
 
@@ -265,6 +289,10 @@ fn choose(line: Line, tables: Tables, unsettled: [Span], mentions: [Span]) -> Ch
     result.to_rename.has(span) == (mentions.has(span) and is_due(line, tables, span))
   }
 
+  claim every span: Span {
+    result.cited.has(span) == (mentions.has(span) and is_former(line, tables, span))
+  }
+
   claim every span in mentions {
     if tables.has_new_name(line, span) and is_in_address(line.chars, span) {
       result.in_addresses.has(span)
@@ -299,8 +327,11 @@ fn choose(line: Line, tables: Tables, unsettled: [Span], mentions: [Span]) -> Ch
   prove every span in candidates { held_back.has(span) == tables.is_held_back(line, span) }
   in_addresses = addresses.names_within(line.chars, candidates)
   addressed = Set.of(in_addresses)
+  eligible = candidates.filter(span => not held_back.has(span) and not addressed.has(span))
+  cited_starts = citations.starts(line)
   Choice {
-    to_rename: candidates.filter(span => not held_back.has(span) and not addressed.has(span)),
+    to_rename: eligible.filter(span => not cited_starts.has(span.start)),
+    cited: eligible.filter(span => cited_starts.has(span.start)),
     in_addresses,
     holders: Set.of(holds.map(hold => hold.outer)),
   }
@@ -525,6 +556,13 @@ fn address_note(line: Line, tables: Tables, span: Span) -> Decision {
   Decision { at: span.start, outcome: :in_address(tables.renaming_at(line, span).from.text) }
 }
 
+fn former_note(line: Line, tables: Tables, span: Span) -> Decision {
+  claim result.at == span.start
+  claim result.outcome is :former(name) and name == tables.renaming_at(line, span).from.text
+
+  Decision { at: span.start, outcome: :former(tables.renaming_at(line, span).from.text) }
+}
+
 fn variant_note(line: Line, tables: Tables, span: Span) -> Decision {
   claim result.at == span.start and result.outcome is :variant(_)
 
@@ -605,6 +643,15 @@ pub spec fn are_in_order(decisions: [Decision]) -> Bool {
 }
 
 spec fn is_due(line: Line, tables: Tables, span: Span) -> Bool {
+  is_eligible(line, tables, span) and not is_cited(line.chars, span.start)
+}
+
+spec fn is_former(line: Line, tables: Tables, span: Span) -> Bool {
+  is_eligible(line, tables, span) and is_cited(line.chars, span.start)
+}
+
+// Whether a mention is to be renamed unless it's cited.
+spec fn is_eligible(line: Line, tables: Tables, span: Span) -> Bool {
   tables.has_new_name(line, span)
     and not tables.is_held_back(line, span)
     and not is_in_address(line.chars, span)

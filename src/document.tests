@@ -462,16 +462,16 @@ test "listing a name as it's written settles it" {
 }
 
 test "a name's own asterisks and spaces aren't taken for a split, and don't hide one" {
-  renamings = ["타워,누리", "A* 타워,새빛", "타워 *B*,새빛", "옛  타워,새빛"]
-  expect revised_by(renamings, "A  타워, 타워  B, 옛 타워") == "A  누리, 누리  B, 옛 누리"
+  renamings = ["타워,누리", "A* 타워,새빛", "타워 *B*,새빛", "새  타워,새빛"]
+  expect revised_by(renamings, "A  타워, 타워  B, 새 타워") == "A  누리, 누리  B, 새 누리"
   text = each(
     "A*  타워",
     "**A*** 타워",
     "타워 ***B***",
-    "옛   타워",
+    "새   타워",
     "A*\n타워",
     "타워\n*B*",
-    "옛\n타워",
+    "새\n타워",
   )
   expect revised_by(renamings, text) == text
   expect splits_by(renamings, text).size == 1

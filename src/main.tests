@@ -281,3 +281,14 @@ test "without it, each variant that it would rename only gets a note" with scena
       == CommandResult { exit_code: 1, stderr: warning + held_up }
   })
 }
+
+test "a cited name gets a note, and isn't in the list of changes" with scenarios {
+  with_tool(() => {
+    write_file("names.csv", "old,new\n운영위원회,주민운영단\n")
+    expect run_command("{tables} --dry-run", input: "옛 운영위원회와 운영위원회는\n")
+      == CommandResult {
+        stdout: "stdin:1:10: 운영위원회 → 주민운영단, 는 → 은\n",
+        stderr: "stdin:1:3: note: \"운영위원회\" is cited as a former name, and is left as it is\n",
+      }
+  })
+}

@@ -64,7 +64,8 @@ pub fn Tables.occurrences(self, line: Line) -> List<Span> {
 }
 
 // The occurrences that are taken to be names, in the order of the line. Not all are renamed: a
-// mention may be protected, be in an address, or lie within a name that runs on or is split.
+// mention may be protected or cited, be in an address, or lie within a name that runs on or is
+// split.
 pub fn Tables.mentions(self, line: Line, occurrences: [Span]) -> List<Span> {
   // No word is cut, except just before a particle from the table.
   claim every span in result {
