@@ -32,6 +32,7 @@ pub type Outcome =
 pub data Decision { at: Size, outcome: Outcome }
 
 data Choice {
+  eligible: List<Span>,  // the names that are renamed unless they're cited
   to_rename: List<Span>,
   cited: List<Span>,         // the names that are only left for being cited as former ones
   in_addresses: List<Span>,  // the names that are left there, though they have new ones
@@ -162,7 +163,7 @@ pub fn decide(line: Line, tables: Tables) -> List<Decision> {
     }
   }
 
-  var decisions = rename_each(line, tables, choice.to_rename, edit taken)
+  var decisions = rename_each(line, tables, choice, edit taken)
   decisions.append(note_longer_words(line, tables, occurrences, choice.holders, taken))
   decisions.append(note_splits(split_names, choice.holders, taken))
   decisions.append(choice.in_addresses.map(span => address_note(line, tables, span)))
@@ -284,7 +285,11 @@ fn choose(line: Line, tables: Tables, unsettled: [Span], mentions: [Span]) -> Ch
   proved require every span: Span { unsettled.has(span) == tables.is_unsettled(line, span) }
   proved require every span in mentions { tables.is_listed(line, span) }
   proved require overlaps.are_in_order(mentions)
-  claim overlaps.are_in_order(result.to_rename)
+  claim overlaps.are_in_order(result.eligible) and overlaps.are_in_order(result.to_rename)
+  claim every span: Span {
+    result.eligible.has(span) == (mentions.has(span) and is_eligible(line, tables, span))
+  }
+
   claim every span: Span {
     result.to_rename.has(span) == (mentions.has(span) and is_due(line, tables, span))
   }
@@ -329,12 +334,10 @@ fn choose(line: Line, tables: Tables, unsettled: [Span], mentions: [Span]) -> Ch
   addressed = Set.of(in_addresses)
   eligible = candidates.filter(span => not held_back.has(span) and not addressed.has(span))
   cited_starts = citations.starts(line)
-  Choice {
-    to_rename: eligible.filter(span => not cited_starts.has(span.start)),
-    cited: eligible.filter(span => cited_starts.has(span.start)),
-    in_addresses,
-    holders: Set.of(holds.map(hold => hold.outer)),
-  }
+  to_rename = eligible.filter(span => not cited_starts.has(span.start))
+  cited = eligible.filter(span => cited_starts.has(span.start))
+  holders = Set.of(holds.map(hold => hold.outer))
+  Choice { eligible, to_rename, cited, in_addresses, holders }
 }
 
 fn positions_in(spans: [Span]) -> Set<Int> {
@@ -371,9 +374,16 @@ fn doubtful_particles(
   })
 }
 
-fn rename_each(line: Line, tables: Tables, spans: [Span], edit taken: Set<Int>) -> List<Decision> {
-  proved require overlaps.are_in_order(spans) and overlaps.are_apart(spans)
-  proved require every span in spans { tables.is_listed(line, span) }
+fn rename_each(line: Line, tables: Tables, choice: Choice, edit taken: Set<Int>) -> List<Decision> {
+  spec spans = choice.to_rename
+
+  proved require overlaps.are_in_order(choice.eligible) and overlaps.are_apart(choice.eligible)
+  proved require every span in choice.eligible { tables.is_listed(line, span) }
+  proved require overlaps.are_in_order(spans)
+  proved require every span: Span {
+    spans.has(span) == (choice.eligible.has(span) and not choice.cited.has(span))
+  }
+
   claim every span in spans {
     any decision in result { settles(line, tables, span, decision) }
   }
@@ -403,20 +413,23 @@ fn rename_each(line: Line, tables: Tables, spans: [Span], edit taken: Set<Int>) 
     }
   }
 
-  site_after = sites.of_line(line, tables.particles, spans)
+  site_after = sites.of_line(line, tables.particles, choice.eligible, choice.to_rename)
+  cited = Set.of(choice.cited)
   var decisions = List<Decision>()
-  for done, span in spans {
-    invariant every seen in spans[..done] {
-      any decision in decisions { settles(line, tables, seen, decision) }
+  for done, span in choice.eligible {
+    invariant every seen in choice.eligible[..done] {
+      cited.has(seen) or any decision in decisions { settles(line, tables, seen, decision) }
     }
 
     invariant every at in taken {
-      (old taken).has(at) or any seen in spans[..done] { is_silent(line, seen.end, at) }
+      (old taken).has(at) or any seen in choice.eligible[..done] { is_silent(line, seen.end, at) }
     }
 
-    invariant every seen in spans[..done] {
+    invariant every seen in choice.eligible[..done] {
       every start in 0..line.chars.size {
-        if has_particle_at(line, tables, seen, start) and not (old taken).has(start) {
+        if spans.has(seen)
+            and has_particle_at(line, tables, seen, start)
+            and not (old taken).has(start) {
           any decision in decisions { fits_particle(line, tables, seen, start, decision) }
         }
       }
@@ -434,17 +447,20 @@ fn rename_each(line: Line, tables: Tables, spans: [Span], edit taken: Set<Int>) 
     prove every start in 0..line.chars.size {
       if has_particle_at(line, tables, span, start)
           and not (old taken).has(start)
-          and not spans[..done].has(span) {
+          and not choice.eligible[..done].has(span) {
         not taken.has(start)
       }
     } by {
-      prove every seen in spans[..done] { not is_silent(line, seen.end, start) } by {
+      prove every seen in choice.eligible[..done] { not is_silent(line, seen.end, start) } by {
         prove seen.end <= span.start
         punctuation.words_are_heard(line, seen.end, span.end, start)
       }
     }
 
     (decision, unlisted) = rename_at(line, tables, span, site, edit taken)
+
+    // A cited name has taken its particle too, so that no later name can change it.
+    if cited.has(span) { continue }
     decisions.push(decision)
     if unlisted is some(word) {
       decisions.push(Decision { at: site.start, outcome: :unlisted_ending(word) })

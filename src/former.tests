@@ -56,6 +56,20 @@ test "it's an unchanged word before round parentheses or angle brackets" {
   expect revised("옛 타워2(별관)은", ["타워2,새빛"]) == "옛 타워2(센터)은"
 }
 
+test "it keeps its own particle from a name in an aside" {
+  expect revised("옛 공방[별관]은 옛 별관〔공방〕은") == "옛 공방[센터]은 옛 별관〔LAB〕은"
+  name = each("C++", "Hanbit Inc.", "누리(주)")
+  expect revised("옛 {name}(별관)은", ["{name},새빛"]) == "옛 {name}(센터)은"
+}
+
+test "a particle there that doesn't agree with it follows that name" {
+  expect revised("옛 운영위원회[별관]은") == "옛 운영위원회[센터]는"
+}
+
+test "its particle isn't noted as another name inside a word" {
+  expect reported("옛 별관이", ["이,박"]) == [note(3, "별관")]
+}
+
 test "its ending gets no note" {
   expect reported(each("옛 ‘별관’인", "옛 ‘별관’를", "옛 ‘별관①은")) == [note(4, "별관")]
 }

@@ -24,8 +24,9 @@ pub data Brackets { opener: Size, closer: Size, head: Size? }
 
 // Returns the site for a word that ends at each position, up to and including the line's end.
 // Working backward keeps this linear, however deeply brackets nest.
-pub fn of_line(line: Line, particles: Particles, renamed: [Span]) -> List<Site> {
-  proved require are_sorted_names(renamed)
+// `names` has those that are cited, as well as those that are renamed.
+pub fn of_line(line: Line, particles: Particles, names: [Span], renamed: [Span]) -> List<Site> {
+  proved require are_sorted_names(names) and are_sorted_names(renamed)
   claim result.size == line.chars.size + 1
 
   // A site is never past a word or a space, unless there are brackets on both sides of it.
@@ -64,7 +65,7 @@ pub fn of_line(line: Line, particles: Particles, renamed: [Span]) -> List<Site> 
       }
     }
 
-    if is_attached(line, unspoken, renamed, pair.opener) { asides[pair.opener] = pair.closer }
+    if is_attached(line, unspoken, names, pair.opener) { asides[pair.opener] = pair.closer }
     if pair.are_round(line) and pair.head is some(head) and not covers(renamed, head) {
       unchanged_heads[pair.closer] = line.chars[head]
     }
@@ -249,11 +250,11 @@ fn Brackets.are_round(self, line: Line) -> Bool {
   line.chars[@opener] is '(' | '（' and line.chars[@closer] is ')' | '）'
 }
 
-// Whether this follows a word, a mark that a particle looks past, or a renamed name.
-fn is_attached(line: Line, unspoken: [Bool], renamed: [Span], at: Size) -> Bool {
-  proved require are_sorted_names(renamed)
+// Whether this follows a word, a mark that a particle looks past, or one of these names.
+fn is_attached(line: Line, unspoken: [Bool], names: [Span], at: Size) -> Bool {
+  proved require are_sorted_names(names)
 
-  at > 0 and (is_spoken(line, at - 1) or unspoken[at - 1] or covers(renamed, at - 1))
+  at > 0 and (is_spoken(line, at - 1) or unspoken[at - 1] or covers(names, at - 1))
 }
 
 spec fn are_marks_of(chars: [Char], unspoken: [Bool]) -> Bool {
