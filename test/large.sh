@@ -8,7 +8,8 @@ repeat() {
 
 # A long document, one long line, one long word, asides that nest deeply, a line of names that run
 # on, a long row of asides on one unchanged word, a long row of dots that ends a quotation, a long
-# address, angle brackets that nest deeply, a long chain of wrapped names, and a very wide gap.
+# address, angle brackets that nest deeply, a long chain of wrapped names, a very wide gap, and a
+# line of cited names, the last of them past a long row of quotes.
 write_document() {
   repeat 100000 "다음 달부터 「$1」$2 오전 아홉 시에 문을 엽니다.\n"
   repeat 100000 "$1$2 "
@@ -36,6 +37,10 @@ write_document() {
   repeat 500000 ' '
   repeat 500000 '*'
   echo 1호실
+  repeat 50000 '옛 회관은 '
+  printf '(구 '
+  repeat 500000 「
+  echo 회관은
 }
 
 {
@@ -50,7 +55,7 @@ for option in '' --any-spacing; do
   "$PROGRAM" --names names.csv --particles particles.csv $option notice.txt > changes 2> notes
   cmp expected.txt notice.txt
   [ "$(wc -l < changes)" -eq 350001 ]
-  [ "$(wc -l < notes)" -eq 220002 ]
+  [ "$(wc -l < notes)" -eq 270003 ]
 done
 
 # A thousand names of sixty syllables, which differ only in their last three. The argument is the
