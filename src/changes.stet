@@ -164,6 +164,7 @@ pub fn decide(line: Line, tables: Tables) -> List<Decision> {
   }
 
   var decisions = rename_each(line, tables, choice, edit taken)
+  spec renamings = decisions
   decisions.append(note_longer_words(line, tables, occurrences, choice.holders, taken))
   decisions.append(note_splits(split_names, choice.holders, taken))
   decisions.append(choice.in_addresses.map(span => address_note(line, tables, span)))
@@ -171,6 +172,7 @@ pub fn decide(line: Line, tables: Tables) -> List<Decision> {
   decisions.append(doubts)
   decisions.sort_by(decision => decision.at)
 
+  prove every decision in renamings { decisions.has(decision) }
   prove every span in choice.to_rename {
     every start in 0..line.chars.size {
       if has_particle_at(line, tables, span, start)
@@ -249,6 +251,25 @@ pub proof fn rows_agree(line: Line, tables: Tables, decision: Decision) {
     prove if not tables.names.entries.has(text) { tables.variants.is_row_for(text, renaming) }
     prove if not tables.names.entries.has(text) { not tables.variants.is_protected(text) }
     prove if not tables.names.entries.has(text) { not tables.variants.has_rival_rows(text) }
+  }
+}
+
+// The particle that's joined to a cited name is never changed, whatever else is renamed.
+pub proof fn cited_particles_stay(line: Line, tables: Tables, cited: Span, decision: Decision) {
+  spec found = tables.mentions(line, tables.occurrences(line))
+
+  claim if found.has(cited)
+      and is_cited(line.chars, cited.start)
+      and is_in_text(line.chars, cited.end - 1)
+      and decide(line, tables).has(decision)
+      and decision.outcome is :renamed(_, some(change)) {
+    change.span.start != cited.end
+  }
+
+  if decision.outcome is :renamed(name, _)
+      and name.span.end < cited.end
+      and is_in_text(line.chars, cited.end - 1) {
+    punctuation.words_are_heard(line, name.span.end, cited.end, cited.end)
   }
 }
 
@@ -333,8 +354,10 @@ fn choose(line: Line, tables: Tables, unsettled: [Span], mentions: [Span]) -> Ch
   in_addresses = addresses.names_within(line.chars, candidates)
   addressed = Set.of(in_addresses)
   eligible = candidates.filter(span => not held_back.has(span) and not addressed.has(span))
+  prove overlaps.are_in_order(eligible)
   cited_starts = citations.starts(line)
   to_rename = eligible.filter(span => not cited_starts.has(span.start))
+  prove overlaps.are_in_order(to_rename)
   cited = eligible.filter(span => cited_starts.has(span.start))
   holders = Set.of(holds.map(hold => hold.outer))
   Choice { eligible, to_rename, cited, in_addresses, holders }
