@@ -57,6 +57,27 @@ Each document is saved whole, one after another. If one row's new name is or con
 name, as in a swap, don't run it again on a document that's already been changed. A save that
 fails at its last step may have changed its document, and then the run says so and lists the changes.
 
+## Former names
+A name is *cited* as the former one where it follows one of these on its line:
+- An opening round parenthesis, then 구 or 舊, an optional `,`, `.` or `:`, and one space:
+  `(구 한빛 회관)`, `(구, 한빛 회관)`.
+- `(구)` or `(舊)`, with one space or none: `(구)한빛 회관`.
+- 옛 or 舊 as a word of its own, and one space: `옛 한빛 회관`.
+
+The parentheses may be of either width. Opening quotes, brackets and asterisks may stand directly
+before the name, as in `옛 「한빛 회관」`.
+
+A cited name stays as it's written, with its own particle, and needs no reading. If it would
+otherwise have been renamed, it gets a note. With `--any-spacing`, this covers variants too.
+
+    $ echo '옛 운영위원회와 운영위원회는' | tmp/josa --names example/names.csv \
+        --particles tables/particles.csv --dry-run
+    stdin:1:3: note: "운영위원회" is cited as a former name, and is left as it is
+    stdin:1:10: 운영위원회 → 주민운영단, 는 → 은
+
+**Any other wording is renamed.** In `마포구 한빛 회관` and `우리 구 한빛 회관`, 구 is a district.
+`종전의 한빛 회관` is renamed too.
+
 ## Names that are spaced differently
 With `--any-spacing`, a name's *variants* are renamed too, by all the same rules:
 
@@ -126,11 +147,14 @@ with an internal error.
   never stands alone, and counts as running on.
 - Of those that stand alone, the ones taken to be names don't overlap, and one only gives way to a
   name that's longer, or as long and earlier.
-- Each of those gets its new name or is reported as needing a reading, unless it's protected, is in
-  an address, or lies within a listed name that starts a word and runs on, or that was found to be
-  split. No other name is renamed. Finding the split names, on one line or across several, is only
-  tested. So is that a reading is only asked for before a particle with two forms.
-- Each that's in an address and isn't protected gets a note. So does a name that runs on or was
+- Each of those gets its new name or is reported as needing a reading, unless it's protected or
+  cited, is in an address, or lies within a listed name that starts a word and runs on, or that was
+  found to be split. No other name is renamed. Finding the split names, on one line or across
+  several, is only tested. So is that a reading is only asked for before a particle with two forms.
+- A name is cited just where it follows one of the forms under "Former names". It's then never
+  renamed, and no reading is asked for it. Just those that would otherwise have been renamed get
+  the "former" note, at their start and with their listed name.
+- A name that's in an address and isn't protected gets a note. So does one that runs on or was
   found to be split, and so holds back a renaming. The other notes are only tested.
 
 **Variants**
@@ -168,6 +192,8 @@ with an internal error.
   unchanged word before them, however deeply brackets nest inside. Closing quotes and those marks
   may stand on either side. Where another aside does, as in 본관(3층)(회관)은, it's only tested. The
   word may end in a sign such as %, ㎡ or ㈜, but not in a point or a plus.
+- A particle that's joined to a cited name's last letter or digit is never changed. That it keeps
+  one past a quote, a mark or an aside is only tested.
 
 **Documents**
 - The revised text is the original with just those names and particles replaced, and every other
