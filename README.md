@@ -151,9 +151,9 @@ with an internal error.
   cited, is in an address, or lies within a listed name that starts a word and runs on, or that was
   found to be split. No other name is renamed. Finding the split names, on one line or across
   several, is only tested. So is that a reading is only asked for before a particle with two forms.
-- A name is cited just where it follows one of the forms under "Former names". It's then never
-  renamed, and no reading is asked for it. Just those that would otherwise have been renamed get
-  the "former" note, at their start and with their listed name.
+- One that's taken to be a name is cited just if it follows a form under "Former names". It's then
+  never renamed, and no reading is asked for it. Just those that would otherwise have been renamed,
+  or needed a reading, get the "former" note, at their start and with their listed name.
 - A name that's in an address and isn't protected gets a note. So does one that runs on or was
   found to be split, and so holds back a renaming. The other notes are only tested.
 
