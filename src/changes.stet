@@ -168,8 +168,11 @@ pub fn decide(line: Line, tables: Tables) -> List<Decision> {
   decisions.append(note_longer_words(line, tables, occurrences, choice.holders, taken))
   decisions.append(note_splits(split_names, choice.holders, taken))
   decisions.append(choice.in_addresses.map(span => address_note(line, tables, span)))
-  decisions.append(choice.cited.map(span => former_note(line, tables, span)))
   decisions.append(doubts)
+
+  // The notes on former names come from the cited ones alone.
+  prove every decision in decisions { decision.outcome is not :former(_) }
+  decisions.append(choice.cited.map(span => former_note(line, tables, span)))
   decisions.sort_by(decision => decision.at)
 
   prove every decision in renamings { decisions.has(decision) }
@@ -226,7 +229,6 @@ pub proof fn variants_stay_whole(line: Line, tables: Tables, variant: Span, deci
       and overlaps.lies_within(change.span, variant) {
     prove found.has(change.span) and is_due(line, tables, change.span)
     prove tables.occurrences(line).has(variant)
-    prove not tables.holds_back(line, variant, change.span)
     prove tables.stands_alone(line, variant)
     prove overlaps.overlap(change.span, variant)
   }
@@ -357,7 +359,6 @@ fn choose(line: Line, tables: Tables, unsettled: [Span], mentions: [Span]) -> Ch
   prove overlaps.are_in_order(eligible)
   cited_starts = citations.starts(line)
   to_rename = eligible.filter(span => not cited_starts.has(span.start))
-  prove overlaps.are_in_order(to_rename)
   cited = eligible.filter(span => cited_starts.has(span.start))
   holders = Set.of(holds.map(hold => hold.outer))
   Choice { eligible, to_rename, cited, in_addresses, holders }
@@ -475,7 +476,6 @@ fn rename_each(line: Line, tables: Tables, choice: Choice, edit taken: Set<Int>)
       }
     } by {
       prove every seen in choice.eligible[..done] { not is_silent(line, seen.end, start) } by {
-        prove seen.end <= span.start
         punctuation.words_are_heard(line, seen.end, span.end, start)
       }
     }
