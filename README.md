@@ -140,70 +140,92 @@ Lines that a name may be wrapped across count as one. The proofs cover every run
 with an internal error.
 
 **Names**
-- Every occurrence of a listed name in a line is found. One stands alone just if it starts a word,
-  and either ends it or is followed by an ending from the table that finishes the word and could be
-  the old name's. A word is a run of Unicode's letters and digits, with their marks, underscores
-  and the signs that hold a code together, as in 가-2구역, 1·2구역 and 2.5층. An ambiguous variant
-  never stands alone, and counts as running on.
-- Of those that stand alone, the ones taken to be names don't overlap, and one only gives way to a
-  name that's longer, or as long and earlier.
-- Each of those gets its new name or is reported as needing a reading, unless it's protected or
-  cited, is in an address, or lies within a listed name that starts a word and runs on, or that was
-  found to be split. No other name is renamed. Finding the split names, on one line or across
-  several, is only tested. So is that a reading is only asked for before a particle with two forms.
-- One that's taken to be a name is cited just if it follows a form under "Former names". It's then
-  never renamed, and no reading is asked for it. Just those that would otherwise have been renamed,
-  or needed a reading, get the "former" note, at their start and with their listed name.
-- A name that's in an address and isn't protected gets a note. So does one that runs on or was
-  found to be split, and so holds back a renaming. The other notes are only tested.
+
+A *word* is a run of Unicode's letters and digits, with their marks, underscores and the signs that
+hold a code together, as in 가-2구역, 1·2구역 and 2.5층. A name *stands alone* if it starts a word, and
+nothing is joined to its end but an ending from the table that could be the old name's. One that
+starts a word but doesn't stand alone *runs on*. An ambiguous variant never stands alone.
+- Every listed name in a line is found.
+- Where names that stand alone overlap, one only loses to a winner that's longer, or as long and
+  earlier. All the others win, and no two winners overlap.
+- Only a winner is renamed. Each gets its new name, or is reported as needing a reading, unless it:
+  - is protected or cited,
+  - is in an address, or
+  - lies within a listed name that runs on or was found to be split.
+- A winner counts as cited exactly when it follows a form under "Former names". It's then never
+  renamed, and no reading is asked for it. If it would otherwise have been renamed or needed a
+  reading, it gets the "former" note, at its start and with its listed name. Nothing else does.
+- A winner that's in an address gets a note, unless it's protected. So does a name that holds back a
+  renaming because it runs on or was found to be split.
+
+Only tested: finding the split names, on one line or across several, and the other notes on names.
 
 **Variants**
 - With `--any-spacing`, every variant in a line is found, and nothing else is taken for one. All
-  that's said here of a listed name holds for it. It follows one of its rows, and is protected
-  just if they all are. Which row that is, and which old names an "ambiguous" note gives, are only
-  tested.
-- Only spaces set a renamed variant apart from its listed name, and it takes in no space on either
-  side. That a particle's forms have no spaces is checked when their table is read.
+  that's said here of a listed name holds for it. It follows one of the rows that it fits, and is
+  protected exactly when they all are.
+- A renamed variant differs from its listed name only in its spaces, and the spaces on either side
+  of it stay.
 - No shorter name is renamed within a variant that starts a word, unless the variant has lost to an
   overlapping name.
 - A variant is only renamed to a new name that every one of its rows gives.
-- Without the option, no variant is renamed as one, and just those that the option would rename or
-  ask a reading for get the note that suggests it.
+- Without the option, no variant is renamed as one. The note that suggests the option goes to just
+  those that it would rename or ask a reading for.
 
-**Particles**
+Only tested: which of its rows a variant follows, and which old names an "ambiguous" note gives.
+
+**How a name ends**
 - A syllable's final consonant is the one that Unicode composed it from.
 - A name's ending comes from the longest reading that applies, or else from its last character if
-  that's a Hangul syllable. Otherwise it's unknown. A reading applies to a whole name or after a
-  space, and never to just the tail of a Hangul word, or of a run of ASCII digits and letters. Where
-  else it applies, and looking past a name's closing quotes, are only tested. So is the exception
-  for an old name such as 한빛(주), whose ending is unknown without a reading.
-- A particle that's changed is one from the table that follows a renamed name, and it takes the
-  table's form for the new name's ending, exceptions included. None is changed for a name whose
-  ending is unknown. Here "follows" allows any text between an opening bracket and a later closing
-  one. That they make up an aside is only tested.
-- A particle that follows a renamed name's last letter or digit, directly or past closing quotes and
-  marks (¹, †, ※, `~~`, `</b>` and the like), always ends up in that form, unless it's written in
-  both forms or is part of another name, whole or split. If it has two forms and the ending is
-  unknown, that's reported. Finding a particle past parentheses or square brackets, or after a name
-  that ends in a mark, is only tested. So is choosing between two names that could have it, and what
-  becomes of one straight after a `>` if an earlier name has a `<` after it, as in `회관<강당>은`, where
-  neither bracket is a closing tag's.
-- No name in or before round parentheses changes a particle after them that agrees with the
-  unchanged word before them, however deeply brackets nest inside. Closing quotes and those marks
-  may stand on either side. Where another aside does, as in 본관(3층)(회관)은, it's only tested. The
-  word may end in a sign such as %, ㎡ or ㈜, but not in a point or a plus.
-- A particle that's joined to a cited name's last letter or digit is never changed. That it keeps
-  one past a quote, a mark or an aside is only tested.
+  that's a Hangul syllable. Otherwise it's unknown.
+- A reading applies to a whole name or after a space. It never applies to just the tail of a Hangul
+  word, or of a run of ASCII digits and letters.
+
+Only tested:
+- That each name is given this ending when the tables are read. The rules for particles rely on it.
+- Where else a reading applies, and looking past a name's own closing quotes.
+- That an old name such as 한빛(주) has an unknown ending unless it's given a reading.
+
+**Particles**
+
+The *marks* here are closing quotes, ¹, †, ※, `~~`, `</b>` and the like.
+- A particle is only changed if it's in the table and follows a renamed name, with nothing between
+  them but marks, closing brackets and text in brackets. It takes the table's form for the new
+  name's ending, exceptions included. None is changed for a name whose ending is unknown.
+- A particle that follows a renamed name's last letter or digit, directly or past marks, always ends
+  up in that form, unless it's written in both forms or is part of another name, whole or split. If
+  it has two forms and the ending is unknown, that's reported.
+- In 본관(회관)은, the particle agrees with the unchanged word before the round parentheses. No name in
+  or before them changes such a particle, **if they open and close on one line**. Brackets may nest
+  inside them, and marks may stand on either side. The word may end in a sign such as %, ㎡ or ㈜, but
+  not in a point or a plus.
+- A particle that's joined to a cited name's last letter or digit is never changed.
+
+Only tested:
+- Which spellings count as both forms, such as 은(는) and 을/를.
+- That a reading is only asked for before a particle with two forms.
+- Finding a particle past parentheses or square brackets, and that those brackets belong together.
+- Finding one after a name that itself ends in a mark.
+- Choosing between two names that could have the same particle.
+- A particle straight after a `>`, where an earlier name has a `<` after it and neither is part of a
+  closing tag, as in `회관<강당>은`.
+- That an unchanged word keeps its particle past two asides, as in 본관(3층)(회관)은.
+- That a cited name keeps its particle past a mark or an aside.
 
 **Documents**
 - The revised text is the original with just those names and particles replaced, and every other
   byte kept in its order. That no two replacements overlap is checked on every run, before anything
-  is written. Which bytes each character was read from is only tested.
-- There's no revised text just if a reading is reported as unknown.
-- What's saved to a file is the revision of the text that was read from it, by a call that replaces
-  the file whole if it still has that text. Nothing is written to a file in any other way. With no
-  documents, a real run that succeeds prints just the revision of its input.
-- No document is replaced in a dry run, or once any is found to need an unknown reading.
+  is written. That no particle has a space in it is checked when their table is read.
+- A document gets a revised text exactly when no reading in it is reported as unknown.
+- What's saved to a file is the revision of the text that was read from it. The file is replaced
+  whole, after a check that it still has that text, and is never written in any other way. An edit
+  that another program makes just after that check can be lost.
+- With no documents, a run that succeeds and isn't a dry run prints just the revision of its input.
+- No document is replaced in a dry run.
+- The step that saves the documents replaces none if any of them needs an unknown reading.
+
+Only tested: that this step is given all the documents together, where a document is cut into lines,
+and which bytes each character was read from.
 
 ## What's only tested
 Besides what's named above:
