@@ -1,10 +1,7 @@
 # Notes
 
 ## Open questions
-- Should a name be cited past a backtick, `~~` or an opening tag, or after a full-width comma, point
-  or colon, as in `（구： 회관）`? The ticket lists none of those, so it's renamed.
-- Is a name cited if it loses to a longer one that overlaps it? It isn't, since the longest has to
-  win. If 옛 회관 and 회관 are both listed, 옛 회관 follows its own row, with no note.
+None.
 
 ## Rules that must always hold
 1. Every particle that's changed agrees with the new name's spoken ending, including the table's
@@ -105,6 +102,10 @@
   새 운영 위원회 and 운영 위원회 → 협의회, 새 운영 위원회 becomes 새 협의회.
 - A split variant gets a "split" note for each row that it fits. If it's listed as it would be
   written with plain spaces, only that row counts.
+- A name isn't cited past a backtick, `~~` or an opening tag, or after a full-width comma, point or
+  colon, as in `（구： 회관）`.
+- Nor is one that loses to a longer name that overlaps it. If 옛 회관 and 회관 are both listed,
+  옛 회관 follows its own row, with no note.
 - A cited name still wins over shorter names, and is an unchanged word before round parentheses or
   `<…>`. If it's in an address, runs on or is split, it gets just the note for that.
 - A cited name's own particle is the one that would have followed its new name, so the 은 in
