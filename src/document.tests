@@ -396,6 +396,18 @@ test "the point of an address has to be outside the name, but the letter after i
   expect revised_by(renamings, "www.HUB Inc.com a://b") == "www.HUB 회사com 누리"
 }
 
+test "a file's name may have parentheses" {
+  text = "![약도](img/회관(1).png) 회관(최종)_v2.hwp 안내(회관).hwp 회관（최종）.hwp"
+  expect revised(text) == text
+  expect outcomes_of(text) == [11, 22, 39, 47].map(column => (column, Outcome.in_address("회관")))
+}
+
+test "an address in a name's aside, or before its parentheses, doesn't take it in" {
+  expect revised("회관(안내.hwp)은 info@example.org(회관) [회관](a.md)은 회관(3층)은")
+    == "센터(안내.hwp)는 info@example.org(센터) [센터](a.md)는 센터(3층)는"
+  expect revised("회관(안내.hwp 참고)은 회관(안내.hwp") == "센터(안내.hwp 참고)는 센터(안내.hwp"
+}
+
 test "a name in an address is an unchanged word, and keeps its particle after parentheses" {
   expect revised("a.kr/강당(회관)은") == "a.kr/강당(센터)은"
 }
