@@ -31,7 +31,7 @@ fn positions_after_signs(chars: [Char]) -> List<Bool> {
 
 fn positions_before_signs(chars: [Char]) -> List<Bool> {
   claim result.size == chars.size + 1
-  claim every at in 0..result.size { result[at] == has_sign_after(chars, at) }
+  claim every at in 0..result.size { result[at] == has_sign_after(chars, at, 0) }
 
   var precedes = List.filled(chars.size + 1, false)
   for at in reverse 0..chars.size {
@@ -56,7 +56,7 @@ fn ends_address(char: Char) -> Bool {
 // Whether the text around a name has the sign of an address, outside the name itself.
 pub spec fn is_in_address(chars: [Char], name: Span) -> Bool {
   opaque
-  has_sign_before(chars, name.start) or has_sign_after(chars, name.end)
+  has_sign_before(chars, name.start) or has_sign_after(chars, name.end, 0)
 }
 
 spec fn has_sign_before(chars: [Char], at: Int) -> Bool {
@@ -66,10 +66,16 @@ spec fn has_sign_before(chars: [Char], at: Int) -> Bool {
   }
 }
 
-spec fn has_sign_after(chars: [Char], at: Int) -> Bool {
-  any start in at..chars.size {
-    (is_point_before_letter(chars, start) or is_scheme_end(chars, start))
-      and is_unbroken(chars, at, start)
+// `depth` counts the round parentheses that have opened since the name, and haven't closed.
+spec fn has_sign_after(chars: [Char], at: Int, depth: Int) -> Bool {
+  decreases chars.size - at
+
+  char = chars.get(at) else return false
+  match char {
+    '(' | '（' => has_sign_after(chars, at + 1, depth + 1)
+    ')' | '）' => has_sign_after(chars, at + 1, max(depth - 1, 0))
+    else => (depth == 0 and (is_point_before_letter(chars, at) or is_scheme_end(chars, at)))
+      or (is_unbroken(chars, at, at + 1) and has_sign_after(chars, at + 1, depth))
   }
 }
 

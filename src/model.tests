@@ -386,6 +386,33 @@ test "a name stays with its particle just where it's in an address, and its neig
   }
 }
 
+// The ticket's words: up to the first space, there's a sign outside all the parentheses that open.
+fn makes_address(sequel: Str) -> Bool {
+  var rest = sequel.cut(' ').0.replace("（", "(").replace("）", ")")
+  while rest.cut_last('(') is (before, some(inside)) {
+    rest = "{before}_{inside.cut(')').1 else ""}"
+  }
+
+  rest.contains(".a") or rest.contains("://")
+}
+
+test "of all that may follow a name, just a sign outside later parentheses makes an address" {
+  tables = tables_of(["회관,센터"])
+  pieces = ["", "(", ")", "（", "）", ".a", "://", "/1", " "]
+  start = "{each(pieces)}{each(pieces)}"
+  for third in pieces {
+    for fourth in pieces {
+      for fifth in pieces {
+        sequel = "{start}{third}{fourth}{fifth}"
+        revision = document.revise("회관{sequel}", tables)
+        is_address = makes_address(sequel)
+        expect revision.text == if is_address { "회관{sequel}" } else { "센터{sequel}" }
+        expect revision.findings.any(found => found.outcome == :in_address("회관")) == is_address
+      }
+    }
+  }
+}
+
 // Where a revision has anything but a renaming to report.
 fn noted_columns(revision: document.Revision) -> List<Int> {
   revision.findings.filter(is_note).map(found => found.column)
