@@ -43,6 +43,11 @@ the text around it, out to the nearest space, quote, bracket, comma, `*`, `|` or
 or a point directly before an ASCII letter, outside the name itself. So `docs/회관` and
 `회관 안내.hwp` aren't recognized, and are renamed.
 
+To the right of a name, round parentheses of either width don't end that text, so `img/회관(1).png`
+and `안내(회관).hwp` are left. But a point or `://` doesn't count inside parentheses that open after
+the name, so `회관(안내.hwp)은` is renamed. **To the left, a parenthesis does end it.** So
+`info@example.org(회관)` is renamed, and so is `example.org/안내(1)/회관`.
+
 Read the notes, which go to standard error. A name with a mistyped particle, or one that the table
 lacks, looks like a longer word too.
 

@@ -34,9 +34,26 @@ fn positions_before_signs(chars: [Char]) -> List<Bool> {
   claim every at in 0..result.size { result[at] == has_sign_after(chars, at, 0) }
 
   var precedes = List.filled(chars.size + 1, false)
+  var reach = 0  // A later sign counts if fewer parentheses than this are open since the name.
   for at in reverse 0..chars.size {
+    invariant 0 <= reach <= chars.size - at
+    invariant every depth in 0..at + 1 { has_sign_after(chars, at, depth) == (depth < reach) }
+
+    char = chars[at]
     starts_sign = has_extension_at(chars, at) or has_scheme_at(chars, at)
-    precedes[at] = starts_sign or (precedes[at + 1] and not ends_address(chars[at]))
+    prove starts_sign == (is_point_before_letter(chars, at) or is_scheme_end(chars, at))
+    prove is_unbroken(chars, at, at + 1) == not ends_address(char)
+    if char is '(' | '（' {
+      if reach > 0 { reach -= 1 }
+    } else if char is ')' | '）' {
+      if reach > 0 { reach += 1 }
+    } else if starts_sign {
+      reach = max(reach, 1)
+    } else if reach > 0 and ends_address(char) {
+      reach = 0
+    }
+
+    precedes[at] = reach > 0
   }
 
   precedes
@@ -69,6 +86,11 @@ spec fn has_sign_before(chars: [Char], at: Int) -> Bool {
 // `depth` counts the round parentheses that have opened since the name, and haven't closed.
 spec fn has_sign_after(chars: [Char], at: Int, depth: Int) -> Bool {
   decreases chars.size - at
+  claim if result {
+    any start in at..chars.size {
+      is_point_before_letter(chars, start) or is_scheme_end(chars, start)
+    }
+  }
 
   char = chars.get(at) else return false
   match char {
