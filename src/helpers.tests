@@ -15,6 +15,6 @@ pub fn any_spacing_tables_of(renamings: [Str]) -> Tables {
   Tables.for_any_spacing(names_of(renamings), particles.parse(standard_particles))
 }
 
-fn names_of(renamings: [Str]) -> Names {
+pub fn names_of(renamings: [Str]) -> Names {
   names.parse("old,new\n{renamings.join("\n")}", readings.parse(some_readings))
 }

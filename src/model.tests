@@ -4,9 +4,10 @@ import random
 import unicode
 import ./changes { Edit, Outcome }
 import ./document
-import ./helpers { any_spacing_tables_of, tables_of }
+import ./helpers { any_spacing_tables_of, names_of, tables_of }
 import ./line { spelling }
 import ./mentions { Tables }
+import ./particles
 import ./report
 
 type Sound = vowel | rieul | other_consonant
@@ -810,5 +811,48 @@ test "a notice is revised as it would be without the forms, but for its cited na
 
     expect findings.filter(found => found.outcome is :former(_)) == notes
     expect places_of(findings.filter(found => not is_note(found))) == places_of(renamed)
+  }
+}
+
+// Every run of a text's words but the whole.
+fn shorter_phrases(text: Str) -> List<Text> {
+  words = text.words().list()
+  var phrases = List<Text>()
+  for start in 0..words.size {
+    for end in start + 1..=words.size { phrases.push(words[start..end].join(" ")) }
+  }
+
+  phrases.filter(phrase => phrase != text)
+}
+
+test "without the option, just a name's variants stay whole where they're cited or split" {
+  name = each(spacings_of(each("주민공동시설", "센터가B동")))
+  endings = particles.parse("after_consonant,after_vowel,exceptions,followed_by\n이,가,,")
+  variants = variants_of(name)
+  for text in spacings_of(name).filter(spacing => spacing != name) {
+    for shorter in shorter_phrases(text) {
+      tables = Tables(names_of(["{name},누리", "{shorter},새빛"]), endings)
+      for form in ["옛 ", "(구 「"] {
+        findings = document.revise("{form}{text}", tables).findings
+        noted = if text.starts_with(shorter) { shorter } else { name }
+        if noted == shorter or variants.has(text) {
+          column = form.char_count() + 1
+          expect findings == [document.Finding { line: 1, column, outcome: :former(noted) }]
+        } else {
+          expect findings is [only] and not is_note(only)
+        }
+      }
+
+      // The shorter name's own spaces stay plain, so that it could be renamed.
+      for spacing in Spacing.all {
+        split = text.replace(shorter, "@").replace(" ", spacing.written).replace("@", shorter)
+        findings = document.revise(split, tables).findings
+        if variants.has(text) {
+          expect findings == [document.Finding { line: 1, column: 1, outcome: :split(name) }]
+        } else {
+          expect findings is [only] and not is_note(only)
+        }
+      }
+    }
   }
 }
