@@ -28,6 +28,8 @@ None.
 15. A cited name is never renamed, and I'm told of each one that would otherwise have been.
 16. A document with none of the forms that cite a name gets the same text, changes, notes and exit
     code as it would without that rule.
+17. Without `--any-spacing`, no name is renamed within a variant that starts a word and is cited or
+    split, and I'm told wherever that leaves something unrenamed.
 
 ## Other rules
 - A syllable that's joined to the old name and doesn't agree with it makes a longer word: 한빛로 is a
@@ -110,7 +112,9 @@ None.
   `<…>`. If it's in an address, runs on or is split, it gets just the note for that.
 - A cited name's own particle is the one that would have followed its new name, so the 은 in
   `옛 회관[강당]은` stays. Its ending gets no note.
-- Without `--any-spacing`, a cited variant gets no note, and a shorter name later in it is renamed.
+- Without `--any-spacing`, a cited or split variant holds names back even if it runs on, or is
+  protected or ambiguous. One that's both cited and split is noted as split. It gets no note for a
+  name that's itself cited, in an address or held back by a listed name, as that's noted already.
 - A document that's named twice, or is one of the tables, is refused.
 - So is a table with two columns of one name, or a row with more or fewer cells than its header.
 - A document's other hard links keep the old text.

@@ -98,6 +98,10 @@ protected name with any mix of these changes:
 - A space is added, with two Hangul syllables on each side. So 운영 위원회 is a variant of 운영위원회,
   but 한 빛 isn't one of 한빛.
 
+Without the option, a variant that starts a word and is cited or split is still left whole. So a
+listed 위원회 stays in `옛 운영 위원회` and `**운영** 위원회`. Where that prevents a renaming, the
+variant gets a "former" or "split" note. **In any other variant, a shorter name is renamed.**
+
 **Ordinary words may happen to spell a name.** If 우리동네 is listed, 우리 동네 (our neighborhood) is
 renamed too. Text that's listed just as it's written follows its own row, so `우리 동네,우리 동네`
 protects it.
@@ -155,11 +159,13 @@ starts a word but doesn't stand alone *runs on*. An ambiguous variant never stan
   earlier. All the others win, and no two winners overlap.
 - Only a winner is renamed. Each gets its new name, or is reported as needing a reading, unless it:
   - is protected or cited,
-  - is in an address, or
-  - lies within a listed name that runs on or was found to be split.
+  - is in an address,
+  - lies within a listed name that runs on or was found to be split, or
+  - lies within a variant that's cited or was found to be split, without `--any-spacing`.
 - A winner counts as cited exactly when it follows a form under "Former names". It's then never
   renamed, and no reading is asked for it. If it would otherwise have been renamed or needed a
-  reading, it gets the "former" note, at its start and with its listed name. Nothing else does.
+  reading, it gets the "former" note, at its start and with its listed name. Nothing else does, but
+  for the cited variants below.
 - A winner that's in an address gets a note, unless it's protected. So does a name that holds back a
   renaming because it runs on or was found to be split.
 
@@ -176,8 +182,11 @@ Only tested: finding the split names, on one line or across several, and the oth
 - A variant is only renamed to a new name that every one of its rows gives.
 - Without the option, no variant is renamed as one. The note that suggests the option goes to just
   those that it would rename or ask a reading for.
+- Without the option, no name is renamed within a variant that's cited or was found to be split.
+  Each such variant that prevents a renaming gets a "former" or "split" note at its start.
 
-Only tested: which of its rows a variant follows, and which old names an "ambiguous" note gives.
+Only tested: finding the split variants, which of its rows a variant follows, and which old names an
+"ambiguous" note gives.
 
 **How a name ends**
 - A syllable's final consonant is the one that Unicode composed it from.

@@ -2,6 +2,7 @@
 import ./addresses { is_in_address }
 import ./citations { is_cited }
 import ./hangul
+import ./kept_variants { KeptVariant, is_in_kept_variant, is_kept }
 import ./line { Line, Span }
 import ./mentions { Tables }
 import ./names { Name, Renaming }
@@ -32,11 +33,12 @@ pub type Outcome =
 pub data Decision { at: Size, outcome: Outcome }
 
 data Choice {
-  eligible: List<Span>,  // the names that are renamed unless they're cited
+  eligible: List<Span>,  // the names in `to_rename` and in `cited`
   to_rename: List<Span>,
   cited: List<Span>,         // the names that are only left for being cited as former ones
   in_addresses: List<Span>,  // the names that are left there, though they have new ones
   holders: Set<Span>,        // the names that run on or are split, and have held another back
+  kept: List<KeptVariant>,   // the variants that are cited or split, and have prevented a renaming
 }
 
 // What a new name means for the particle that's attached to the old one.
@@ -50,6 +52,11 @@ pub fn decide(line: Line, tables: Tables) -> List<Decision> {
   // No name is renamed within a listed one that starts a word and runs on, or is split.
   claim every decision in result {
     if decision.outcome is :renamed(name, _) { not tables.is_held_back(line, name.span) }
+  }
+
+  // Nor is one within a variant that's cited or split, without --any-spacing.
+  claim every decision in result {
+    if decision.outcome is :renamed(name, _) { not is_in_kept_variant(line, tables, name.span) }
   }
 
   // Nor is one in an address.
@@ -126,7 +133,13 @@ pub fn decide(line: Line, tables: Tables) -> List<Decision> {
     }
   }
 
-  // Each cited name that would otherwise be renamed is noted as a former one, and nothing else is.
+  // And each cited or split variant that prevents a renaming.
+  claim every variant: KeptVariant {
+    if prevents_renaming(line, tables, found, variant) { result.has(kept_note(variant)) }
+  }
+
+  // Each cited name that would otherwise be renamed is noted as a former one. Nothing else is, but
+  // for those variants.
   claim every span in found {
     if is_former(line, tables, span) { result.has(former_note(line, tables, span)) }
   }
@@ -136,6 +149,9 @@ pub fn decide(line: Line, tables: Tables) -> List<Decision> {
       any span in found {
         is_former(line, tables, span) and decision == former_note(line, tables, span)
       }
+        or any variant: KeptVariant {
+          prevents_renaming(line, tables, found, variant) and decision == kept_note(variant)
+        }
     }
   }
 
@@ -170,9 +186,10 @@ pub fn decide(line: Line, tables: Tables) -> List<Decision> {
   decisions.append(choice.in_addresses.map(span => address_note(line, tables, span)))
   decisions.append(doubts)
 
-  // The notes on former names come from the cited ones alone.
+  // The notes on former names come from the cited names and variants alone.
   prove every decision in decisions { decision.outcome is not :former(_) }
   decisions.append(choice.cited.map(span => former_note(line, tables, span)))
+  decisions.append(choice.kept.map(kept_note))
   decisions.sort_by(decision => decision.at)
 
   prove every decision in renamings { decisions.has(decision) }
@@ -310,7 +327,7 @@ fn choose(line: Line, tables: Tables, unsettled: [Span], mentions: [Span]) -> Ch
   proved require overlaps.are_in_order(mentions)
   claim overlaps.are_in_order(result.eligible) and overlaps.are_in_order(result.to_rename)
   claim every span: Span {
-    result.eligible.has(span) == (mentions.has(span) and is_eligible(line, tables, span))
+    result.eligible.has(span) == (result.to_rename.has(span) or result.cited.has(span))
   }
 
   claim every span: Span {
@@ -335,6 +352,10 @@ fn choose(line: Line, tables: Tables, unsettled: [Span], mentions: [Span]) -> Ch
     }
   }
 
+  claim every variant: KeptVariant {
+    result.kept.has(variant) == prevents_renaming(line, tables, mentions, variant)
+  }
+
   candidates = mentions.filter(span => not tables.renaming_at(line, span).keeps_name())
   prove overlaps.are_in_order(candidates)
   holds = overlaps.nestings(unsettled, candidates)
@@ -355,13 +376,31 @@ fn choose(line: Line, tables: Tables, unsettled: [Span], mentions: [Span]) -> Ch
   prove every span in candidates { held_back.has(span) == tables.is_held_back(line, span) }
   in_addresses = addresses.names_within(line.chars, candidates)
   addressed = Set.of(in_addresses)
-  eligible = candidates.filter(span => not held_back.has(span) and not addressed.has(span))
-  prove overlaps.are_in_order(eligible)
+  free = candidates.filter(span => not held_back.has(span) and not addressed.has(span))
+  prove overlaps.are_in_order(free)
   cited_starts = citations.starts(line)
+  uncited = free.filter(span => not cited_starts.has(span.start))
+  prove every span: Span {
+    uncited.has(span)
+      == (mentions.has(span)
+        and is_free(line, tables, span)
+        and not is_cited(line.chars, span.start))
+  }
+
+  kept = kept_variants.holding(line, tables, cited_starts, uncited)
+  prove every variant: KeptVariant {
+    kept.variants.has(variant) == prevents_renaming(line, tables, mentions, variant)
+  } by {
+    unfold prevents_renaming(line, tables, mentions, variant)
+    cases any span in uncited { overlaps.lies_within(span, variant.span) }
+  }
+
+  eligible = free.filter(span => not kept.names.has(span))
+  prove overlaps.are_in_order(eligible)
   to_rename = eligible.filter(span => not cited_starts.has(span.start))
   cited = eligible.filter(span => cited_starts.has(span.start))
   holders = Set.of(holds.map(hold => hold.outer))
-  Choice { eligible, to_rename, cited, in_addresses, holders }
+  Choice { eligible, to_rename, cited, in_addresses, holders, kept: kept.variants }
 }
 
 fn positions_in(spans: [Span]) -> Set<Int> {
@@ -576,7 +615,7 @@ fn note_splits(split_names: [Split], holders: Set<Span>, taken: Set<Int>) -> Lis
   }
 
   var notes = List<Decision>()
-  for Split { span, renaming } in split_names {
+  for Split { span, renaming, .. } in split_names {
     if is_accounted_for(renaming, span, taken) and not holders.has(span) { continue }
     notes.push(Decision { at: span.start, outcome: :split(renaming.from.text) })
   }
@@ -600,6 +639,11 @@ fn former_note(line: Line, tables: Tables, span: Span) -> Decision {
   claim result.outcome is :former(name) and name == tables.renaming_at(line, span).from.text
 
   Decision { at: span.start, outcome: :former(tables.renaming_at(line, span).from.text) }
+}
+
+fn kept_note(variant: KeptVariant) -> Decision {
+  outcome: Outcome = if variant.is_split { :split(variant.name) } else { :former(variant.name) }
+  Decision { at: variant.span.start, outcome }
 }
 
 fn variant_note(line: Line, tables: Tables, span: Span) -> Decision {
@@ -682,15 +726,31 @@ pub spec fn are_in_order(decisions: [Decision]) -> Bool {
 }
 
 spec fn is_due(line: Line, tables: Tables, span: Span) -> Bool {
-  is_eligible(line, tables, span) and not is_cited(line.chars, span.start)
+  is_free(line, tables, span)
+    and not is_cited(line.chars, span.start)
+    and not is_in_kept_variant(line, tables, span)
+}
+
+spec fn prevents_renaming(
+  line: Line,
+  tables: Tables,
+  mentions: [Span],
+  variant: KeptVariant,
+) -> Bool {
+  opaque
+  is_kept(line, tables, variant) and any span in mentions {
+    is_free(line, tables, span)
+      and not is_cited(line.chars, span.start)
+      and overlaps.lies_within(span, variant.span)
+  }
 }
 
 spec fn is_former(line: Line, tables: Tables, span: Span) -> Bool {
-  is_eligible(line, tables, span) and is_cited(line.chars, span.start)
+  is_free(line, tables, span) and is_cited(line.chars, span.start)
 }
 
-// Whether a mention is to be renamed unless it's cited.
-spec fn is_eligible(line: Line, tables: Tables, span: Span) -> Bool {
+// Whether a mention is to be renamed unless it's cited, or lies within a kept variant.
+spec fn is_free(line: Line, tables: Tables, span: Span) -> Bool {
   tables.has_new_name(line, span)
     and not tables.is_held_back(line, span)
     and not is_in_address(line.chars, span)

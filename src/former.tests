@@ -105,6 +105,6 @@ test "with --any-spacing, a cited variant stays, and its note gives the listed n
     == [note(7, "한빛 회관"), note(16, "운영위원회"), ":1:24: 한빛회관 → 누리홀, 으로 → 로"]
 }
 
-test "without it, the option isn't suggested for one, and a shorter name in it is renamed" {
-  expect reported("옛 한빛회관, 옛 운영 위원회", ["위원회,협의체"]) == [":1:14: 위원회 → 협의체"]
+test "without it, the option isn't suggested for one, and a shorter name in it stays" {
+  expect reported("옛 한빛회관, 옛 운영 위원회", ["위원회,협의체"]) == [note(11, "운영위원회")]
 }

@@ -11,6 +11,7 @@ pub type Tables {
   pub readonly particles: Particles,
   pub readonly phrases: Phrases,
   pub readonly variants: Variants,  // There are none without --any-spacing.
+  pub readonly unlisted: Variants,  // These are the variants without it, which count as no name.
   // Without that option, these are the tables that it would give.
   pub readonly with_option: Box<Tables>? = none,
 }
@@ -18,23 +19,33 @@ pub type Tables {
 
 pub fn Tables.new(take listed: Names, take endings: Particles) -> Tables {
   claim result.names.entries == listed.entries and result.variants.rows.is_empty()
+  claim result.unlisted.rows == listed.entries and result.unlisted.particles == endings
   claim result.with_option is some(wider) and wider.value == Tables.for_any_spacing(listed, endings)
 
-  phrases = Phrases(listed, has_variants: false)
+  phrases = Phrases(listed)
   no_variants = Variants(Map(), endings)
+  unlisted = Variants(listed.entries, endings)
   with_option = Box.of(Tables.for_any_spacing(listed, endings))
-  Tables { names: listed, particles: endings, phrases, variants: no_variants, with_option }
+  Tables {
+    names: listed,
+    particles: endings,
+    phrases,
+    variants: no_variants,
+    unlisted,
+    with_option,
+  }
 }
 
 // With these tables, a variant counts as its listed name.
 pub fn Tables.for_any_spacing(take listed: Names, take endings: Particles) -> Tables {
   claim result.variants.rows == result.names.entries and result.variants.particles == endings
-  claim result.with_option is none
+  claim result.with_option is none and result.unlisted.rows.is_empty()
 
   variants.protect_new_names(edit listed, endings)
-  phrases = Phrases(listed, has_variants: true)
+  phrases = Phrases(listed)
   respaced = Variants(listed.entries, endings)
-  Tables { names: listed, particles: endings, phrases, variants: respaced }
+  unlisted = Variants(Map(), endings)
+  Tables { names: listed, particles: endings, phrases, variants: respaced, unlisted }
 }
 
 // Cuts a text into the same pieces with the option or without it, to tell what it would do in each.
@@ -64,8 +75,7 @@ pub fn Tables.occurrences(self, line: Line) -> List<Span> {
 }
 
 // The occurrences that are taken to be names, in the order of the line. Not all are renamed: a
-// mention may be protected or cited, be in an address, or lie within a name that runs on or is
-// split.
+// mention may be protected or cited, be in an address, or be held back by a longer name or variant.
 pub fn Tables.mentions(self, line: Line, occurrences: [Span]) -> List<Span> {
   // No word is cut, except just before a particle from the table.
   claim every span in result {
@@ -113,13 +123,24 @@ fn Tables.runs_on(self, line: Line, span: Span) -> Bool {
   not line.splits_word(span.start) and not @stands_alone(line, span)
 }
 
-// The names that are split. A stretch that's a listed name or a variant as it stands isn't one.
+// The names that are split. A stretch that counts as listed as it stands isn't one.
 pub fn Tables.splits(self, line: Line) -> List<Split> {
   claim every split in result { not @is_listed(line, split.span) }
 
   @phrases.splits(line, @particles).filter(split => {
     text = line.chars[split.span.start..split.span.end]
-    not @names.entries.has(text) and not @variants.is_variant(text)
+    (not split.is_variant or @with_option is none)
+      and not @names.entries.has(text)
+      and not @variants.is_variant(text)
+  })
+}
+
+// The same, for the variants that count as no name.
+pub fn Tables.split_variants(self, line: Line) -> List<Split> {
+  if @with_option is none { return [] }
+  @phrases.splits(line, @particles).filter(split => {
+    text = line.chars[split.span.start..split.span.end]
+    split.is_variant and not @names.entries.has(text) and not @unlisted.is_variant(text)
   })
 }
 

@@ -7,18 +7,17 @@ import ./particles { Particles }
 import ./unspaced { Fingerprint, Index }
 import ./variants
 
-pub data Split { span: Span, renaming: Renaming }
+pub data Split { span: Span, renaming: Renaming, is_variant: Bool }
 
 // The listed names that may be written with a space. A run of spaces in a name counts as one.
 pub type Phrases {
   renamings: Map<List<Char>, List<Renaming>> = Map(),
   index: Index = Index([]),
   joints: Map<Char, Set<Char>> = Map(),  // what comes after a space, by what comes before it
-  has_variants: Bool,
 }
 
-pub fn Phrases.new(listed: Names, has_variants: Bool) -> Phrases {
-  var phrases = Phrases { has_variants }
+pub fn Phrases.new(listed: Names) -> Phrases {
+  var phrases = Phrases {}
   for name, renaming in listed.entries { phrases.add(name, renaming) }
   phrases.index = Index(phrases.renamings.keys())
   phrases
@@ -32,7 +31,7 @@ fn Phrases.add(edit self, name: [Char], renaming: Renaming) {
     phrase.push(char)
   }
 
-  if @has_variants { joints.append(variants.added_joints(name)) }
+  joints.append(variants.added_joints(name))
   for (before, after) in joints { @joints.get_or_insert(before, Set()).add(after) }
   if joints.size > 0 { @renamings.get_or_insert(phrase, []).push(renaming) }
 }
@@ -85,7 +84,7 @@ fn is_unseen(char: Char) -> Bool { char.is_space() or unicode.is_default_ignorab
 // `depth` characters and then `last`.
 data Attempt { end: Size, so_far: Fingerprint, depth: Size, last: Char, is_split: Bool }
 
-// Returns each name that starts a word, and has a space that isn't written as a plain one.
+// Returns each name or variant that starts a word, and has a space that isn't a plain one.
 pub fn Phrases.splits(self, line: Line, particles: Particles) -> List<Split> {
   if not has_unusual_space(line.chars) { return [] }
   var found = List<Split>(), attempts = List<Attempt>(), phrase = List<Char>()
@@ -99,7 +98,10 @@ pub fn Phrases.splits(self, line: Line, particles: Particles) -> List<Split> {
       phrase.push(attempt.last)
       if attempt.is_split and attempt.last != ' ' and @index.is_whole(attempt.so_far) {
         span = Span { start, end: attempt.end }
-        for renaming in @renamings_of(phrase, particles) { found.push(Split { span, renaming }) }
+        is_variant = not @renamings.has(phrase)
+        for renaming in @renamings_of(phrase, particles) {
+          found.push(Split { span, renaming, is_variant })
+        }
       }
 
       @advance(line.chars, attempt, edit attempts)
@@ -112,7 +114,6 @@ pub fn Phrases.splits(self, line: Line, particles: Particles) -> List<Split> {
 // A phrase that's listed as it stands is no variant.
 fn Phrases.renamings_of(self, phrase: [Char], particles: Particles) -> List<Renaming> {
   if @renamings.get(phrase) is some(own) { return own }
-  if not @has_variants { return [] }
   fitting =
     @index.names_like(phrase).filter(name => variants.is_spacing_of(phrase, name, particles))
   fitting.flat_map(name => @renamings.get(name) else panic("the index has only these phrases"))
