@@ -373,6 +373,14 @@ test "part of a zone's code isn't renamed" {
   expect noted_by(renamings, text) == ["2구역", "2구역", "2구역", "2구역"]
 }
 
+test "nor is it at a comma, or at a sign that looks like a tilde or a middle dot" {
+  renamings = ["2구역,나구역"]
+  codes = "1,2구역은 1∼2구역 1〜2구역 1․2구역 1‧2구역 1・2구역 1∙2구역"
+  expect revised_by(renamings, codes) == codes
+  expect noted_by(renamings, codes).size == 7
+  expect revised_by(renamings, "1, 2구역은 1구역,2구역은") == "1, 나구역은 1구역,나구역은"
+}
+
 test "a name in a link, a file's name or an e-mail address stays" {
   renamings = ["회관,센터", "HUB,허브"]
   expect revised_by(renamings, "![회관](img/회관.png) [회관](docs/회관.md)은 www.HUB.kr,")
