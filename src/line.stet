@@ -45,7 +45,8 @@ spec fn is_in_code(chars: [Char], at: Int) -> Bool {
   before = chars.get(at - 1) else return false
   after = chars.get(at + 1) else return false
   match chars[at] {
-    '.' | '．' | '·' | 'ㆍ' | '~' | '～' => is_numeral(before) and is_numeral(after)
+    '.' | '．' | ',' | '，' | '~' | '～' | '\u{223c}' | '\u{301c}' | '·' | 'ㆍ' | '\u{2024}'
+      | '\u{2027}' | '\u{30fb}' | '\u{2219}' => is_numeral(before) and is_numeral(after)
     '-' | '－' | '\u{2010}' | '\u{2011}' => ((is_numeral(before) or is_roman(before))
         and (is_numeral(after) or is_roman(after)))
       or (is_word_of_one_syllable(chars, at - 1) and is_numeral(after))
@@ -162,16 +163,16 @@ fn is_code_char(char: Char) -> Bool {
 pub fn Line.splits_word(self, at: Int) -> Bool {
   claim result == (is_part_of_word(@chars, at - 1) and is_part_of_word(@chars, at))
 
-  // Whatever the categories say, ordinary letters hold together, and a space or a comma parts them.
-  // So does a middle dot, unless it's between two digits.
+  // Whatever the categories say, ordinary letters hold together, and a space parts them. So does a
+  // comma or a middle dot, unless it's between two digits.
   claim if @chars.get(at - 1) is some(before) and @chars.get(at) is some(after) {
     (if is_common_letter(before) and is_common_letter(after) { result })
-      and (if before is ' ' | ',' or after is ' ' | ',' { not result })
+      and (if before == ' ' or after == ' ' { not result })
   }
 
-  claim every dot in at - 1..at + 1 {
-    if @chars.get(dot) == '·' and result {
-      0 < dot < @chars.size - 1 and is_numeral(@chars[dot - 1]) and is_numeral(@chars[dot + 1])
+  claim every sign in at - 1..at + 1 {
+    if @chars.get(sign) is some(',' | '·') and result {
+      0 < sign < @chars.size - 1 and is_numeral(@chars[sign - 1]) and is_numeral(@chars[sign + 1])
     }
   }
 

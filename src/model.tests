@@ -336,8 +336,8 @@ test "a name is left, with a note, just where it's part of a code" {
   neighbor = each(Neighbor.all)
   for (signs, is_code) in [
     ("-－\u{2010}\u{2011}", neighbor.takes_hyphen),
-    ("·ㆍ~～．", neighbor.takes_dot),
-    ("–/, ", false),
+    ("·ㆍ~～．,，\u{223c}\u{301c}\u{2024}\u{2027}\u{30fb}\u{2219}", neighbor.takes_dot),
+    ("–/; ", false),
   ] {
     for sign in signs.chars {
       for (name, new_name, code) in [
