@@ -1,7 +1,8 @@
 # Notes
 
 ## Open questions
-None.
+- Does a full-width comma hold a code together, as in １，２구역? The ticket says "a comma". A code's
+  other signs may be of either width, so it does, and the name is left with a note.
 
 ## Rules that must always hold
 1. Every particle that's changed agrees with the new name's spoken ending, including the table's
@@ -30,6 +31,7 @@ None.
     code as it would without that rule.
 17. Without `--any-spacing`, no name is renamed within a variant that starts a word and is cited or
     split, and I'm told wherever that leaves something unrenamed.
+18. A name that's only part of a code is never renamed, and I'm told wherever that leaves it.
 
 ## Other rules
 - A syllable that's joined to the old name and doesn't agree with it makes a longer word: 한빛로 is a
@@ -85,8 +87,10 @@ None.
 - A word is a run of letters, digits and underscores, with any hyphen or point in a code such as
   3-2구역 or 2.5층. A code has digits or Latin letters, of either width, or Roman numerals. Its
   hyphen may be a full-width or a no-break one, but a dash (–) ends it.
-- A code also holds together at `·`, `ㆍ` or a tilde of either width between two digits, and at a
-  hyphen between a word of one Hangul syllable and a digit: 1·2구역, 가-2구역. 회관-2구역 is two words.
+- Directly between two digits, a code also holds together at `·`, `ㆍ`, a comma or a tilde of either
+  width, and U+223C, U+301C, U+2024, U+2027, U+30FB or U+2219: 1·2구역, 1,2구역.
+- So it does at a hyphen between a word of one Hangul syllable and a digit, as in 가-2구역.
+  회관-2구역 is two words.
 - A name is only renamed in its exact case, within one line, and without `--any-spacing` only in its
   exact spacing. Decomposed Hangul matches composed, every kind of space matches a plain one, and
   invisible characters are ignored. Columns count the characters that remain, and the list of

@@ -151,7 +151,7 @@ with an internal error.
 **Names**
 
 A *word* is a run of Unicode's letters and digits, with their marks, underscores and the signs that
-hold a code together, as in 가-2구역, 1·2구역 and 2.5층. A name *stands alone* if it starts a word, and
+hold a code together, as in 가-2구역, 1,2구역 and 2.5층. A name *stands alone* if it starts a word, and
 nothing is joined to its end but an ending from the table that could be the old name's. One that
 starts a word but doesn't stand alone *runs on*. An ambiguous variant never stands alone.
 - Every listed name in a line is found.

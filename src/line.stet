@@ -142,9 +142,15 @@ fn joins_code(chars: [Char], at: Int) -> Bool {
     '-' | '－' | '\u{2010}' | '\u{2011}' => (is_code_char(before) and is_code_char(after))
       or (is_digit(after) and is_lone_syllable(chars, at - 1))
       or (is_digit(before) and is_lone_syllable(chars, at + 1))
-    '.' | '．' | '·' | 'ㆍ' | '~' | '～' => is_digit(before) and is_digit(after)
-    else => false
+    else => is_digit(before) and is_digit(after) and joins_digits(chars[at])
   }
+}
+
+// A point, a comma, or any sign that looks like a tilde or a middle dot.
+fn joins_digits(char: Char) -> Bool {
+  char is '.' | '．' | ',' | '，'
+    or char is '~' | '～' | '\u{223c}' | '\u{301c}'
+    or char is '·' | 'ㆍ' | '\u{2024}' | '\u{2027}' | '\u{30fb}' | '\u{2219}'
 }
 
 fn is_lone_syllable(chars: [Char], at: Int) -> Bool {
