@@ -30,6 +30,8 @@ A particle after round parentheses stays with the unchanged word that they're at
 본관(공방)은 becomes 본관(청년HUB)은. If that word ends in a Hangul syllable that the particle
 doesn't agree with, as in 본부(공방)은, the particle may follow the name inside.
 
+≪ and ≫ count as 《 and 》 do.
+
 A syllable straight after a closing quote or bracket is taken for a particle, even where it may be a
 label. So 가 may become 이 in `[강당]가. 일시` and in `강당"가"동`.
 

@@ -208,13 +208,13 @@ pub spec fn Line.end_byte(self, span: Span) -> Int { @sources.get(span.end - 1)?
 // A closing quote, bracket or mark of emphasis. These aren't spoken, so a particle looks past them.
 pub fn is_closer(char: Char) -> Bool {
   unicode.category(char) is :close_punctuation | :final_punctuation
-    or char is '>' | '＞'
+    or char is '>' | '＞' | '≫'
     or is_two_way_mark(char)
 }
 
 pub fn is_opener(char: Char) -> Bool {
   unicode.category(char) is :open_punctuation | :initial_punctuation
-    or char is '<' | '＜'
+    or char is '<' | '＜' | '≪'
     or is_two_way_mark(char)
 }
 
