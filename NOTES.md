@@ -32,6 +32,8 @@
 17. Without `--any-spacing`, no name is renamed within a variant that starts a word and is cited or
     split, and I'm told wherever that leaves something unrenamed.
 18. A name that's only part of a code is never renamed, and I'm told wherever that leaves it.
+19. Writing 《 》 as ≪ ≫, or escaping the quotes and brackets around a name, never changes which
+    particle it gets or whether it's cited.
 
 ## Other rules
 - A syllable that's joined to the old name and doesn't agree with it makes a longer word: 한빛로 is a
@@ -43,6 +45,9 @@
   space, a line break or an opening tag.
 - A raised digit or parenthesis, †, ‡, ※, ™, ®, two or more tildes and a closing HTML tag all count
   as footnote marks. 〔〕 and ［］ count as square brackets.
+- A backslash escapes `"`, `'` and `()[]{}<>`, but not `*`, a backtick or another backslash. It may
+  stand in a closing tag, in both forms, in `\(구\)` or in a new name, whose reading ignores it. A
+  listed name is only found as it's spelled, so `한빛\(주\)` isn't a listed 한빛(주).
 - A particle that's left past ① or `<…>` stays even if the angle brackets end in a renamed name.
   They may nest. It gets no note if it's written in both forms.
 - The word before round parentheses, of either width, is found past closing quotes, footnote marks

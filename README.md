@@ -30,7 +30,9 @@ A particle after round parentheses stays with the unchanged word that they're at
 본관(공방)은 becomes 본관(청년HUB)은. If that word ends in a Hangul syllable that the particle
 doesn't agree with, as in 본부(공방)은, the particle may follow the name inside.
 
-≪ and ≫ count as 《 and 》 do.
+≪ and ≫ count as 《 and 》 do. For particles and cited names, an ASCII quote or bracket directly after
+a backslash counts as it would without it, and the backslash stays. So Markdown's `\[공방\]은` becomes
+`\[청년HUB\]는`.
 
 A syllable straight after a closing quote or bracket is taken for a particle, even where it may be a
 label. So 가 may become 이 in `[강당]가. 일시` and in `강당"가"동`.
@@ -204,7 +206,8 @@ Only tested:
 
 **Particles**
 
-The *marks* here are closing quotes, ¹, †, ※, `~~`, `</b>` and the like.
+The *marks* here are closing quotes, ¹, †, ※, `~~`, `</b>` and the like, and the backslash before an
+ASCII quote or bracket.
 - A particle is only changed if it's in the table and follows a renamed name, with nothing between
   them but marks, closing brackets and text in brackets. It takes the table's form for the new
   name's ending, exceptions included. None is changed for a name whose ending is unknown.
@@ -250,6 +253,7 @@ Besides what's named above:
 - Every ending in tables/particles.csv, against the grammar in src/grammar.tests. An ending that's
   added to the table has to be added there too. No Korean speaker has reviewed either.
 - Matching text that's stored differently, and which characters are quotes and brackets.
+- That a notice is revised the same with ≪ ≫ for 《 》, or with its quotes and brackets escaped.
 - Refusing a document that's named twice or is one of the tables.
 - Printing the changes, notes and other messages, and the exit codes.
 - That each changed document is saved, safely through crashes, disk faults and simultaneous runs.

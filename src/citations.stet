@@ -1,5 +1,5 @@
 // Tells where a name is cited as the former one, as in 누리홀(구 한빛 회관) or 옛 「한빛 회관」.
-import ./line { Line, is_opener, is_part_of_word }
+import ./line { Line, escapes_next, is_escape, is_opener, is_part_of_word }
 
 // The positions where a name would be cited if it started there.
 pub fn starts(line: Line) -> Set<Int> {
@@ -16,7 +16,7 @@ pub fn starts(line: Line) -> Set<Int> {
 
     if is_past_opener or follows_form(line, at) {
       found.add(at)
-      is_past_opener = is_opener(char) and char != '`'
+      is_past_opener = (is_opener(char) and char != '`') or is_escape(line.chars, at)
     }
   }
 
@@ -29,6 +29,8 @@ fn follows_form(line: Line, at: Size) -> Bool {
   match line.chars[..at] {
     [.., '(' | '（', '구' | '舊', ' ' | ')' | '）'] => true
     [.., '(' | '（', '구' | '舊', ',' | '.' | ':' | ')' | '）', ' '] => true
+    [.., '(' | '（', '구' | '舊', '\\', ')'] => true
+    [.., '(' | '（', '구' | '舊', '\\', ')', ' '] => true
     [.., '옛' | '舊', ' '] => not line.splits_word(at - 2)
     else => false
   }
@@ -44,7 +46,7 @@ pub spec fn is_cited(chars: [Char], at: Int) -> Bool {
 }
 
 spec fn may_precede_name(chars: [Char], at: Int) -> Bool {
-  chars.get(at) is some(char) and is_opener(char) and char != '`'
+  (chars.get(at) is some(char) and is_opener(char) and char != '`') or escapes_next(chars, at)
 }
 
 spec fn is_form(chars: [Char], start: Int, end: Int) -> Bool {
@@ -54,6 +56,8 @@ spec fn is_form(chars: [Char], start: Int, end: Int) -> Bool {
   } else if chars.get(start) is some('(' | '（') and chars.get(start + 1) is some('구' | '舊') {
     match chars.get(start + 2) {
       some(')' | '）') => end == start + 3 or (end == start + 4 and ends_in_space)
+      some('\\') =>
+        chars.get(start + 3) == ')' and (end == start + 4 or (end == start + 5 and ends_in_space))
       some(',' | '.' | ':') => end == start + 4 and ends_in_space
       else => end == start + 3 and ends_in_space
     }

@@ -219,3 +219,17 @@ pub fn is_opener(char: Char) -> Bool {
 }
 
 fn is_two_way_mark(char: Char) -> Bool { char is '"' | '\'' | '\u{ff02}' | '＇' | '*' | '`' }
+
+// Whether this is the backslash that Markdown puts before a quote or a bracket, as in \[회관\].
+pub fn is_escape(chars: [Char], at: Int) -> Bool {
+  claim result == escapes_next(chars, at)
+
+  chars.get(at) == '\\'
+    and chars.get(at + 1) is some('"' | '\'' | '(' | ')' | '[' | ']' | '{' | '}' | '<' | '>')
+}
+
+pub spec fn escapes_next(chars: [Char], at: Int) -> Bool {
+  0 <= at < chars.size - 1
+    and chars[at] == '\\'
+    and chars[at + 1] is '"' | '\'' | '(' | ')' | '[' | ']' | '{' | '}' | '<' | '>'
+}

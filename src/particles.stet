@@ -7,6 +7,21 @@ import ./sheet { Row }
 // Korean's A, B, C. In 회관(가)이, the 가 is one of these and not a particle.
 const labels = "가 나 다 라 마 바 사 아 자 차 카 타 파 하"
 
+// What may set one of a particle's forms apart. Markdown may escape either ASCII bracket, or both.
+const brackets: List<(Text, Text)> = [
+  ("(", ")"),
+  (`\(`, ")"),
+  ("(", `\)`),
+  (`\(`, `\)`),
+  ("[", "]"),
+  (`\[`, "]"),
+  ("[", `\]`),
+  (`\[`, `\]`),
+  ("（", "）"),
+  ("［", "］"),
+  ("〔", "〕"),
+]
+
 pub data Particle {
   after_consonant: Text,
   after_vowel: Text,
@@ -111,7 +126,6 @@ fn pairings(after_consonant: Str, after_vowel: Str) -> List<Text> {
 }
 
 fn bracketed(before: Str, inside: Str, after: Str) -> List<Text> {
-  brackets = [('(', ')'), ('（', '）'), ('[', ']'), ('［', '］'), ('〔', '〕')]
   brackets.map(((opener, closer)) => "{before}{opener}{inside}{closer}{after}")
 }
 

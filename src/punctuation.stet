@@ -1,19 +1,20 @@
 // Terms for the claims about where a particle stands. They describe a line without the code in
 // sites.stet, so that a slip there can't change what's claimed.
-import ./line { Line, is_closer, is_part_of_word }
+import ./line { Line, escapes_next, is_closer, is_part_of_word }
 import ./tags { is_in_closing_tag, is_other_tag }
 
 pub spec fn opens(char: Char) -> Bool { char is '(' | '（' | '[' | '［' | '〔' }
 pub spec fn closes(char: Char) -> Bool { char is ')' | '）' | ']' | '］' | '〕' }
 
-// A closing quote, bracket or tag, a footnote mark, Markdown's ~~, or one of the marks that end a
-// quotation.
+// A closing quote, bracket or tag, a footnote mark, Markdown's ~~ or backslash, or one of the marks
+// that end a quotation.
 pub spec fn is_mark(chars: [Char], at: Int) -> Bool {
   char = chars.get(at) else return false
   is_closer(char)
     or char is '⁰' | '¹' | '²' | '³' | '⁴' | '⁵' | '⁶' | '⁷' | '⁸' | '⁹' | '™' | '®'
     or char is '⁽' | '⁾' | '†' | '‡' | '※'
     or (char == '~' and (chars.get(at - 1) == '~' or chars.get(at + 1) == '~'))
+    or escapes_next(chars, at)
     or is_in_closing_tag(chars, at)
     or stops_before_closer(chars, at)
 }
@@ -28,7 +29,7 @@ pub spec fn stops_before_closer(chars: [Char], at: Int) -> Bool {
 
   char = chars.get(at) else return false
   next = chars.get(at + 1) else return false
-  char is '.' | '!' | '?' | '…' | '．' | '。' | '！' | '？'
+  (char is '.' | '!' | '?' | '…' | '．' | '。' | '！' | '？' or escapes_next(chars, at))
     and (is_closer(next) or stops_before_closer(chars, at + 1))
 }
 
@@ -40,7 +41,9 @@ pub spec fn only_marks(line: Line, start: Int, end: Int) -> Bool {
 
 // Whether this stretch could be a mark that some would read aloud, such as ① or <3층>.
 pub spec fn may_be_read_aloud(chars: [Char], start: Int, end: Int) -> Bool {
-  (chars.get(start) is some('①'..='⑳') and end == start + 1) or is_other_tag(chars, start, end)
+  (chars.get(start) is some('①'..='⑳') and end == start + 1)
+    or is_other_tag(chars, start, end)
+    or (escapes_next(chars, start) and is_other_tag(chars, start + 1, end))
 }
 
 // Whether all of this stretch is marks, or stands between an opening bracket and a closing one.

@@ -1,6 +1,6 @@
 // Finds the sound that a name ends in, from its Hangul or from a reading that the user supplied.
 import ./hangul { Ending }
-import ./line { is_closer, is_opener, spelling }
+import ./line { is_closer, is_escape, is_opener, spelling }
 import ./sheet
 
 pub type Readings { endings: Map<List<Char>, Ending> }
@@ -10,7 +10,7 @@ pub fn Readings.new() -> Readings { Readings { endings: Map() } }
 pub fn parse(text: Str) -> Readings {
   var readings = Readings()
   for row in sheet.rows(text, ["written", "reading"]) {
-    chars = spelling(row.cells[0])
+    chars = unescaped(row.cells[0])
     written = without_closers(chars)
     if written.is_empty() {
       fail row.mistake("there's nothing to read in the column \"written\"")
@@ -30,12 +30,12 @@ pub fn parse(text: Str) -> Readings {
 
 // Returns none if the name's reading is unknown.
 pub fn Readings.ending_of(self, name: Str) -> Ending? {
-  @spoken_ending(without_closers(spelling(name)))
+  @spoken_ending(without_closers(unescaped(name)))
 }
 
 // Whether the user has said how this name is read.
 pub fn Readings.covers(self, name: Str) -> Bool {
-  chars = spelling(name)
+  chars = unescaped(name)
   @supplied_ending(without_closers(chars)) is not none
 }
 
@@ -91,6 +91,16 @@ fn is_read_apart(name: [Char], start: Size) -> Bool {
   before = name[start - 1]
   if hangul.is_syllable(before) { return not hangul.is_syllable(name[start]) }
   before == ' ' or is_opener(before) or is_closer(before)
+}
+
+fn unescaped(text: Str) -> List<Char> {
+  chars = spelling(text)
+  var kept = List<Char>()
+  for at, char in chars {
+    if not is_escape(chars, at) { kept.push(char) }
+  }
+
+  kept
 }
 
 fn without_closers(chars: [Char]) -> [Char] {

@@ -1,7 +1,7 @@
 // Finds where a word's particle would stand: past closing quotes and brackets, and past any aside
 // or footnote mark that's attached to the word, as in 회관(3층)은 or 회관[1]은.
 import ./hangul
-import ./line { Line, Span, is_closer }
+import ./line { Line, Span, is_closer, is_escape }
 import ./overlaps
 import ./particles { Particles, Written }
 import ./punctuation {
@@ -160,8 +160,10 @@ fn unspoken_marks(chars: [Char]) -> List<Bool> {
     invariant closes_quotation
       == (at < chars.size and (is_closer(chars[at]) or stops_before_closer(chars, at)))
 
-    closes_quotation = is_closer(chars[at]) or (closes_quotation and is_stop(chars[at]))
-    if closes_quotation or is_footnote_mark(chars[at]) or is_strikethrough(chars, at) {
+    escapes = is_escape(chars, at)
+    closes_quotation =
+      is_closer(chars[at]) or (closes_quotation and (is_stop(chars[at]) or escapes))
+    if closes_quotation or escapes or is_footnote_mark(chars[at]) or is_strikethrough(chars, at) {
       unspoken[at] = true
     }
   }
@@ -254,7 +256,8 @@ fn Brackets.are_round(self, line: Line) -> Bool {
 fn is_attached(line: Line, unspoken: [Bool], names: [Span], at: Size) -> Bool {
   proved require are_sorted_names(names)
 
-  at > 0 and (is_spoken(line, at - 1) or unspoken[at - 1] or covers(names, at - 1))
+  before = if is_escape(line.chars, at - 1) { at - 2 } else { at - 1 }
+  before >= 0 and (is_spoken(line, before) or unspoken[before] or covers(names, before))
 }
 
 spec fn are_marks_of(chars: [Char], unspoken: [Bool]) -> Bool {

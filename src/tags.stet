@@ -53,6 +53,7 @@ fn closing_tag_at(chars: [Char], start: Size) -> Span? {
   if chars[start..] is not ['<', '/', 'A'..='Z' | 'a'..='z', ..] { return none }
   var last = start + 3
   while last < chars.size and may_be_in_tag(chars[last]) { last += 1 }
+  if chars.get(last) == '\\' { last += 1 }
   if chars.get(last) == '>' { Span { start, end: last + 1 } } else { none }
 }
 
@@ -72,7 +73,7 @@ pub spec fn is_other_tag(chars: [Char], start: Int, end: Int) -> Bool {
     and not is_in_closing_tag(chars, end - 1)
 }
 
-// Such as </b>, </H1> or </o:p >.
+// Such as </b>, </H1>, </o:p > or </b\>.
 spec fn is_closing_tag(chars: [Char], tag: Span) -> Bool {
   tag.start + 4 <= tag.end <= chars.size
     and chars[tag.start] == '<'
@@ -81,5 +82,6 @@ spec fn is_closing_tag(chars: [Char], tag: Span) -> Bool {
     and chars[tag.end - 1] == '>'
     and every at in tag.start + 3..tag.end - 1 {
       chars[at] is 'A'..='Z' | 'a'..='z' | '0'..='9' | '-' | ':' | ' '
+        or (chars[at] == '\\' and at == tag.end - 2)
     }
 }
