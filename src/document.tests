@@ -178,6 +178,16 @@ test "a particle that's written in both forms suits any name" {
   expect revised("회관{both} 위원회{both} 공방{both}") == "센터{both} 운영단{both} LAB{both}"
 }
 
+test "so does an optional (이) before the form for a vowel, if the other form begins with 이" {
+  renamings = ["운영위원회,주민운영단", "쉼터,LAB"]
+  expect revised_by(
+    renamings,
+    "운영위원회(이)였습니다. 운영위원회(이)예요. 운영위원회(이)여서 쉼터(이)였다.",
+  ) == "주민운영단(이)였습니다. 주민운영단(이)예요. 주민운영단(이)여서 LAB(이)였다."
+  expect revised_by(renamings, "운영위원회(이)는 운영위원회(5인)였습니다.")
+    == "주민운영단(이)은 주민운영단(5인)이었습니다."
+}
+
 test "a label in parentheses isn't one of those forms" {
   expect revised("회관(가)이 열립니다.") == "센터(가)가 열립니다."
 }
