@@ -115,6 +115,25 @@ test "every ending that's written in both forms stays, whatever sets them apart"
   }
 }
 
+test "after an optional (이), just the endings whose other form begins with 이 stay" {
+  tables = tables_of(["회관,센터", "위원회,운영단", "공방,LAB"])
+  optional = each("", "’", "(3층)") + each("(이)", "（이）", "[이]", `\(이\)`)
+  for ending in settled_endings() + keep_i.words().map(word => forms(word, "이{word}")) {
+    both = "{optional}{ending.vowel}"
+    if ending.other_consonant.starts_with("이") {
+      revision = document.revise("회관{both} 위원회{both} 공방{both}", tables)
+      expect revision.text == "센터{both} 운영단{both} LAB{both}"
+      expect revision.findings.all(found => found.outcome is :renamed(_, none))
+    } else {
+      expect document.revise("위원회{both}", tables).text
+        == "운영단{optional}{ending.other_consonant}"
+    }
+  }
+
+  // One row has 이면 for both its forms.
+  expect document.revise("회관{optional}이면", tables).text == "센터{optional}이면"
+}
+
 test "every ending follows the new name past every label" {
   tables = tables_of(["회관,센터", "위원회,운영단"])
   label = each("가나다라마바사아자차카타파하".char_list())
