@@ -3,6 +3,8 @@
 ## Open questions
 - Does a full-width comma hold a code together, as in １，２구역? The ticket says "a comma". A code's
   other signs may be of either width, so it does, and the name is left with a note.
+- What if a listed name is just a piece of an ending, such as 이 or 가? In `회관(이)가` it's then taken
+  for that name and renamed, so rule 20 doesn't cover it. A listed name is never taken for a particle.
 
 ## Rules that must always hold
 1. Every particle that's changed agrees with the new name's spoken ending, including the table's
@@ -34,6 +36,7 @@
 18. A name that's only part of a code is never renamed, and I'm told wherever that leaves it.
 19. Writing 《 》 as ≪ ≫, or escaping the quotes and brackets around a name, never changes which
     particle it gets or whether it's cited.
+20. An ending that's written in both forms by an optional (이) is never changed.
 
 ## Other rules
 - A syllable that's joined to the old name and doesn't agree with it makes a longer word: 한빛로 is a

@@ -34,6 +34,9 @@ doesn't agree with, as in 본부(공방)은, the particle may follow the name in
 a backslash counts as it would without it, and the backslash stays. So Markdown's `\[공방\]은` becomes
 `\[청년HUB\]는`.
 
+An ending that's written in both forms, such as 은(는), stays and needs no reading. That includes (이)
+and the form for a vowel, wherever the form for a consonant begins with 이, as in (이)였다 and (이)예요.
+
 A syllable straight after a closing quote or bracket is taken for a particle, even where it may be a
 label. So 가 may become 이 in `[강당]가. 일시` and in `강당"가"동`.
 
@@ -221,7 +224,7 @@ ASCII quote or bracket.
 - A particle that's joined to a cited name's last letter or digit is never changed.
 
 Only tested:
-- Which spellings count as both forms, such as 은(는) and 을/를.
+- Which spellings count as both forms, such as 은(는), 을/를 and (이)였다.
 - That a reading is only asked for before a particle with two forms.
 - Finding a particle past parentheses or square brackets, and that those brackets belong together.
 - Finding one after a name that itself ends in a mark.

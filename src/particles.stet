@@ -100,7 +100,14 @@ fn Particles.add(edit self, particle: Particle, tail: Str) {
     @attachments.put(attachment, rows)
   }
 
-  for pair in particle.paired_forms(tail) { @both_forms.put(pair.char_list(), particle) }
+  for pair in particle.paired_forms(tail) + particle.optional_forms(tail) {
+    @both_forms.put(pair.char_list(), particle)
+  }
+}
+
+// Writers put (이) before the form for a vowel even where that's a contraction, as 였 is of 이었.
+fn Particle.optional_forms(self, tail: Str) -> List<Text> {
+  if @after_consonant.starts_with("이") { bracketed("", "이", @after_vowel + tail) } else { [] }
 }
 
 // The tail may be written once or with each form, as in 과(와)의 and 과의(와의).
