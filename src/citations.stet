@@ -5,6 +5,8 @@ import ./line { Line, escapes_next, is_escape, is_opener, is_part_of_word }
 pub fn starts(line: Line) -> Set<Int> {
   claim every at in 0..line.chars.size { result.has(at) == is_cited(line.chars, at) }
 
+  // Most lines have none of the forms' words, and needn't be searched.
+  if not line.chars.any(char => char is '구' | '舊' | '옛') { return Set() }
   var found = Set<Int>(), is_past_opener = false
   for at, char in line.chars {
     invariant every start: Int {
