@@ -58,6 +58,28 @@ for option in '' --any-spacing; do
   [ "$(wc -l < notes)" -eq 270003 ]
 done
 
+# A file's name whose parentheses nest deeply, escaped asides that do, a long code, a line of cited
+# variants and a long chain of wrapped ones.
+write_kept_names() {
+  repeat 50000 '회관('
+  repeat 50000 ')'
+  echo .hwp
+  repeat 50000 "$1"'\\['
+  repeat 50000 '\\]'
+  echo "$2"
+  repeat 50000 1,
+  echo 2구역
+  repeat 50000 '옛 마을 회관은 '
+  echo
+  repeat 50000 '마을\n회관은 '
+}
+
+printf 'old,new\n회관,센터\n마을회관,누리홀\n2구역,나구역\n' > names.csv
+write_kept_names 회관 은 > notice.txt
+"$PROGRAM" --names names.csv --particles particles.csv notice.txt > changes 2> notes
+write_kept_names 센터 는 | cmp - notice.txt
+[ "$(wc -l < notes)" -eq 150001 ]
+
 # A thousand names of sixty syllables, which differ only in their last three. The argument is the
 # size of each word.
 write_long_names() {
