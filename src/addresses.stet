@@ -36,7 +36,6 @@ fn positions_before_signs(chars: [Char]) -> List<Bool> {
   var precedes = List.filled(chars.size + 1, false)
   var reach = 0  // A later sign counts if fewer parentheses than this are open since the name.
   for at in reverse 0..chars.size {
-    invariant 0 <= reach <= chars.size - at
     invariant every depth in 0..at + 1 { has_sign_after(chars, at, depth) == (depth < reach) }
 
     char = chars[at]

@@ -189,7 +189,14 @@ pub fn decide(line: Line, tables: Tables) -> List<Decision> {
   // The notes on former names come from the cited names and variants alone.
   prove every decision in decisions { decision.outcome is not :former(_) }
   decisions.append(choice.cited.map(span => former_note(line, tables, span)))
-  decisions.append(choice.kept.map(kept_note))
+  kept_notes = choice.kept.map(kept_note)
+  prove every note in kept_notes {
+    any variant: KeptVariant {
+      prevents_renaming(line, tables, found, variant) and note == kept_note(variant)
+    }
+  }
+
+  decisions.append(kept_notes)
   decisions.sort_by(decision => decision.at)
 
   prove every decision in renamings { decisions.has(decision) }
@@ -524,10 +531,15 @@ fn rename_each(line: Line, tables: Tables, choice: Choice, edit taken: Set<Int>)
 
     // A cited name has taken its particle too, so that no later name can change it.
     if cited.has(span) { continue }
+    spec earlier = decisions
     decisions.push(decision)
     if unlisted is some(word) {
       decisions.push(Decision { at: site.start, outcome: :unlisted_ending(word) })
     }
+
+    // This step keeps the invariants' proofs short.
+    prove every made in earlier { decisions.has(made) }
+      and any made in decisions { settles(line, tables, span, made) }
   }
 
   decisions
@@ -643,6 +655,9 @@ fn former_note(line: Line, tables: Tables, span: Span) -> Decision {
 }
 
 fn kept_note(variant: KeptVariant) -> Decision {
+  claim result.at == variant.span.start
+  claim if variant.is_split { result.outcome is :split(_) } else { result.outcome is :former(_) }
+
   outcome: Outcome = if variant.is_split { :split(variant.name) } else { :former(variant.name) }
   Decision { at: variant.span.start, outcome }
 }

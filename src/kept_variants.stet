@@ -60,6 +60,8 @@ fn find(line: Line, tables: Tables, cited_starts: Set<Int>) -> List<KeptVariant>
 }
 
 fn of_split(split: Split) -> KeptVariant {
+  claim result.span == split.span and result.is_split
+
   KeptVariant { span: split.span, name: split.renaming.from.text, is_split: true }
 }
 
