@@ -4,7 +4,8 @@
 - Does a full-width comma hold a code together, as in １，２구역? The ticket says "a comma". A code's
   other signs may be of either width, so it does, and the name is left with a note.
 - What if a listed name is just a piece of an ending, such as 이 or 가? In `회관(이)가` it's then taken
-  for that name and renamed, so rule 20 doesn't cover it. A listed name is never taken for a particle.
+  for that name and renamed, so rule 20 doesn't cover it. A listed name is never taken for a
+  particle.
 
 ## Rules that must always hold
 1. Every particle that's changed agrees with the new name's spoken ending, including the table's
@@ -127,6 +128,7 @@
 - Without `--any-spacing`, a cited or split variant holds names back even if it runs on, or is
   protected or ambiguous. One that's both cited and split is noted as split. It gets no note for a
   name that's itself cited, in an address or held back by a listed name, as that's noted already.
+  It's an unchanged word, so in `옛 운영 위원회[본부]는` the particle follows a renamed 본부.
 - A document that's named twice, or is one of the tables, is refused.
 - So is a table with two columns of one name, or a row with more or fewer cells than its header.
 - A document's other hard links keep the old text.

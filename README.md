@@ -30,12 +30,13 @@ A particle after round parentheses stays with the unchanged word that they're at
 본관(공방)은 becomes 본관(청년HUB)은. If that word ends in a Hangul syllable that the particle
 doesn't agree with, as in 본부(공방)은, the particle may follow the name inside.
 
-≪ and ≫ count as 《 and 》 do. For particles and cited names, an ASCII quote or bracket directly after
-a backslash counts as it would without it, and the backslash stays. So Markdown's `\[공방\]은` becomes
-`\[청년HUB\]는`.
+≪ and ≫ count as 《 and 》 do. For particles and cited names, an ASCII quote or bracket directly
+after a backslash counts as it would without it, and the backslash stays. So Markdown's
+`\[공방\]은` becomes `\[청년HUB\]는`.
 
-An ending that's written in both forms, such as 은(는), stays and needs no reading. That includes (이)
-and the form for a vowel, wherever the form for a consonant begins with 이, as in (이)였다 and (이)예요.
+An ending that's written in both forms, such as 은(는), stays and needs no reading. That includes
+(이) and the form for a vowel, wherever the form for a consonant begins with 이, as in (이)였다 and
+(이)예요.
 
 A syllable straight after a closing quote or bracket is taken for a particle, even where it may be a
 label. So 가 may become 이 in `[강당]가. 일시` and in `강당"가"동`.
@@ -204,7 +205,7 @@ Only tested: finding the split variants, which of its rows a variant follows, an
 
 Only tested:
 - That each name is given this ending when the tables are read. The rules for particles rely on it.
-- Where else a reading applies, and looking past a name's own closing quotes.
+- Where else a reading applies, and looking past a name's own closing quotes and escapes.
 - That an old name such as 한빛(주) has an unknown ending unless it's given a reading.
 
 **Particles**
