@@ -3,6 +3,7 @@ import server/scenarios {
   CommandResult, check_all_or_nothing, check_concurrent, main_host, read_file, run_command,
   write_file,
 }
+import unicode
 import ./helpers { standard_particles }
 
 const tables = "--names names.csv --particles particles.csv"
@@ -23,6 +24,13 @@ fn with_tool(scene: fn()) {
   )
 }
 
+// Writes these rows as the names, with a table of only the commonest particles.
+fn write_short_tables(renamings: Str) {
+  write_file("names.csv", "old,new\n{renamings}\n")
+  endings = "은,는,,\n이,가,,\n을,를,,\n과,와,,\n으로,로,ㄹ,부터\n에서,에서,,\n"
+  write_file("particles.csv", "after_consonant,after_vowel,exceptions,followed_by\n{endings}")
+}
+
 fn refusal(message: Str) -> CommandResult {
   CommandResult { exit_code: 2, stderr: "josa: {message}\n" }
 }
@@ -31,6 +39,36 @@ test "rewrites standard input" with scenarios {
   with_tool(() => {
     expect run_command("{tables} --readings readings.csv", input: "회관과 ‘공방’을\n")
       == CommandResult { stdout: "센터와 ‘청년HUB’를\n" }
+  })
+}
+
+test "the longest reading decides, and none is needed for a particle with one form" with scenarios {
+  with_tool(() => {
+    write_short_tables("별관,타워1\n쉼터,타워3\n공방,누리 Zone 3\n강당,LAB")
+    write_file("readings.csv", "written,reading\n1,일\n3,삼\nZone 3,존 쓰리\n")
+    input = "별관으로 쉼터로 공방은 강당에서\n"
+    expect run_command("{tables} --readings readings.csv", input: input)
+      == CommandResult { stdout: "타워1로 타워3으로 누리 Zone 3는 LAB에서\n" }
+  })
+}
+
+test "two names are swapped, and endings in both forms or outside the table stay" with scenarios {
+  with_tool(() => {
+    write_short_tables("회관,센터\n센터,회관\n강당,누리홀")
+    input = "회관과 센터를, 회관은(는) 센터(으)로 회관을/를 ‘강당’를 ‘강당’인\n"
+    expect run_command(tables, input: input) == CommandResult {
+      stdout: "센터와 회관을, 센터은(는) 회관(으)로 센터을/를 ‘누리홀’을 ‘누리홀’인\n",
+      stderr: "stdin:1:40: note: \"인\" isn't in the particle table, and is left as it is\n",
+    }
+  })
+}
+
+test "a name is found however it's stored, and the bytes around it are kept" with scenarios {
+  with_tool(() => {
+    write_short_tables("한빛 회관,누리홀\n별관,센터")
+    input = "\u{feff}한빛\u{a0}회관으로\r\n{unicode.nfd("별관은 열림")}\r\n\t별관\u{200b}을"
+    stdout = "\u{feff}누리홀로\r\n센터는 {unicode.nfd("열림")}\r\n\t센터\u{200b}를"
+    expect run_command(tables, input: input) == CommandResult { stdout }
   })
 }
 
@@ -51,6 +89,14 @@ test "bad input is refused" with scenarios {
       == refusal("standard input isn't UTF-8")
     write_file("names.csv", "old,new\n회관,\n")
     expect run_command(tables) == refusal("names.csv:2: a name is missing")
+  })
+}
+
+test "a table that gives one name two new ones is refused" with scenarios {
+  with_tool(() => {
+    write_short_tables("회관,센터\n회관,누리홀")
+    expect run_command(tables, input: "회관은\n")
+      == refusal(`names.csv:3: "회관" is already renamed to "센터"`)
   })
 }
 
@@ -96,6 +142,28 @@ test "so does a document that's unreadable, repeated or one of the tables" with 
     expect run_command("{tables} a.txt ./names.csv")
       == refusal("./names.csv was already given, as names.csv")
     expect is_a_untouched()
+  })
+}
+
+test "documents that were held up are saved once the reading is supplied" with scenarios {
+  with_tool(() => {
+    write_short_tables("회관,센터\n쉼터,타워13")
+    write_file("readings.csv", "written,reading\n3,삼\n")
+    write_file("more.csv", "written,reading\n3,삼\n13,십삼\n")
+    write_file("a.txt", "안내\n새 회관은 엽니다.\n")
+    write_file("b.txt", "쉼터로 오세요.\n")
+    warning = "b.txt:1:1: unknown reading: the form of 로 depends on how \"타워13\" is read\n"
+    expect run_command(edit_both) == CommandResult { exit_code: 1, stderr: warning + held_up }
+    expect read_file("a.txt") == "안내\n새 회관은 엽니다.\n"
+    expect read_file("b.txt") == "쉼터로 오세요.\n"
+
+    // The last run finds nothing more to change.
+    changes = "a.txt:2:3: 회관 → 센터, 은 → 는\nb.txt:1:1: 쉼터 → 타워13, 로 → 으로\n"
+    for stdout in [changes, ""] {
+      expect run_command("{tables} --readings more.csv a.txt b.txt") == CommandResult { stdout }
+      expect read_file("a.txt") == "안내\n새 센터는 엽니다.\n"
+      expect read_file("b.txt") == "타워13으로 오세요.\n"
+    }
   })
 }
 
@@ -199,6 +267,19 @@ test "what's left alone is pointed out, without failing the run" with scenarios 
       """
     expect run_command(tables, input: "회관장은 시민회관을\n‘회관’이라니")
       == CommandResult { stdout: "회관장은 시민회관을\n‘센터’이라니", stderr }
+  })
+}
+
+test "a name in a code or a street's name gets a note" with scenarios {
+  with_tool(() => {
+    write_short_tables("２구역,나구역\n한빛,누리")
+    stderr = """
+      stdin:1:3: note: "２구역" isn't renamed inside "１，２구역은"
+      stdin:1:13: note: "한빛" isn't renamed inside "한빛로"
+
+      """
+    expect run_command(tables, input: "１，２구역은 ２구역은 한빛로 한빛으로\n")
+      == CommandResult { stdout: "１，２구역은 나구역은 한빛로 누리로\n", stderr }
   })
 }
 
