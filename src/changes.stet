@@ -8,7 +8,7 @@ import ./mentions { Tables }
 import ./names { Name, Renaming }
 import ./overlaps
 import ./particles { Written, chars_of }
-import ./punctuation { is_in_text, is_silent, may_be_read_aloud, only_marks }
+import ./site_terms { is_in_text, is_silent, may_be_read_aloud, only_marks }
 import ./sites { Brackets, Site }
 import ./splits { Split }
 import ./tags
@@ -295,7 +295,7 @@ pub proof fn cited_particles_stay(line: Line, tables: Tables, cited: Span, decis
   if decision.outcome is :renamed(name, _)
       and name.span.end < cited.end
       and is_in_text(line.chars, cited.end - 1) {
-    punctuation.words_are_heard(line, name.span.end, cited.end, cited.end)
+    site_terms.words_are_heard(line, name.span.end, cited.end, cited.end)
   }
 }
 
@@ -511,7 +511,7 @@ fn rename_each(line: Line, tables: Tables, choice: Choice, edit taken: Set<Int>)
       if has_particle_at(line, tables, span, start) { site == Site { start } }
     } by {
       prove every at in span.start..span.end { site_after[at].start != start } by {
-        punctuation.words_are_heard(line, at, span.end, start)
+        site_terms.words_are_heard(line, at, span.end, start)
       }
     }
 
@@ -523,7 +523,7 @@ fn rename_each(line: Line, tables: Tables, choice: Choice, edit taken: Set<Int>)
       }
     } by {
       prove every seen in choice.eligible[..done] { not is_silent(line, seen.end, start) } by {
-        punctuation.words_are_heard(line, seen.end, span.end, start)
+        site_terms.words_are_heard(line, seen.end, span.end, start)
       }
     }
 

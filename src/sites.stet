@@ -4,7 +4,7 @@ import ./hangul
 import ./line { Line, Span, is_closer, is_escape }
 import ./overlaps
 import ./particles { Particles, Written }
-import ./punctuation {
+import ./site_terms {
   closes, could_pair, is_in_text, is_mark, is_silent, is_word_before, only_marks, open_count, opens,
   stops_before_closer,
 }
