@@ -1,5 +1,6 @@
 // Tells which names are in links, file names and e-mail addresses, which a new name would break.
-import ./line { Span, is_closer, is_opener }
+import ./line { Span }
+import ./punctuation { is_closer, is_opener }
 
 // Returns those of these names that are in an address. One pass each way keeps this linear, however
 // many names an address has.

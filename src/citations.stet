@@ -1,5 +1,7 @@
 // Tells where a name is cited as the former one, as in 누리홀(구 한빛 회관) or 옛 「한빛 회관」.
-import ./line { Line, escapes_next, is_escape, is_opener, is_part_of_word }
+import ./line { Line, escapes_next, is_escape }
+import ./punctuation { is_opener }
+import ./words { is_part_of_word }
 
 // The positions where a name would be cited if it started there.
 pub fn starts(line: Line) -> Set<Int> {

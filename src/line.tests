@@ -33,14 +33,6 @@ test "punctuation, symbols, spaces and list numbers end a word" {
   expect boundaries("회관{char}관") == "회관|{char}|관"
 }
 
-test "quotes, brackets and marks of emphasis are told from other characters" {
-  (openers, closers, two_way) =
-    ("([\{（［「『〈《【〔‘“«<＜≪", ")]}）］」』〉》】〕’”»>＞≫", "\"'\u{ff02}＇*`")
-  char = each("{openers}{closers}{two_way}가A3 _~-.,!/·¹".char_list())
-  expect is_opener(char) == (openers + two_way).char_list().has(char)
-  expect is_closer(char) == (closers + two_way).char_list().has(char)
-}
-
 test "text that looks the same has the same spelling" {
   text = each(unicode.nfd("한빛 관"), "한빛\u{a0}관", "한빛\u{3000}관", "\u{feff}한\u{200b}빛 관")
   expect spelling(text) == "한빛 관".char_list()

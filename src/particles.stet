@@ -1,8 +1,9 @@
 // The table of particles: which endings may be attached to a name, and which form each takes.
 import ./hangul { Ending }
 import ./lexicon { Lexicon }
-import ./line { Line, is_in_word, is_part_of_word, spelling }
+import ./line { Line, spelling }
 import ./sheet { Row }
+import ./words { is_in_word, is_part_of_word }
 
 // Korean's A, B, C. In 회관(가)이, the 가 is one of these and not a particle.
 const labels = "가 나 다 라 마 바 사 아 자 차 카 타 파 하"

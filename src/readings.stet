@@ -1,7 +1,8 @@
 // Finds the sound that a name ends in, from its Hangul or from a reading that the user supplied.
 import ./hangul { Ending }
-import ./line { is_closer, is_escape, is_opener, spelling }
+import ./line { is_escape, spelling }
 import ./sheet
+import ./punctuation { is_closer, is_opener }
 
 pub type Readings { endings: Map<List<Char>, Ending> }
 

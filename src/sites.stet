@@ -1,7 +1,7 @@
 // Finds where a word's particle would stand: past closing quotes and brackets, and past any aside
 // or footnote mark that's attached to the word, as in 회관(3층)은 or 회관[1]은.
 import ./hangul
-import ./line { Line, Span, is_closer, is_escape }
+import ./line { Line, Span, is_escape }
 import ./overlaps
 import ./particles { Particles, Written }
 import ./site_terms {
@@ -9,6 +9,7 @@ import ./site_terms {
   stops_before_closer,
 }
 import ./tags
+import ./punctuation { is_closer }
 
 pub data Site {
   start: Size,
