@@ -1,9 +1,10 @@
 // Decides how each name in a line changes, and the particle with it.
 import ./addresses { is_in_address }
 import ./citations { is_cited }
+import ./escapes { past_escape }
 import ./hangul
 import ./kept_variants { KeptVariant, is_in_kept_variant, is_kept }
-import ./line { Line, Span, is_escape }
+import ./line { Line, Span }
 import ./mentions { Tables }
 import ./names { Name, Renaming }
 import ./overlaps
@@ -435,7 +436,7 @@ fn doubtful_particles(
   tag_ends = tags.other_tag_ends(line.chars)
   spans.filter_map(span => {
     is_numbered = line.chars.get(span.end) is some('①'..='⑳')
-    opener = if is_escape(line.chars, span.end) { span.end + 1 } else { span.end }
+    opener = past_escape(line.chars, span.end)
     start = if is_numbered { span.end + 1 } else { try tag_ends.get(opener) }
     if taken.has(start) or tables.particles.has_both_forms_at(line, start) { return none }
     attached = tables.particles.written_at(line, start)

@@ -1,5 +1,6 @@
 // Tells where a name is cited as the former one, as in 누리홀(구 한빛 회관) or 옛 「한빛 회관」.
-import ./line { Line, escapes_next, is_escape }
+import ./escapes { back_to_escape, escapes_next, is_escape }
+import ./line { Line }
 import ./punctuation { is_opener }
 import ./words { is_part_of_word }
 
@@ -31,13 +32,18 @@ fn follows_form(line: Line, at: Size) -> Bool {
   claim result == any start in 0..at { is_form(line.chars, start, at) }
 
   match line.chars[..at] {
-    [.., '(' | '（', '구' | '舊', ' ' | ')' | '）'] => true
-    [.., '(' | '（', '구' | '舊', ',' | '.' | ':' | ')' | '）', ' '] => true
-    [.., '(' | '（', '구' | '舊', '\\', ')'] => true
-    [.., '(' | '（', '구' | '舊', '\\', ')', ' '] => true
+    [.., '(' | '（', '구' | '舊', ' '] => true
+    [.., '(' | '（', '구' | '舊', ',' | '.' | ':', ' '] => true
+    [.., ')' | '）'] => closes_form(line.chars, at - 1)
+    [.., ')' | '）', ' '] => closes_form(line.chars, at - 2)
     [.., '옛' | '舊', ' '] => not line.splits_word(at - 2)
     else => false
   }
+}
+
+// Whether this parenthesis is the end of (구) or (舊).
+fn closes_form(chars: [Char], closer: Size) -> Bool {
+  chars[..back_to_escape(chars, closer)] is [.., '(' | '（', '구' | '舊']
 }
 
 // Whether one of the forms comes before this position, past any opening quotes and the like.
@@ -60,7 +66,7 @@ spec fn is_form(chars: [Char], start: Int, end: Int) -> Bool {
   } else if chars.get(start) is some('(' | '（') and chars.get(start + 1) is some('구' | '舊') {
     match chars.get(start + 2) {
       some(')' | '）') => end == start + 3 or (end == start + 4 and ends_in_space)
-      some('\\') =>
+      some(_) if escapes_next(chars, start + 2) =>
         chars.get(start + 3) == ')' and (end == start + 4 or (end == start + 5 and ends_in_space))
       some(',' | '.' | ':') => end == start + 4 and ends_in_space
       else => end == start + 3 and ends_in_space

@@ -104,17 +104,3 @@ pub fn Line.source_of(self, span: Span) -> Span {
 
 pub spec fn Line.first_byte(self, span: Span) -> Int { @sources.get(span.start)?.start else 0 }
 pub spec fn Line.end_byte(self, span: Span) -> Int { @sources.get(span.end - 1)?.end else 0 }
-
-// Whether this is the backslash that Markdown puts before a quote or a bracket, as in \[회관\].
-pub fn is_escape(chars: [Char], at: Int) -> Bool {
-  claim result == escapes_next(chars, at)
-
-  chars.get(at) == '\\'
-    and chars.get(at + 1) is some('"' | '\'' | '(' | ')' | '[' | ']' | '{' | '}' | '<' | '>')
-}
-
-pub spec fn escapes_next(chars: [Char], at: Int) -> Bool {
-  0 <= at < chars.size - 1
-    and chars[at] == '\\'
-    and chars[at + 1] is '"' | '\'' | '(' | ')' | '[' | ']' | '{' | '}' | '<' | '>'
-}

@@ -1,4 +1,5 @@
 // The table of particles: which endings may be attached to a name, and which form each takes.
+import ./escapes
 import ./hangul { Ending }
 import ./lexicon { Lexicon }
 import ./line { Line, spelling }
@@ -8,20 +9,15 @@ import ./words { is_in_word, is_part_of_word }
 // Korean's A, B, C. In 회관(가)이, the 가 is one of these and not a particle.
 const labels = "가 나 다 라 마 바 사 아 자 차 카 타 파 하"
 
-// What may set one of a particle's forms apart. Markdown may escape either ASCII bracket, or both.
-const brackets: List<(Text, Text)> = [
-  ("(", ")"),
-  (`\(`, ")"),
-  ("(", `\)`),
-  (`\(`, `\)`),
-  ("[", "]"),
-  (`\[`, "]"),
-  ("[", `\]`),
-  (`\[`, `\]`),
-  ("（", "）"),
-  ("［", "］"),
-  ("〔", "〕"),
-]
+// What may set one of a particle's forms apart.
+const brackets: List<(Text, Text)> =
+  [('(', ')'), ('[', ']'), ('（', '）'), ('［', '］'), ('〔', '〕')].flat_map(spellings_of_pair)
+
+// Markdown may escape either bracket, or both.
+fn spellings_of_pair(pair: (Char, Char)) -> List<(Text, Text)> {
+  closers = escapes.spellings(pair.1)
+  escapes.spellings(pair.0).flat_map(opener => closers.map(closer => (opener, closer)))
+}
 
 pub data Particle {
   after_consonant: Text,

@@ -1,8 +1,9 @@
 // Finds the sound that a name ends in, from its Hangul or from a reading that the user supplied.
+import ./escapes { without_escapes }
 import ./hangul { Ending }
-import ./line { is_escape, spelling }
-import ./sheet
+import ./line { spelling }
 import ./punctuation { is_closer, is_opener }
+import ./sheet
 
 pub type Readings { endings: Map<List<Char>, Ending> }
 
@@ -94,15 +95,7 @@ fn is_read_apart(name: [Char], start: Size) -> Bool {
   before == ' ' or is_opener(before) or is_closer(before)
 }
 
-fn unescaped(text: Str) -> List<Char> {
-  chars = spelling(text)
-  var kept = List<Char>()
-  for at, char in chars {
-    if not is_escape(chars, at) { kept.push(char) }
-  }
-
-  kept
-}
+fn unescaped(text: Str) -> List<Char> { without_escapes(spelling(text)) }
 
 fn without_closers(chars: [Char]) -> [Char] {
   last = chars.find_last_where(char => not is_closer(char)) else return []

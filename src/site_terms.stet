@@ -1,8 +1,9 @@
 // Terms for the claims about where a particle stands. They describe a line without the code in
 // sites.stet, so that a slip there can't change what's claimed.
-import ./line { Line, escapes_next }
-import ./tags { is_in_closing_tag, is_other_tag }
+import ./escapes { escapes_next }
+import ./line { Line }
 import ./punctuation { is_closer }
+import ./tags { is_in_closing_tag, is_other_tag }
 import ./words { is_part_of_word }
 
 pub spec fn opens(char: Char) -> Bool { char is '(' | '（' | '[' | '［' | '〔' }

@@ -1,15 +1,16 @@
 // Finds where a word's particle would stand: past closing quotes and brackets, and past any aside
 // or footnote mark that's attached to the word, as in 회관(3층)은 or 회관[1]은.
+import ./escapes { back_to_escape, is_escape }
 import ./hangul
-import ./line { Line, Span, is_escape }
+import ./line { Line, Span }
 import ./overlaps
 import ./particles { Particles, Written }
+import ./punctuation { is_closer }
 import ./site_terms {
   closes, could_pair, is_in_text, is_mark, is_silent, is_word_before, only_marks, open_count, opens,
   stops_before_closer,
 }
 import ./tags
-import ./punctuation { is_closer }
 
 pub data Site {
   start: Size,
@@ -257,7 +258,7 @@ fn Brackets.are_round(self, line: Line) -> Bool {
 fn is_attached(line: Line, unspoken: [Bool], names: [Span], at: Size) -> Bool {
   proved require are_sorted_names(names)
 
-  before = if is_escape(line.chars, at - 1) { at - 2 } else { at - 1 }
+  before = back_to_escape(line.chars, at) - 1
   before >= 0 and (is_spoken(line, before) or unspoken[before] or covers(names, before))
 }
 

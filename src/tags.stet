@@ -1,4 +1,5 @@
 // Finds HTML tags in a line, and whatever else is written in angle brackets.
+import ./escapes { escapes_next, past_escape }
 import ./line { Span }
 
 // Whether each character is part of a closing tag.
@@ -53,7 +54,7 @@ fn closing_tag_at(chars: [Char], start: Size) -> Span? {
   if chars[start..] is not ['<', '/', 'A'..='Z' | 'a'..='z', ..] { return none }
   var last = start + 3
   while last < chars.size and may_be_in_tag(chars[last]) { last += 1 }
-  if chars.get(last) == '\\' { last += 1 }
+  last = past_escape(chars, last)
   if chars.get(last) == '>' { Span { start, end: last + 1 } } else { none }
 }
 
@@ -82,6 +83,6 @@ spec fn is_closing_tag(chars: [Char], tag: Span) -> Bool {
     and chars[tag.end - 1] == '>'
     and every at in tag.start + 3..tag.end - 1 {
       chars[at] is 'A'..='Z' | 'a'..='z' | '0'..='9' | '-' | ':' | ' '
-        or (chars[at] == '\\' and at == tag.end - 2)
+        or (escapes_next(chars, at) and at == tag.end - 2)
     }
 }
