@@ -41,7 +41,8 @@ pub fn Tables.for_any_spacing(take listed: Names, take endings: Particles) -> Ta
   claim result.variants.rows == result.names.entries and result.variants.particles == endings
   claim result.with_option is none and result.unlisted.rows.is_empty()
 
-  variants.protect_new_names(edit listed, endings)
+  of_old_names = Variants(listed.entries, endings)
+  names.protect_new_names(edit listed, (text, name) => of_old_names.occurs_in(text, name))
   phrases = Phrases(listed)
   respaced = Variants(listed.entries, endings)
   unlisted = Variants(Map(), endings)

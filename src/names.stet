@@ -35,23 +35,27 @@ pub fn parse(text: Str, readings: Readings) -> Names {
     names.put(key, renaming)
   }
 
-  protect_extended_names(edit names)
+  protect_new_names(edit names, contains_as_written)
   names
 }
 
-// If 회관 becomes 새 회관, a document that already says 새 회관 mustn't come to say 새 새 회관.
-fn protect_extended_names(edit names: Names) {
-  for renaming in names.entries.values() {
-    key = spelling(renaming.to.text)
-    is_extended = Text.from_chars(key).contains(Text.from_chars(spelling(renaming.from.text)))
-    if is_extended { protect(edit names, renaming.to) }
+// If 회관 becomes 새 회관, a document that already says 새 회관 mustn't come to say 새 새 회관. So
+// a new name that contains its old one is renamed to itself, unless it has a row of its own.
+// `parse` looks for the old name as it's written, and `Tables.for_any_spacing` for its variants.
+pub fn protect_new_names(edit names: Names, contains: fn([Char], [Char]) -> Bool) {
+  var protected = List<(List<Char>, Name)>()
+  for old_key, renaming in names.entries {
+    new_key = spelling(renaming.to.text)
+    if contains(new_key, old_key) { protected.push((new_key, renaming.to)) }
+  }
+
+  for (key, new_name) in take protected {
+    if not names.entries.has(key) { names.put(key, Renaming { from: new_name, to: new_name }) }
   }
 }
 
-// Renames a new name to itself, unless it has a row of its own.
-pub fn protect(edit names: Names, new_name: Name) {
-  key = spelling(new_name.text)
-  if not names.entries.has(key) { names.put(key, Renaming { from: new_name, to: new_name }) }
+fn contains_as_written(text: [Char], sought: [Char]) -> Bool {
+  Text.from_chars(text).contains(Text.from_chars(sought))
 }
 
 fn name(text: Str, readings: Readings) -> Name { Name { text, ending: readings.ending_of(text) } }

@@ -1,7 +1,7 @@
 // Finds the variants of the listed names: those that are written with spaces dropped or added.
 import ./hangul
-import ./line { Span, spelling }
-import ./names { Names, Renaming }
+import ./line { Span }
+import ./names { Renaming }
 import ./particles { Particles }
 import ./unspaced { Index, without_spaces }
 
@@ -19,17 +19,9 @@ pub fn Variants.new(take rows: Map<List<Char>, Renaming>, take endings: Particle
   Variants { rows, particles: endings, index }
 }
 
-// If 운영위원회 becomes 새 운영 위원회, a document that already says so mustn't come to say 새 새
-// 운영 위원회.
-pub fn protect_new_names(edit listed: Names, endings: Particles) {
-  known = Variants(listed.entries, endings)
-  for name, renaming in known.rows {
-    new_name = spelling(renaming.to.text)
-    has_own_variant = known.index.spans_in(new_name)
-      .any(span => { known.is_variant_of(new_name[span.start..span.end], name) })
-
-    if has_own_variant { names.protect(edit listed, renaming.to) }
-  }
+// Whether any stretch of this text is a variant of this listed name.
+pub fn Variants.occurs_in(self, text: [Char], name: [Char]) -> Bool {
+  @index.spans_in(text).any(span => @is_variant_of(text[span.start..span.end], name))
 }
 
 // Every place where a variant is spelled, even inside a word or another name.
