@@ -26,7 +26,7 @@ pub type Outcome =
   | variant(name: Text)
   | split(name: Text)
   | in_address(name: Text)
-  | former(name: Text)
+  | cited(name: Text)
   | unlisted_ending(word: Text)
   | doubtful_particle(form: Text)
 
@@ -139,16 +139,16 @@ pub fn decide(line: Line, tables: Tables) -> List<Decision> {
     if prevents_renaming(line, tables, found, variant) { result.has(kept_note(variant)) }
   }
 
-  // Each cited name that would otherwise be renamed is noted as a former one. Nothing else is, but
-  // for those variants.
+  // Each cited name that would otherwise be renamed is noted as cited. Nothing else is, but for
+  // those variants.
   claim every span in found {
-    if is_former(line, tables, span) { result.has(former_note(line, tables, span)) }
+    if is_left_as_cited(line, tables, span) { result.has(cited_note(line, tables, span)) }
   }
 
   claim every decision in result {
-    if decision.outcome is :former(_) {
+    if decision.outcome is :cited(_) {
       any span in found {
-        is_former(line, tables, span) and decision == former_note(line, tables, span)
+        is_left_as_cited(line, tables, span) and decision == cited_note(line, tables, span)
       }
         or any variant: KeptVariant {
           prevents_renaming(line, tables, found, variant) and decision == kept_note(variant)
@@ -188,8 +188,8 @@ pub fn decide(line: Line, tables: Tables) -> List<Decision> {
   decisions.append(doubts)
 
   // The notes on former names come from the cited names and variants alone.
-  prove every decision in decisions { decision.outcome is not :former(_) }
-  decisions.append(choice.cited.map(span => former_note(line, tables, span)))
+  prove every decision in decisions { decision.outcome is not :cited(_) }
+  decisions.append(choice.cited.map(span => cited_note(line, tables, span)))
   kept_notes = choice.kept.map(kept_note)
   prove every note in kept_notes {
     any variant: KeptVariant {
@@ -343,7 +343,7 @@ fn choose(line: Line, tables: Tables, unsettled: [Span], mentions: [Span]) -> Ch
   }
 
   claim every span: Span {
-    result.cited.has(span) == (mentions.has(span) and is_former(line, tables, span))
+    result.cited.has(span) == (mentions.has(span) and is_left_as_cited(line, tables, span))
   }
 
   claim every span in mentions {
@@ -391,7 +391,7 @@ fn choose(line: Line, tables: Tables, unsettled: [Span], mentions: [Span]) -> Ch
   prove every span: Span {
     uncited.has(span)
       == (mentions.has(span)
-        and is_free(line, tables, span)
+        and may_be_renamed(line, tables, span)
         and not is_cited(line.chars, span.start))
   }
 
@@ -648,18 +648,18 @@ fn address_note(line: Line, tables: Tables, span: Span) -> Decision {
   Decision { at: span.start, outcome: :in_address(tables.renaming_at(line, span).from.text) }
 }
 
-fn former_note(line: Line, tables: Tables, span: Span) -> Decision {
+fn cited_note(line: Line, tables: Tables, span: Span) -> Decision {
   claim result.at == span.start
-  claim result.outcome is :former(name) and name == tables.renaming_at(line, span).from.text
+  claim result.outcome is :cited(name) and name == tables.renaming_at(line, span).from.text
 
-  Decision { at: span.start, outcome: :former(tables.renaming_at(line, span).from.text) }
+  Decision { at: span.start, outcome: :cited(tables.renaming_at(line, span).from.text) }
 }
 
 fn kept_note(variant: KeptVariant) -> Decision {
   claim result.at == variant.span.start
-  claim if variant.is_split { result.outcome is :split(_) } else { result.outcome is :former(_) }
+  claim if variant.is_split { result.outcome is :split(_) } else { result.outcome is :cited(_) }
 
-  outcome: Outcome = if variant.is_split { :split(variant.name) } else { :former(variant.name) }
+  outcome: Outcome = if variant.is_split { :split(variant.name) } else { :cited(variant.name) }
   Decision { at: variant.span.start, outcome }
 }
 
@@ -743,7 +743,7 @@ pub spec fn are_in_order(decisions: [Decision]) -> Bool {
 }
 
 spec fn is_due(line: Line, tables: Tables, span: Span) -> Bool {
-  is_free(line, tables, span)
+  may_be_renamed(line, tables, span)
     and not is_cited(line.chars, span.start)
     and not is_in_kept_variant(line, tables, span)
 }
@@ -756,18 +756,18 @@ spec fn prevents_renaming(
 ) -> Bool {
   opaque
   is_kept(line, tables, variant) and any span in mentions {
-    is_free(line, tables, span)
+    may_be_renamed(line, tables, span)
       and not is_cited(line.chars, span.start)
       and overlaps.lies_within(span, variant.span)
   }
 }
 
-spec fn is_former(line: Line, tables: Tables, span: Span) -> Bool {
-  is_free(line, tables, span) and is_cited(line.chars, span.start)
+spec fn is_left_as_cited(line: Line, tables: Tables, span: Span) -> Bool {
+  may_be_renamed(line, tables, span) and is_cited(line.chars, span.start)
 }
 
 // Whether a mention is to be renamed unless it's cited, or lies within a kept variant.
-spec fn is_free(line: Line, tables: Tables, span: Span) -> Bool {
+spec fn may_be_renamed(line: Line, tables: Tables, span: Span) -> Bool {
   tables.has_new_name(line, span)
     and not tables.is_held_back(line, span)
     and not is_in_address(line.chars, span)

@@ -801,7 +801,7 @@ test "a notice is revised as it would be without the forms, but for its cited na
       }
 
       listed = name.from.replace("회관별채", "회관 별채")
-      notes.push(document.Finding { ..found, outcome: :former(listed) })
+      notes.push(document.Finding { ..found, outcome: :cited(listed) })
       expect not findings.any(other => {
         other.line == found.line
           and other.outcome is :renamed(_, some(change))
@@ -809,7 +809,7 @@ test "a notice is revised as it would be without the forms, but for its cited na
       })
     }
 
-    expect findings.filter(found => found.outcome is :former(_)) == notes
+    expect findings.filter(found => found.outcome is :cited(_)) == notes
     expect places_of(findings.filter(found => not is_note(found))) == places_of(renamed)
   }
 }
@@ -837,7 +837,7 @@ test "without the option, just a name's variants stay whole where they're cited 
         noted = if text.starts_with(shorter) { shorter } else { name }
         if noted == shorter or variants.has(text) {
           column = form.char_count() + 1
-          expect findings == [document.Finding { line: 1, column, outcome: :former(noted) }]
+          expect findings == [document.Finding { line: 1, column, outcome: :cited(noted) }]
         } else {
           expect findings is [only] and not is_note(only)
         }

@@ -62,6 +62,6 @@ fn name(text: Str, readings: Readings) -> Name { Name { text, ending: readings.e
 
 // Some writers make a particle after 한빛(주) agree with 한빛, and some with 주.
 fn old_name(text: Str, readings: Readings) -> Name {
-  is_unsettled = (text.ends_with(")") or text.ends_with("）")) and not readings.covers(text)
-  if is_unsettled { Name { text, ending: none } } else { name(text, readings) }
+  may_end_either_way = (text.ends_with(")") or text.ends_with("）")) and not readings.covers(text)
+  if may_end_either_way { Name { text, ending: none } } else { name(text, readings) }
 }

@@ -11,46 +11,44 @@ pub fn keep_longest(spans: [Span]) -> List<Span> {
   claim every span in spans { result.has(span) or gives_way(span, result) }
 
   longest_first = spans.sorted_by(span => (-span.size(), span.start))
-  var winners = List<Span>(), holders = Map<Int, Span>()
+  var winners = List<Span>(), owners = Map<Int, Span>()
   for done, span in longest_first {
     invariant every winner in winners { longest_first[..done].has(winner) }
-    invariant every at, holder in holders {
-      winners.has(holder) and holder.start <= at < holder.end
-    }
+    invariant every at, owner in owners { winners.has(owner) and owner.start <= at < owner.end }
 
     invariant every winner in winners {
-      every at in winner.start..winner.end { holders.has(at) }
+      every at in winner.start..winner.end { owners.has(at) }
     }
 
     invariant every seen in longest_first[..done] { winners.has(seen) or gives_way(seen, winners) }
 
-    if not is_free(holders, span) { continue }
+    if not is_vacant(owners, span) { continue }
 
-    // A winner that overlapped this span would hold the first position that they share.
+    // A winner that overlapped this span would own the first position that they share.
     prove every winner in winners {
-      if overlap(span, winner) { holders.has(max(span.start, winner.start)) }
+      if overlap(span, winner) { owners.has(max(span.start, winner.start)) }
     }
 
-    hold(edit holders, span)
+    occupy(edit owners, span)
     winners.push(span)
   }
 
   winners.sorted_by(winner => winner.start)
 }
 
-fn is_free(holders: Map<Int, Span>, span: Span) -> Bool {
-  claim result == every at, _ in holders { not (span.start <= at < span.end) }
+fn is_vacant(owners: Map<Int, Span>, span: Span) -> Bool {
+  claim result == every at, _ in owners { not (span.start <= at < span.end) }
 
-  every at in span.start..span.end { not holders.has(at) }
+  every at in span.start..span.end { not owners.has(at) }
 }
 
 // Records that `span` has won each of its positions.
-fn hold(edit holders: Map<Int, Span>, span: Span) {
+fn occupy(edit owners: Map<Int, Span>, span: Span) {
   claim every at: Int {
-    holders.get(at) == if span.start <= at < span.end { span } else { (old holders).get(at) }
+    owners.get(at) == if span.start <= at < span.end { span } else { (old owners).get(at) }
   }
 
-  for at in span.start..span.end { holders[at] = span }
+  for at in span.start..span.end { owners[at] = span }
 }
 
 pub data Nesting { outer: Span, inner: Span }

@@ -26,7 +26,7 @@ fn describe(outcome: Outcome) -> Text {
       "note: \"{name}\" is spaced differently here, and --any-spacing would rename it"
     :split(name) => "note: \"{name}\" may be split here, and is left as it is"
     :in_address(name) => "note: \"{name}\" isn't renamed in an address"
-    :former(name) => "note: \"{name}\" is cited as a former name, and is left as it is"
+    :cited(name) => "note: \"{name}\" is cited as a former name, and is left as it is"
     :unlisted_ending(word) => "note: \"{word}\" isn't in the particle table, and is left as it is"
     :doubtful_particle(form) => "note: check \"{form}\", as the mark before it may be read aloud"
   }
