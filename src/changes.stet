@@ -157,10 +157,11 @@ pub fn decide(line: Line, tables: Tables) -> List<Decision> {
   }
 
   occurrences = tables.occurrences(line)
-  split_names = tables.splits(line)
+  splits = tables.splits(line)
+  split_names = splits.filter(split => tables.is_name(split))
   if occurrences.is_empty() and split_names.is_empty() { return [] }
   mentions = tables.mentions(line, occurrences)
-  choice = choose(line, tables, tables.unsettled(line, occurrences, split_names), mentions)
+  choice = choose(line, tables, tables.unsettled(line, occurrences, split_names), splits, mentions)
 
   // The positions where no particle can start: in a name, or at another name's particle.
   var taken = positions_in(mentions)
@@ -239,6 +240,7 @@ pub proof fn only_spaces_differ(line: Line, tables: Tables, decision: Decision) 
 
 // No part of a variant that starts a word is renamed, unless it has lost to an overlapping name.
 pub proof fn variants_stay_whole(line: Line, tables: Tables, variant: Span, decision: Decision) {
+  require tables.variants_are_names()
   require tables.variants.is_at(line.chars, variant), not line.splits_word(variant.start)
 
   spec found = tables.mentions(line, tables.occurrences(line))
@@ -320,8 +322,9 @@ pub fn note_variants(line: Line, tables: Tables) -> List<Decision> {
 
   if tables.variants.occurrences(line.chars).is_empty() { return [] }
   occurrences = tables.occurrences(line)
-  unsettled = tables.unsettled(line, occurrences, tables.splits(line))
-  choice = choose(line, tables, unsettled, tables.mentions(line, occurrences))
+  splits = tables.splits(line)
+  unsettled = tables.unsettled(line, occurrences, splits.filter(split => tables.is_name(split)))
+  choice = choose(line, tables, unsettled, splits, tables.mentions(line, occurrences))
   respaced =
     choice.to_rename.filter(span => not tables.names.entries.has(line.chars[span.start..span.end]))
   respaced.map(span => variant_note(line, tables, span))
@@ -329,7 +332,14 @@ pub fn note_variants(line: Line, tables: Tables) -> List<Decision> {
 
 // A name that runs on or is split doesn't compete with those that overlap it, but holds back any
 // within it.
-fn choose(line: Line, tables: Tables, unsettled: [Span], mentions: [Span]) -> Choice {
+fn choose(
+  line: Line,
+  tables: Tables,
+  unsettled: [Span],
+  splits: [Split],
+  mentions: [Span],
+) -> Choice {
+  proved require splits == tables.splits(line)
   proved require every span: Span { unsettled.has(span) == tables.is_unsettled(line, span) }
   proved require every span in mentions { tables.is_listed(line, span) }
   proved require overlaps.are_in_order(mentions)
@@ -395,7 +405,7 @@ fn choose(line: Line, tables: Tables, unsettled: [Span], mentions: [Span]) -> Ch
         and not is_cited(line.chars, span.start))
   }
 
-  kept = kept_variants.holding(line, tables, cited_starts, uncited)
+  kept = kept_variants.holding(line, tables, splits, cited_starts, uncited)
   prove every variant: KeptVariant {
     kept.variants.has(variant) == prevents_renaming(line, tables, mentions, variant)
   } by {
@@ -774,7 +784,7 @@ spec fn may_be_renamed(line: Line, tables: Tables, span: Span) -> Bool {
 }
 
 spec fn starts_split(line: Line, tables: Tables, at: Int) -> Bool {
-  any split in tables.splits(line) { split.span.start == at }
+  any split in tables.splits(line) { tables.is_name(split) and split.span.start == at }
 }
 
 spec fn is_in_doubt(line: Line, spans: [Span], start: Int) -> Bool {

@@ -93,10 +93,14 @@ fn with_variant_notes(
   claim every decision: Decision {
     result.has(decision)
       == ((old decisions).has(decision)
-        or (tables.with_option is some(wider) and changes.note_variants(line, wider).has(decision)))
+        or (tables.spacing is :exact(with_option)
+          and changes.note_variants(line, with_option).has(decision)))
   }
 
-  if tables.with_option is some(wider) { decisions.append(changes.note_variants(line, wider)) }
+  if tables.spacing is :exact(with_option) {
+    decisions.append(changes.note_variants(line, with_option))
+  }
+
   decisions.sort_by(decision => decision.at)
   decisions
 }

@@ -11,8 +11,14 @@ pub data KeptVariant { span: Span, name: Text, is_split: Bool }
 // The names that lie within kept variants, and those variants.
 pub data Holds { names: Set<Span> = Set(), variants: List<KeptVariant> = [] }
 
-pub fn holding(line: Line, tables: Tables, cited_starts: Set<Int>, names: [Span]) -> Holds {
-  proved require are_cited_starts(line, cited_starts)
+pub fn holding(
+  line: Line,
+  tables: Tables,
+  splits: [Split],
+  cited_starts: Set<Int>,
+  names: [Span],
+) -> Holds {
+  proved require splits == tables.splits(line) and are_cited_starts(line, cited_starts)
   claim every name: Span {
     result.names.has(name) == (names.has(name) and is_in_kept_variant(line, tables, name))
   }
@@ -23,7 +29,7 @@ pub fn holding(line: Line, tables: Tables, cited_starts: Set<Int>, names: [Span]
   }
 
   if names.is_empty() { return Holds {} }
-  kept = find(line, tables, cited_starts)
+  kept = find(line, tables, splits, cited_starts)
   holds = overlaps.nestings(kept.map(variant => variant.span), names)
   holders = Set.of(holds.map(hold => hold.outer))
   prove every span in holders {
@@ -44,16 +50,17 @@ pub fn holding(line: Line, tables: Tables, cited_starts: Set<Int>, names: [Span]
   }
 }
 
-fn find(line: Line, tables: Tables, cited_starts: Set<Int>) -> List<KeptVariant> {
-  proved require are_cited_starts(line, cited_starts)
+fn find(line: Line, tables: Tables, splits: [Split], cited_starts: Set<Int>) -> List<KeptVariant> {
+  proved require splits == tables.splits(line) and are_cited_starts(line, cited_starts)
   claim every variant: KeptVariant { result.has(variant) == is_kept(line, tables, variant) }
 
-  split = tables.split_variants(line).map(of_split)
+  if tables.variants_are_names() { return [] }
+  split = splits.filter(found => found.is_variant).map(of_split)
   if cited_starts.is_empty() { return split }
-  cited = tables.unlisted.occurrences(line.chars).filter(span => cited_starts.has(span.start))
+  cited = tables.variants.occurrences(line.chars).filter(span => cited_starts.has(span.start))
   prove every span: Span {
     cited.has(span)
-      == (tables.unlisted.is_at(line.chars, span) and is_cited(line.chars, span.start))
+      == (tables.variants.is_at(line.chars, span) and is_cited(line.chars, span.start))
   }
 
   split + cited.map(span => of_cited(line, tables, span))
@@ -68,15 +75,16 @@ fn of_split(split: Split) -> KeptVariant {
 fn of_cited(line: Line, tables: Tables, span: Span) -> KeptVariant {
   claim result.span == span and not result.is_split
 
-  row = tables.unlisted.row_for(line.chars[span.start..span.end])
+  row = tables.variants.row_for(line.chars[span.start..span.end])
   KeptVariant { span, name: row.from.text, is_split: false }
 }
 
 // What's cited always starts a word, and a split name is only found where it does.
 pub spec fn is_kept(line: Line, tables: Tables, variant: KeptVariant) -> Bool {
   opaque
-  any split in tables.split_variants(line) { variant == of_split(split) }
-    or (tables.unlisted.is_at(line.chars, variant.span)
+  if tables.variants_are_names() { return false }
+  any split in tables.splits(line) { split.is_variant and variant == of_split(split) }
+    or (tables.variants.is_at(line.chars, variant.span)
       and is_cited(line.chars, variant.span.start)
       and variant == of_cited(line, tables, variant.span))
 }

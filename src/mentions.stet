@@ -6,57 +6,56 @@ import ./particles { Particles }
 import ./splits { Phrases, Split }
 import ./variants { Variants, differs_only_in_spaces }
 
+// Whether a variant counts as its listed name, as it does with --any-spacing. Without that option,
+// the tables that it would give are kept, to tell where to suggest it.
+pub type Spacing = any_spacing | exact(with_option: Box<Tables>)
+
 pub type Tables {
   pub readonly names: Names,
   pub readonly particles: Particles,
   pub readonly phrases: Phrases,
-  pub readonly variants: Variants,  // There are none without --any-spacing.
-  pub readonly unlisted: Variants,  // These are the variants without it, which count as no name.
-  // Without that option, these are the tables that it would give.
-  pub readonly with_option: Box<Tables>? = none,
+  pub readonly variants: Variants,
+  pub readonly spacing: Spacing,
 }
-  claim @variants.rows.is_empty() or @variants.rows == @names.entries
+  claim @variants.rows == @names.entries
 
 pub fn Tables.new(take listed: Names, take endings: Particles) -> Tables {
-  claim result.names.entries == listed.entries and result.variants.rows.is_empty()
-  claim result.unlisted.rows == listed.entries and result.unlisted.particles == endings
-  claim result.with_option is some(wider) and wider.value == Tables.for_any_spacing(listed, endings)
+  claim result.names.entries == listed.entries and result.variants.particles == endings
+  claim result.spacing is :exact(with_option)
+    and with_option.value == Tables.for_any_spacing(listed, endings)
 
-  phrases = Phrases(listed)
-  no_variants = Variants(Map(), endings)
-  unlisted = Variants(listed.entries, endings)
   with_option = Box.of(Tables.for_any_spacing(listed, endings))
-  Tables {
-    names: listed,
-    particles: endings,
-    phrases,
-    variants: no_variants,
-    unlisted,
-    with_option,
-  }
+  Tables.indexed(listed, endings, :exact(with_option))
 }
 
-// With these tables, a variant counts as its listed name.
 pub fn Tables.for_any_spacing(take listed: Names, take endings: Particles) -> Tables {
-  claim result.variants.rows == result.names.entries and result.variants.particles == endings
-  claim result.with_option is none and result.unlisted.rows.is_empty()
+  claim result.variants.particles == endings
+  claim result.spacing is :any_spacing
 
   of_old_names = Variants(listed.entries, endings)
   names.protect_new_names(edit listed, (text, name) => of_old_names.occurs_in(text, name))
-  phrases = Phrases(listed)
-  respaced = Variants(listed.entries, endings)
-  unlisted = Variants(Map(), endings)
-  Tables { names: listed, particles: endings, phrases, variants: respaced, unlisted }
+  Tables.indexed(listed, endings, :any_spacing)
 }
+
+fn Tables.indexed(take listed: Names, take endings: Particles, take spacing: Spacing) -> Tables {
+  phrases = Phrases(listed)
+  variants = Variants(listed.entries, endings)
+  Tables { names: listed, particles: endings, phrases, variants, spacing }
+}
+
+pub fn Tables.variants_are_names(self) -> Bool { @spacing is :any_spacing }
 
 // Cuts a text into the same pieces with the option or without it, to tell what it would do in each.
 pub fn Tables.lines_of(self, text: Str) -> List<Str> {
   claim result.flat_map(source => source.bytes) == text.bytes
 
-  if @with_option is some(wider) { wider.phrases.lines_of(text) } else { @phrases.lines_of(text) }
+  match @spacing {
+    :any_spacing => @phrases.lines_of(text)
+    :exact(with_option) => with_option.phrases.lines_of(text)
+  }
 }
 
-// Every place where a listed name or a variant is spelled, even inside a word or another name.
+// Every place where a name is spelled, even inside a word or another name.
 pub fn Tables.occurrences(self, line: Line) -> List<Span> {
   claim every span in result { @is_listed(line, span) }
   claim every span: Span {
@@ -72,7 +71,8 @@ pub fn Tables.occurrences(self, line: Line) -> List<Span> {
     spans.append(@names.ends_from(line.chars, start).map(end => Span { start, end }))
   }
 
-  spans + @variants.occurrences(line.chars)
+  if @variants_are_names() { spans.append(@variants.occurrences(line.chars)) }
+  spans
 }
 
 // The occurrences that are taken to be names, in the order of the line. Not all are renamed: a
@@ -124,31 +124,27 @@ fn Tables.runs_on(self, line: Line, span: Span) -> Bool {
   not line.splits_word(span.start) and not @stands_alone(line, span)
 }
 
-// The names that are split. A stretch that counts as listed as it stands isn't one.
+// The names and the variants that are split. A stretch that's a name just as it stands is neither,
+// and one that's a variant just as it stands is no split variant.
 pub fn Tables.splits(self, line: Line) -> List<Split> {
   claim every split in result { not @is_listed(line, split.span) }
 
   @phrases.splits(line, @particles).filter(split => {
     text = line.chars[split.span.start..split.span.end]
-    (not split.is_variant or @with_option is none)
-      and not @names.entries.has(text)
-      and not @variants.is_variant(text)
+    not @names.entries.has(text)
+      and not ((@variants_are_names() or split.is_variant) and @variants.is_variant(text))
   })
 }
 
-// The same, for the variants that count as no name.
-pub fn Tables.split_variants(self, line: Line) -> List<Split> {
-  if @with_option is none { return [] }
-  @phrases.splits(line, @particles).filter(split => {
-    text = line.chars[split.span.start..split.span.end]
-    split.is_variant and not @names.entries.has(text) and not @unlisted.is_variant(text)
-  })
-}
+pub fn Tables.is_name(self, split: Split) -> Bool { @variants_are_names() or not split.is_variant }
 
 // Where the text can't settle whether it has a listed name.
 pub fn Tables.unsettled(self, line: Line, occurrences: [Span], split_names: [Split]) -> List<Span> {
   proved require every span: Span { occurrences.has(span) == @is_listed(line, span) }
-  proved require split_names == @splits(line)
+  proved require every split: Split {
+    split_names.has(split) == (@splits(line).has(split) and @is_name(split))
+  }
+
   claim every span: Span { result.has(span) == @is_unsettled(line, span) }
 
   occurrences.filter(span => @runs_on(line, span)) + split_names.map(split => split.span)
@@ -175,12 +171,12 @@ pub fn Tables.name_at(self, line: Line, span: Span) -> Text {
 }
 
 pub fn Tables.is_ambiguous(self, line: Line, span: Span) -> Bool {
-  @variants.is_ambiguous(line.chars[span.start..span.end])
+  @variants_are_names() and @variants.is_ambiguous(line.chars[span.start..span.end])
 }
 
-// A variant counts as listed.
+// With --any-spacing, a variant counts as listed.
 pub spec fn Tables.is_listed(self, line: Line, span: Span) -> Bool {
-  @is_listed_as_written(line, span) or @variants.is_at(line.chars, span)
+  @is_listed_as_written(line, span) or (@variants_are_names() and @variants.is_at(line.chars, span))
 }
 
 pub spec fn Tables.is_listed_as_written(self, line: Line, span: Span) -> Bool {
@@ -201,7 +197,7 @@ pub spec fn Tables.is_unsettled(self, line: Line, span: Span) -> Bool {
   if @is_listed(line, span) {
     not line.splits_word(span.start) and not @stands_alone(line, span)
   } else {
-    any split in @splits(line) { split.span == span }
+    any split in @splits(line) { @is_name(split) and split.span == span }
   }
 }
 
