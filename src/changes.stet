@@ -1,5 +1,6 @@
 // Decides how each name in a line changes, and the particle with it.
 import ./addresses { is_in_address }
+import ./choices { Choice, is_due, is_left_as_cited, prevents_renaming }
 import ./citations { is_cited }
 import ./escapes { past_escape }
 import ./hangul
@@ -7,6 +8,7 @@ import ./kept_variants { KeptVariant, is_in_kept_variant, is_kept }
 import ./line { Line, Span }
 import ./mentions { Tables }
 import ./names { Name, Renaming }
+import ./outcomes { Decision, Edit, Outcome }
 import ./overlaps
 import ./particles { Written, chars_of }
 import ./site_terms { is_in_text, is_silent, may_be_read_aloud, only_marks }
@@ -15,40 +17,13 @@ import ./splits { Split }
 import ./tags
 import ./variants { differs_only_in_spaces }
 
-pub data Edit { span: Span, from: Text, to: Text }
-
-// What comes of one occurrence of a name.
-pub type Outcome =
-  | renamed(name: Edit, particle: Edit?)
-  | unknown_reading(name: Text, particle: Text)
-  | inside_word(name: Text, word: Text)
-  | ambiguous(variant: Text, names: List<Text>)
-  | variant(name: Text)
-  | split(name: Text)
-  | in_address(name: Text)
-  | cited(name: Text)
-  | unlisted_ending(word: Text)
-  | doubtful_particle(form: Text)
-
-// `at` is a position in the line.
-pub data Decision { at: Size, outcome: Outcome }
-
-data Choice {
-  eligible: List<Span>,  // the names in `to_rename` and in `cited`
-  to_rename: List<Span>,
-  cited: List<Span>,         // the names that are only left for being cited as former ones
-  in_addresses: List<Span>,  // the names that are left there, though they have new ones
-  holders: Set<Span>,        // the names that run on or are split, and have held another back
-  kept: List<KeptVariant>,   // the variants that are cited or split, and have prevented a renaming
-}
-
 // What a new name means for the particle that's attached to the old one.
 type Correction = unchanged | corrected(from: Text, to: Text) | needs_reading(particle: Text)
 
 pub fn decide(line: Line, tables: Tables) -> List<Decision> {
   spec found = tables.mentions(line, tables.occurrences(line))
 
-  claim are_in_order(result)
+  claim outcomes.are_in_order(result)
 
   // No name is renamed within a listed one that starts a word and runs on, or is split.
   claim every decision in result {
@@ -161,7 +136,8 @@ pub fn decide(line: Line, tables: Tables) -> List<Decision> {
   split_names = splits.filter(split => tables.is_name(split))
   if occurrences.is_empty() and split_names.is_empty() { return [] }
   mentions = tables.mentions(line, occurrences)
-  choice = choose(line, tables, tables.unsettled(line, occurrences, split_names), splits, mentions)
+  choice =
+    choices.choose(line, tables, tables.unsettled(line, occurrences, split_names), splits, mentions)
 
   // The positions where no particle can start: in a name, or at another name's particle.
   var taken = positions_in(mentions)
@@ -324,101 +300,10 @@ pub fn note_variants(line: Line, tables: Tables) -> List<Decision> {
   occurrences = tables.occurrences(line)
   splits = tables.splits(line)
   unsettled = tables.unsettled(line, occurrences, splits.filter(split => tables.is_name(split)))
-  choice = choose(line, tables, unsettled, splits, tables.mentions(line, occurrences))
+  choice = choices.choose(line, tables, unsettled, splits, tables.mentions(line, occurrences))
   respaced =
     choice.to_rename.filter(span => not tables.names.entries.has(line.chars[span.start..span.end]))
   respaced.map(span => variant_note(line, tables, span))
-}
-
-// A name that runs on or is split doesn't compete with those that overlap it, but holds back any
-// within it.
-fn choose(
-  line: Line,
-  tables: Tables,
-  unsettled: [Span],
-  splits: [Split],
-  mentions: [Span],
-) -> Choice {
-  proved require splits == tables.splits(line)
-  proved require every span: Span { unsettled.has(span) == tables.is_unsettled(line, span) }
-  proved require every span in mentions { tables.is_listed(line, span) }
-  proved require overlaps.are_in_order(mentions)
-  claim overlaps.are_in_order(result.eligible) and overlaps.are_in_order(result.to_rename)
-  claim every span: Span {
-    result.eligible.has(span) == (result.to_rename.has(span) or result.cited.has(span))
-  }
-
-  claim every span: Span {
-    result.to_rename.has(span) == (mentions.has(span) and is_due(line, tables, span))
-  }
-
-  claim every span: Span {
-    result.cited.has(span) == (mentions.has(span) and is_left_as_cited(line, tables, span))
-  }
-
-  claim every span in mentions {
-    if tables.has_new_name(line, span) and is_in_address(line.chars, span) {
-      result.in_addresses.has(span)
-    }
-  }
-
-  claim every span in mentions {
-    every longer: Span {
-      if tables.has_new_name(line, span) and tables.holds_back(line, longer, span) {
-        result.holders.has(longer)
-      }
-    }
-  }
-
-  claim every variant: KeptVariant {
-    result.kept.has(variant) == prevents_renaming(line, tables, mentions, variant)
-  }
-
-  candidates = mentions.filter(span => not tables.renaming_at(line, span).keeps_name())
-  prove overlaps.are_in_order(candidates)
-  holds = overlaps.nestings(unsettled, candidates)
-  prove every span: Span {
-    candidates.has(span) == (mentions.has(span) and tables.has_new_name(line, span))
-  }
-
-  prove every span in candidates {
-    every longer: Span {
-      tables.holds_back(line, longer, span)
-        == holds.has(overlaps.Nesting { outer: longer, inner: span })
-    }
-  }
-
-  prove every hold in holds { tables.holds_back(line, hold.outer, hold.inner) }
-
-  held_back = Set.of(holds.map(hold => hold.inner))
-  prove every span in candidates { held_back.has(span) == tables.is_held_back(line, span) }
-  in_addresses = addresses.names_within(line.chars, candidates)
-  addressed = Set.of(in_addresses)
-  free = candidates.filter(span => not held_back.has(span) and not addressed.has(span))
-  prove overlaps.are_in_order(free)
-  cited_starts = citations.starts(line)
-  uncited = free.filter(span => not cited_starts.has(span.start))
-  prove every span: Span {
-    uncited.has(span)
-      == (mentions.has(span)
-        and may_be_renamed(line, tables, span)
-        and not is_cited(line.chars, span.start))
-  }
-
-  kept = kept_variants.holding(line, tables, splits, cited_starts, uncited)
-  prove every variant: KeptVariant {
-    kept.variants.has(variant) == prevents_renaming(line, tables, mentions, variant)
-  } by {
-    unfold prevents_renaming(line, tables, mentions, variant)
-    cases any span in uncited { overlaps.lies_within(span, variant.span) }
-  }
-
-  eligible = free.filter(span => not kept.names.has(span))
-  prove overlaps.are_in_order(eligible)
-  to_rename = eligible.filter(span => not cited_starts.has(span.start))
-  cited = eligible.filter(span => cited_starts.has(span.start))
-  holders = Set.of(holds.map(hold => hold.outer))
-  Choice { eligible, to_rename, cited, in_addresses, holders, kept: kept.variants }
 }
 
 fn positions_in(spans: [Span]) -> Set<Int> {
@@ -670,6 +555,7 @@ fn kept_note(variant: KeptVariant) -> Decision {
   claim if variant.is_split { result.outcome is :split(_) } else { result.outcome is :cited(_) }
 
   outcome: Outcome = if variant.is_split { :split(variant.name) } else { :cited(variant.name) }
+
   Decision { at: variant.span.start, outcome }
 }
 
@@ -746,41 +632,6 @@ fn correction(renaming: Renaming, written: Written) -> Correction {
   ending = renaming.to.ending else return :needs_reading(written.form)
   if written.agrees_with(ending) { return :unchanged }
   :corrected(written.form, written.particle.form_after(ending))
-}
-
-pub spec fn are_in_order(decisions: [Decision]) -> Bool {
-  every later in 1..decisions.size { decisions[later - 1].at <= decisions[later].at }
-}
-
-spec fn is_due(line: Line, tables: Tables, span: Span) -> Bool {
-  may_be_renamed(line, tables, span)
-    and not is_cited(line.chars, span.start)
-    and not is_in_kept_variant(line, tables, span)
-}
-
-spec fn prevents_renaming(
-  line: Line,
-  tables: Tables,
-  mentions: [Span],
-  variant: KeptVariant,
-) -> Bool {
-  opaque
-  is_kept(line, tables, variant) and any span in mentions {
-    may_be_renamed(line, tables, span)
-      and not is_cited(line.chars, span.start)
-      and overlaps.lies_within(span, variant.span)
-  }
-}
-
-spec fn is_left_as_cited(line: Line, tables: Tables, span: Span) -> Bool {
-  may_be_renamed(line, tables, span) and is_cited(line.chars, span.start)
-}
-
-// Whether a mention is to be renamed unless it's cited, or lies within a kept variant.
-spec fn may_be_renamed(line: Line, tables: Tables, span: Span) -> Bool {
-  tables.has_new_name(line, span)
-    and not tables.is_held_back(line, span)
-    and not is_in_address(line.chars, span)
 }
 
 spec fn starts_split(line: Line, tables: Tables, at: Int) -> Bool {

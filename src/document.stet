@@ -1,7 +1,8 @@
 // Rewrites a whole document, a line at a time.
-import ./changes { Decision, Edit, Outcome }
+import ./changes
 import ./line { Line }
 import ./mentions { Tables }
+import ./outcomes { Decision, Edit, Outcome }
 
 // Lines and columns count from 1.
 pub data Finding { line: Int, column: Int, outcome: Outcome }
@@ -89,7 +90,7 @@ fn with_variant_notes(
   line: Line,
   tables: Tables,
 ) -> List<Decision> {
-  claim changes.are_in_order(result)
+  claim outcomes.are_in_order(result)
   claim every decision: Decision {
     result.has(decision)
       == ((old decisions).has(decision)
@@ -106,7 +107,7 @@ fn with_variant_notes(
 }
 
 fn located(chars: [Char], decisions: [Decision]) -> List<Finding> {
-  proved require changes.are_in_order(decisions)
+  proved require outcomes.are_in_order(decisions)
   claim are_findings_of(chars, decisions, result)
 
   var findings = List<Finding>(), at = 0, line = 1, column = 1

@@ -1,5 +1,6 @@
 import unicode
 import ./helpers { tables_of }
+import ./outcomes
 
 fn revised_by(renamings: [Str], text: Str) -> Text? { revise(text, tables_of(renamings)).text }
 
@@ -346,7 +347,7 @@ test "a name that runs on gets its note even if part of it is renamed as another
   expect noted_by(renamings, "한빛 관리소") == ["한빛 관"]
 }
 
-fn outcomes_of(text: Str) -> List<(Int, Outcome)> {
+fn outcomes_of(text: Str) -> List<(Int, outcomes.Outcome)> {
   findings = revise(text, tables_of(["회관,센터", "이 대표,박 대표"])).findings
   findings.map(finding => (finding.column, finding.outcome))
 }
@@ -417,7 +418,8 @@ test "the point of an address has to be outside the name, but the letter after i
 test "a file's name may have parentheses" {
   text = "![약도](img/회관(1).png) 회관(최종)_v2.hwp 안내(회관).hwp 회관（최종）.hwp"
   expect revised(text) == text
-  expect outcomes_of(text) == [11, 22, 39, 47].map(column => (column, Outcome.in_address("회관")))
+  expect outcomes_of(text)
+    == [11, 22, 39, 47].map(column => (column, outcomes.Outcome.in_address("회관")))
 }
 
 test "an address in a name's aside, or before its parentheses, doesn't take it in" {

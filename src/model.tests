@@ -2,11 +2,11 @@
 // written out here. Revising the first has to give the second.
 import random
 import unicode
-import ./changes { Edit, Outcome }
 import ./document
 import ./helpers { any_spacing_tables_of, names_of, tables_of }
 import ./line { spelling }
 import ./mentions { Tables }
+import ./outcomes { Edit, Outcome }
 import ./particles
 import ./report
 

@@ -1,7 +1,8 @@
 // Words the findings for the person who runs the command.
 import printf
-import ./changes { Edit, Outcome }
+import ./changes
 import ./document { Finding }
+import ./outcomes { Edit, Outcome }
 
 // A line for each finding, in the form that editors can jump to.
 pub fn lines(document_name: Str, findings: [Finding]) -> List<Text> {
