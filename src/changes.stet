@@ -2,23 +2,19 @@
 import ./addresses { is_in_address }
 import ./choices { Choice, is_due, is_left_as_cited, prevents_renaming }
 import ./citations { is_cited }
-import ./escapes { past_escape }
-import ./hangul
+import ./corrections {
+  fits_particle, has_particle_at, is_correction, is_in_doubt, settles, takes_from_head,
+}
 import ./kept_variants { KeptVariant, is_in_kept_variant, is_kept }
 import ./line { Line, Span }
 import ./mentions { Tables }
 import ./names { Name, Renaming }
 import ./outcomes { Decision, Edit, Outcome }
 import ./overlaps
-import ./particles { Written, chars_of }
 import ./site_terms { is_in_text, is_silent, may_be_read_aloud, only_marks }
 import ./sites { Brackets, Site }
 import ./splits { Split }
-import ./tags
 import ./variants { differs_only_in_spaces }
-
-// What a new name means for the particle that's attached to the old one.
-type Correction = unchanged | corrected(from: Text, to: Text) | needs_reading(particle: Text)
 
 pub fn decide(line: Line, tables: Tables) -> List<Decision> {
   spec found = tables.mentions(line, tables.occurrences(line))
@@ -142,7 +138,7 @@ pub fn decide(line: Line, tables: Tables) -> List<Decision> {
   // The positions where no particle can start: in a name, or at another name's particle.
   var taken = positions_in(mentions)
   taken.extend(split_names.map(split => split.span.start))
-  doubts = doubtful_particles(line, tables, choice.to_rename, taken)
+  doubts = corrections.doubtful_particles(line, tables, choice.to_rename, taken)
   prove every doubt in doubts { is_in_doubt(line, found, doubt.at) }
   taken.extend(doubts.map(doubt => doubt.at))
   prove every at in taken {
@@ -157,7 +153,7 @@ pub fn decide(line: Line, tables: Tables) -> List<Decision> {
     }
   }
 
-  var decisions = rename_each(line, tables, choice, edit taken)
+  var decisions = corrections.rename_each(line, tables, choice, edit taken)
   spec renamings = decisions
   decisions.append(note_longer_words(line, tables, occurrences, choice.holders, taken))
   decisions.append(note_splits(split_names, choice.holders, taken))
@@ -317,170 +313,6 @@ fn positions_in(spans: [Span]) -> Set<Int> {
   positions
 }
 
-// The particle in 회관①은 or 회관<3층>은 may follow the name or the mark, so it's left to a person.
-fn doubtful_particles(
-  line: Line,
-  tables: Tables,
-  spans: [Span],
-  taken: Set<Int>,
-) -> List<Decision> {
-  claim every note in result {
-    note.outcome is :doubtful_particle(_) and is_in_doubt(line, spans, note.at)
-  }
-
-  tag_ends = tags.other_tag_ends(line.chars)
-  spans.filter_map(span => {
-    is_numbered = line.chars.get(span.end) is some('①'..='⑳')
-    opener = past_escape(line.chars, span.end)
-    start = if is_numbered { span.end + 1 } else { try tag_ends.get(opener) }
-    if taken.has(start) or tables.particles.has_both_forms_at(line, start) { return none }
-    attached = tables.particles.written_at(line, start)
-    written = try particle_of(tables.renaming_at(line, span), attached, Site { start })
-    if not written.particle.varies() { return none }
-    Decision { at: start, outcome: :doubtful_particle(written.form) }
-  })
-}
-
-fn rename_each(line: Line, tables: Tables, choice: Choice, edit taken: Set<Int>) -> List<Decision> {
-  spec spans = choice.to_rename
-
-  proved require overlaps.are_in_order(choice.eligible) and overlaps.are_apart(choice.eligible)
-  proved require every span in choice.eligible { tables.is_listed(line, span) }
-  proved require overlaps.are_in_order(spans)
-  proved require every span: Span {
-    spans.has(span) == (choice.eligible.has(span) and not choice.cited.has(span))
-  }
-
-  claim every span in spans {
-    any decision in result { settles(line, tables, span, decision) }
-  }
-
-  claim every decision in result {
-    decision.outcome is :unlisted_ending(_)
-      or any span in spans { settles(line, tables, span, decision) }
-  }
-
-  claim every decision in result {
-    if decision.outcome is :renamed(name, some(change)) {
-      is_correction(line, tables, name.span, change)
-    }
-  }
-
-  claim every span in spans {
-    every start in 0..line.chars.size {
-      if has_particle_at(line, tables, span, start) and not (old taken).has(start) {
-        any decision in result { fits_particle(line, tables, span, start, decision) }
-      }
-    }
-  }
-
-  claim every pair: Brackets {
-    if not sites.is_head_in(spans, pair) {
-      every decision in result { not takes_from_head(line, tables, pair, decision) }
-    }
-  }
-
-  site_after = sites.of_line(line, tables.particles, choice.eligible, choice.to_rename)
-  cited = Set.of(choice.cited)
-  var decisions = List<Decision>()
-  for done, span in choice.eligible {
-    invariant every seen in choice.eligible[..done] {
-      cited.has(seen) or any decision in decisions { settles(line, tables, seen, decision) }
-    }
-
-    invariant every at in taken {
-      (old taken).has(at) or any seen in choice.eligible[..done] { is_silent(line, seen.end, at) }
-    }
-
-    invariant every seen in choice.eligible[..done] {
-      every start in 0..line.chars.size {
-        if spans.has(seen)
-            and has_particle_at(line, tables, seen, start)
-            and not (old taken).has(start) {
-          any decision in decisions { fits_particle(line, tables, seen, start, decision) }
-        }
-      }
-    }
-
-    site = sites.of_name(span, site_after)
-    prove every start in 0..line.chars.size {
-      if has_particle_at(line, tables, span, start) { site == Site { start } }
-    } by {
-      prove every at in span.start..span.end { site_after[at].start != start } by {
-        site_terms.words_are_heard(line, at, span.end, start)
-      }
-    }
-
-    prove every start in 0..line.chars.size {
-      if has_particle_at(line, tables, span, start)
-          and not (old taken).has(start)
-          and not choice.eligible[..done].has(span) {
-        not taken.has(start)
-      }
-    } by {
-      prove every seen in choice.eligible[..done] { not is_silent(line, seen.end, start) } by {
-        site_terms.words_are_heard(line, seen.end, span.end, start)
-      }
-    }
-
-    (decision, unlisted) = rename_at(line, tables, span, site, edit taken)
-
-    // A cited name has taken its particle too, so that no later name can change it.
-    if cited.has(span) { continue }
-    spec earlier = decisions
-    decisions.push(decision)
-    if unlisted is some(word) {
-      decisions.push(Decision { at: site.start, outcome: :unlisted_ending(word) })
-    }
-
-    // This step keeps the invariants' proofs short.
-    prove every made in earlier { decisions.has(made) }
-      and any made in decisions { settles(line, tables, span, made) }
-  }
-
-  decisions
-}
-
-// Also returns any word at the site that the table of particles lacks.
-fn rename_at(
-  line: Line,
-  tables: Tables,
-  span: Span,
-  site: Site,
-  edit taken: Set<Int>,
-) -> (Decision, Text?) {
-  proved require tables.is_listed(line, span) and is_silent(line, span.end, site.start)
-  claim settles(line, tables, span, result.0)
-  claim every at in taken { (old taken).has(at) or at == site.start }
-  claim if result.0.outcome is :renamed(_, some(change)) {
-    change.span.start == site.start
-      and not site.is_another_words
-      and is_correction(line, tables, span, change)
-  }
-
-  claim if has_particle_at(line, tables, span, site.start)
-      and not (site.follows_aside or site.is_another_words or (old taken).has(site.start)) {
-    fits_particle(line, tables, span, site.start, result.0)
-  }
-
-  renaming = tables.renaming_at(line, span)
-  may_change =
-    not taken.has(site.start) and not tables.particles.has_both_forms_at(line, site.start)
-  attached = if may_change { tables.particles.written_at(line, site.start) } else { [] }
-  particle = particle_of(renaming, attached, site)
-  if particle is not none { taken.add(site.start) }
-  own_particle = if site.is_another_words { none } else { particle }
-  name = Edit { span, from: tables.name_at(line, span), to: renaming.to.text }
-  outcome = rename(renaming, name, own_particle, site.start)
-  unlisted = if may_change and attached.is_empty() {
-    hangul_word_at(line, site.start)
-  } else {
-    none
-  }
-
-  (Decision { at: span.start, outcome }, unlisted)
-}
-
 // The rest of such a word may be a mistyped particle, or one that the table lacks.
 fn note_longer_words(
   line: Line,
@@ -565,92 +397,8 @@ fn variant_note(line: Line, tables: Tables, span: Span) -> Decision {
   Decision { at: span.start, outcome: :variant(tables.renaming_at(line, span).from.text) }
 }
 
-fn hangul_word_at(line: Line, start: Size) -> Text? {
-  if not hangul.is_syllable(try line.chars.get(start)) { return none }
-  line.excerpt(Span { start, end: start + 1 })
-}
-
-// Of the rows that have the written form, chooses the first that explains it after the old name.
-// If none does, the form is a slip to mend, unless it can be another word's particle.
-fn particle_of(renaming: Renaming, attached: [Written], site: Site) -> Written? {
-  claim if attached.first_where(written => renaming.from.may_take(written)) is some(own) {
-    result == own
-  } else if site.follows_aside {
-    result is none
-  } else {
-    result == attached.first()
-  }
-
-  ending = renaming.from.ending else return attached.first()
-  if attached.first_where(written => written.agrees_with(ending)) is some(own) { return own }
-  if site.follows_aside { none } else { attached.first() }
-}
-
-fn rename(
-  renaming: Renaming,
-  take name: Edit,
-  particle: Written?,
-  particle_start: Size,
-) -> Outcome {
-  claim if particle is some(written) {
-    follows(renaming.to, written, particle_start, result)
-  } else {
-    result is :renamed(_, none)
-  }
-
-  written = particle else return :renamed(name, none)
-  match correction(renaming, written) {
-    :unchanged => :renamed(name, none)
-    :corrected(from, to) => {
-      particle_span = Span { start: particle_start, end: particle_start + from.char_count() }
-      :renamed(name, Edit { span: particle_span, from, to })
-    }
-    :needs_reading(form) => :unknown_reading(renaming.to.text, form)
-  }
-}
-
-fn correction(renaming: Renaming, written: Written) -> Correction {
-  // Whether it's changed or not, the form that ends up after the new name agrees with it.
-  claim if renaming.to.ending is some(ending) {
-    match result {
-      :unchanged => written.form == written.particle.form_after(ending)
-      :corrected(from, to) => from == written.form and to == written.particle.form_after(ending)
-      :needs_reading(_) => false
-    }
-  }
-
-  // With no reading, to keep one of two forms would be as much of a guess as to change it.
-  claim if renaming.to.ending is none {
-    if written.particle.after_consonant == written.particle.after_vowel {
-      result is :unchanged
-    } else {
-      result is :needs_reading(_)
-    }
-  }
-
-  if not written.particle.varies() { return :unchanged }
-  ending = renaming.to.ending else return :needs_reading(written.form)
-  if written.agrees_with(ending) { return :unchanged }
-  :corrected(written.form, written.particle.form_after(ending))
-}
-
 spec fn starts_split(line: Line, tables: Tables, at: Int) -> Bool {
   any split in tables.splits(line) { tables.is_name(split) and split.span.start == at }
-}
-
-spec fn is_in_doubt(line: Line, spans: [Span], start: Int) -> Bool {
-  any span in spans { may_be_read_aloud(line.chars, span.end, start) }
-}
-
-// Whether this decision gives the name at `span` its new name, or reports that it has no reading.
-spec fn settles(line: Line, tables: Tables, span: Span, decision: Decision) -> Bool {
-  renaming = tables.renaming_at(line, span)
-  decision.at == span.start and match decision.outcome {
-    :renamed(name, _) =>
-      name.span == span and name.from == tables.name_at(line, span) and name.to == renaming.to.text
-    :unknown_reading(name, _) => name == renaming.to.text and renaming.to.ending is none
-    else => false
-  }
 }
 
 spec fn points_out(line: Line, tables: Tables, span: Span, decision: Decision) -> Bool {
@@ -662,74 +410,4 @@ spec fn points_out(line: Line, tables: Tables, span: Span, decision: Decision) -
     } else {
       decision.outcome is :inside_word(name, _) and name == tables.renaming_at(line, span).from.text
     }
-}
-
-// Whether this edit is to a particle from the table that follows `name`, and gives it the form for
-// the new name.
-spec fn is_correction(line: Line, tables: Tables, name: Span, change: Edit) -> Bool {
-  opaque
-  ending = tables.renaming_at(line, name).to.ending else return false
-  is_silent(line, name.end, change.span.start)
-    and change.span.end <= line.chars.size
-    and line.chars[change.span.start..change.span.end] == chars_of(change.from)
-    and not tables.particles.has_both_forms_at(line, change.span.start)
-    and any written in tables.particles.written_at(line, change.span.start) {
-      change.from == written.form and change.to == written.particle.form_after(ending)
-    }
-}
-
-// Whether a particle at `start` follows a name's last letter, directly or past closing quotes.
-spec fn has_particle_at(line: Line, tables: Tables, name: Span, start: Size) -> Bool {
-  is_in_text(line.chars, name.end - 1)
-    and only_marks(line, name.end, start)
-    and is_in_text(line.chars, start)
-    and tables.particles.written_at(line, start).size > 0
-    and not tables.particles.has_both_forms_at(line, start)
-}
-
-// Whether the particle at `start` follows the new name, by a row that fitted the old one if any
-// did.
-spec fn fits_particle(
-  line: Line,
-  tables: Tables,
-  name: Span,
-  start: Size,
-  decision: Decision,
-) -> Bool {
-  opaque
-  renaming = tables.renaming_at(line, name)
-  rows = tables.particles.written_at(line, start)
-  settles(line, tables, name, decision) and any written in rows {
-    follows(renaming.to, written, start, decision.outcome)
-      and (renaming.from.may_take(written) or every row in rows { not renaming.from.may_take(row) })
-  }
-}
-
-// Whether `written` is left in the form for this name, or else the name's reading is reported as
-// unknown.
-spec fn follows(name: Name, written: Written, start: Size, outcome: Outcome) -> Bool {
-  ending = name.ending else {
-    has_one_form = written.particle.after_consonant == written.particle.after_vowel
-    return if has_one_form {
-      outcome is :renamed(_, none)
-    } else {
-      outcome is :unknown_reading(_, _)
-    }
-  }
-
-  match outcome {
-    :renamed(_, none) => written.form == written.particle.form_after(ending)
-    :renamed(_, some(change)) => change.span.start == start
-      and change.span.end == start + chars_of(written.form).size
-      and change.from == written.form
-      and change.to == written.particle.form_after(ending)
-    else => false
-  }
-}
-
-// Whether a name in or before these parentheses changes a particle that suits the word before them.
-spec fn takes_from_head(line: Line, tables: Tables, pair: Brackets, decision: Decision) -> Bool {
-  decision.outcome is :renamed(name, some(change))
-    and name.span.start <= pair.closer
-    and sites.is_heads_particle(line, tables.particles, pair, change.span.start)
 }
