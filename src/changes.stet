@@ -8,11 +8,11 @@ import ./corrections {
 import ./kept_variants { KeptVariant, is_in_kept_variant, is_kept }
 import ./line { Line, Span }
 import ./mentions { Tables }
-import ./names { Name, Renaming }
+import ./names { Renaming }
 import ./outcomes { Decision, Edit, Outcome }
 import ./overlaps
-import ./site_terms { is_in_text, is_silent, may_be_read_aloud, only_marks }
-import ./sites { Brackets, Site }
+import ./site_terms { is_in_text }
+import ./sites { Brackets }
 import ./splits { Split }
 import ./variants { differs_only_in_spaces }
 

@@ -1,15 +1,15 @@
 // Gives the chosen names their new ones, and corrects the particles that follow them.
-import ./choices
-import ./escapes
+import ./choices { Choice }
+import ./escapes { past_escape }
 import ./hangul
-import ./line
-import ./mentions
-import ./names
-import ./outcomes
+import ./line { Line, Span }
+import ./mentions { Tables }
+import ./names { Name, Renaming }
+import ./outcomes { Decision, Edit, Outcome }
 import ./overlaps
-import ./particles
-import ./site_terms
-import ./sites
+import ./particles { Written, chars_of }
+import ./site_terms { is_in_text, is_silent, may_be_read_aloud, only_marks }
+import ./sites { Brackets, Site }
 import ./tags
 
 // What a new name means for the particle that's attached to the old one.
@@ -17,11 +17,11 @@ type Correction = unchanged | corrected(from: Text, to: Text) | needs_reading(pa
 
 // The particle in 회관①은 or 회관<3층>은 may follow the name or the mark, so it's left to a person.
 pub fn doubtful_particles(
-  line: line.Line,
-  tables: mentions.Tables,
-  spans: [line.Span],
+  line: Line,
+  tables: Tables,
+  spans: [Span],
   taken: Set<Int>,
-) -> List<outcomes.Decision> {
+) -> List<Decision> {
   claim every note in result {
     note.outcome is :doubtful_particle(_) and is_in_doubt(line, spans, note.at)
   }
@@ -29,28 +29,28 @@ pub fn doubtful_particles(
   tag_ends = tags.other_tag_ends(line.chars)
   spans.filter_map(span => {
     is_numbered = line.chars.get(span.end) is some('①'..='⑳')
-    opener = escapes.past_escape(line.chars, span.end)
+    opener = past_escape(line.chars, span.end)
     start = if is_numbered { span.end + 1 } else { try tag_ends.get(opener) }
     if taken.has(start) or tables.particles.has_both_forms_at(line, start) { return none }
     attached = tables.particles.written_at(line, start)
-    written = try particle_of(tables.renaming_at(line, span), attached, sites.Site { start })
+    written = try particle_of(tables.renaming_at(line, span), attached, Site { start })
     if not written.particle.varies() { return none }
-    outcomes.Decision { at: start, outcome: :doubtful_particle(written.form) }
+    Decision { at: start, outcome: :doubtful_particle(written.form) }
   })
 }
 
 pub fn rename_each(
-  line: line.Line,
-  tables: mentions.Tables,
-  choice: choices.Choice,
+  line: Line,
+  tables: Tables,
+  choice: Choice,
   edit taken: Set<Int>,
-) -> List<outcomes.Decision> {
+) -> List<Decision> {
   spec spans = choice.to_rename
 
   proved require overlaps.are_in_order(choice.eligible) and overlaps.are_apart(choice.eligible)
   proved require every span in choice.eligible { tables.is_listed(line, span) }
   proved require overlaps.are_in_order(spans)
-  proved require every span: line.Span {
+  proved require every span: Span {
     spans.has(span) == (choice.eligible.has(span) and not choice.cited.has(span))
   }
 
@@ -77,7 +77,7 @@ pub fn rename_each(
     }
   }
 
-  claim every pair: sites.Brackets {
+  claim every pair: Brackets {
     if not sites.is_head_in(spans, pair) {
       every decision in result { not takes_from_head(line, tables, pair, decision) }
     }
@@ -85,15 +85,14 @@ pub fn rename_each(
 
   site_after = sites.of_line(line, tables.particles, choice.eligible, choice.to_rename)
   cited = Set.of(choice.cited)
-  var decisions = List<outcomes.Decision>()
+  var decisions = List<Decision>()
   for done, span in choice.eligible {
     invariant every seen in choice.eligible[..done] {
       cited.has(seen) or any decision in decisions { settles(line, tables, seen, decision) }
     }
 
     invariant every at in taken {
-      (old taken).has(at)
-        or any seen in choice.eligible[..done] { site_terms.is_silent(line, seen.end, at) }
+      (old taken).has(at) or any seen in choice.eligible[..done] { is_silent(line, seen.end, at) }
     }
 
     invariant every seen in choice.eligible[..done] {
@@ -108,7 +107,7 @@ pub fn rename_each(
 
     site = sites.of_name(span, site_after)
     prove every start in 0..line.chars.size {
-      if has_particle_at(line, tables, span, start) { site == sites.Site { start } }
+      if has_particle_at(line, tables, span, start) { site == Site { start } }
     } by {
       prove every at in span.start..span.end { site_after[at].start != start } by {
         site_terms.words_are_heard(line, at, span.end, start)
@@ -122,9 +121,7 @@ pub fn rename_each(
         not taken.has(start)
       }
     } by {
-      prove every seen in choice.eligible[..done] {
-        not site_terms.is_silent(line, seen.end, start)
-      } by {
+      prove every seen in choice.eligible[..done] { not is_silent(line, seen.end, start) } by {
         site_terms.words_are_heard(line, seen.end, span.end, start)
       }
     }
@@ -136,7 +133,7 @@ pub fn rename_each(
     spec earlier = decisions
     decisions.push(decision)
     if unlisted is some(word) {
-      decisions.push(outcomes.Decision { at: site.start, outcome: :unlisted_ending(word) })
+      decisions.push(Decision { at: site.start, outcome: :unlisted_ending(word) })
     }
 
     // This step keeps the invariants' proofs short.
@@ -149,13 +146,13 @@ pub fn rename_each(
 
 // Also returns any word at the site that the table of particles lacks.
 fn rename_at(
-  line: line.Line,
-  tables: mentions.Tables,
-  span: line.Span,
-  site: sites.Site,
+  line: Line,
+  tables: Tables,
+  span: Span,
+  site: Site,
   edit taken: Set<Int>,
-) -> (outcomes.Decision, Text?) {
-  proved require tables.is_listed(line, span) and site_terms.is_silent(line, span.end, site.start)
+) -> (Decision, Text?) {
+  proved require tables.is_listed(line, span) and is_silent(line, span.end, site.start)
   claim settles(line, tables, span, result.0)
   claim every at in taken { (old taken).has(at) or at == site.start }
   claim if result.0.outcome is :renamed(_, some(change)) {
@@ -176,7 +173,7 @@ fn rename_at(
   particle = particle_of(renaming, attached, site)
   if particle is not none { taken.add(site.start) }
   own_particle = if site.is_another_words { none } else { particle }
-  name = outcomes.Edit { span, from: tables.name_at(line, span), to: renaming.to.text }
+  name = Edit { span, from: tables.name_at(line, span), to: renaming.to.text }
   outcome = rename(renaming, name, own_particle, site.start)
   unlisted = if may_change and attached.is_empty() {
     hangul_word_at(line, site.start)
@@ -184,21 +181,17 @@ fn rename_at(
     none
   }
 
-  (outcomes.Decision { at: span.start, outcome }, unlisted)
+  (Decision { at: span.start, outcome }, unlisted)
 }
 
-fn hangul_word_at(line: line.Line, start: Size) -> Text? {
+fn hangul_word_at(line: Line, start: Size) -> Text? {
   if not hangul.is_syllable(try line.chars.get(start)) { return none }
-  line.excerpt(line.Span { start, end: start + 1 })
+  line.excerpt(Span { start, end: start + 1 })
 }
 
 // Of the rows that have the written form, chooses the first that explains it after the old name.
 // If none does, the form is a slip to mend, unless it can be another word's particle.
-fn particle_of(
-  renaming: names.Renaming,
-  attached: [particles.Written],
-  site: sites.Site,
-) -> particles.Written? {
+fn particle_of(renaming: Renaming, attached: [Written], site: Site) -> Written? {
   claim if attached.first_where(written => renaming.from.may_take(written)) is some(own) {
     result == own
   } else if site.follows_aside {
@@ -213,11 +206,11 @@ fn particle_of(
 }
 
 fn rename(
-  renaming: names.Renaming,
-  take name: outcomes.Edit,
-  particle: particles.Written?,
+  renaming: Renaming,
+  take name: Edit,
+  particle: Written?,
   particle_start: Size,
-) -> outcomes.Outcome {
+) -> Outcome {
   claim if particle is some(written) {
     follows(renaming.to, written, particle_start, result)
   } else {
@@ -228,14 +221,14 @@ fn rename(
   match correction(renaming, written) {
     :unchanged => :renamed(name, none)
     :corrected(from, to) => {
-      particle_span = line.Span { start: particle_start, end: particle_start + from.char_count() }
-      :renamed(name, outcomes.Edit { span: particle_span, from, to })
+      particle_span = Span { start: particle_start, end: particle_start + from.char_count() }
+      :renamed(name, Edit { span: particle_span, from, to })
     }
     :needs_reading(form) => :unknown_reading(renaming.to.text, form)
   }
 }
 
-fn correction(renaming: names.Renaming, written: particles.Written) -> Correction {
+fn correction(renaming: Renaming, written: Written) -> Correction {
   // Whether it's changed or not, the form that ends up after the new name agrees with it.
   claim if renaming.to.ending is some(ending) {
     match result {
@@ -260,17 +253,12 @@ fn correction(renaming: names.Renaming, written: particles.Written) -> Correctio
   :corrected(written.form, written.particle.form_after(ending))
 }
 
-pub spec fn is_in_doubt(line: line.Line, spans: [line.Span], start: Int) -> Bool {
-  any span in spans { site_terms.may_be_read_aloud(line.chars, span.end, start) }
+pub spec fn is_in_doubt(line: Line, spans: [Span], start: Int) -> Bool {
+  any span in spans { may_be_read_aloud(line.chars, span.end, start) }
 }
 
 // Whether this decision gives the name at `span` its new name, or reports that it has no reading.
-pub spec fn settles(
-  line: line.Line,
-  tables: mentions.Tables,
-  span: line.Span,
-  decision: outcomes.Decision,
-) -> Bool {
+pub spec fn settles(line: Line, tables: Tables, span: Span, decision: Decision) -> Bool {
   renaming = tables.renaming_at(line, span)
   decision.at == span.start and match decision.outcome {
     :renamed(name, _) =>
@@ -282,17 +270,12 @@ pub spec fn settles(
 
 // Whether this edit is to a particle from the table that follows `name`, and gives it the form for
 // the new name.
-pub spec fn is_correction(
-  line: line.Line,
-  tables: mentions.Tables,
-  name: line.Span,
-  change: outcomes.Edit,
-) -> Bool {
+pub spec fn is_correction(line: Line, tables: Tables, name: Span, change: Edit) -> Bool {
   opaque
   ending = tables.renaming_at(line, name).to.ending else return false
-  site_terms.is_silent(line, name.end, change.span.start)
+  is_silent(line, name.end, change.span.start)
     and change.span.end <= line.chars.size
-    and line.chars[change.span.start..change.span.end] == particles.chars_of(change.from)
+    and line.chars[change.span.start..change.span.end] == chars_of(change.from)
     and not tables.particles.has_both_forms_at(line, change.span.start)
     and any written in tables.particles.written_at(line, change.span.start) {
       change.from == written.form and change.to == written.particle.form_after(ending)
@@ -300,15 +283,10 @@ pub spec fn is_correction(
 }
 
 // Whether a particle at `start` follows a name's last letter, directly or past closing quotes.
-pub spec fn has_particle_at(
-  line: line.Line,
-  tables: mentions.Tables,
-  name: line.Span,
-  start: Size,
-) -> Bool {
-  site_terms.is_in_text(line.chars, name.end - 1)
-    and site_terms.only_marks(line, name.end, start)
-    and site_terms.is_in_text(line.chars, start)
+pub spec fn has_particle_at(line: Line, tables: Tables, name: Span, start: Size) -> Bool {
+  is_in_text(line.chars, name.end - 1)
+    and only_marks(line, name.end, start)
+    and is_in_text(line.chars, start)
     and tables.particles.written_at(line, start).size > 0
     and not tables.particles.has_both_forms_at(line, start)
 }
@@ -316,11 +294,11 @@ pub spec fn has_particle_at(
 // Whether the particle at `start` follows the new name, by a row that fitted the old one if any
 // did.
 pub spec fn fits_particle(
-  line: line.Line,
-  tables: mentions.Tables,
-  name: line.Span,
+  line: Line,
+  tables: Tables,
+  name: Span,
   start: Size,
-  decision: outcomes.Decision,
+  decision: Decision,
 ) -> Bool {
   opaque
   renaming = tables.renaming_at(line, name)
@@ -333,12 +311,7 @@ pub spec fn fits_particle(
 
 // Whether `written` is left in the form for this name, or else the name's reading is reported as
 // unknown.
-spec fn follows(
-  name: names.Name,
-  written: particles.Written,
-  start: Size,
-  outcome: outcomes.Outcome,
-) -> Bool {
+spec fn follows(name: Name, written: Written, start: Size, outcome: Outcome) -> Bool {
   ending = name.ending else {
     has_one_form = written.particle.after_consonant == written.particle.after_vowel
     return if has_one_form {
@@ -351,7 +324,7 @@ spec fn follows(
   match outcome {
     :renamed(_, none) => written.form == written.particle.form_after(ending)
     :renamed(_, some(change)) => change.span.start == start
-      and change.span.end == start + particles.chars_of(written.form).size
+      and change.span.end == start + chars_of(written.form).size
       and change.from == written.form
       and change.to == written.particle.form_after(ending)
     else => false
@@ -360,10 +333,10 @@ spec fn follows(
 
 // Whether a name in or before these parentheses changes a particle that suits the word before them.
 pub spec fn takes_from_head(
-  line: line.Line,
-  tables: mentions.Tables,
-  pair: sites.Brackets,
-  decision: outcomes.Decision,
+  line: Line,
+  tables: Tables,
+  pair: Brackets,
+  decision: Decision,
 ) -> Bool {
   decision.outcome is :renamed(name, some(change))
     and name.span.start <= pair.closer

@@ -1,7 +1,7 @@
 // What may be decided about a name: to rename it, or to report something.
-import ./line
+import ./line { Span }
 
-pub data Edit { span: line.Span, from: Text, to: Text }
+pub data Edit { span: Span, from: Text, to: Text }
 
 // What comes of one occurrence of a name.
 pub type Outcome =
