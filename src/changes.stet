@@ -5,15 +5,14 @@ import ./citations { is_cited }
 import ./corrections {
   fits_particle, has_particle_at, is_correction, is_in_doubt, settles, takes_from_head,
 }
-import ./kept_variants { KeptVariant, is_in_kept_variant, is_kept }
+import ./holders { Holder, Holders, is_held_by_name, is_held_by_variant, is_holding_name }
 import ./line { Line, Span }
 import ./mentions { Tables }
-import ./names { Renaming }
-import ./outcomes { Decision, Edit, Outcome }
+import ./notes { address_note, cited_note, holder_note, points_out, variant_note }
+import ./outcomes { Decision }
 import ./overlaps
 import ./site_terms { is_in_text }
 import ./sites { Brackets }
-import ./splits { Split }
 import ./variants { differs_only_in_spaces }
 
 pub fn decide(line: Line, tables: Tables) -> List<Decision> {
@@ -23,12 +22,12 @@ pub fn decide(line: Line, tables: Tables) -> List<Decision> {
 
   // No name is renamed within a listed one that starts a word and runs on, or is split.
   claim every decision in result {
-    if decision.outcome is :renamed(name, _) { not tables.is_held_back(line, name.span) }
+    if decision.outcome is :renamed(name, _) { not is_held_by_name(line, tables, name.span) }
   }
 
   // Nor is one within a variant that's cited or split, without --any-spacing.
   claim every decision in result {
-    if decision.outcome is :renamed(name, _) { not is_in_kept_variant(line, tables, name.span) }
+    if decision.outcome is :renamed(name, _) { not is_held_by_variant(line, tables, name.span) }
   }
 
   // Nor is one in an address.
@@ -91,9 +90,11 @@ pub fn decide(line: Line, tables: Tables) -> List<Decision> {
 
   // A name that runs on or is split gets a note wherever it has held back a renaming.
   claim every span in found {
-    every longer: Span {
-      if tables.has_new_name(line, span) and tables.holds_back(line, longer, span) {
-        any decision in result { points_out(line, tables, longer, decision) }
+    every holder: Holder {
+      if tables.has_new_name(line, span)
+          and is_holding_name(line, tables, holder)
+          and overlaps.lies_within(span, holder.span) {
+        any decision in result { points_out(line, tables, holder, decision) }
       }
     }
   }
@@ -106,8 +107,10 @@ pub fn decide(line: Line, tables: Tables) -> List<Decision> {
   }
 
   // And each cited or split variant that prevents a renaming.
-  claim every variant: KeptVariant {
-    if prevents_renaming(line, tables, found, variant) { result.has(kept_note(variant)) }
+  claim every variant: Holder {
+    if prevents_renaming(line, tables, found, variant) {
+      any decision in result { points_out(line, tables, variant, decision) }
+    }
   }
 
   // Each cited name that would otherwise be renamed is noted as cited. Nothing else is, but for
@@ -121,23 +124,27 @@ pub fn decide(line: Line, tables: Tables) -> List<Decision> {
       any span in found {
         is_left_as_cited(line, tables, span) and decision == cited_note(line, tables, span)
       }
-        or any variant: KeptVariant {
-          prevents_renaming(line, tables, found, variant) and decision == kept_note(variant)
+        or any variant: Holder {
+          prevents_renaming(line, tables, found, variant)
+            and points_out(line, tables, variant, decision)
         }
     }
   }
 
   occurrences = tables.occurrences(line)
   splits = tables.splits(line)
-  split_names = splits.filter(split => tables.is_name(split))
-  if occurrences.is_empty() and split_names.is_empty() { return [] }
+  if occurrences.is_empty() and splits.is_empty() { return [] }
   mentions = tables.mentions(line, occurrences)
-  choice =
-    choices.choose(line, tables, tables.unsettled(line, occurrences, split_names), splits, mentions)
+  cited_starts = citations.starts(line)
+  holders = Holders(line, tables, occurrences, splits, cited_starts)
+  choice = choices.choose(line, tables, mentions, holders, cited_starts)
 
   // The positions where no particle can start: in a name, or at another name's particle.
   var taken = positions_in(mentions)
-  taken.extend(split_names.map(split => split.span.start))
+  for holder in holders.names {
+    if holder.cause is :split(_) { taken.add(holder.span.start) }
+  }
+
   doubts = corrections.doubtful_particles(line, tables, choice.to_rename, taken)
   prove every doubt in doubts { is_in_doubt(line, found, doubt.at) }
   taken.extend(doubts.map(doubt => doubt.at))
@@ -155,18 +162,21 @@ pub fn decide(line: Line, tables: Tables) -> List<Decision> {
 
   var decisions = corrections.rename_each(line, tables, choice, edit taken)
   spec renamings = decisions
-  decisions.append(note_longer_words(line, tables, occurrences, choice.holders, taken))
-  decisions.append(note_splits(split_names, choice.holders, taken))
+  decisions.append(notes.on_inner_names(line, tables, occurrences, taken))
+  whole_names =
+    holders.names.filter(holder => notes.needs_note(line, tables, holder, choice.candidates, taken))
+  decisions.append(whole_names.map(holder => holder_note(line, tables, holder)))
   decisions.append(choice.in_addresses.map(span => address_note(line, tables, span)))
   decisions.append(doubts)
 
   // The notes on former names come from the cited names and variants alone.
   prove every decision in decisions { decision.outcome is not :cited(_) }
   decisions.append(choice.cited.map(span => cited_note(line, tables, span)))
-  kept_notes = choice.kept.map(kept_note)
+  whole_variants = holders.variants.filter(holder => holder.holds_any(choice.in_variants))
+  kept_notes = whole_variants.map(holder => holder_note(line, tables, holder))
   prove every note in kept_notes {
-    any variant: KeptVariant {
-      prevents_renaming(line, tables, found, variant) and note == kept_note(variant)
+    any variant: Holder {
+      prevents_renaming(line, tables, found, variant) and points_out(line, tables, variant, note)
     }
   }
 
@@ -182,18 +192,6 @@ pub fn decide(line: Line, tables: Tables) -> List<Decision> {
           and not is_in_doubt(line, found, start) {
         any decision in decisions { fits_particle(line, tables, span, start, decision) }
       }
-    }
-  }
-
-  prove every span in occurrences {
-    if choice.holders.has(span) {
-      any decision in decisions { points_out(line, tables, span, decision) }
-    }
-  }
-
-  prove every split in split_names {
-    if choice.holders.has(split.span) {
-      any decision in decisions { points_out(line, tables, split.span, decision) }
     }
   }
 
@@ -294,9 +292,9 @@ pub fn note_variants(line: Line, tables: Tables) -> List<Decision> {
 
   if tables.variants.occurrences(line.chars).is_empty() { return [] }
   occurrences = tables.occurrences(line)
-  splits = tables.splits(line)
-  unsettled = tables.unsettled(line, occurrences, splits.filter(split => tables.is_name(split)))
-  choice = choices.choose(line, tables, unsettled, splits, tables.mentions(line, occurrences))
+  cited_starts = citations.starts(line)
+  holders = Holders(line, tables, occurrences, tables.splits(line), cited_starts)
+  choice = choices.choose(line, tables, tables.mentions(line, occurrences), holders, cited_starts)
   respaced =
     choice.to_rename.filter(span => not tables.names.entries.has(line.chars[span.start..span.end]))
   respaced.map(span => variant_note(line, tables, span))
@@ -313,101 +311,8 @@ fn positions_in(spans: [Span]) -> Set<Int> {
   positions
 }
 
-// The rest of such a word may be a mistyped particle, or one that the table lacks.
-fn note_longer_words(
-  line: Line,
-  tables: Tables,
-  occurrences: [Span],
-  holders: Set<Span>,
-  taken: Set<Int>,
-) -> List<Decision> {
-  proved require every span in occurrences { tables.is_listed(line, span) }
-  claim every note in result { note.outcome is :inside_word(_, _) | :ambiguous(_, _) }
-  claim every span in occurrences {
-    if holders.has(span) {
-      any note in result { points_out(line, tables, span, note) }
-    }
-  }
-
-  var notes = List<Decision>()
-  for span in occurrences {
-    renaming = tables.renaming_at(line, span)
-    is_settled = is_accounted_for(renaming, span, taken) or tables.stands_alone(line, span)
-    if is_settled and not holders.has(span) { continue }
-    outcome = if tables.is_ambiguous(line, span) {
-      text = line.chars[span.start..span.end]
-      Outcome.ambiguous(Text.from_chars(text), tables.variants.old_names(text))
-    } else {
-      Outcome.inside_word(renaming.from.text, line.excerpt(span))
-    }
-
-    notes.push(Decision { at: span.start, outcome })
-  }
-
-  notes
-}
-
-fn note_splits(split_names: [Split], holders: Set<Span>, taken: Set<Int>) -> List<Decision> {
-  claim every note in result { note.outcome is :split(_) }
-  claim every split in split_names {
-    if holders.has(split.span) {
-      any note in result { note.at == split.span.start }
-    }
-  }
-
-  var notes = List<Decision>()
-  for Split { span, renaming, .. } in split_names {
-    if is_accounted_for(renaming, span, taken) and not holders.has(span) { continue }
-    notes.push(Decision { at: span.start, outcome: :split(renaming.from.text) })
-  }
-
-  notes
-}
-
-// Whether a name that's left is protected, or lies wholly within other names and their particles.
-fn is_accounted_for(renaming: Renaming, span: Span, taken: Set<Int>) -> Bool {
-  renaming.keeps_name() or every at in span.start..span.end { taken.has(at) }
-}
-
-fn address_note(line: Line, tables: Tables, span: Span) -> Decision {
-  claim result.at == span.start and result.outcome is :in_address(_)
-
-  Decision { at: span.start, outcome: :in_address(tables.renaming_at(line, span).from.text) }
-}
-
-fn cited_note(line: Line, tables: Tables, span: Span) -> Decision {
-  claim result.at == span.start
-  claim result.outcome is :cited(name) and name == tables.renaming_at(line, span).from.text
-
-  Decision { at: span.start, outcome: :cited(tables.renaming_at(line, span).from.text) }
-}
-
-fn kept_note(variant: KeptVariant) -> Decision {
-  claim result.at == variant.span.start
-  claim if variant.is_split { result.outcome is :split(_) } else { result.outcome is :cited(_) }
-
-  outcome: Outcome = if variant.is_split { :split(variant.name) } else { :cited(variant.name) }
-
-  Decision { at: variant.span.start, outcome }
-}
-
-fn variant_note(line: Line, tables: Tables, span: Span) -> Decision {
-  claim result.at == span.start and result.outcome is :variant(_)
-
-  Decision { at: span.start, outcome: :variant(tables.renaming_at(line, span).from.text) }
-}
-
 spec fn starts_split(line: Line, tables: Tables, at: Int) -> Bool {
-  any split in tables.splits(line) { tables.is_name(split) and split.span.start == at }
-}
-
-spec fn points_out(line: Line, tables: Tables, span: Span, decision: Decision) -> Bool {
-  decision.at == span.start
-    and if not tables.is_listed(line, span) {
-      decision.outcome is :split(_)
-    } else if tables.is_ambiguous(line, span) {
-      decision.outcome is :ambiguous(_, _)
-    } else {
-      decision.outcome is :inside_word(name, _) and name == tables.renaming_at(line, span).from.text
-    }
+  any holder: Holder {
+    is_holding_name(line, tables, holder) and holder.cause is :split(_) and holder.span.start == at
+  }
 }

@@ -6,7 +6,7 @@ import ./words { is_part_of_word }
 
 // The positions where a name would be cited if it started there.
 pub fn starts(line: Line) -> Set<Int> {
-  claim every at in 0..line.chars.size { result.has(at) == is_cited(line.chars, at) }
+  claim are_cited_starts(line, result)
 
   // Most lines have none of the forms' words, and needn't be searched.
   if not line.chars.any(char => char is '구' | '舊' | '옛') { return Set() }
@@ -44,6 +44,10 @@ fn follows_form(line: Line, at: Size) -> Bool {
 // Whether this parenthesis is the end of (구) or (舊).
 fn closes_form(chars: [Char], closer: Size) -> Bool {
   chars[..back_to_escape(chars, closer)] is [.., '(' | '（', '구' | '舊']
+}
+
+pub spec fn are_cited_starts(line: Line, found: Set<Int>) -> Bool {
+  every at in 0..line.chars.size { found.has(at) == is_cited(line.chars, at) }
 }
 
 // Whether one of the forms comes before this position, past any opening quotes and the like.

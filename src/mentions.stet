@@ -118,12 +118,6 @@ pub fn Tables.stands_alone(self, line: Line, span: Span) -> Bool {
   attached.any(written => written.agrees_with(ending))
 }
 
-// Whether a name starts a word, but its last word goes on past it, as 한빛 회관 does in 한빛
-// 회관인. An ambiguous variant is treated the same.
-fn Tables.runs_on(self, line: Line, span: Span) -> Bool {
-  not line.splits_word(span.start) and not @stands_alone(line, span)
-}
-
 // The names and the variants that are split. A stretch that's a name just as it stands is neither,
 // and one that's a variant just as it stands is no split variant.
 pub fn Tables.splits(self, line: Line) -> List<Split> {
@@ -134,20 +128,6 @@ pub fn Tables.splits(self, line: Line) -> List<Split> {
     not @names.entries.has(text)
       and not ((@variants_are_names() or split.is_variant) and @variants.is_variant(text))
   })
-}
-
-pub fn Tables.is_name(self, split: Split) -> Bool { @variants_are_names() or not split.is_variant }
-
-// Where the text can't settle whether it has a listed name.
-pub fn Tables.unsettled(self, line: Line, occurrences: [Span], split_names: [Split]) -> List<Span> {
-  proved require every span: Span { occurrences.has(span) == @is_listed(line, span) }
-  proved require every split: Split {
-    split_names.has(split) == (@splits(line).has(split) and @is_name(split))
-  }
-
-  claim every span: Span { result.has(span) == @is_unsettled(line, span) }
-
-  occurrences.filter(span => @runs_on(line, span)) + split_names.map(split => split.span)
 }
 
 pub fn Tables.renaming_at(self, line: Line, span: Span) -> read Renaming {
@@ -176,7 +156,8 @@ pub fn Tables.is_ambiguous(self, line: Line, span: Span) -> Bool {
 
 // With --any-spacing, a variant counts as listed.
 pub spec fn Tables.is_listed(self, line: Line, span: Span) -> Bool {
-  @is_listed_as_written(line, span) or (@variants_are_names() and @variants.is_at(line.chars, span))
+  @is_listed_as_written(line, span)
+    or (@spacing is :any_spacing and @variants.is_at(line.chars, span))
 }
 
 pub spec fn Tables.is_listed_as_written(self, line: Line, span: Span) -> Bool {
@@ -190,23 +171,6 @@ spec fn Tables.ends_its_word(self, line: Line, span: Span) -> Bool {
     or any written in @particles.written_at(line, span.end) {
       @renaming_at(line, span).from.may_take(written)
     }
-}
-
-// Whether this is a listed name that starts a word, and runs on or is split.
-pub spec fn Tables.is_unsettled(self, line: Line, span: Span) -> Bool {
-  if @is_listed(line, span) {
-    not line.splits_word(span.start) and not @stands_alone(line, span)
-  } else {
-    any split in @splits(line) { @is_name(split) and split.span == span }
-  }
-}
-
-pub spec fn Tables.holds_back(self, line: Line, longer: Span, span: Span) -> Bool {
-  @is_unsettled(line, longer) and overlaps.lies_within(span, longer)
-}
-
-pub spec fn Tables.is_held_back(self, line: Line, span: Span) -> Bool {
-  any longer: Span { @holds_back(line, longer, span) }
 }
 
 // Whether this is a listed name, and not one that's only listed to protect it.

@@ -51,42 +51,14 @@ fn occupy(edit owners: Map<Int, Span>, span: Span) {
   for at in span.start..span.end { owners[at] = span }
 }
 
-pub data Nesting { outer: Span, inner: Span }
-
-// Pairs each of `outers` with each of `inners` that lies wholly within it.
-pub fn nestings(outers: [Span], inners: [Span]) -> List<Nesting> {
-  claim every pair: Nesting {
-    result.has(pair)
-      == (outers.has(pair.outer) and inners.has(pair.inner) and lies_within(pair.inner, pair.outer))
+pub fn names_within(outer: Span, names: [Span]) -> [Span] {
+  proved require are_sorted_names(names)
+  claim every name: Span {
+    result.has(name) == (names.has(name) and lies_within(name, outer))
   }
 
-  if outers.is_empty() { return [] }
-  starting_at = inners.group_by(inner => inner.start)
-  outers.flat_map(outer => spans_within(outer, starting_at).map(inner => Nesting { outer, inner }))
-}
-
-fn spans_within(outer: Span, starting_at: Map<Size, List<Span>>) -> List<Span> {
-  proved require every start, group in starting_at { group.all(span => span.start == start) }
-  claim every span: Span {
-    result.has(span)
-      == (lies_within(span, outer)
-        and starting_at.get(span.start) is some(group)
-        and group.has(span))
-  }
-
-  var nearby = List<Span>()
-  for at in outer.start..outer.end {
-    invariant every span: Span {
-      nearby.has(span)
-        == (outer.start <= span.start < at
-          and starting_at.get(span.start) is some(group)
-          and group.has(span))
-    }
-
-    if starting_at.get(at) is some(group) { nearby.extend(group) }
-  }
-
-  nearby.filter(span => span.end <= outer.end)
+  rest = names[names.partition_point(name => name.start < outer.start)..]
+  rest[..rest.partition_point(name => name.end <= outer.end)]
 }
 
 pub spec fn lies_within(inner: Span, outer: Span) -> Bool {
@@ -109,6 +81,10 @@ pub spec fn are_in_order(spans: [Span]) -> Bool {
   every later in 0..spans.size {
     every earlier in 0..later { spans[earlier].start <= spans[later].start }
   }
+}
+
+pub spec fn are_sorted_names(spans: [Span]) -> Bool {
+  are_in_order(spans) and are_apart(spans) and every span in spans { span.start < span.end }
 }
 
 pub spec fn gives_way(span: Span, winners: [Span]) -> Bool {

@@ -3,7 +3,7 @@
 import ./escapes { back_to_escape, is_escape }
 import ./hangul
 import ./line { Line, Span }
-import ./overlaps
+import ./overlaps { are_sorted_names }
 import ./particles { Particles, Written }
 import ./punctuation { is_closer }
 import ./site_terms {
@@ -264,12 +264,6 @@ fn is_attached(line: Line, unspoken: [Bool], names: [Span], at: Size) -> Bool {
 
 spec fn are_marks_of(chars: [Char], unspoken: [Bool]) -> Bool {
   unspoken.size == chars.size and every at in 0..chars.size { unspoken[at] == is_mark(chars, at) }
-}
-
-spec fn are_sorted_names(spans: [Span]) -> Bool {
-  overlaps.are_in_order(spans)
-    and overlaps.are_apart(spans)
-    and every span in spans { span.start < span.end }
 }
 
 // Whether these brackets match, and follow the word that ends at their head.
