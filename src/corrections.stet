@@ -12,6 +12,9 @@ import ./site_terms { is_in_text, is_silent, may_be_read_aloud, only_marks }
 import ./sites { Brackets, Site }
 import ./tags
 
+// What stands at a name's site. `unlisted` is anything that the table of particles lacks.
+type Sequel = particle(Written) | unlisted | nothing_to_change
+
 // What a new name means for the particle that's attached to the old one.
 type Correction = unchanged | corrected(from: Text, to: Text) | needs_reading(particle: Text)
 
@@ -126,13 +129,12 @@ pub fn rename_each(
       }
     }
 
-    (decision, unlisted) = rename_at(line, tables, span, site, edit taken)
-
-    // A cited name has taken its particle too, so that no later name can change it.
+    // A cited name takes its particle too, so that no later name can change it.
+    sequel = take_particle(line, tables, span, site, edit taken)
     if cited.has(span) { continue }
     spec earlier = decisions
-    decisions.push(decision)
-    if unlisted is some(word) {
+    decisions.push(rename_at(line, tables, span, site, sequel))
+    if sequel is :unlisted and hangul_word_at(line, site.start) is some(word) {
       decisions.push(Decision { at: site.start, outcome: :unlisted_ending(word) })
     }
 
@@ -144,44 +146,55 @@ pub fn rename_each(
   decisions
 }
 
-// Also returns any word at the site that the table of particles lacks.
-fn rename_at(
+// Reads what stands at a name's site. If that could be its particle, no other name can have it.
+fn take_particle(
   line: Line,
   tables: Tables,
   span: Span,
   site: Site,
   edit taken: Set<Int>,
-) -> (Decision, Text?) {
-  proved require tables.is_listed(line, span) and is_silent(line, span.end, site.start)
-  claim settles(line, tables, span, result.0)
+) -> Sequel {
+  spec may_change =
+    not (old taken).has(site.start) and not tables.particles.has_both_forms_at(line, site.start)
+  spec found =
+    particle_of(tables.renaming_at(line, span), tables.particles.written_at(line, site.start), site)
+
   claim every at in taken { (old taken).has(at) or at == site.start }
-  claim if result.0.outcome is :renamed(_, some(change)) {
-    change.span.start == site.start
-      and not site.is_another_words
-      and is_correction(line, tables, span, change)
+  claim if result is :particle(written) {
+    may_change and found == written
+  } else {
+    not may_change or found is none
   }
 
-  claim if has_particle_at(line, tables, span, site.start)
-      and not (site.follows_aside or site.is_another_words or (old taken).has(site.start)) {
-    fits_particle(line, tables, span, site.start, result.0)
+  if taken.has(site.start) or tables.particles.has_both_forms_at(line, site.start) {
+    return :nothing_to_change
+  }
+
+  attached = tables.particles.written_at(line, site.start)
+  if attached.is_empty() { return :unlisted }
+  written =
+    particle_of(tables.renaming_at(line, span), attached, site) else return :nothing_to_change
+  taken.add(site.start)
+  :particle(written)
+}
+
+fn rename_at(line: Line, tables: Tables, span: Span, site: Site, sequel: Sequel) -> Decision {
+  claim settles(line, tables, span, result)
+  claim if sequel is :particle(written) and not site.is_another_words {
+    follows(tables.renaming_at(line, span).to, written, site.start, result.outcome)
+  } else {
+    result.outcome is :renamed(_, none)
   }
 
   renaming = tables.renaming_at(line, span)
-  may_change =
-    not taken.has(site.start) and not tables.particles.has_both_forms_at(line, site.start)
-  attached = if may_change { tables.particles.written_at(line, site.start) } else { [] }
-  particle = particle_of(renaming, attached, site)
-  if particle is not none { taken.add(site.start) }
-  own_particle = if site.is_another_words { none } else { particle }
   name = Edit { span, from: tables.name_at(line, span), to: renaming.to.text }
-  outcome = rename(renaming, name, own_particle, site.start)
-  unlisted = if may_change and attached.is_empty() {
-    hangul_word_at(line, site.start)
+  outcome = if sequel is :particle(written) and not site.is_another_words {
+    rename(renaming, name, written, site.start)
   } else {
-    none
+    Outcome.renamed(name, none)
   }
 
-  (Decision { at: span.start, outcome }, unlisted)
+  Decision { at: span.start, outcome }
 }
 
 fn hangul_word_at(line: Line, start: Size) -> Text? {
@@ -205,19 +218,9 @@ fn particle_of(renaming: Renaming, attached: [Written], site: Site) -> Written? 
   if site.follows_aside { none } else { attached.first() }
 }
 
-fn rename(
-  renaming: Renaming,
-  take name: Edit,
-  particle: Written?,
-  particle_start: Size,
-) -> Outcome {
-  claim if particle is some(written) {
-    follows(renaming.to, written, particle_start, result)
-  } else {
-    result is :renamed(_, none)
-  }
+fn rename(renaming: Renaming, take name: Edit, written: Written, particle_start: Size) -> Outcome {
+  claim follows(renaming.to, written, particle_start, result)
 
-  written = particle else return :renamed(name, none)
   match correction(renaming, written) {
     :unchanged => :renamed(name, none)
     :corrected(from, to) => {
