@@ -1,6 +1,6 @@
 // Decides how each name in a line changes, and the particle with it.
 import ./addresses { is_in_address }
-import ./choices { Choice, is_due, is_left_as_cited, prevents_renaming }
+import ./choices { Fate, choose, is_due, is_left_as_cited, names_with, prevents_renaming }
 import ./citations { is_cited }
 import ./corrections {
   fits_particle, has_particle_at, is_correction, is_in_doubt, settles, takes_from_head,
@@ -137,7 +137,8 @@ pub fn decide(line: Line, tables: Tables) -> List<Decision> {
   mentions = tables.mentions(line, occurrences)
   cited_starts = citations.starts(line)
   holders = Holders(line, tables, occurrences, splits, cited_starts)
-  choice = choices.choose(line, tables, mentions, holders, cited_starts)
+  choices = choose(line, tables, mentions, holders, cited_starts)
+  to_rename = names_with(choices, [:renamed])
 
   // The positions where no particle can start: in a name, or at another name's particle.
   var taken = positions_in(mentions)
@@ -145,7 +146,7 @@ pub fn decide(line: Line, tables: Tables) -> List<Decision> {
     if holder.cause is :split(_) { taken.add(holder.span.start) }
   }
 
-  doubts = corrections.doubtful_particles(line, tables, choice.to_rename, taken)
+  doubts = corrections.doubtful_particles(line, tables, to_rename, taken)
   prove every doubt in doubts { is_in_doubt(line, found, doubt.at) }
   taken.extend(doubts.map(doubt => doubt.at))
   prove every at in taken {
@@ -156,35 +157,36 @@ pub fn decide(line: Line, tables: Tables) -> List<Decision> {
     if pair.head is some(head) and every span in found {
       not (span.start <= head < span.end and is_due(line, tables, span))
     } {
-      not sites.is_head_in(choice.to_rename, pair)
+      not sites.is_head_in(to_rename, pair)
     }
   }
 
-  var decisions = corrections.rename_each(line, tables, choice, edit taken)
+  var decisions = corrections.rename_each(line, tables, choices, edit taken)
   spec renamings = decisions
   decisions.append(notes.on_inner_names(line, tables, occurrences, taken))
-  whole_names =
-    holders.names.filter(holder => notes.needs_note(line, tables, holder, choice.candidates, taken))
+  names = names_with(choices, Fate.all)
+  whole_names = holders.names.filter(holder => notes.needs_note(line, tables, holder, names, taken))
   decisions.append(whole_names.map(holder => holder_note(line, tables, holder)))
-  decisions.append(choice.in_addresses.map(span => address_note(line, tables, span)))
+  decisions.append(names_with(choices, [:in_address]).map(span => address_note(line, tables, span)))
   decisions.append(doubts)
 
   // The notes on former names come from the cited names and variants alone.
   prove every decision in decisions { decision.outcome is not :cited(_) }
-  decisions.append(choice.cited.map(span => cited_note(line, tables, span)))
-  whole_variants = holders.variants.filter(holder => holder.holds_any(choice.in_variants))
-  kept_notes = whole_variants.map(holder => holder_note(line, tables, holder))
-  prove every note in kept_notes {
+  decisions.append(names_with(choices, [:cited]).map(span => cited_note(line, tables, span)))
+  in_variants = names_with(choices, [:held_by_variant])
+  whole_variants = holders.variants.filter(holder => holder.holds_any(in_variants))
+  on_variants = whole_variants.map(holder => holder_note(line, tables, holder))
+  prove every note in on_variants {
     any variant: Holder {
       prevents_renaming(line, tables, found, variant) and points_out(line, tables, variant, note)
     }
   }
 
-  decisions.append(kept_notes)
+  decisions.append(on_variants)
   decisions.sort_by(decision => decision.at)
 
   prove every decision in renamings { decisions.has(decision) }
-  prove every span in choice.to_rename {
+  prove every span in to_rename {
     every start in 0..line.chars.size {
       if has_particle_at(line, tables, span, start)
           and not overlaps.is_in_any(found, start)
@@ -294,9 +296,9 @@ pub fn note_variants(line: Line, tables: Tables) -> List<Decision> {
   occurrences = tables.occurrences(line)
   cited_starts = citations.starts(line)
   holders = Holders(line, tables, occurrences, tables.splits(line), cited_starts)
-  choice = choices.choose(line, tables, tables.mentions(line, occurrences), holders, cited_starts)
-  respaced =
-    choice.to_rename.filter(span => not tables.names.entries.has(line.chars[span.start..span.end]))
+  choices = choose(line, tables, tables.mentions(line, occurrences), holders, cited_starts)
+  respaced = names_with(choices, [:renamed])
+    .filter(span => not tables.names.entries.has(line.chars[span.start..span.end]))
   respaced.map(span => variant_note(line, tables, span))
 }
 

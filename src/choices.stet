@@ -8,56 +8,83 @@ import ./line { Line, Span }
 import ./mentions { Tables }
 import ./overlaps { are_sorted_names }
 
-pub data Choice {
-  candidates: List<Span>,  // the names that have new ones
-  eligible: List<Span>,    // the names in `to_rename` and in `cited`
-  to_rename: List<Span>,
-  cited: List<Span>,         // the names that are only left for being cited as former ones
-  in_addresses: List<Span>,  // the names that are left there, though they have new ones
-  in_variants: List<Span>,   // the names that are only left for being held back by a variant
-}
+// A name stays for the first of these reasons that applies, or else it's renamed.
+pub type Fate = in_address | held_by_name | cited | held_by_variant | renamed
 
+pub data Choice { span: Span, fate: Fate }
+
+// Returns a choice for each mention that isn't protected, in the order of the line.
 pub fn choose(
   line: Line,
   tables: Tables,
   mentions: [Span],
   holders: Holders,
   cited_starts: Set<Int>,
-) -> Choice {
+) -> List<Choice> {
   proved require holders.are_all_in(line, tables) and are_cited_starts(line, cited_starts)
-  proved require every span in mentions { tables.is_listed(line, span) }
   proved require are_sorted_names(mentions)
-  claim overlaps.are_in_order(result.eligible) and overlaps.are_in_order(result.to_rename)
-  claim every span: Span {
-    result.eligible.has(span) == (result.to_rename.has(span) or result.cited.has(span))
-  }
-
-  claim every span: Span {
-    result.to_rename.has(span) == (mentions.has(span) and is_due(line, tables, span))
-  }
-
-  claim every span: Span {
-    result.cited.has(span) == (mentions.has(span) and is_left_as_cited(line, tables, span))
+    and every span in mentions { tables.is_listed(line, span) }
+  claim are_sorted(result)
+  claim every choice in result {
+    mentions.has(choice.span) and is_fate(line, tables, choice.span, choice.fate)
   }
 
   claim every span in mentions {
-    if tables.has_new_name(line, span) and is_in_address(line.chars, span) {
-      result.in_addresses.has(span)
+    if tables.has_new_name(line, span) {
+      any choice in result { choice.span == span }
     }
   }
 
-  candidates = mentions.filter(span => not tables.renaming_at(line, span).keeps_name())
-  held_by_name = names_held_by(holders.names, candidates)
-  in_addresses = addresses.names_within(line.chars, candidates)
-  addressed = Set.of(in_addresses)
-  free = candidates.filter(span => not held_by_name.has(span) and not addressed.has(span))
-  uncited = free.filter(span => not cited_starts.has(span.start))
-  held_by_variant = names_held_by(holders.variants, uncited)
-  in_variants = uncited.filter(span => held_by_variant.has(span))
-  eligible = free.filter(span => not held_by_variant.has(span))
-  to_rename = eligible.filter(span => not cited_starts.has(span.start))
-  cited = eligible.filter(span => cited_starts.has(span.start))
-  Choice { candidates, eligible, to_rename, cited, in_addresses, in_variants }
+  names = mentions.filter(span => not tables.renaming_at(line, span).keeps_name())
+  in_addresses = Set.of(addresses.names_within(line.chars, names))
+  held_by_names = names_held_by(holders.names, names)
+  held_by_variants = names_held_by(holders.variants, names)
+  names.map(span => {
+    fate: Fate = if in_addresses.has(span) {
+      :in_address
+    } else if held_by_names.has(span) {
+      :held_by_name
+    } else if cited_starts.has(span.start) {
+      :cited
+    } else if held_by_variants.has(span) {
+      :held_by_variant
+    } else {
+      :renamed
+    }
+
+    Choice { span, fate }
+  })
+}
+
+// The names that have any of these fates.
+pub fn names_with(choices: [Choice], fates: [Fate]) -> List<Span> {
+  proved require are_sorted(choices)
+  claim are_sorted_names(result)
+  claim every span: Span {
+    result.has(span) == any choice in choices { choice.span == span and fates.has(choice.fate) }
+  }
+
+  choices.filter(choice => fates.has(choice.fate)).map(choice => choice.span)
+}
+
+pub spec fn are_sorted(choices: [Choice]) -> Bool {
+  every later, choice in choices {
+    choice.span.start < choice.span.end and every earlier in 0..later {
+      choices[earlier] == choice or choices[earlier].span.end <= choice.span.start
+    }
+  }
+}
+
+pub spec fn is_fate(line: Line, tables: Tables, span: Span, fate: Fate) -> Bool {
+  tables.has_new_name(line, span) and match fate {
+    :in_address => is_in_address(line.chars, span)
+    :held_by_name => not is_in_address(line.chars, span) and is_held_by_name(line, tables, span)
+    :cited => is_left_as_cited(line, tables, span)
+    :held_by_variant => may_be_renamed(line, tables, span)
+      and not is_cited(line.chars, span.start)
+      and is_held_by_variant(line, tables, span)
+    :renamed => is_due(line, tables, span)
+  }
 }
 
 pub spec fn is_due(line: Line, tables: Tables, span: Span) -> Bool {
@@ -84,7 +111,7 @@ pub spec fn is_left_as_cited(line: Line, tables: Tables, span: Span) -> Bool {
   may_be_renamed(line, tables, span) and is_cited(line.chars, span.start)
 }
 
-// Whether a mention is to be renamed unless it's cited, or lies within a kept variant.
+// Whether a mention is to be renamed unless it's cited, or a variant holds it back.
 spec fn may_be_renamed(line: Line, tables: Tables, span: Span) -> Bool {
   tables.has_new_name(line, span)
     and not is_held_by_name(line, tables, span)

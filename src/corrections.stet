@@ -1,12 +1,11 @@
 // Gives the chosen names their new ones, and corrects the particles that follow them.
-import ./choices { Choice }
+import ./choices { Choice, are_sorted, names_with }
 import ./escapes { past_escape }
 import ./hangul
 import ./line { Line, Span }
 import ./mentions { Tables }
 import ./names { Name, Renaming }
 import ./outcomes { Decision, Edit, Outcome }
-import ./overlaps
 import ./particles { Written, chars_of }
 import ./site_terms { is_in_text, is_silent, may_be_read_aloud, only_marks }
 import ./sites { Brackets, Site }
@@ -45,18 +44,12 @@ pub fn doubtful_particles(
 pub fn rename_each(
   line: Line,
   tables: Tables,
-  choice: Choice,
+  choices: [Choice],
   edit taken: Set<Int>,
 ) -> List<Decision> {
-  spec spans = choice.to_rename
+  spec spans = names_with(choices, [:renamed])
 
-  proved require overlaps.are_in_order(choice.eligible) and overlaps.are_apart(choice.eligible)
-  proved require every span in choice.eligible { tables.is_listed(line, span) }
-  proved require overlaps.are_in_order(spans)
-  proved require every span: Span {
-    spans.has(span) == (choice.eligible.has(span) and not choice.cited.has(span))
-  }
-
+  proved require are_sorted(choices)
   claim every span in spans {
     any decision in result { settles(line, tables, span, decision) }
   }
@@ -86,28 +79,30 @@ pub fn rename_each(
     }
   }
 
-  site_after = sites.of_line(line, tables.particles, choice.eligible, choice.to_rename)
-  cited = Set.of(choice.cited)
+  owners = names_with(choices, [:renamed, :cited])
+  site_after = sites.of_line(line, tables.particles, owners, names_with(choices, [:renamed]))
   var decisions = List<Decision>()
-  for done, span in choice.eligible {
-    invariant every seen in choice.eligible[..done] {
-      cited.has(seen) or any decision in decisions { settles(line, tables, seen, decision) }
+  for done, Choice { span, fate } in choices {
+    invariant every seen in choices[..done] {
+      seen.fate is not :renamed
+        or any decision in decisions { settles(line, tables, seen.span, decision) }
     }
 
     invariant every at in taken {
-      (old taken).has(at) or any seen in choice.eligible[..done] { is_silent(line, seen.end, at) }
+      (old taken).has(at) or any seen in choices[..done] { is_silent(line, seen.span.end, at) }
     }
 
-    invariant every seen in choice.eligible[..done] {
+    invariant every seen in choices[..done] {
       every start in 0..line.chars.size {
-        if spans.has(seen)
-            and has_particle_at(line, tables, seen, start)
+        if seen.fate is :renamed
+            and has_particle_at(line, tables, seen.span, start)
             and not (old taken).has(start) {
-          any decision in decisions { fits_particle(line, tables, seen, start, decision) }
+          any decision in decisions { fits_particle(line, tables, seen.span, start, decision) }
         }
       }
     }
 
+    if fate is not :renamed | :cited { continue }
     site = sites.of_name(span, site_after)
     prove every start in 0..line.chars.size {
       if has_particle_at(line, tables, span, start) { site == Site { start } }
@@ -120,18 +115,18 @@ pub fn rename_each(
     prove every start in 0..line.chars.size {
       if has_particle_at(line, tables, span, start)
           and not (old taken).has(start)
-          and not choice.eligible[..done].has(span) {
+          and not choices[..done].has(Choice { span, fate }) {
         not taken.has(start)
       }
     } by {
-      prove every seen in choice.eligible[..done] { not is_silent(line, seen.end, start) } by {
-        site_terms.words_are_heard(line, seen.end, span.end, start)
+      prove every seen in choices[..done] { not is_silent(line, seen.span.end, start) } by {
+        site_terms.words_are_heard(line, seen.span.end, span.end, start)
       }
     }
 
     // A cited name takes its particle too, so that no later name can change it.
     sequel = take_particle(line, tables, span, site, edit taken)
-    if cited.has(span) { continue }
+    if fate is :cited { continue }
     spec earlier = decisions
     decisions.push(rename_at(line, tables, span, site, sequel))
     if sequel is :unlisted and hangul_word_at(line, site.start) is some(word) {
