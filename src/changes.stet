@@ -133,7 +133,7 @@ pub fn decide(line: Line, tables: Tables) -> List<Decision> {
 
   occurrences = tables.occurrences(line)
   splits = tables.splits(line)
-  if occurrences.is_empty() and splits.is_empty() { return [] }
+  if occurrences.is_empty() and not splits.any(split => tables.is_name(split)) { return [] }
   mentions = tables.mentions(line, occurrences)
   cited_starts = citations.starts(line)
   holders = Holders(line, tables, occurrences, splits, cited_starts)

@@ -80,6 +80,7 @@ pub fn rename_each(
   }
 
   owners = names_with(choices, [:renamed, :cited])
+  if owners.is_empty() { return [] }
   site_after = sites.of_line(line, tables.particles, owners, names_with(choices, [:renamed]))
   var decisions = List<Decision>()
   for done, Choice { span, fate } in choices {

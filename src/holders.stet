@@ -29,14 +29,10 @@ pub fn Holders.new(
   claim result.are_all_in(line, tables)
 
   running_on = occurrences.filter(span => runs_on(line, tables, span))
-  names = running_on.map(span => Holder { span, cause: :runs_on })
-  if tables.variants_are_names() {
-    return Holders { names: names + splits.map(of_split), variants: [] }
-  }
-
   Holders {
-    names: names + splits.filter(split => not split.is_variant).map(of_split),
-    variants: splits.filter(split => split.is_variant).map(of_split)
+    names: running_on.map(span => Holder { span, cause: :runs_on })
+      + splits.filter(split => tables.is_name(split)).map(of_split),
+    variants: splits.filter(split => not tables.is_name(split)).map(of_split)
       + cited_variants(line, tables, cited_starts),
   }
 }
@@ -52,13 +48,10 @@ fn of_split(split: Split) -> Holder { Holder { span: split.span, cause: :split(s
 fn cited_variants(line: Line, tables: Tables, cited_starts: Set<Int>) -> List<Holder> {
   proved require are_cited_starts(line, cited_starts)
   claim every holder: Holder {
-    result.has(holder)
-      == (holder.cause is :cited
-        and tables.variants.is_at(line.chars, holder.span)
-        and is_cited(line.chars, holder.span.start))
+    result.has(holder) == (holder.cause is :cited and is_holding_variant(line, tables, holder))
   }
 
-  if cited_starts.is_empty() { return [] }
+  if tables.variants_are_names() or cited_starts.is_empty() { return [] }
   cited = tables.variants.occurrences(line.chars).filter(span => cited_starts.has(span.start))
   cited.map(span => Holder { span, cause: :cited })
 }

@@ -123,12 +123,17 @@ pub fn Tables.stands_alone(self, line: Line, span: Span) -> Bool {
 pub fn Tables.splits(self, line: Line) -> List<Split> {
   claim every split in result { not @is_listed(line, split.span) }
 
-  @phrases.splits(line, @particles).filter(split => {
+  var found = @phrases.splits(line, @particles)
+  found.retain(split => {
     text = line.chars[split.span.start..split.span.end]
     not @names.entries.has(text)
       and not ((@variants_are_names() or split.is_variant) and @variants.is_variant(text))
   })
+
+  found
 }
+
+pub fn Tables.is_name(self, split: Split) -> Bool { @variants_are_names() or not split.is_variant }
 
 pub fn Tables.renaming_at(self, line: Line, span: Span) -> read Renaming {
   spec written = line.chars[span.start..span.end]

@@ -142,7 +142,7 @@ pub fn Particles.has_both_forms_at(self, line: Line, start: Size) -> Bool {
 
 // Returns the particles that could stand at `start`, in the table's order. There are none unless
 // the table accounts for all the rest of the word.
-pub fn Particles.written_at(self, line: Line, start: Size) -> List<Written> {
+pub fn Particles.written_at(self, line: Line, start: Size) -> [Written] {
   claim (result.size > 0)
     == any end in start + 1..line.chars.size + 1 { @attaches(line, start, end) }
   claim if result.size > 0 {
