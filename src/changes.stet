@@ -1,6 +1,6 @@
 // Decides how each name in a line changes, and the particle with it.
 import ./addresses { is_in_address }
-import ./choices { Fate, choose, is_due, is_left_as_cited, names_with, prevents_renaming }
+import ./choices { choose, is_due, is_left_as_cited, names_with, prevents_renaming }
 import ./citations { is_cited }
 import ./corrections {
   fits_particle, has_particle_at, is_correction, is_in_doubt, settles, takes_from_head,
@@ -8,7 +8,7 @@ import ./corrections {
 import ./holders { Holder, Holders, is_held_by_name, is_held_by_variant, is_holding_name }
 import ./line { Line, Span }
 import ./mentions { Tables }
-import ./notes { address_note, cited_note, holder_note, points_out, variant_note }
+import ./notes { address_note, cited_note, points_out, variant_note }
 import ./outcomes { Decision }
 import ./overlaps
 import ./site_terms { is_in_text }
@@ -138,7 +138,7 @@ pub fn decide(line: Line, tables: Tables) -> List<Decision> {
   cited_starts = citations.starts(line)
   holders = Holders(line, tables, occurrences, splits, cited_starts)
   choices = choose(line, tables, mentions, holders, cited_starts)
-  to_rename = names_with(choices, [:renamed])
+  to_rename = names_with(choices, :renamed)
 
   // The positions where no particle can start: in a name, or at another name's particle.
   var taken = positions_in(mentions)
@@ -163,26 +163,14 @@ pub fn decide(line: Line, tables: Tables) -> List<Decision> {
 
   var decisions = corrections.rename_each(line, tables, choices, edit taken)
   spec renamings = decisions
+
+  // The sort is stable, so the notes at one position are printed in this order.
   decisions.append(notes.on_inner_names(line, tables, occurrences, taken))
-  names = names_with(choices, Fate.all)
-  whole_names = holders.names.filter(holder => notes.needs_note(line, tables, holder, names, taken))
-  decisions.append(whole_names.map(holder => holder_note(line, tables, holder)))
-  decisions.append(names_with(choices, [:in_address]).map(span => address_note(line, tables, span)))
+  decisions.append(notes.on_holding_names(line, tables, holders.names, choices, taken))
   decisions.append(doubts)
-
-  // The notes on former names come from the cited names and variants alone.
   prove every decision in decisions { decision.outcome is not :cited(_) }
-  decisions.append(names_with(choices, [:cited]).map(span => cited_note(line, tables, span)))
-  in_variants = names_with(choices, [:held_by_variant])
-  whole_variants = holders.variants.filter(holder => holder.holds_any(in_variants))
-  on_variants = whole_variants.map(holder => holder_note(line, tables, holder))
-  prove every note in on_variants {
-    any variant: Holder {
-      prevents_renaming(line, tables, found, variant) and points_out(line, tables, variant, note)
-    }
-  }
-
-  decisions.append(on_variants)
+  decisions.append(notes.on_fates(line, tables, choices))
+  decisions.append(notes.on_holding_variants(line, tables, holders.variants, choices))
   decisions.sort_by(decision => decision.at)
 
   prove every decision in renamings { decisions.has(decision) }
@@ -297,7 +285,7 @@ pub fn note_variants(line: Line, tables: Tables) -> List<Decision> {
   cited_starts = citations.starts(line)
   holders = Holders(line, tables, occurrences, tables.splits(line), cited_starts)
   choices = choose(line, tables, tables.mentions(line, occurrences), holders, cited_starts)
-  respaced = names_with(choices, [:renamed])
+  respaced = names_with(choices, :renamed)
     .filter(span => not tables.names.entries.has(line.chars[span.start..span.end]))
   respaced.map(span => variant_note(line, tables, span))
 }

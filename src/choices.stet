@@ -25,14 +25,9 @@ pub fn choose(
   proved require are_sorted_names(mentions)
     and every span in mentions { tables.is_listed(line, span) }
   claim are_sorted(result)
-  claim every choice in result {
-    mentions.has(choice.span) and is_fate(line, tables, choice.span, choice.fate)
-  }
-
-  claim every span in mentions {
-    if tables.has_new_name(line, span) {
-      any choice in result { choice.span == span }
-    }
+  claim every choice: Choice {
+    result.has(choice)
+      == (mentions.has(choice.span) and is_fate(line, tables, choice.span, choice.fate))
   }
 
   names = mentions.filter(span => not tables.renaming_at(line, span).keeps_name())
@@ -56,15 +51,12 @@ pub fn choose(
   })
 }
 
-// The names that have any of these fates.
-pub fn names_with(choices: [Choice], fates: [Fate]) -> List<Span> {
+pub fn names_with(choices: [Choice], fate: Fate) -> List<Span> {
   proved require are_sorted(choices)
   claim are_sorted_names(result)
-  claim every span: Span {
-    result.has(span) == any choice in choices { choice.span == span and fates.has(choice.fate) }
-  }
+  claim every span: Span { result.has(span) == choices.has(Choice { span, fate }) }
 
-  choices.filter(choice => fates.has(choice.fate)).map(choice => choice.span)
+  choices.filter_map(choice => if choice.fate == fate { choice.span } else { none })
 }
 
 pub spec fn are_sorted(choices: [Choice]) -> Bool {

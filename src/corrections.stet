@@ -12,7 +12,7 @@ import ./sites { Brackets, Site }
 import ./tags
 
 // What stands at a name's site. `unlisted` is anything that the table of particles lacks.
-type Sequel = particle(Written) | unlisted | nothing_to_change
+type Sequel = particle(read Written) | unlisted | nothing_to_change
 
 // What a new name means for the particle that's attached to the old one.
 type Correction = unchanged | corrected(from: Text, to: Text) | needs_reading(particle: Text)
@@ -47,7 +47,7 @@ pub fn rename_each(
   choices: [Choice],
   edit taken: Set<Int>,
 ) -> List<Decision> {
-  spec spans = names_with(choices, [:renamed])
+  spec spans = names_with(choices, :renamed)
 
   proved require are_sorted(choices)
   claim every span in spans {
@@ -79,9 +79,10 @@ pub fn rename_each(
     }
   }
 
-  owners = names_with(choices, [:renamed, :cited])
+  owners =
+    choices.filter_map(choice => if choice.fate is :renamed | :cited { choice.span } else { none })
   if owners.is_empty() { return [] }
-  site_after = sites.of_line(line, tables.particles, owners, names_with(choices, [:renamed]))
+  site_after = sites.of_line(line, tables.particles, owners, names_with(choices, :renamed))
   var decisions = List<Decision>()
   for done, Choice { span, fate } in choices {
     invariant every seen in choices[..done] {
@@ -200,7 +201,7 @@ fn hangul_word_at(line: Line, start: Size) -> Text? {
 
 // Of the rows that have the written form, chooses the first that explains it after the old name.
 // If none does, the form is a slip to mend, unless it can be another word's particle.
-fn particle_of(renaming: Renaming, attached: [Written], site: Site) -> Written? {
+fn particle_of(renaming: Renaming, attached: [Written], site: Site) -> read Written? {
   claim if attached.first_where(written => renaming.from.may_take(written)) is some(own) {
     result == own
   } else if site.follows_aside {

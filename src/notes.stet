@@ -1,10 +1,11 @@
 // Makes the notes on names that are left as they are. report.stet words them.
+import ./choices { Choice, are_sorted, names_with }
 import ./holders { Holder }
 import ./line { Line, Span }
 import ./mentions { Tables }
 import ./names { Renaming }
 import ./outcomes { Decision, Outcome }
-import ./overlaps { are_sorted_names, lies_within }
+import ./overlaps { lies_within }
 
 // Notes the names that begin inside a word. Those that start one and run on are holders.
 pub fn on_inner_names(
@@ -23,19 +24,74 @@ pub fn on_inner_names(
   noted.map(span => word_note(line, tables, span))
 }
 
-// A name that runs on or is split needs a note if that leaves it, or one of `names`, unrenamed.
-pub fn needs_note(
+// Notes each name that runs on or is split, wherever that leaves something unrenamed.
+pub fn on_holding_names(
   line: Line,
   tables: Tables,
-  holder: Holder,
-  names: [Span],
+  holders: [Holder],
+  choices: [Choice],
   taken: Set<Int>,
-) -> Bool {
-  proved require are_sorted_names(names)
-  claim if any name in names { lies_within(name, holder.span) } { result }
+) -> List<Decision> {
+  proved require are_sorted(choices)
+  claim every note in result {
+    any holder in holders { points_out(line, tables, holder, note) }
+  }
 
-  renaming = if holder.cause is :split(own) { own } else { tables.renaming_at(line, holder.span) }
-  not is_accounted_for(renaming, holder.span, taken) or holder.holds_any(names)
+  claim every holder in holders {
+    if any choice in choices { lies_within(choice.span, holder.span) } {
+      any note in result { points_out(line, tables, holder, note) }
+    }
+  }
+
+  names = choices.map(choice => choice.span)
+  holders.filter_map(holder => {
+    renaming = if holder.cause is :split(own) { own } else { tables.renaming_at(line, holder.span) }
+    if is_accounted_for(renaming, holder.span, taken) and not holder.holds_any(names) {
+      return none
+    }
+
+    holder_note(line, tables, holder)
+  })
+}
+
+// Notes each variant that's all that keeps a name from being renamed.
+pub fn on_holding_variants(
+  line: Line,
+  tables: Tables,
+  holders: [Holder],
+  choices: [Choice],
+) -> List<Decision> {
+  proved require are_sorted(choices)
+  claim every note in result {
+    any holder in holders {
+      decides_a_fate(holder, choices) and points_out(line, tables, holder, note)
+    }
+  }
+
+  claim every holder in holders {
+    if decides_a_fate(holder, choices) {
+      any note in result { points_out(line, tables, holder, note) }
+    }
+  }
+
+  names = names_with(choices, :held_by_variant)
+  holders.filter(holder => holder.holds_any(names)).map(holder => holder_note(line, tables, holder))
+}
+
+// Notes each name that's in an address or cited. One that's held back has its holder's note.
+pub fn on_fates(line: Line, tables: Tables, choices: [Choice]) -> List<Decision> {
+  claim every note: Decision {
+    result.has(note) == any choice in choices {
+      (choice.fate is :in_address and note == address_note(line, tables, choice.span))
+        or (choice.fate is :cited and note == cited_note(line, tables, choice.span))
+    }
+  }
+
+  choices.filter_map(choice => match choice.fate {
+    :in_address => address_note(line, tables, choice.span)
+    :cited => cited_note(line, tables, choice.span)
+    :held_by_name | :held_by_variant | :renamed => none
+  })
 }
 
 // Whether a name that's left is protected, or lies wholly within other names and their particles.
@@ -43,7 +99,7 @@ fn is_accounted_for(renaming: Renaming, span: Span, taken: Set<Int>) -> Bool {
   renaming.keeps_name() or every at in span.start..span.end { taken.has(at) }
 }
 
-pub fn holder_note(line: Line, tables: Tables, holder: Holder) -> Decision {
+fn holder_note(line: Line, tables: Tables, holder: Holder) -> Decision {
   claim points_out(line, tables, holder, result)
 
   match holder.cause {
@@ -92,5 +148,11 @@ pub spec fn points_out(line: Line, tables: Tables, holder: Holder, note: Decisio
       note.outcome is :inside_word(name, _) and name == tables.renaming_at(line, span).from.text
     :split(renaming) => note.outcome is :split(name) and name == renaming.from.text
     :cited => note.outcome is :cited(name) and name == tables.renaming_at(line, span).from.text
+  }
+}
+
+pub spec fn decides_a_fate(variant: Holder, choices: [Choice]) -> Bool {
+  any choice in choices {
+    choice.fate is :held_by_variant and lies_within(choice.span, variant.span)
   }
 }
