@@ -1,6 +1,8 @@
 // Decides how each name in a line changes, and the particle with it.
 import ./addresses { is_in_address }
-import ./choices { choose, is_due, is_left_as_cited, names_with, prevents_renaming }
+import ./choices {
+  Choice, choose, is_due, is_fate, is_left_as_cited, names_with, prevents_renaming,
+}
 import ./citations { is_cited }
 import ./corrections {
   fits_particle, has_particle_at, is_correction, is_in_doubt, settles, takes_from_head,
@@ -139,11 +141,36 @@ pub fn decide(line: Line, tables: Tables) -> List<Decision> {
   holders = Holders(line, tables, occurrences, splits, cited_starts)
   choices = choose(line, tables, mentions, holders, cited_starts)
   to_rename = names_with(choices, :renamed)
+  prove every span: Span {
+    to_rename.has(span) == (found.has(span) and is_due(line, tables, span))
+  }
+
+  prove every span in found {
+    choices.has(Choice { span, fate: :cited }) == is_left_as_cited(line, tables, span)
+  }
+
+  prove every span in found {
+    choices.has(Choice { span, fate: :in_address })
+      == (tables.has_new_name(line, span) and is_in_address(line.chars, span))
+  }
+
+  in_variants = names_with(choices, :held_by_variant)
+  prove every span: Span {
+    in_variants.has(span) == (found.has(span) and is_fate(line, tables, span, :held_by_variant))
+  }
+
+  prove every variant: Holder {
+    prevents_renaming(line, tables, found, variant)
+      == (holders.variants.has(variant) and variant.encloses_any(in_variants))
+  } by {
+    unfold prevents_renaming(line, tables, found, variant)
+    cases variant.encloses_any(in_variants)
+  }
 
   // The positions where no particle can start: in a name, or at another name's particle.
-  var taken = positions_in(mentions)
-  for holder in holders.names {
-    if holder.cause is :split(_) { taken.add(holder.span.start) }
+  var taken = taken_by_names(mentions, holders.names)
+  prove every at in taken {
+    overlaps.is_in_any(found, at) or starts_split(line, tables, at)
   }
 
   doubts = corrections.doubtful_particles(line, tables, to_rename, taken)
@@ -161,7 +188,7 @@ pub fn decide(line: Line, tables: Tables) -> List<Decision> {
     }
   }
 
-  var decisions = corrections.rename_each(line, tables, choices, edit taken)
+  var decisions = corrections.rename_each(line, tables, choices, to_rename, edit taken)
   spec renamings = decisions
 
   // The sort is stable, so the notes at one position are printed in this order.
@@ -170,10 +197,43 @@ pub fn decide(line: Line, tables: Tables) -> List<Decision> {
   decisions.append(doubts)
   prove every decision in decisions { decision.outcome is not :cited(_) }
   decisions.append(notes.on_fates(line, tables, choices))
-  decisions.append(notes.on_holding_variants(line, tables, holders.variants, choices))
+  decisions.append(notes.on_holding_variants(line, tables, holders.variants, in_variants))
   decisions.sort_by(decision => decision.at)
 
+  spec on_names = notes.on_holding_names(line, tables, holders.names, choices, taken)
+  spec on_fates = notes.on_fates(line, tables, choices)
+  spec on_variants = notes.on_holding_variants(line, tables, holders.variants, in_variants)
   prove every decision in renamings { decisions.has(decision) }
+  prove every note in on_names { decisions.has(note) }
+  prove every note in on_fates { decisions.has(note) }
+  prove every note in on_variants { decisions.has(note) }
+  prove every decision in decisions {
+    if decision.outcome is :renamed(_, _) | :unknown_reading(_, _) { renamings.has(decision) }
+  }
+
+  prove every note in decisions {
+    if note.outcome is :cited(_) { on_fates.has(note) or on_variants.has(note) }
+  }
+
+  prove every choice in choices {
+    every holder in holders.names {
+      if overlaps.lies_within(choice.span, holder.span) {
+        any note in decisions { points_out(line, tables, holder, note) }
+      }
+    }
+  }
+
+  prove every choice in choices {
+    (if choice.fate is :in_address { on_fates.has(address_note(line, tables, choice.span)) })
+      and (if choice.fate is :cited { on_fates.has(cited_note(line, tables, choice.span)) })
+  }
+
+  prove every note in on_variants {
+    any variant: Holder {
+      prevents_renaming(line, tables, found, variant) and points_out(line, tables, variant, note)
+    }
+  }
+
   prove every span in to_rename {
     every start in 0..line.chars.size {
       if has_particle_at(line, tables, span, start)
@@ -196,6 +256,11 @@ pub proof fn only_spaces_differ(line: Line, tables: Tables, decision: Decision) 
         and change.to == row.to.text
     }
   }
+
+  if decide(line, tables).has(decision) and decision.outcome is :renamed(change, _) {
+    renaming = tables.renaming_at(line, change.span)
+    prove tables.has_new_name(line, change.span) and change.to == renaming.to.text
+  }
 }
 
 // No part of a variant that starts a word is renamed, unless it has lost to an overlapping name.
@@ -216,6 +281,7 @@ pub proof fn variants_stay_whole(line: Line, tables: Tables, variant: Span, deci
       and overlaps.lies_within(change.span, variant) {
     prove found.has(change.span) and is_due(line, tables, change.span)
     prove tables.occurrences(line).has(variant)
+    prove not is_holding_name(line, tables, Holder { span: variant, cause: :runs_on })
     prove tables.stands_alone(line, variant)
     prove overlaps.overlap(change.span, variant)
   }
@@ -290,12 +356,21 @@ pub fn note_variants(line: Line, tables: Tables) -> List<Decision> {
   respaced.map(span => variant_note(line, tables, span))
 }
 
-fn positions_in(spans: [Span]) -> Set<Int> {
-  claim every at: Int { result.has(at) == overlaps.is_in_any(spans, at) }
+// Every position in a mention, and the first of each split name.
+fn taken_by_names(mentions: [Span], holders: [Holder]) -> Set<Int> {
+  claim every at: Int {
+    result.has(at)
+      == (overlaps.is_in_any(mentions, at)
+        or any holder in holders { holder.cause is :split(_) and holder.span.start == at })
+  }
 
   var positions = Set<Int>()
-  for span in spans {
+  for span in mentions {
     for at in span.start..span.end { positions.add(at) }
+  }
+
+  for holder in holders {
+    if holder.cause is :split(_) { positions.add(holder.span.start) }
   }
 
   positions

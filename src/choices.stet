@@ -30,10 +30,27 @@ pub fn choose(
       == (mentions.has(choice.span) and is_fate(line, tables, choice.span, choice.fate))
   }
 
+  claim every span in mentions {
+    if tables.has_new_name(line, span) {
+      any choice in result { choice.span == span }
+    }
+  }
+
   names = mentions.filter(span => not tables.renaming_at(line, span).keeps_name())
   in_addresses = Set.of(addresses.names_within(line.chars, names))
   held_by_names = names_held_by(holders.names, names)
   held_by_variants = names_held_by(holders.variants, names)
+  prove every span: Span {
+    names.has(span) == (mentions.has(span) and tables.has_new_name(line, span))
+  }
+
+  prove every span in names {
+    in_addresses.has(span) == is_in_address(line.chars, span)
+      and held_by_names.has(span) == is_held_by_name(line, tables, span)
+      and cited_starts.has(span.start) == is_cited(line.chars, span.start)
+      and held_by_variants.has(span) == is_held_by_variant(line, tables, span)
+  }
+
   names.map(span => {
     fate: Fate = if in_addresses.has(span) {
       :in_address

@@ -1,11 +1,12 @@
 // Gives the chosen names their new ones, and corrects the particles that follow them.
-import ./choices { Choice, are_sorted, names_with }
+import ./choices { Choice, are_sorted }
 import ./escapes { past_escape }
 import ./hangul
 import ./line { Line, Span }
 import ./mentions { Tables }
 import ./names { Name, Renaming }
 import ./outcomes { Decision, Edit, Outcome }
+import ./overlaps { are_sorted_names }
 import ./particles { Written, chars_of }
 import ./site_terms { is_in_text, is_silent, may_be_read_aloud, only_marks }
 import ./sites { Brackets, Site }
@@ -45,18 +46,21 @@ pub fn rename_each(
   line: Line,
   tables: Tables,
   choices: [Choice],
+  to_rename: [Span],
   edit taken: Set<Int>,
 ) -> List<Decision> {
-  spec spans = names_with(choices, :renamed)
+  proved require are_sorted(choices) and are_sorted_names(to_rename)
+  proved require every span: Span {
+    to_rename.has(span) == choices.has(Choice { span, fate: :renamed })
+  }
 
-  proved require are_sorted(choices)
-  claim every span in spans {
+  claim every span in to_rename {
     any decision in result { settles(line, tables, span, decision) }
   }
 
   claim every decision in result {
     decision.outcome is :unlisted_ending(_)
-      or any span in spans { settles(line, tables, span, decision) }
+      or any span in to_rename { settles(line, tables, span, decision) }
   }
 
   claim every decision in result {
@@ -65,7 +69,7 @@ pub fn rename_each(
     }
   }
 
-  claim every span in spans {
+  claim every span in to_rename {
     every start in 0..line.chars.size {
       if has_particle_at(line, tables, span, start) and not (old taken).has(start) {
         any decision in result { fits_particle(line, tables, span, start, decision) }
@@ -74,7 +78,7 @@ pub fn rename_each(
   }
 
   claim every pair: Brackets {
-    if not sites.is_head_in(spans, pair) {
+    if not sites.is_head_in(to_rename, pair) {
       every decision in result { not takes_from_head(line, tables, pair, decision) }
     }
   }
@@ -82,7 +86,7 @@ pub fn rename_each(
   owners =
     choices.filter_map(choice => if choice.fate is :renamed | :cited { choice.span } else { none })
   if owners.is_empty() { return [] }
-  site_after = sites.of_line(line, tables.particles, owners, names_with(choices, :renamed))
+  site_after = sites.of_line(line, tables.particles, owners, to_rename)
   var decisions = List<Decision>()
   for done, Choice { span, fate } in choices {
     invariant every seen in choices[..done] {
@@ -90,16 +94,21 @@ pub fn rename_each(
         or any decision in decisions { settles(line, tables, seen.span, decision) }
     }
 
+    invariant every made in decisions {
+      made.outcome is :unlisted_ending(_)
+        or any seen in to_rename { settles(line, tables, seen, made) }
+    }
+
     invariant every at in taken {
       (old taken).has(at) or any seen in choices[..done] { is_silent(line, seen.span.end, at) }
     }
 
-    invariant every seen in choices[..done] {
+    invariant every seen in to_rename {
       every start in 0..line.chars.size {
-        if seen.fate is :renamed
-            and has_particle_at(line, tables, seen.span, start)
+        if choices[..done].has(Choice { span: seen, fate: :renamed })
+            and has_particle_at(line, tables, seen, start)
             and not (old taken).has(start) {
-          any decision in decisions { fits_particle(line, tables, seen.span, start, decision) }
+          any decision in decisions { fits_particle(line, tables, seen, start, decision) }
         }
       }
     }
@@ -129,15 +138,35 @@ pub fn rename_each(
     // A cited name takes its particle too, so that no later name can change it.
     sequel = take_particle(line, tables, span, site, edit taken)
     if fate is :cited { continue }
+    decision = rename_at(line, tables, span, site, sequel)
+    prove to_rename.has(span)
+    prove if decision.outcome is :renamed(name, some(change)) {
+      change.span.start == site.start
+        and not site.is_another_words
+        and is_correction(line, tables, name.span, change)
+    }
+
+    prove every start in 0..line.chars.size {
+      if has_particle_at(line, tables, span, start)
+          and not (old taken).has(start)
+          and not choices[..done].has(Choice { span, fate }) {
+        fits_particle(line, tables, span, start, decision)
+      }
+    }
+
+    prove every pair: Brackets {
+      if not sites.is_head_in(to_rename, pair) { not takes_from_head(line, tables, pair, decision) }
+    }
+
     spec earlier = decisions
-    decisions.push(rename_at(line, tables, span, site, sequel))
+    spec added = decision
+    decisions.push(decision)
     if sequel is :unlisted and hangul_word_at(line, site.start) is some(word) {
       decisions.push(Decision { at: site.start, outcome: :unlisted_ending(word) })
     }
 
     // This step keeps the invariants' proofs short.
-    prove every made in earlier { decisions.has(made) }
-      and any made in decisions { settles(line, tables, span, made) }
+    prove every made in earlier { decisions.has(made) } and decisions.has(added)
   }
 
   decisions

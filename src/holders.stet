@@ -28,19 +28,33 @@ pub fn Holders.new(
   proved require splits == tables.splits(line) and are_cited_starts(line, cited_starts)
   claim result.are_all_in(line, tables)
 
-  running_on = occurrences.filter(span => runs_on(line, tables, span))
   Holders {
-    names: running_on.map(span => Holder { span, cause: :runs_on })
+    names: names_that_run_on(line, tables, occurrences)
       + splits.filter(split => tables.is_name(split)).map(of_split),
     variants: splits.filter(split => not tables.is_name(split)).map(of_split)
       + cited_variants(line, tables, cited_starts),
   }
 }
 
-// Whether a name starts a word, but its last word goes on past it, as 한빛 회관 does in 한빛
-// 회관인. An ambiguous variant is treated the same.
-fn runs_on(line: Line, tables: Tables, span: Span) -> Bool {
-  not line.splits_word(span.start) and not tables.stands_alone(line, span)
+// Such a name starts a word, but its last word goes on past it, as 한빛 회관 does in 한빛 회관인.
+// An ambiguous variant is treated the same.
+fn names_that_run_on(line: Line, tables: Tables, occurrences: [Span]) -> List<Holder> {
+  proved require every span: Span { occurrences.has(span) == tables.is_listed(line, span) }
+  claim every holder: Holder {
+    result.has(holder) == (holder.cause is :runs_on and is_holding_name(line, tables, holder))
+  }
+
+  spans = occurrences.filter(
+    span => not line.splits_word(span.start) and not tables.stands_alone(line, span)
+  )
+  prove every span: Span {
+    spans.has(span)
+      == (tables.is_listed(line, span)
+        and not line.splits_word(span.start)
+        and not tables.stands_alone(line, span))
+  }
+
+  spans.map(span => Holder { span, cause: :runs_on })
 }
 
 fn of_split(split: Split) -> Holder { Holder { span: split.span, cause: :split(split.renaming) } }
@@ -70,9 +84,13 @@ pub fn names_held_by(holders: [Holder], names: [Span]) -> Set<Span> {
 
 pub fn Holder.holds_any(self, names: [Span]) -> Bool {
   proved require are_sorted_names(names)
-  claim result == any name in names { lies_within(name, @span) }
+  claim result == @encloses_any(names)
 
   not overlaps.names_within(@span, names).is_empty()
+}
+
+pub spec fn Holder.encloses_any(self, names: [Span]) -> Bool {
+  any name in names { lies_within(name, @span) }
 }
 
 pub spec fn Holders.are_all_in(self, line: Line, tables: Tables) -> Bool {

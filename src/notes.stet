@@ -5,7 +5,7 @@ import ./line { Line, Span }
 import ./mentions { Tables }
 import ./names { Renaming }
 import ./outcomes { Decision, Outcome }
-import ./overlaps { lies_within }
+import ./overlaps { are_sorted_names, lies_within }
 
 // Notes the names that begin inside a word. Those that start one and run on are holders.
 pub fn on_inner_names(
@@ -33,8 +33,9 @@ pub fn on_holding_names(
   taken: Set<Int>,
 ) -> List<Decision> {
   proved require are_sorted(choices)
+  proved require every holder in holders { holder.cause is not :cited }
   claim every note in result {
-    any holder in holders { points_out(line, tables, holder, note) }
+    note.outcome is :inside_word(_, _) | :ambiguous(_, _) | :split(_)
   }
 
   claim every holder in holders {
@@ -54,28 +55,35 @@ pub fn on_holding_names(
   })
 }
 
-// Notes each variant that's all that keeps a name from being renamed.
+// Notes each variant that holds back one of these names, which would otherwise be renamed.
 pub fn on_holding_variants(
   line: Line,
   tables: Tables,
   holders: [Holder],
-  choices: [Choice],
+  names: [Span],
 ) -> List<Decision> {
-  proved require are_sorted(choices)
+  proved require are_sorted_names(names)
+  claim every note in result { note.outcome is not :renamed(_, _) | :unknown_reading(_, _) }
+
   claim every note in result {
     any holder in holders {
-      decides_a_fate(holder, choices) and points_out(line, tables, holder, note)
+      holder.encloses_any(names) and points_out(line, tables, holder, note)
     }
   }
 
   claim every holder in holders {
-    if decides_a_fate(holder, choices) {
+    if holder.encloses_any(names) {
       any note in result { points_out(line, tables, holder, note) }
     }
   }
 
-  names = names_with(choices, :held_by_variant)
-  holders.filter(holder => holder.holds_any(names)).map(holder => holder_note(line, tables, holder))
+  noted = holders.filter(holder => holder.holds_any(names))
+  prove every holder in noted { holders.has(holder) and holder.encloses_any(names) }
+  prove every holder in holders {
+    if holder.encloses_any(names) { noted.has(holder) }
+  }
+
+  noted.map(holder => holder_note(line, tables, holder))
 }
 
 // Notes each name that's in an address or cited. One that's held back has its holder's note.
@@ -141,6 +149,7 @@ pub fn variant_note(line: Line, tables: Tables, span: Span) -> Decision {
 }
 
 pub spec fn points_out(line: Line, tables: Tables, holder: Holder, note: Decision) -> Bool {
+  opaque
   span = holder.span
   note.at == span.start and match holder.cause {
     :runs_on if tables.is_ambiguous(line, span) => note.outcome is :ambiguous(_, _)
@@ -148,11 +157,5 @@ pub spec fn points_out(line: Line, tables: Tables, holder: Holder, note: Decisio
       note.outcome is :inside_word(name, _) and name == tables.renaming_at(line, span).from.text
     :split(renaming) => note.outcome is :split(name) and name == renaming.from.text
     :cited => note.outcome is :cited(name) and name == tables.renaming_at(line, span).from.text
-  }
-}
-
-pub spec fn decides_a_fate(variant: Holder, choices: [Choice]) -> Bool {
-  any choice in choices {
-    choice.fate is :held_by_variant and lies_within(choice.span, variant.span)
   }
 }
