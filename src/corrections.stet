@@ -50,6 +50,7 @@ pub fn rename_each(
   edit taken: Set<Int>,
 ) -> List<Decision> {
   proved require are_sorted(choices) and are_sorted_names(to_rename)
+  proved require every choice in choices { tables.is_listed(line, choice.span) }
   proved require every span: Span {
     to_rename.has(span) == choices.has(Choice { span, fate: :renamed })
   }
@@ -185,6 +186,7 @@ fn take_particle(
   spec found =
     particle_of(tables.renaming_at(line, span), tables.particles.written_at(line, site.start), site)
 
+  proved require tables.is_listed(line, span)
   claim every at in taken { (old taken).has(at) or at == site.start }
   claim if result is :particle(written) {
     may_change and found == written

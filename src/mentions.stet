@@ -87,6 +87,7 @@ pub fn Tables.mentions(self, line: Line, occurrences: [Span]) -> List<Span> {
         or @particles.has_both_forms_at(line, span.end))
   }
 
+  claim every span in result { @stands_alone(line, span) }
   claim overlaps.are_apart(result) and overlaps.are_in_order(result)
   claim every span in occurrences {
     if @stands_alone(line, span) { result.has(span) or overlaps.gives_way(span, result) }
