@@ -1,38 +1,31 @@
 // Quotes and brackets that are written another way: escaped for Markdown, or as ≪ and ≫.
 import random
 import ./document
-import ./helpers { tables_of }
+import ./helpers { reported, revised, tables_of }
 import ./report
 
-const rows = "회관,센터\n운영위원회,주민운영단\n공방,LAB"
-
-fn revised(text: Str) -> Text? { document.revise(text, tables_of([rows])).text }
-
-// The changes and the notes.
-fn reported(text: Str) -> List<Text> {
-  report.lines("", document.revise(text, tables_of([rows])).findings)
-}
+const rows: List<Str> = ["회관,센터", "운영위원회,주민운영단", "공방,LAB"]
 
 test "a particle is found past ≫, and a name is cited past ≪" {
-  expect revised("≪회관≫은") == "≪센터≫는"
-  expect revised("≪공방≫은") is none
-  expect reported("옛 ≪회관≫은")
+  expect revised(rows, "≪회관≫은") == "≪센터≫는"
+  expect revised(rows, "≪공방≫은") is none
+  expect reported(rows, "옛 ≪회관≫은")
     == [`:1:4: note: "회관" is cited as a former name, and is left as it is`]
 }
 
 test "so they are past an escaped quote or bracket" {
-  expect revised(`\[회관\]은 \<회관\>을 \"회관\"이 회관\[1\]과 사무소\(운영위원회\)가`)
+  expect revised(rows, `\[회관\]은 \<회관\>을 \"회관\"이 회관\[1\]과 사무소\(운영위원회\)가`)
     == `\[센터\]는 \<센터\>를 \"센터\"가 센터\[1\]와 사무소\(주민운영단\)가`
-  expect revised(`\[공방\]은`) is none
-  expect reported(`옛 \[회관\]은`)
+  expect revised(rows, `\[공방\]은`) is none
+  expect reported(rows, `옛 \[회관\]은`)
     == [`:1:5: note: "회관" is cited as a former name, and is left as it is`]
 }
 
 test "any other backslash stands in the way" {
   gap = each(`\`, `\\]`, `\*`, `\」`, `\≫`, `]\`)
-  expect revised("회관{gap}은") == "센터{gap}은"
+  expect revised(rows, "회관{gap}은") == "센터{gap}은"
   lead_in = each(`옛 \`, `옛 \\[`, `옛 \*`, `옛 \「`, `옛 \]`, `(구\）`)
-  expect revised("{lead_in}회관") == "{lead_in}센터"
+  expect revised(rows, "{lead_in}회관") == "{lead_in}센터"
 }
 
 // Escapes the ASCII quotes and brackets that `seed` picks, so it picks the same ones in a revision.
@@ -71,7 +64,7 @@ fn messages(revision: document.Revision) -> List<Text> {
 }
 
 fn expect_same_revision(text: Str, rewritten: fn(Str) -> Text) {
-  tables = tables_of([rows, "C++,새빛", "강당,누리홀", "별관,쉼터"])
+  tables = tables_of(rows + ["C++,새빛", "강당,누리홀", "별관,쉼터"])
   plain = document.revise(text, tables)
   other = document.revise(rewritten(text), tables)
   expect other.text == rewritten(plain.text else panic("these names have readings"))

@@ -1,165 +1,151 @@
 import unicode
-import ./helpers { tables_of }
-import ./outcomes
-
-fn revised_by(renamings: [Str], text: Str) -> Text? { revise(text, tables_of(renamings)).text }
-
-// The names that get a note for being inside a longer word.
-fn noted_by(renamings: [Str], text: Str) -> List<Text> {
-  revise(text, tables_of(renamings)).findings.filter_map(finding => {
-    if finding.outcome is :inside_word(name, _) { name } else { none }
-  })
-}
-
-fn revised(text: Str) -> Text? {
-  revised_by(
-    ["회관,센터", "위원회,운영단", "강당,누리홀", "별관,타워1", "쉼터,타워3", "공방,LAB"],
-    text,
-  )
-}
+import ./helpers { noted_in_words, outcomes_of, revised, revision_of, usual }
 
 test "particles follow the new name" {
-  expect revised("회관은 회관이 회관을 회관과 회관으로") == "센터는 센터가 센터를 센터와 센터로"
-  expect revised("위원회는 위원회가 위원회를 위원회와") == "운영단은 운영단이 운영단을 운영단과"
-  expect revised("위원회로부터 회관과의 회관에서는") == "운영단으로부터 센터와의 센터에서는"
-  expect revised("강당으로 강당은") == "누리홀로 누리홀은"
+  expect revised(usual, "회관은 회관이 회관을 회관과 회관으로")
+    == "센터는 센터가 센터를 센터와 센터로"
+  expect revised(usual, "위원회는 위원회가 위원회를 위원회와")
+    == "운영단은 운영단이 운영단을 운영단과"
+  expect revised(usual, "위원회로부터 회관과의 회관에서는") == "운영단으로부터 센터와의 센터에서는"
+  expect revised(usual, "강당으로 강당은") == "누리홀로 누리홀은"
 }
 
 test "so does the verb 이다, whose 이 is kept where it's optional" {
-  expect revised("회관이었다 위원회였다 회관이에요") == "센터였다 운영단이었다 센터예요"
-  expect revised("회관이다 위원회이다 위원회다") == "센터이다 운영단이다 운영단이다"
+  expect revised(usual, "회관이었다 위원회였다 회관이에요") == "센터였다 운영단이었다 센터예요"
+  expect revised(usual, "회관이다 위원회이다 위원회다") == "센터이다 운영단이다 운영단이다"
 }
 
 test "readings decide after digits, exceptions included" {
-  expect revised("별관으로 별관은 쉼터로 쉼터는") == "타워1로 타워1은 타워3으로 타워3은"
+  expect revised(usual, "별관으로 별관은 쉼터로 쉼터는") == "타워1로 타워1은 타워3으로 타워3은"
 }
 
 test "a particle is found past closing quotes and brackets" {
   (open, close) = each(("\"", "\""), ("‘", "’"), ("(「", "」)"), ("<", ">"), ("**[", "]**"))
-  expect revised("{open}회관{close}은") == "{open}센터{close}는"
+  expect revised(usual, "{open}회관{close}은") == "{open}센터{close}는"
 }
 
 test "a wrong particle after a quote is mended" {
-  expect revised("‘강당’를 ‘회관’를") == "‘누리홀’을 ‘센터’를"
+  expect revised(usual, "‘강당’를 ‘회관’를") == "‘누리홀’을 ‘센터’를"
 }
 
 test "a separate word isn't a particle" {
-  expect revised("회관 이 층, 회관\n은, ‘회관’이사회") == "센터 이 층, 센터\n은, ‘센터’이사회"
-  expect revised_by(["회관,센터", "이 대표,박 대표"], "[회관]이 대표") == "[센터]박 대표"
+  expect revised(usual, "회관 이 층, 회관\n은, ‘회관’이사회")
+    == "센터 이 층, 센터\n은, ‘센터’이사회"
+  expect revised(["회관,센터", "이 대표,박 대표"], "[회관]이 대표") == "[센터]박 대표"
 }
 
 test "nor is it after a Hangul filler, which shows as a space" {
-  expect revised("회관\u{3164}이 층") == "센터\u{3164}이 층"
+  expect revised(usual, "회관\u{3164}이 층") == "센터\u{3164}이 층"
 }
 
 test "an unknown reading only matters before a particle with two forms" {
-  expect revised("공방에서 공방") == "LAB에서 LAB"
-  expect revised("회관은\n‘공방’은") is none
+  expect revised(usual, "공방에서 공방") == "LAB에서 LAB"
+  expect revised(usual, "회관은\n‘공방’은") is none
 }
 
 test "names are replaced once, so two can be swapped" {
-  expect revised_by(["회관,센터", "센터,회관"], "회관과 센터를") == "센터와 회관을"
+  expect revised(["회관,센터", "센터,회관"], "회관과 센터를") == "센터와 회관을"
 }
 
 test "a name that's renamed to itself is protected" {
-  expect revised_by(["한빛,누리", "한빛 은행,한빛 은행"], "한빛과 한빛 은행") == "누리와 한빛 은행"
+  expect revised(["한빛,누리", "한빛 은행,한빛 은행"], "한빛과 한빛 은행") == "누리와 한빛 은행"
 }
 
 test "every other byte is kept" {
-  expect revised("") == ""
-  expect revised("\u{feff}회관은\r\n\r\n\t회관\u{200b}을 😀")
+  expect revised(usual, "") == ""
+  expect revised(usual, "\u{feff}회관은\r\n\r\n\t회관\u{200b}을 😀")
     == "\u{feff}센터는\r\n\r\n\t센터\u{200b}를 😀"
-  expect revised(unicode.nfd("회관은 열림")) == "센터는 {unicode.nfd("열림")}"
+  expect revised(usual, unicode.nfd("회관은 열림")) == "센터는 {unicode.nfd("열림")}"
 }
 
 test "a particle is found past an aside" {
-  expect revised("위원회(이하 ‘회’)는") == "운영단(이하 ‘회’)은"
-  expect revised("‘회관’(3층(동))（옛）으로") == "‘센터’(3층(동))（옛）로"
-  expect revised("회관 (3층)은 회관(3층은") == "센터 (3층)은 센터(3층은"
+  expect revised(usual, "위원회(이하 ‘회’)는") == "운영단(이하 ‘회’)은"
+  expect revised(usual, "‘회관’(3층(동))（옛）으로") == "‘센터’(3층(동))（옛）로"
+  expect revised(usual, "회관 (3층)은 회관(3층은") == "센터 (3층)은 센터(3층은"
 }
 
 test "so it is where the aside follows a raised mark" {
-  expect revised("회관¹(3층)은 위원회™[1]가") == "센터¹(3층)는 운영단™[1]이"
-  expect revised("공방¹(3층)은") is none
+  expect revised(usual, "회관¹(3층)은 위원회™[1]가") == "센터¹(3층)는 운영단™[1]이"
+  expect revised(usual, "공방¹(3층)은") is none
 }
 
 test "brackets after a raised mark are an aside for the name in them too" {
-  expect revised("본부¹[강당]를") == "본부¹[누리홀]를"
+  expect revised(usual, "본부¹[강당]를") == "본부¹[누리홀]를"
 }
 
 test "an aside may follow a name that ends in a sign" {
   name = each("한빛㈜", "Hanbit Inc.", "C++")
-  expect revised_by(["{name},새빛"], "{name}(이하 ‘회사’)는") == "새빛(이하 ‘회사’)은"
-  expect revised_by(["{name},새빛"], "{name}[1](2층)는") == "새빛[1](2층)은"
+  expect revised(["{name},새빛"], "{name}(이하 ‘회사’)는") == "새빛(이하 ‘회사’)은"
+  expect revised(["{name},새빛"], "{name}[1](2층)는") == "새빛[1](2층)은"
 }
 
 test "a particle after parentheses stays with the unchanged word before them" {
-  expect revised("본관(회관)은") == "본관(센터)은"
-  expect revised("본부(강당)는") == "본부(누리홀)는"
+  expect revised(usual, "본관(회관)은") == "본관(센터)은"
+  expect revised(usual, "본부(강당)는") == "본부(누리홀)는"
 }
 
 test "that word is found past quotes and earlier asides, and needn't be Hangul" {
   renamings = ["운영위원회,주민운영단", "회관,센터"]
-  expect revised_by(renamings, "사무소(운영위원회)가 맡고, 「본관」(3층)（‘회관’）은 닫습니다.")
+  expect revised(renamings, "사무소(운영위원회)가 맡고, 「본관」(3층)（‘회관’）은 닫습니다.")
     == "사무소(주민운영단)가 맡고, 「본관」(3층)（‘센터’）은 닫습니다."
-  expect revised_by(renamings, "마을(운영위원회)로부터 B1(회관)을 빌립니다.")
+  expect revised(renamings, "마을(운영위원회)로부터 B1(회관)을 빌립니다.")
     == "마을(주민운영단)로부터 B1(센터)을 빌립니다."
 }
 
 test "a name in parentheses needs no reading for another word's particle" {
-  expect revised("본관(공방)은 닫습니다.") == "본관(LAB)은 닫습니다."
+  expect revised(usual, "본관(공방)은 닫습니다.") == "본관(LAB)은 닫습니다."
 }
 
 test "a particle that doesn't agree with the word before may follow the name inside" {
-  expect revised("본부(회관)은") == "본부(센터)는"
-  expect revised("본부(공방)은 닫습니다.") is none
+  expect revised(usual, "본부(회관)은") == "본부(센터)는"
+  expect revised(usual, "본부(공방)은 닫습니다.") is none
 }
 
 test "only round parentheses on an unchanged word keep a particle from a name" {
-  expect revised("(회관)은, **(회관)**은, 본관[회관]은, 위원회(회관)는")
+  expect revised(usual, "(회관)은, **(회관)**은, 본관[회관]은, 위원회(회관)는")
     == "(센터)는, **(센터)**는, 본관[센터]는, 운영단(센터)은"
 }
 
 test "the word before parentheses isn't looked for past a space, or in an earlier aside" {
-  expect revised("본관 (회관)은 본부(3층)(회관)은 본부[1](회관)은")
+  expect revised(usual, "본관 (회관)은 본부(3층)(회관)은 본부[1](회관)은")
     == "본관 (센터)는 본부(3층)(센터)는 본부[1](센터)는"
-  expect revised("[본관](회관)은 **[본관]**(회관)은") == "[본관](센터)은 **[본관]**(센터)은"
+  expect revised(usual, "[본관](회관)은 **[본관]**(회관)은") == "[본관](센터)은 **[본관]**(센터)은"
 }
 
 test "a word that doesn't end in Hangul keeps its particle, whatever its reading" {
-  expect revised("타워2(회관)은") == "타워2(센터)은"
+  expect revised(usual, "타워2(회관)은") == "타워2(센터)은"
 }
 
 test "so does a word that ends in a unit or a company's sign" {
-  expect revised("30%(위원회)를 85㎡(위원회)가 대림㈜(위원회)는")
+  expect revised(usual, "30%(위원회)를 85㎡(위원회)가 대림㈜(위원회)는")
     == "30%(운영단)를 85㎡(운영단)가 대림㈜(운영단)는"
-  expect revised("85㎡(공방)를 30%[강당]를") == "85㎡(LAB)를 30%[누리홀]를"
+  expect revised(usual, "85㎡(공방)를 30%[강당]를") == "85㎡(LAB)를 30%[누리홀]를"
 }
 
 test "a bullet or a sign between two words isn't the word before parentheses" {
   sign = each("①㈎○▶→:·/+&~".char_list())
-  expect revised("본관{sign}(회관)은") == "본관{sign}(센터)는"
+  expect revised(usual, "본관{sign}(회관)은") == "본관{sign}(센터)는"
 }
 
 test "in nested parentheses, the outermost word that agrees has the particle" {
-  expect revised("회관(본관(강당))은") == "센터(본관(누리홀))는"
-  expect revised("위원회(본관(회관))은") == "운영단(본관(센터))은"
-  expect revised("본관(회관(3층))은") == "본관(센터(3층))은"
+  expect revised(usual, "회관(본관(강당))은") == "센터(본관(누리홀))는"
+  expect revised(usual, "위원회(본관(회관))은") == "운영단(본관(센터))은"
+  expect revised(usual, "본관(회관(3층))은") == "본관(센터(3층))은"
 }
 
 test "parentheses that are part of a name leave the particle to the word before them too" {
-  expect revised_by(["(주),(유)"], "한빛(주)은 (주)은") == "한빛(유)은 (유)는"
-  expect revised_by(["한빛(주),누리"], "한빛(주)은") == "누리는"
+  expect revised(["(주),(유)"], "한빛(주)은 (주)은") == "한빛(유)은 (유)는"
+  expect revised(["한빛(주),누리"], "한빛(주)은") == "누리는"
 }
 
 test "an old name that ends in parentheses has its particle past an aside too" {
-  expect revised_by(["한빛(주),누리"], "한빛(주)(이하 ‘회사’)은 [한빛(주)](a.md)을")
+  expect revised(["한빛(주),누리"], "한빛(주)(이하 ‘회사’)은 [한빛(주)](a.md)을")
     == "누리(이하 ‘회사’)는 [누리](a.md)를"
 }
 
 test "with a name both before an aside and in it, the one before has the first claim" {
-  expect revised("회관(강당)은 강당(회관)은") == "센터(누리홀)는 누리홀(센터)은"
-  expect revised("강당(위원회)는") == "누리홀(운영단)은"
+  expect revised(usual, "회관(강당)은 강당(회관)은") == "센터(누리홀)는 누리홀(센터)은"
+  expect revised(usual, "강당(위원회)는") == "누리홀(운영단)은"
 }
 
 test "a particle that's written in both forms suits any name" {
@@ -176,127 +162,128 @@ test "a particle that's written in both forms suits any name" {
     "（으）로",
     "이라는(라는)",
   )
-  expect revised("회관{both} 위원회{both} 공방{both}") == "센터{both} 운영단{both} LAB{both}"
+  expect revised(usual, "회관{both} 위원회{both} 공방{both}") == "센터{both} 운영단{both} LAB{both}"
 }
 
 test "so does an optional (이) before the form for a vowel, if the other form begins with 이" {
   renamings = ["운영위원회,주민운영단", "쉼터,LAB"]
-  expect revised_by(
+  expect revised(
     renamings,
     "운영위원회(이)였습니다. 운영위원회(이)예요. 운영위원회(이)여서 쉼터(이)였다.",
   ) == "주민운영단(이)였습니다. 주민운영단(이)예요. 주민운영단(이)여서 LAB(이)였다."
-  expect revised_by(renamings, "운영위원회(이)는 운영위원회(5인)였습니다.")
+  expect revised(renamings, "운영위원회(이)는 운영위원회(5인)였습니다.")
     == "주민운영단(이)은 주민운영단(5인)이었습니다."
 }
 
 test "a label in parentheses isn't one of those forms" {
-  expect revised("회관(가)이 열립니다.") == "센터(가)가 열립니다."
+  expect revised(usual, "회관(가)이 열립니다.") == "센터(가)가 열립니다."
 }
 
 test "a new name that contains the old one isn't renamed again" {
-  expect revised_by(["회관,새 회관"], "회관과 새 회관") == "새 회관과 새 회관"
-  expect revised_by(["회관,새 회관", "새 회관,센터"], "회관과 새 회관") == "새 회관과 센터"
+  expect revised(["회관,새 회관"], "회관과 새 회관") == "새 회관과 새 회관"
+  expect revised(["회관,새 회관", "새 회관,센터"], "회관과 새 회관") == "새 회관과 센터"
 }
 
 test "nor is it if the table stores the two names differently" {
   old_name = each(unicode.nfd("한빛 관"), "한빛\u{a0}관", "한\u{200b}빛 관")
-  expect revised_by(["{old_name},새 한빛 관"], "한빛 관과 새 한빛 관") == "새 한빛 관과 새 한빛 관"
-  expect revised_by(["한빛 관,새 {old_name}"], "새 한빛 관") == "새 한빛 관"
+  expect revised(["{old_name},새 한빛 관"], "한빛 관과 새 한빛 관") == "새 한빛 관과 새 한빛 관"
+  expect revised(["한빛 관,새 {old_name}"], "새 한빛 관") == "새 한빛 관"
 }
 
 test "a row whose names differ only in how they're stored is a renaming" {
-  expect revised_by(["한빛\u{a0}관,한빛 관"], "한빛\u{3000}관은") == "한빛 관은"
+  expect revised(["한빛\u{a0}관,한빛 관"], "한빛\u{3000}관은") == "한빛 관은"
 }
 
 test "a new name isn't protected for sharing a syllable's first letters with the old one" {
-  expect revised_by([unicode.nfd("누리,누린 회관"), "회관,센터"], "누린 회관") == "누린 센터"
+  expect revised([unicode.nfd("누리,누린 회관"), "회관,센터"], "누린 회관") == "누린 센터"
 }
 
 test "a particle is found past a footnote mark, or the mark that ends a quotation" {
   gap = each("[1]", "¹²", "!’", ".\"")
-  expect revised("회관{gap}이라고") == "센터{gap}라고"
+  expect revised(usual, "회관{gap}이라고") == "센터{gap}라고"
 }
 
 test "so it is past every footnote mark and trademark sign" {
   mark = each("⁰¹²³⁴⁵⁶⁷⁸⁹⁽⁾†‡※™®".char_list())
-  expect revised("회관{mark}은 본관{mark}(회관)은 본관(회관){mark}은")
+  expect revised(usual, "회관{mark}은 본관{mark}(회관)은 본관(회관){mark}은")
     == "센터{mark}는 본관{mark}(센터)은 본관(센터){mark}은"
 }
 
 test "and past every mark that ends a quotation, but only inside its closing quote" {
   stops = ".!?…．。！？".char_list()
   mark = "{each(stops)}" + "{each(stops)}".repeat(each(0, 1, 5))
-  expect revised("‘회관{mark}’은 ‘본관{mark}’(회관)은") == "‘센터{mark}’는 ‘본관{mark}’(센터)은"
-  expect revised("회관{mark}은 회관{mark}") == "센터{mark}은 센터{mark}"
+  expect revised(usual, "‘회관{mark}’은 ‘본관{mark}’(회관)은")
+    == "‘센터{mark}’는 ‘본관{mark}’(센터)은"
+  expect revised(usual, "회관{mark}은 회관{mark}") == "센터{mark}은 센터{mark}"
 }
 
 test "a quotation may end in several marks, of either width" {
-  expect revised("‘회관……’은 ‘회관?!’이라는 ‘회관！’을") == "‘센터……’는 ‘센터?!’라는 ‘센터！’를"
-  expect revised("‘본관...’(회관)은") == "‘본관...’(센터)은"
+  expect revised(usual, "‘회관……’은 ‘회관?!’이라는 ‘회관！’을")
+    == "‘센터……’는 ‘센터?!’라는 ‘센터！’를"
+  expect revised(usual, "‘본관...’(회관)은") == "‘본관...’(센터)은"
 }
 
 test "a particle isn't looked for past any other mark" {
   gap = each(",", ",’", "·", "/", "~", "-", ":", "₁", "①", "‘", "\t", "\r\n", "<br>")
-  expect revised("회관{gap}이 층") == "센터{gap}이 층"
+  expect revised(usual, "회관{gap}이 층") == "센터{gap}이 층"
 }
 
 test "nor past anything that only looks like a closing tag" {
   gap = each("</>", "</3>", "</층>", "</b층>", "< /b>", "</b ", "/b>", "<b/>")
-  expect revised("회관{gap}이 층") == "센터{gap}이 층"
+  expect revised(usual, "회관{gap}이 층") == "센터{gap}이 층"
 }
 
 test "a name that runs into a Roman numeral, a hanja or a code is part of a longer word" {
   word = each("회관Ⅱ", "Ⅱ회관", "新회관", "회관A", "회관２", "회관_1")
-  expect revised("{word}은") == "{word}은"
-  expect noted_by(["회관,센터"], "{word}은") == ["회관"]
+  expect revised(usual, "{word}은") == "{word}은"
+  expect noted_in_words(["회관,센터"], "{word}은") == ["회관"]
 }
 
 test "so is one in a code that's written with another kind of hyphen or digit" {
   code = each("3\u{2011}2구역", "3－2구역", "３-2구역", "Ⅲ-2구역", "3．2구역")
-  expect revised_by(["2구역,누리"], "{code}은") == "{code}은"
-  expect noted_by(["2구역,누리"], "{code}은") == ["2구역"]
+  expect revised(["2구역,누리"], "{code}은") == "{code}은"
+  expect noted_in_words(["2구역,누리"], "{code}은") == ["2구역"]
 }
 
 test "either form is taken for the particle of an old name that has no reading" {
-  expect revised_by(["B7,센터"], "B7은 B7는 ‘B7’을 B7(3층)과")
-    == "센터는 센터는 ‘센터’를 센터(3층)와"
+  expect revised(["B7,센터"], "B7은 B7는 ‘B7’을 B7(3층)과") == "센터는 센터는 ‘센터’를 센터(3층)와"
 }
 
 test "a particle that didn't agree with the old name stays after an aside" {
-  expect revised("강당(본부)는 강당[본부]’는") == "누리홀(본부)는 누리홀[본부]’는"
-  expect revised("‘강당’(본부)는 본부[‘강당’]를") == "‘누리홀’(본부)는 본부[‘누리홀’]를"
+  expect revised(usual, "강당(본부)는 강당[본부]’는") == "누리홀(본부)는 누리홀[본부]’는"
+  expect revised(usual, "‘강당’(본부)는 본부[‘강당’]를") == "‘누리홀’(본부)는 본부[‘누리홀’]를"
 }
 
 test "a particle isn't looked for in the next sentence" {
-  expect revised("장소는 회관.이 날은") == "장소는 센터.이 날은"
+  expect revised(usual, "장소는 회관.이 날은") == "장소는 센터.이 날은"
 }
 
 test "a name whose last word runs on is left whole, with a note" {
   renamings = ["한빛,누리", "한빛 회관,누리홀"]
   text = "장소가 한빛 회관인 경우 한빛은 한빛 회관으로 갑니다."
-  expect revised_by(renamings, text) == "장소가 한빛 회관인 경우 누리는 누리홀로 갑니다."
-  expect noted_by(renamings, text) == ["한빛 회관"]
+  expect revised(renamings, text) == "장소가 한빛 회관인 경우 누리는 누리홀로 갑니다."
+  expect noted_in_words(renamings, text) == ["한빛 회관"]
 }
 
 test "so is a protected name that runs on" {
   renamings = ["한빛,누리", "한빛 은행,한빛 은행"]
   text = "한빛 은행장이 한빛을 찾았습니다."
-  expect revised_by(renamings, text) == "한빛 은행장이 누리를 찾았습니다."
-  expect noted_by(renamings, text) == ["한빛 은행"]
+  expect revised(renamings, text) == "한빛 은행장이 누리를 찾았습니다."
+  expect noted_in_words(renamings, text) == ["한빛 은행"]
 }
 
 test "so is a new name that contains the old one and runs on" {
   renamings = ["조합,조합 사무소"]
   text = "조합은 조합 사무소내 흡연을 금합니다."
-  expect revised_by(renamings, text) == "조합 사무소는 조합 사무소내 흡연을 금합니다."
-  expect noted_by(renamings, text) == ["조합 사무소"]
+  expect revised(renamings, text) == "조합 사무소는 조합 사무소내 흡연을 금합니다."
+  expect noted_in_words(renamings, text) == ["조합 사무소"]
 }
 
 test "a longer name only holds a shorter one back if it starts a word" {
   renamings = ["한빛,누리", "한빛 관,새터", "회관,새 회관"]
   text = "한빛 관리소는 밤새 회관을 지킵니다."
-  expect revised_by(renamings, text) == "한빛 관리소는 밤새 새 회관을 지킵니다."
-  expect noted_by(renamings, text) == ["한빛 관"]
+  expect revised(renamings, text) == "한빛 관리소는 밤새 새 회관을 지킵니다."
+  expect noted_in_words(renamings, text) == ["한빛 관"]
 }
 
 test "a protected name that runs on only gets a note if it held back a renaming" {
@@ -306,54 +293,49 @@ test "a protected name that runs on only gets a note if it held back a renaming"
     "한빛 은행 본점,한빛 은행 본점",
     "구 청사,구 청사",
   ]
-  expect noted_by(renamings, "구 청사내, 한빛 은행 본점장").is_empty()
+  expect noted_in_words(renamings, "구 청사내, 한빛 은행 본점장").is_empty()
 }
 
 test "a name that only partly overlaps one that runs on is treated as any other" {
   renamings = ["한빛,누리", "한빛 관,새터", "관리소,사무소", "새 한빛,새누리"]
-  expect revised_by(renamings, "한빛 관리소, 새 한빛 관장") == "한빛 사무소, 새누리 관장"
-  expect noted_by(renamings, "한빛 관리소") == ["한빛 관"]
+  expect revised(renamings, "한빛 관리소, 새 한빛 관장") == "한빛 사무소, 새누리 관장"
+  expect noted_in_words(renamings, "한빛 관리소") == ["한빛 관"]
 }
 
 test "a name that's held back still wins over a shorter one that overlaps it" {
   renamings = ["새 한빛,새누리", "한빛 회관,누리홀", "한빛 회관 별채,타워1"]
-  expect revised_by(renamings, "새 한빛 회관 별채인") == "새 한빛 회관 별채인"
+  expect revised(renamings, "새 한빛 회관 별채인") == "새 한빛 회관 별채인"
 }
 
 test "a name that's held back isn't taken for a particle" {
   renamings = ["회관,센터", "이 대표,박 대표", "이 대표 선거,대표 선거"]
-  expect revised_by(renamings, "[회관]이 대표 선거일") == "[센터]이 대표 선거일"
+  expect revised(renamings, "[회관]이 대표 선거일") == "[센터]이 대표 선거일"
 }
 
 test "listing the whole phrase settles a name that seems to run on" {
   renamings = ["한빛,누리", "한빛 관,새터", "한빛 관리소,누리 관리소"]
-  expect revised_by(renamings, "한빛 관리소는") == "누리 관리소는"
-  expect noted_by(renamings, "한빛 관리소는").is_empty()
+  expect revised(renamings, "한빛 관리소는") == "누리 관리소는"
+  expect noted_in_words(renamings, "한빛 관리소는").is_empty()
 }
 
 test "a new name that's already in the text keeps its particle after parentheses" {
-  expect revised_by(["조합,조합 사무소", "단지3,청년 HUB"], "조합 사무소(별실(단지3))로")
+  expect revised(["조합,조합 사무소", "단지3,청년 HUB"], "조합 사무소(별실(단지3))로")
     == "조합 사무소(별실(청년 HUB))로"
 }
 
 test "brackets are only round parentheses if both of them are" {
-  expect revised("본관(회관]은 본관[회관)은 본관(회관）은")
+  expect revised(usual, "본관(회관]은 본관[회관)은 본관(회관）은")
     == "본관(센터]는 본관[센터)는 본관(센터）은"
 }
 
 test "a name that runs on gets its note even if part of it is renamed as another name" {
   renamings = ["한빛 관,새터", "관리소,사무소"]
-  expect revised_by(renamings, "한빛 관리소") == "한빛 사무소"
-  expect noted_by(renamings, "한빛 관리소") == ["한빛 관"]
-}
-
-fn outcomes_of(text: Str) -> List<(Int, outcomes.Outcome)> {
-  findings = revise(text, tables_of(["회관,센터", "이 대표,박 대표"])).findings
-  findings.map(finding => (finding.column, finding.outcome))
+  expect revised(renamings, "한빛 관리소") == "한빛 사무소"
+  expect noted_in_words(renamings, "한빛 관리소") == ["한빛 관"]
 }
 
 test "notes quote the whole word, and come in the order of the line" {
-  expect outcomes_of("시민회관은 ‘회관’인") is [
+  expect outcomes_of(usual, "시민회관은 ‘회관’인") is [
     (3, :inside_word("회관", "시민회관은")),
     (8, :renamed(_, none)),
     (11, :unlisted_ending("인")),
@@ -361,141 +343,148 @@ test "notes quote the whole word, and come in the order of the line" {
 }
 
 test "a note quotes only so much of a very long word" {
-  expect outcomes_of("{"가".repeat(21)}회관{"나".repeat(21)}")
+  expect outcomes_of(usual, "{"가".repeat(21)}회관{"나".repeat(21)}")
     == [(22, :inside_word("회관", "{"가".repeat(20)}회관{"나".repeat(20)}"))]
 }
 
 test "neither a name nor a particle in both forms is noted as an unlisted ending" {
-  outcomes = outcomes_of(each("‘회관’은(는)", "[회관]이 대표", "‘회관’ 인", "‘회관’B"))
+  outcomes = outcomes_of(
+    ["회관,센터", "이 대표,박 대표"],
+    each("‘회관’은(는)", "[회관]이 대표", "‘회관’ 인", "‘회관’B"),
+  )
   expect outcomes.all(((_, outcome)) => outcome is :renamed(_, none))
 }
 
 test "the brackets just before a particle settle whether an unchanged word keeps it" {
-  expect revised("본관(3층)[회관]은 본관(회관)[1]은 본관[회관](3층)은")
+  expect revised(usual, "본관(3층)[회관]은 본관(회관)[1]은 본관[회관](3층)은")
     == "본관(3층)[센터]는 본관(센터)[1]은 본관[센터](3층)은"
-  expect revised("본관(강당)[회관]은") == "본관(누리홀)[센터]은"
+  expect revised(usual, "본관(강당)[회관]은") == "본관(누리홀)[센터]은"
 }
 
 test "part of a zone's code isn't renamed" {
   renamings = ["회관,센터", "2구역,나구역"]
   text = "가-2구역과 1·2구역, 1ㆍ2구역, 1~2구역, 회관-2구역, 1구역·2구역, 1구역~2구역"
-  expect revised_by(renamings, text)
+  expect revised(renamings, text)
     == "가-2구역과 1·2구역, 1ㆍ2구역, 1~2구역, 센터-나구역, 1구역·나구역, 1구역~나구역"
-  expect noted_by(renamings, text) == ["2구역", "2구역", "2구역", "2구역"]
+  expect noted_in_words(renamings, text) == ["2구역", "2구역", "2구역", "2구역"]
 }
 
 test "nor is it at a comma, or at a sign that looks like a tilde or a middle dot" {
   renamings = ["2구역,나구역"]
   codes = "1,2구역은 1∼2구역 1〜2구역 1․2구역 1‧2구역 1・2구역 1∙2구역"
-  expect revised_by(renamings, codes) == codes
-  expect noted_by(renamings, codes).size == 7
-  expect revised_by(renamings, "1, 2구역은 1구역,2구역은") == "1, 나구역은 1구역,나구역은"
+  expect revised(renamings, codes) == codes
+  expect noted_in_words(renamings, codes).size == 7
+  expect revised(renamings, "1, 2구역은 1구역,2구역은") == "1, 나구역은 1구역,나구역은"
 }
 
 test "a name in a link, a file's name or an e-mail address stays" {
   renamings = ["회관,센터", "HUB,허브"]
-  expect revised_by(renamings, "![회관](img/회관.png) [회관](docs/회관.md)은 www.HUB.kr,")
+  expect revised(renamings, "![회관](img/회관.png) [회관](docs/회관.md)은 www.HUB.kr,")
     == "![센터](img/회관.png) [센터](docs/회관.md)는 www.HUB.kr,"
-  expect revised_by(renamings, "회관@example.org, http://intranet/회관 참고.\n")
+  expect revised(renamings, "회관@example.org, http://intranet/회관 참고.\n")
     == "회관@example.org, http://intranet/회관 참고.\n"
-  expect revised_by(renamings, "회관(www.example.org)은 <a href=\"회관.html\">회관")
+  expect revised(renamings, "회관(www.example.org)은 <a href=\"회관.html\">회관")
     == "센터(www.example.org)는 <a href=\"회관.html\">센터"
 }
 
 test "it needs no reading, and still wins over shorter names" {
   renamings = ["회관,센터", "한빛,누리", "한빛 회관,누리홀", "공방,LAB", "J.H타워,새빛관"]
-  expect revised_by(renamings, "첨부: 한빛 회관.hwp, example.org/공방을 보세요. J.H타워는 한빛.")
+  expect revised(renamings, "첨부: 한빛 회관.hwp, example.org/공방을 보세요. J.H타워는 한빛.")
     == "첨부: 한빛 회관.hwp, example.org/공방을 보세요. 새빛관은 누리."
-  expect revised_by(renamings, "docs/회관 |회관|www.example.org| 회관 안내.hwp")
+  expect revised(renamings, "docs/회관 |회관|www.example.org| 회관 안내.hwp")
     == "docs/센터 |센터|www.example.org| 센터 안내.hwp"
 }
 
 test "the point of an address has to be outside the name, but the letter after it needn't be" {
   renamings = ["HUB,허브", "Inc.,회사", "a://b,누리"]
-  expect revised_by(renamings, "www.HUB Inc.com a://b") == "www.HUB 회사com 누리"
+  expect revised(renamings, "www.HUB Inc.com a://b") == "www.HUB 회사com 누리"
 }
 
 test "a file's name may have parentheses" {
   text = "![약도](img/회관(1).png) 회관(최종)_v2.hwp 안내(회관).hwp 회관（최종）.hwp"
-  expect revised(text) == text
-  expect outcomes_of(text)
+  expect revised(usual, text) == text
+  expect outcomes_of(usual, text)
     == [11, 22, 39, 47].map(column => (column, outcomes.Outcome.in_address("회관")))
 }
 
 test "an address in a name's aside, or before its parentheses, doesn't take it in" {
-  expect revised("회관(안내.hwp)은 info@example.org(회관) [회관](a.md)은 회관(3층)은")
+  expect revised(usual, "회관(안내.hwp)은 info@example.org(회관) [회관](a.md)은 회관(3층)은")
     == "센터(안내.hwp)는 info@example.org(센터) [센터](a.md)는 센터(3층)는"
-  expect revised("회관(안내.hwp 참고)은 회관(안내.hwp") == "센터(안내.hwp 참고)는 센터(안내.hwp"
+  expect revised(usual, "회관(안내.hwp 참고)은 회관(안내.hwp")
+    == "센터(안내.hwp 참고)는 센터(안내.hwp"
 }
 
 test "a name in an address is an unchanged word, and keeps its particle after parentheses" {
-  expect revised("a.kr/강당(회관)은") == "a.kr/강당(센터)은"
+  expect revised(usual, "a.kr/강당(회관)은") == "a.kr/강당(센터)은"
 }
 
 test "a particle is found past strikethrough, closing tags, daggers and other square brackets" {
-  expect revised("~~회관~~은 <u><b>회관</b></u>을 회관†이 회관※과 회관⁽¹⁾은")
+  expect revised(usual, "~~회관~~은 <u><b>회관</b></u>을 회관†이 회관※과 회관⁽¹⁾은")
     == "~~센터~~는 <u><b>센터</b></u>를 센터†가 센터※와 센터⁽¹⁾는"
-  expect revised("회관〔1〕은 회관［1］으로 <a href=\"회관.html\">회관</a>으로")
+  expect revised(usual, "회관〔1〕은 회관［1］으로 <a href=\"회관.html\">회관</a>으로")
     == "센터〔1〕는 센터［1］로 <a href=\"회관.html\">센터</a>로"
-  expect revised("<b>공방</b>은 닫습니다.") is none
+  expect revised(usual, "<b>공방</b>은 닫습니다.") is none
 }
 
 test "so is the word before parentheses" {
-  expect revised("~~본관~~(회관)은 <b>본부</b>(회관)은") == "~~본관~~(센터)은 <b>본부</b>(센터)는"
+  expect revised(usual, "~~본관~~(회관)은 <b>본부</b>(회관)은")
+    == "~~본관~~(센터)은 <b>본부</b>(센터)는"
 }
 
 test "every kind of square bracket leaves the particle to the name in it" {
-  expect revised("본관〔회관〕은 본관［회관］은") == "본관〔센터〕는 본관［센터］는"
+  expect revised(usual, "본관〔회관〕은 본관［회관］은") == "본관〔센터〕는 본관［센터］는"
 }
 
 test "no particle is in doubt past a closing tag or a space, or where a name starts" {
-  outcomes =
-    outcomes_of(each("회관</b>은", "회관 ①은", "회관① 은", "회관①이 대표", "본관①은", "회관<은"))
+  outcomes = outcomes_of(
+    ["회관,센터", "이 대표,박 대표"],
+    each("회관</b>은", "회관 ①은", "회관① 은", "회관①이 대표", "본관①은", "회관<은"),
+  )
   expect outcomes.all(((_, outcome)) => outcome is :renamed(_, _))
 }
 
 test "a name in angle brackets has its particle if no renamed name stands before them" {
-  expect revised("본관<회관>은 회관 <회관>은") == "본관<센터>는 센터 <센터>는"
+  expect revised(usual, "본관<회관>은 회관 <회관>은") == "본관<센터>는 센터 <센터>는"
 }
 
 test "a name that's split by spaces or emphasis stays" {
   renamings = ["회관,센터", "한빛,누리", "한빛 회관,누리홀"]
-  expect revised_by(renamings, "한빛은 한빛  회관은 **한빛** 회관은 **한빛 회관**으로")
+  expect revised(renamings, "한빛은 한빛  회관은 **한빛** 회관은 **한빛 회관**으로")
     == "누리는 한빛  회관은 **한빛** 회관은 **누리홀**로"
 }
 
 // The line, column and name of each note about a split name.
-fn splits_by(renamings: [Str], text: Str) -> List<(Int, Int, Text)> {
-  revise(text, tables_of(renamings)).findings.filter_map(finding => {
+fn split_notes(renamings: [Str], text: Str) -> List<(Int, Int, Text)> {
+  revision_of(renamings, text).findings.filter_map(finding => {
     if finding.outcome is :split(name) { (finding.line, finding.column, name) } else { none }
   })
 }
 
 test "a split name gets a note, unless it's protected and holds nothing back" {
   renamings = ["한빛 회관,누리홀", "구 청사,구 청사", "새 본관,새 본관", "본관,별관"]
-  expect splits_by(renamings, "구  청사, 한빛  회관인, 새  본관, 새  본관장")
+  expect split_notes(renamings, "구  청사, 한빛  회관인, 새  본관, 새  본관장")
     == [(1, 8, "한빛 회관"), (1, 17, "새 본관")]
 }
 
 test "a name is only split where it starts a word" {
-  expect revised_by(["회관,센터", "새 회관,누리홀"], "밤새  회관은") == "밤새  센터는"
+  expect revised(["회관,센터", "새 회관,누리홀"], "밤새  회관은") == "밤새  센터는"
 }
 
 test "a name that only partly overlaps a split one is treated as any other" {
   renamings = ["한빛,누리", "한빛 관,새터", "관리소,사무소"]
-  expect revised_by(renamings, "한빛  관리소") == "한빛  사무소"
-  expect splits_by(renamings, "한빛  관리소") == [(1, 1, "한빛 관")]
+  expect revised(renamings, "한빛  관리소") == "한빛  사무소"
+  expect split_notes(renamings, "한빛  관리소") == [(1, 1, "한빛 관")]
 }
 
 test "listing a name as it's written settles it" {
   renamings = ["한빛,누리", "한빛 회관,누리홀", "한빛  회관,누리홀", "새 한빛** 회관,새누리"]
-  expect revised_by(renamings, "한빛  회관은 새 한빛** 회관은") == "누리홀은 새누리는"
-  expect splits_by(renamings, "한빛  회관은 새 한빛** 회관은").is_empty()
+  expect revised(renamings, "한빛  회관은 새 한빛** 회관은") == "누리홀은 새누리는"
+  expect split_notes(renamings, "한빛  회관은 새 한빛** 회관은").is_empty()
 }
 
 test "a name's own asterisks and spaces aren't taken for a split, and don't hide one" {
   renamings = ["타워,누리", "A* 타워,새빛", "타워 *B*,새빛", "새  타워,새빛"]
-  expect revised_by(renamings, "A  타워, 타워  B, 새 타워") == "A  누리, 누리  B, 새 누리"
+  expect revised(renamings, "A  타워, 타워  B, 새 타워") == "A  누리, 누리  B, 새 누리"
   text = each(
     "A*  타워",
     "**A*** 타워",
@@ -505,30 +494,30 @@ test "a name's own asterisks and spaces aren't taken for a split, and don't hide
     "타워\n*B*",
     "새\n타워",
   )
-  expect revised_by(renamings, text) == text
-  expect splits_by(renamings, text).size == 1
+  expect revised(renamings, text) == text
+  expect split_notes(renamings, text).size == 1
 }
 
 test "a name that's wrapped stays, though a blank line or a bullet separates two names" {
   renamings = ["회관,센터", "한빛,누리", "한빛 회관,누리홀", "조합,조합 사무소"]
-  expect revised_by(renamings, "한빛은 한빛\n회관은 한빛 \r\n  회관인 경우 회관을\n")
+  expect revised(renamings, "한빛은 한빛\n회관은 한빛 \r\n  회관인 경우 회관을\n")
     == "누리는 한빛\n회관은 한빛 \r\n  회관인 경우 센터를\n"
-  expect revised_by(renamings, "한빛\n\n회관은\n* 한빛\n* 회관은\n조합\n사무소는 조합이\n")
+  expect revised(renamings, "한빛\n\n회관은\n* 한빛\n* 회관은\n조합\n사무소는 조합이\n")
     == "누리\n\n센터는\n* 누리\n* 센터는\n조합\n사무소는 조합 사무소가\n"
 }
 
 test "a wrapped name holds back the names on each of its lines, and has one note, at its start" {
   renamings = ["구립 한빛 회관,구립 한빛 회관", "회관,센터"]
   text = "안내\n회관은 구립\n한빛\r\n회관은 회관은\n구립\n한빛"
-  expect revised_by(renamings, text) == "안내\n센터는 구립\n한빛\r\n회관은 센터는\n구립\n한빛"
-  findings = revise(text, tables_of(renamings)).findings
+  expect revised(renamings, text) == "안내\n센터는 구립\n한빛\r\n회관은 센터는\n구립\n한빛"
+  findings = revision_of(renamings, text).findings
   expect findings.map(finding => (finding.line, finding.column)) == [(2, 1), (2, 5), (4, 5)]
-  expect splits_by(renamings, text) == [(2, 5, "구립 한빛 회관")]
+  expect split_notes(renamings, text) == [(2, 5, "구립 한빛 회관")]
 }
 
 test "brackets and addresses end with their line, even where a name is wrapped" {
   renamings = ["회관,센터", "새 집,누리"]
-  expect revised_by(
+  expect revised(
     renamings,
     "회관(새\n집)은 본관(새\n집 회관)은 회관<새\n집 회관>은 회관/새\n집.hwp",
   ) == "센터(새\n집)은 본관(새\n집 센터)는 센터<새\n집 센터>는 센터/새\n집.hwp"
@@ -537,27 +526,27 @@ test "brackets and addresses end with their line, even where a name is wrapped" 
 test "a split name's first word isn't taken for a particle" {
   gap = each("  ", "\n")
   renamings = ["회관,센터", "이 대표,박 대표"]
-  expect revised_by(renamings, "[회관]이{gap}대표") == "[센터]이{gap}대표"
-  expect splits_by(renamings, "[회관]이{gap}대표") == [(1, 5, "이 대표")]
+  expect revised(renamings, "[회관]이{gap}대표") == "[센터]이{gap}대표"
+  expect split_notes(renamings, "[회관]이{gap}대표") == [(1, 5, "이 대표")]
 }
 
 test "a name is wrapped within a quotation, but not past one of its blank lines or a tab" {
   renamings = ["회관,센터", "한빛,누리", "한빛 회관,누리홀"]
   text = "> 한빛\n> > 회관은 한빛\n> >\n> 회관은 한빛\n>\t회관은 한빛 > 회관은"
-  expect revised_by(renamings, text)
+  expect revised(renamings, text)
     == "> 한빛\n> > 회관은 누리\n> >\n> 센터는 누리\n>\t센터는 누리 > 센터는"
-  expect splits_by(renamings, text) == [(1, 3, "한빛 회관")]
+  expect split_notes(renamings, text) == [(1, 3, "한빛 회관")]
 }
 
 test "a > at the start of a line may be the name's own, unless the line is blank" {
   renamings = ["회관,센터", "안내 > 회관,길잡이"]
   text = each("안내\n> 회관", "안내\n> > 회관", "안내 >\n> 회관")
-  expect revised_by(renamings, text) == text
-  expect splits_by(renamings, text) == [(1, 1, "안내 > 회관")]
-  expect revised_by(renamings, "안내\n>\n> 회관") == "안내\n>\n> 센터"
+  expect revised(renamings, text) == text
+  expect split_notes(renamings, text) == [(1, 1, "안내 > 회관")]
+  expect revised(renamings, "안내\n>\n> 회관") == "안내\n>\n> 센터"
 }
 
 test "a particle stays with no note past a quote and a mark, or past an opening tag" {
-  expect outcomes_of(each("‘회관’①은", "회관<sup>1</sup>은", "<b>(회관)</b>은"))
+  expect outcomes_of(usual, each("‘회관’①은", "회관<sup>1</sup>은", "<b>(회관)</b>은"))
     is [(_, :renamed(_, none))]
 }
