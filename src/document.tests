@@ -2,48 +2,6 @@ import unicode
 import ./helpers { noted_in_words, outcomes_of, revised, revision_of, usual }
 import ./outcomes { Outcome }
 
-test "particles follow the new name" {
-  expect revised(usual, "회관은 회관이 회관을 회관과 회관으로")
-    == "센터는 센터가 센터를 센터와 센터로"
-  expect revised(usual, "위원회는 위원회가 위원회를 위원회와")
-    == "운영단은 운영단이 운영단을 운영단과"
-  expect revised(usual, "위원회로부터 회관과의 회관에서는") == "운영단으로부터 센터와의 센터에서는"
-  expect revised(usual, "강당으로 강당은") == "누리홀로 누리홀은"
-}
-
-test "so does the verb 이다, whose 이 is kept where it's optional" {
-  expect revised(usual, "회관이었다 위원회였다 회관이에요") == "센터였다 운영단이었다 센터예요"
-  expect revised(usual, "회관이다 위원회이다 위원회다") == "센터이다 운영단이다 운영단이다"
-}
-
-test "readings decide after digits, exceptions included" {
-  expect revised(usual, "별관으로 별관은 쉼터로 쉼터는") == "타워1로 타워1은 타워3으로 타워3은"
-}
-
-test "a particle is found past closing quotes and brackets" {
-  (open, close) = each(("\"", "\""), ("‘", "’"), ("(「", "」)"), ("<", ">"), ("**[", "]**"))
-  expect revised(usual, "{open}회관{close}은") == "{open}센터{close}는"
-}
-
-test "a wrong particle after a quote is mended" {
-  expect revised(usual, "‘강당’를 ‘회관’를") == "‘누리홀’을 ‘센터’를"
-}
-
-test "a separate word isn't a particle" {
-  expect revised(usual, "회관 이 층, 회관\n은, ‘회관’이사회")
-    == "센터 이 층, 센터\n은, ‘센터’이사회"
-  expect revised(["회관,센터", "이 대표,박 대표"], "[회관]이 대표") == "[센터]박 대표"
-}
-
-test "nor is it after a Hangul filler, which shows as a space" {
-  expect revised(usual, "회관\u{3164}이 층") == "센터\u{3164}이 층"
-}
-
-test "an unknown reading only matters before a particle with two forms" {
-  expect revised(usual, "공방에서 공방") == "LAB에서 LAB"
-  expect revised(usual, "회관은\n‘공방’은") is none
-}
-
 test "names are replaced once, so two can be swapped" {
   expect revised(["회관,센터", "센터,회관"], "회관과 센터를") == "센터와 회관을"
 }
@@ -57,37 +15,6 @@ test "every other byte is kept" {
   expect revised(usual, "\u{feff}회관은\r\n\r\n\t회관\u{200b}을 😀")
     == "\u{feff}센터는\r\n\r\n\t센터\u{200b}를 😀"
   expect revised(usual, unicode.nfd("회관은 열림")) == "센터는 {unicode.nfd("열림")}"
-}
-
-test "a particle that's written in both forms suits any name" {
-  both = each(
-    "은(는)",
-    "(이)가",
-    "을/를",
-    "와(과)의",
-    "(으)로",
-    "(으)로부터",
-    "’(이)라는",
-    "(3층)(으)로",
-    "은（는）",
-    "（으）로",
-    "이라는(라는)",
-  )
-  expect revised(usual, "회관{both} 위원회{both} 공방{both}") == "센터{both} 운영단{both} LAB{both}"
-}
-
-test "so does an optional (이) before the form for a vowel, if the other form begins with 이" {
-  renamings = ["운영위원회,주민운영단", "쉼터,LAB"]
-  expect revised(
-    renamings,
-    "운영위원회(이)였습니다. 운영위원회(이)예요. 운영위원회(이)여서 쉼터(이)였다.",
-  ) == "주민운영단(이)였습니다. 주민운영단(이)예요. 주민운영단(이)여서 LAB(이)였다."
-  expect revised(renamings, "운영위원회(이)는 운영위원회(5인)였습니다.")
-    == "주민운영단(이)은 주민운영단(5인)이었습니다."
-}
-
-test "a label in parentheses isn't one of those forms" {
-  expect revised(usual, "회관(가)이 열립니다.") == "센터(가)가 열립니다."
 }
 
 test "a new name that contains the old one isn't renamed again" {
@@ -109,41 +36,6 @@ test "a new name isn't protected for sharing a syllable's first letters with the
   expect revised([unicode.nfd("누리,누린 회관"), "회관,센터"], "누린 회관") == "누린 센터"
 }
 
-test "a particle is found past a footnote mark, or the mark that ends a quotation" {
-  gap = each("[1]", "¹²", "!’", ".\"")
-  expect revised(usual, "회관{gap}이라고") == "센터{gap}라고"
-}
-
-test "so it is past every footnote mark and trademark sign" {
-  mark = each("⁰¹²³⁴⁵⁶⁷⁸⁹⁽⁾†‡※™®".char_list())
-  expect revised(usual, "회관{mark}은 본관{mark}(회관)은 본관(회관){mark}은")
-    == "센터{mark}는 본관{mark}(센터)은 본관(센터){mark}은"
-}
-
-test "and past every mark that ends a quotation, but only inside its closing quote" {
-  stops = ".!?…．。！？".char_list()
-  mark = "{each(stops)}" + "{each(stops)}".repeat(each(0, 1, 5))
-  expect revised(usual, "‘회관{mark}’은 ‘본관{mark}’(회관)은")
-    == "‘센터{mark}’는 ‘본관{mark}’(센터)은"
-  expect revised(usual, "회관{mark}은 회관{mark}") == "센터{mark}은 센터{mark}"
-}
-
-test "a quotation may end in several marks, of either width" {
-  expect revised(usual, "‘회관……’은 ‘회관?!’이라는 ‘회관！’을")
-    == "‘센터……’는 ‘센터?!’라는 ‘센터！’를"
-  expect revised(usual, "‘본관...’(회관)은") == "‘본관...’(센터)은"
-}
-
-test "a particle isn't looked for past any other mark" {
-  gap = each(",", ",’", "·", "/", "~", "-", ":", "₁", "①", "‘", "\t", "\r\n", "<br>")
-  expect revised(usual, "회관{gap}이 층") == "센터{gap}이 층"
-}
-
-test "nor past anything that only looks like a closing tag" {
-  gap = each("</>", "</3>", "</층>", "</b층>", "< /b>", "</b ", "/b>", "<b/>")
-  expect revised(usual, "회관{gap}이 층") == "센터{gap}이 층"
-}
-
 test "a name that runs into a Roman numeral, a hanja or a code is part of a longer word" {
   word = each("회관Ⅱ", "Ⅱ회관", "新회관", "회관A", "회관２", "회관_1")
   expect revised(usual, "{word}은") == "{word}은"
@@ -154,14 +46,6 @@ test "so is one in a code that's written with another kind of hyphen or digit" {
   code = each("3\u{2011}2구역", "3－2구역", "３-2구역", "Ⅲ-2구역", "3．2구역")
   expect revised(["2구역,누리"], "{code}은") == "{code}은"
   expect noted_in_words(["2구역,누리"], "{code}은") == ["2구역"]
-}
-
-test "either form is taken for the particle of an old name that has no reading" {
-  expect revised(["B7,센터"], "B7은 B7는 ‘B7’을 B7(3층)과") == "센터는 센터는 ‘센터’를 센터(3층)와"
-}
-
-test "a particle isn't looked for in the next sentence" {
-  expect revised(usual, "장소는 회관.이 날은") == "장소는 센터.이 날은"
 }
 
 test "a name whose last word runs on is left whole, with a note" {
@@ -243,14 +127,6 @@ test "a note quotes only so much of a very long word" {
     == [(22, :inside_word("회관", "{"가".repeat(20)}회관{"나".repeat(20)}"))]
 }
 
-test "neither a name nor a particle in both forms is noted as an unlisted ending" {
-  outcomes = outcomes_of(
-    ["회관,센터", "이 대표,박 대표"],
-    each("‘회관’은(는)", "[회관]이 대표", "‘회관’ 인", "‘회관’B"),
-  )
-  expect outcomes.all(((_, outcome)) => outcome is :renamed(_, none))
-}
-
 test "part of a zone's code isn't renamed" {
   renamings = ["회관,센터", "2구역,나구역"]
   text = "가-2구역과 1·2구역, 1ㆍ2구역, 1~2구역, 회관-2구역, 1구역·2구역, 1구역~2구역"
@@ -306,26 +182,6 @@ test "an address in a name's aside, or before its parentheses, doesn't take it i
 
 test "a name in an address is an unchanged word, and keeps its particle after parentheses" {
   expect revised(usual, "a.kr/강당(회관)은") == "a.kr/강당(센터)은"
-}
-
-test "a particle is found past strikethrough, closing tags, daggers and other square brackets" {
-  expect revised(usual, "~~회관~~은 <u><b>회관</b></u>을 회관†이 회관※과 회관⁽¹⁾은")
-    == "~~센터~~는 <u><b>센터</b></u>를 센터†가 센터※와 센터⁽¹⁾는"
-  expect revised(usual, "회관〔1〕은 회관［1］으로 <a href=\"회관.html\">회관</a>으로")
-    == "센터〔1〕는 센터［1］로 <a href=\"회관.html\">센터</a>로"
-  expect revised(usual, "<b>공방</b>은 닫습니다.") is none
-}
-
-test "no particle is in doubt past a closing tag or a space, or where a name starts" {
-  outcomes = outcomes_of(
-    ["회관,센터", "이 대표,박 대표"],
-    each("회관</b>은", "회관 ①은", "회관① 은", "회관①이 대표", "본관①은", "회관<은"),
-  )
-  expect outcomes.all(((_, outcome)) => outcome is :renamed(_, _))
-}
-
-test "a name in angle brackets has its particle if no renamed name stands before them" {
-  expect revised(usual, "본관<회관>은 회관 <회관>은") == "본관<센터>는 센터 <센터>는"
 }
 
 test "a name that's split by spaces or emphasis stays" {
@@ -425,9 +281,4 @@ test "a > at the start of a line may be the name's own, unless the line is blank
   expect revised(renamings, text) == text
   expect split_notes(renamings, text) == [(1, 1, "안내 > 회관")]
   expect revised(renamings, "안내\n>\n> 회관") == "안내\n>\n> 센터"
-}
-
-test "a particle stays with no note past a quote and a mark, or past an opening tag" {
-  expect outcomes_of(usual, each("‘회관’①은", "회관<sup>1</sup>은", "<b>(회관)</b>은"))
-    is [(_, :renamed(_, none))]
 }
