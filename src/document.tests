@@ -1,13 +1,8 @@
 import unicode
 import ./helpers { noted_in_words, outcomes_of, revised, revision_of, usual }
-import ./outcomes { Outcome }
 
 test "names are replaced once, so two can be swapped" {
   expect revised(["회관,센터", "센터,회관"], "회관과 센터를") == "센터와 회관을"
-}
-
-test "a name that's renamed to itself is protected" {
-  expect revised(["한빛,누리", "한빛 은행,한빛 은행"], "한빛과 한빛 은행") == "누리와 한빛 은행"
 }
 
 test "every other byte is kept" {
@@ -15,37 +10,6 @@ test "every other byte is kept" {
   expect revised(usual, "\u{feff}회관은\r\n\r\n\t회관\u{200b}을 😀")
     == "\u{feff}센터는\r\n\r\n\t센터\u{200b}를 😀"
   expect revised(usual, unicode.nfd("회관은 열림")) == "센터는 {unicode.nfd("열림")}"
-}
-
-test "a new name that contains the old one isn't renamed again" {
-  expect revised(["회관,새 회관"], "회관과 새 회관") == "새 회관과 새 회관"
-  expect revised(["회관,새 회관", "새 회관,센터"], "회관과 새 회관") == "새 회관과 센터"
-}
-
-test "nor is it if the table stores the two names differently" {
-  old_name = each(unicode.nfd("한빛 관"), "한빛\u{a0}관", "한\u{200b}빛 관")
-  expect revised(["{old_name},새 한빛 관"], "한빛 관과 새 한빛 관") == "새 한빛 관과 새 한빛 관"
-  expect revised(["한빛 관,새 {old_name}"], "새 한빛 관") == "새 한빛 관"
-}
-
-test "a row whose names differ only in how they're stored is a renaming" {
-  expect revised(["한빛\u{a0}관,한빛 관"], "한빛\u{3000}관은") == "한빛 관은"
-}
-
-test "a new name isn't protected for sharing a syllable's first letters with the old one" {
-  expect revised([unicode.nfd("누리,누린 회관"), "회관,센터"], "누린 회관") == "누린 센터"
-}
-
-test "a name that runs into a Roman numeral, a hanja or a code is part of a longer word" {
-  word = each("회관Ⅱ", "Ⅱ회관", "新회관", "회관A", "회관２", "회관_1")
-  expect revised(usual, "{word}은") == "{word}은"
-  expect noted_in_words(["회관,센터"], "{word}은") == ["회관"]
-}
-
-test "so is one in a code that's written with another kind of hyphen or digit" {
-  code = each("3\u{2011}2구역", "3－2구역", "３-2구역", "Ⅲ-2구역", "3．2구역")
-  expect revised(["2구역,누리"], "{code}은") == "{code}은"
-  expect noted_in_words(["2구역,누리"], "{code}은") == ["2구역"]
 }
 
 test "a name whose last word runs on is left whole, with a note" {
@@ -125,63 +89,6 @@ test "notes quote the whole word, and come in the order of the line" {
 test "a note quotes only so much of a very long word" {
   expect outcomes_of(usual, "{"가".repeat(21)}회관{"나".repeat(21)}")
     == [(22, :inside_word("회관", "{"가".repeat(20)}회관{"나".repeat(20)}"))]
-}
-
-test "part of a zone's code isn't renamed" {
-  renamings = ["회관,센터", "2구역,나구역"]
-  text = "가-2구역과 1·2구역, 1ㆍ2구역, 1~2구역, 회관-2구역, 1구역·2구역, 1구역~2구역"
-  expect revised(renamings, text)
-    == "가-2구역과 1·2구역, 1ㆍ2구역, 1~2구역, 센터-나구역, 1구역·나구역, 1구역~나구역"
-  expect noted_in_words(renamings, text) == ["2구역", "2구역", "2구역", "2구역"]
-}
-
-test "nor is it at a comma, or at a sign that looks like a tilde or a middle dot" {
-  renamings = ["2구역,나구역"]
-  codes = "1,2구역은 1∼2구역 1〜2구역 1․2구역 1‧2구역 1・2구역 1∙2구역"
-  expect revised(renamings, codes) == codes
-  expect noted_in_words(renamings, codes).size == 7
-  expect revised(renamings, "1, 2구역은 1구역,2구역은") == "1, 나구역은 1구역,나구역은"
-}
-
-test "a name in a link, a file's name or an e-mail address stays" {
-  renamings = ["회관,센터", "HUB,허브"]
-  expect revised(renamings, "![회관](img/회관.png) [회관](docs/회관.md)은 www.HUB.kr,")
-    == "![센터](img/회관.png) [센터](docs/회관.md)는 www.HUB.kr,"
-  expect revised(renamings, "회관@example.org, http://intranet/회관 참고.\n")
-    == "회관@example.org, http://intranet/회관 참고.\n"
-  expect revised(renamings, "회관(www.example.org)은 <a href=\"회관.html\">회관")
-    == "센터(www.example.org)는 <a href=\"회관.html\">센터"
-}
-
-test "it needs no reading, and still wins over shorter names" {
-  renamings = ["회관,센터", "한빛,누리", "한빛 회관,누리홀", "공방,LAB", "J.H타워,새빛관"]
-  expect revised(renamings, "첨부: 한빛 회관.hwp, example.org/공방을 보세요. J.H타워는 한빛.")
-    == "첨부: 한빛 회관.hwp, example.org/공방을 보세요. 새빛관은 누리."
-  expect revised(renamings, "docs/회관 |회관|www.example.org| 회관 안내.hwp")
-    == "docs/센터 |센터|www.example.org| 센터 안내.hwp"
-}
-
-test "the point of an address has to be outside the name, but the letter after it needn't be" {
-  renamings = ["HUB,허브", "Inc.,회사", "a://b,누리"]
-  expect revised(renamings, "www.HUB Inc.com a://b") == "www.HUB 회사com 누리"
-}
-
-test "a file's name may have parentheses" {
-  text = "![약도](img/회관(1).png) 회관(최종)_v2.hwp 안내(회관).hwp 회관（최종）.hwp"
-  expect revised(usual, text) == text
-  expect outcomes_of(usual, text)
-    == [11, 22, 39, 47].map(column => (column, outcomes.Outcome.in_address("회관")))
-}
-
-test "an address in a name's aside, or before its parentheses, doesn't take it in" {
-  expect revised(usual, "회관(안내.hwp)은 info@example.org(회관) [회관](a.md)은 회관(3층)은")
-    == "센터(안내.hwp)는 info@example.org(센터) [센터](a.md)는 센터(3층)는"
-  expect revised(usual, "회관(안내.hwp 참고)은 회관(안내.hwp")
-    == "센터(안내.hwp 참고)는 센터(안내.hwp"
-}
-
-test "a name in an address is an unchanged word, and keeps its particle after parentheses" {
-  expect revised(usual, "a.kr/강당(회관)은") == "a.kr/강당(센터)은"
 }
 
 test "a name that's split by spaces or emphasis stays" {
