@@ -1,8 +1,8 @@
 // Quotes and brackets that are written another way: escaped for Markdown, or as ≪ and ≫.
 import random
-import ./document
-import ./helpers { reported, revised, tables_of }
-import ./report
+import ../document
+import ../helpers { reported, revised, tables_of }
+import ../report
 
 const rows: List<Str> = ["회관,센터", "운영위원회,주민운영단", "공방,LAB"]
 
@@ -13,7 +13,7 @@ test "a particle is found past ≫, and a name is cited past ≪" {
     == [`:1:4: note: "회관" is cited as a former name, and is left as it is`]
 }
 
-test "so they are past an escaped quote or bracket" {
+test "a particle is found and a name is cited past an escaped quote or bracket" {
   expect revised(rows, `\[회관\]은 \<회관\>을 \"회관\"이 회관\[1\]과 사무소\(운영위원회\)가`)
     == `\[센터\]는 \<센터\>를 \"센터\"가 센터\[1\]와 사무소\(주민운영단\)가`
   expect revised(rows, `\[공방\]은`) is none
@@ -21,7 +21,7 @@ test "so they are past an escaped quote or bracket" {
     == [`:1:5: note: "회관" is cited as a former name, and is left as it is`]
 }
 
-test "any other backslash stands in the way" {
+test "a backslash that escapes no quote or bracket stands in the way" {
   gap = each(`\`, `\\]`, `\*`, `\」`, `\≫`, `]\`)
   expect revised(rows, "회관{gap}은") == "센터{gap}은"
   lead_in = each(`옛 \`, `옛 \\[`, `옛 \*`, `옛 \「`, `옛 \]`, `(구\）`)
@@ -75,7 +75,7 @@ test "any notice is revised the same with ≪ ≫ for 《 》" (seed: u64) {
   expect_same_revision(jumble(seed), with_look_alikes)
 }
 
-test "and with any of its quotes and brackets escaped" (seed: u64) {
+test "any notice is revised the same with any of its quotes and brackets escaped" (seed: u64) {
   expect_same_revision(jumble(seed), text => escaped(text, seed))
 }
 

@@ -1,7 +1,6 @@
-// Examples of --any-spacing.
+// Variants with --any-spacing, which count as their listed names.
 import unicode
-import ./document
-import ./helpers { reported, revised, tables_of }
+import ../helpers { reported, revised }
 
 test "a variant is renamed, and its particle corrected" {
   renamings = ["운영위원회,주민운영단", "위원회,협의체", "주민 공동 시설,쉼터", "타워 3,누리홀"]
@@ -14,7 +13,7 @@ test "a variant is renamed, and its particle corrected" {
     == "협의체가 쉼터(3층)는"
 }
 
-test "other spacings aren't variants" {
+test "a spacing that could be other words isn't a variant" {
   renamings = ["한빛,누리", "센터,회관", "센터 가,별관", "B 1,지하층"]
   expect revised(renamings, "한 빛이 B1은 센터가 센터 가는", any_spacing: true)
     == "한 빛이 B1은 회관이 별관은"
@@ -75,7 +74,7 @@ test "a variant of several rows is renamed if they have one new name" {
   expect revised(renamings, "주민공동 시설은", any_spacing: true) == "{new_name}은"
 }
 
-test "otherwise it's ambiguous, and holds back the names within it" {
+test "a variant whose rows disagree is ambiguous, and holds back the names within it" {
   renamings = [
     "주민 공동 시설,{each("쉼터", "주민 공동 시설")}",
     "주민공동시설,누리홀",
@@ -110,17 +109,12 @@ test "a new name is protected if it is or contains a variant of its own old name
     == [":1:1: 주민 공동시설 → 주민 공동 시설"]
 }
 
-test "not for another name's variant, or for text that has its own row" {
+test "a new name isn't protected for another name's variant, or text that has its own row" {
   renamings = each(
     ["운영위원회,협의회", "본부,새 운영 위원회"],
     ["운영 위원회,협의회", "운영위원회,새 운영 위원회"],
   )
   expect revised(renamings, "새 운영 위원회", any_spacing: true) == "새 협의회"
-}
-
-test "nor without the option" {
-  renamings = ["운영위원회,새 운영 위원회", "위원회,협의체"]
-  expect revised(renamings, "새 운영 위원회") == "새 운영 협의체"
 }
 
 test "a variant that's split stays, with a note" {
@@ -136,7 +130,7 @@ test "a variant that's split stays, with a note" {
   ]
 }
 
-test "so does one that has dropped one space, and is split at another" {
+test "a variant that has dropped one space and is split at another stays" {
   text = each("주민공동\n시설은", "주민공동  시설인", "A\nB동 시설은")
   expect revised(["주민 공동 시설,쉼터", "A  B 동 시설,쉼터", "시설,설비"], text, any_spacing: true)
     == text
@@ -153,28 +147,6 @@ test "a name is only split where a variant could have a space" {
 test "a split name that's listed with that spacing follows its own row" {
   expect reported(["우리동네,누리", "우리 동네,우리 동네"], "우리\n동네", any_spacing: true)
     .is_empty()
-}
-
-test "without the option, a variant that it would leave gets no note" {
-  tables = tables_of([
-    "운영위원회,주민운영단",
-    "청년운영위원회,청년단",
-    "한빛은행,한빛은행",
-    "관리사무소,관리 사무소",
-    "주민 공동 시설,쉼터",
-    "주민공동시설,누리홀",
-  ])
-  text = each(
-    "운영 위원회장",
-    "비운영 위원회",
-    "운영 위원회.hwp",
-    "운영\n위원회",
-    "청년\n운영 위원회",
-    "한빛 은행",
-    "관리 사무소",
-    "주민공동 시설",
-  )
-  expect document.revise(text, tables) == document.Revision { text, findings: [] }
 }
 
 test "a variant of several rows goes by the first that isn't protected" {

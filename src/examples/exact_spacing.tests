@@ -1,5 +1,6 @@
-// Examples of variants that are cited or split, without --any-spacing.
-import ./helpers { cited_at, reported, revised }
+// Variants without --any-spacing, which only hold names back if they are cited or split.
+import ../document
+import ../helpers { cited_at, reported, revised, tables_of }
 
 const rows: List<Str> = ["회관,센터", "운영위원회,주민운영단", "위원회,협의체"]
 
@@ -20,7 +21,7 @@ test "a cited variant holds back a shorter name, and the option isn't suggested 
   ]
 }
 
-test "so does a split one" {
+test "a split variant holds back a shorter name" {
   text = "**운영** 위원회는 회관을 쓰고 운영\n위원회가 맡습니다. 시설 운영\n\n위원회는\n"
   expect revised(rows, text)
     == "**운영** 위원회는 센터를 쓰고 운영\n위원회가 맡습니다. 시설 운영\n\n협의체는\n"
@@ -32,11 +33,11 @@ test "so does a split one" {
   ]
 }
 
-test "one that's both is noted as split" {
+test "a variant that's both cited and split is noted as split" {
   expect reported(rows, "옛 **운영** 위원회는") == [split_at(5, "운영위원회")]
 }
 
-test "it may run on, or be protected or ambiguous, and what it holds needs no reading" {
+test "a cited variant may run on, or be protected or ambiguous, and asks for no reading" {
   variant_rows = each(
     ["주민공동시설,쉼터"],
     ["주민공동시설,주민공동시설"],
@@ -49,14 +50,14 @@ test "it may run on, or be protected or ambiguous, and what it holds needs no re
     == [cited_at(3, "청년공방")]
 }
 
-test "it gets no note for a name that would have stayed anyway" {
+test "a variant gets no note for a name that would have stayed anyway" {
   expect reported(rows + ["한빛은행,누리", "한빛,새빛"], "옛 한빛 은행") == [cited_at(3, "한빛")]
   expect reported(rows + ["한빛은행,누리", "은행,은행"], "옛 한빛 은행, 한빛  은행").is_empty()
   expect reported(rows, "옛 운영 위원회.hwp")
     == [`:1:6: note: "위원회" isn't renamed in an address`]
 }
 
-test "a name that only partly overlaps it is renamed, as is one in a variant inside a word" {
+test "a name is renamed if it only partly overlaps a variant, or that begins inside a word" {
   expect revised(rows + ["위원회 실,쉼터"], "옛 운영 위원회 실은") == "옛 운영 쉼터는"
   expect revised(rows, "비운영\n위원회는") == "비운영\n협의체는"
 }
@@ -71,4 +72,31 @@ test "a new name that only the option protects makes no difference" {
     == [cited_at(3, "마을회관"), split_at(10, "마을회관")]
   expect revised(rows + ["마을회관,새 마을 회관"], "옛 새 마을 회관, 새\n마을 회관")
     == "옛 새 마을 센터, 새\n마을 센터"
+}
+
+test "a new name isn't protected for containing a variant of its old one" {
+  renamings = ["운영위원회,새 운영 위원회", "위원회,협의체"]
+  expect revised(renamings, "새 운영 위원회") == "새 운영 협의체"
+}
+
+test "a variant that the option would leave gets no note" {
+  tables = tables_of([
+    "운영위원회,주민운영단",
+    "청년운영위원회,청년단",
+    "한빛은행,한빛은행",
+    "관리사무소,관리 사무소",
+    "주민 공동 시설,쉼터",
+    "주민공동시설,누리홀",
+  ])
+  text = each(
+    "운영 위원회장",
+    "비운영 위원회",
+    "운영 위원회.hwp",
+    "운영\n위원회",
+    "청년\n운영 위원회",
+    "한빛 은행",
+    "관리 사무소",
+    "주민공동 시설",
+  )
+  expect document.revise(text, tables) == document.Revision { text, findings: [] }
 }
