@@ -1,5 +1,5 @@
 // What the tests share. Each renaming is a row of the table of names, such as "회관,센터".
-import ./document { Revision }
+import ./document { Finding, Revision }
 import ./mentions { Tables }
 import ./names { Names }
 import ./outcomes { Outcome }
@@ -56,4 +56,15 @@ pub fn noted_in_words(renamings: [Str], text: Str) -> List<Text> {
 // The note on a cited name in the first line, as `reported` gives it.
 pub fn cited_at(column: Int, name: Str) -> Text {
   ":1:{column}: note: \"{name}\" is cited as a former name, and is left as it is"
+}
+
+pub fn is_note(finding: Finding) -> Bool { finding.outcome is not :renamed(_, _) }
+
+// Where a revision has anything but a renaming to report.
+pub fn noted_columns(revision: Revision) -> List<Int> {
+  revision.findings.filter(is_note).map(found => found.column)
+}
+
+pub fn places_of(findings: [Finding]) -> Set<(Int, Int)> {
+  Set.of(findings.map(found => (found.line, found.column)))
 }

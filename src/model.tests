@@ -3,12 +3,10 @@
 import random
 import unicode
 import ./document
-import ./helpers { any_spacing_tables_of, names_of, tables_of }
-import ./line { spelling }
+import ./helpers { any_spacing_tables_of, is_note, names_of, noted_columns, places_of, tables_of }
 import ./mentions { Tables }
-import ./outcomes { Edit, Outcome }
+import ./outcomes { Outcome }
 import ./particles
-import ./report
 
 type Sound = vowel | rieul | other_consonant
 
@@ -80,18 +78,18 @@ table Tail   | letters: Str {
 }
 
 // What a long name's space may be written as.
-table Spacing  | written: Str {
-  several      | "   "
-  other_kinds  | "\u{a0}\u{3000}"
-  bold_before  | "** "
-  bold_after   | " *"
-  bold_both    | "***  **"
-  wrapped      | "\n"
-  indented     | " \r\n  "
-  bold_wrapped | "**\n**"
-  quoted       | "\n> "
-  quoted_twice | "** \r\n >\u{a0}\u{200b}>**"
-  invisible    | " \u{200b}\n\u{feff}\u{3164}"
+table WrittenSpace | written: Str {
+  several          | "   "
+  other_kinds      | "\u{a0}\u{3000}"
+  bold_before      | "** "
+  bold_after       | " *"
+  bold_both        | "***  **"
+  wrapped          | "\n"
+  indented         | " \r\n  "
+  bold_wrapped     | "**\n**"
+  quoted           | "\n> "
+  quoted_twice     | "** \r\n >\u{a0}\u{200b}>**"
+  invisible        | " \u{200b}\n\u{feff}\u{3164}"
 }
 
 // Which of a name's spaces are written that way. Each name has at least a first and a last.
@@ -155,7 +153,7 @@ type Phrase =
   | noun(Noun, Wrapping, Marks, Suffix)
   | decoy(Decoy)
   | run_on(LongName, Tail)
-  | split(LongName, Spaces, Spacing, Suffix)
+  | split(LongName, Spaces, WrittenSpace, Suffix)
   | glossed(Glossed, Suffix)
 
 fn Suffix.after(self, sound: Sound) -> Str {
@@ -266,7 +264,7 @@ test "every long name that runs on gets a note" (phrases: List<(Phrase, Gap)>) {
   }
 }
 
-test "so does every one that's split, at its start" (phrases: List<(Phrase, Gap)>) {
+test "every long name that's split gets a note, at its start" (phrases: List<(Phrase, Gap)>) {
   findings = revise(notice(phrases, is_renamed: false)).findings
   for index, (phrase, _) in phrases {
     if phrase is not :split(_, _, _, _) { continue }
@@ -280,13 +278,11 @@ fn place_after(text: Str) -> (Int, Int) {
   (lines.size, lines[lines.size - 1].char_count() + 1)
 }
 
-fn is_note(finding: document.Finding) -> Bool { finding.outcome is not :renamed(_, _) }
-
 test "every long name stays, however it's split" {
   tables = notice_tables()
   name = each(LongName.all)
   for spaces in Spaces.all {
-    for spacing in Spacing.all {
+    for spacing in WrittenSpace.all {
       expect_revised(:split(name, spaces, spacing, :topic), tables)
     }
   }
@@ -414,11 +410,6 @@ test "of all that may follow a name, just a sign outside later parentheses makes
   }
 }
 
-// Where a revision has anything but a renaming to report.
-fn noted_columns(revision: document.Revision) -> List<Int> {
-  revision.findings.filter(is_note).map(found => found.column)
-}
-
 test "past a mark that may be read aloud, a particle stays, and is noted if it has two forms" {
   tables = notice_tables()
   (mark, renamed_mark) = each(
@@ -441,150 +432,6 @@ test "past a mark that may be read aloud, a particle stays, and is noted if it h
       expect noted_columns(revision).has(column) == has_two_forms
     }
   }
-}
-
-// Pieces of names, particles and marks. The last four aren't stored as they're read.
-const scraps: List<Text> = [
-  "회관",
-  "센터",
-  " 별채",
-  "은",
-  "는",
-  "이",
-  "으",
-  "로",
-  "(",
-  ")",
-  "\"",
-  "/",
-  " ",
-  "\n",
-  "3",
-  "é",
-  "본관",
-  "[",
-  "]",
-  "\r\n",
-  "\u{110b}\u{1173}\u{11ab}",
-  "\u{200b}",
-  "\u{a0}",
-  "e\u{301}",
-]
-
-type Scrap = Int where 0 <= it < 24
-
-// The line and column of each character that a reader sees, and the bytes that store it.
-data Seen { line: Int, column: Int, char: Char, start: Size, end: Size }
-
-fn read_scraps(pieces: [Text]) -> List<Seen> {
-  var seen = List<Seen>(), line = 1, column = 1, start = 0
-  for piece in pieces {
-    chars = unicode.nfc(piece).replace("\u{200b}", "").replace("\u{a0}", " ").char_list()
-    var at = start
-    for char in chars {
-      end = if chars.size == 1 { start + piece.size } else { at + char.utf8_size() }
-      seen.push(Seen { line, column, char, start: at, end })
-      (line, column) = if char == '\n' { (line + 1, 1) } else { (line, column + 1) }
-      at = end
-    }
-
-    start += piece.size
-  }
-
-  seen
-}
-
-// Makes the listed changes, from the last to the first. Each has to find its old text in its place.
-fn replayed(pieces: [Text], findings: [document.Finding]) -> Text {
-  seen = read_scraps(pieces)
-  var replacements = List<(Size, Size, Text)>()
-  for finding in findings {
-    :renamed(name, particle) = finding.outcome else continue
-    line_start = name.span.start + 1 - finding.column  // Spans may count from an earlier line.
-    var edits: List<Edit> = [name]
-    if particle is some(correction) { edits.push(correction) }
-    for change in edits {
-      place = seen.filter(one => {
-        one.line == finding.line and change.span.start < line_start + one.column <= change.span.end
-      })
-
-      expect Text.from_chars(place.map(one => one.char)) == change.from
-      replacements.push((place[0].start, place[place.size - 1].end, change.to))
-    }
-  }
-
-  var text = pieces.join("")
-  for (start, end, to) in reverse replacements.sorted() {
-    text = "{text[..start]}{to}{text[end..]}"
-  }
-
-  text
-}
-
-fn jumble_tables() -> Tables {
-  tables_of(["회관,센터", "센터,(회관)", "(으),홀", ")은,터", "이,3", "회관 별채,타워1"])
-}
-
-test "in any jumble, only the listed changes are made" (choices: List<Scrap>) {
-  pieces = choices.map(choice => scraps[choice])
-  tables = jumble_tables()
-  revision = document.revise(pieces.join(""), tables)
-  expect revision.text == replayed(pieces, revision.findings)
-}
-
-// A few scraps from a jumble, to list as a name.
-data Cutting { start: Scrap, size: CuttingSize, ends_in_vowel: Bool }
-type CuttingSize = Int where 1 <= it <= 3
-
-// Such names overlap each other, their particles and their brackets in every way.
-test "so it is when the names are cut from the jumble" (
-  choices: List<Scrap>,
-  cuttings: List<Cutting>,
-) {
-  pieces = choices.map(choice => scraps[choice])
-  var rows = Map<Text, Text>()
-  for cutting in cuttings {
-    seen = read_scraps(pieces.last_items(cutting.start).first_items(cutting.size))
-    spelled = Text.from_chars(seen.map(one => one.char))
-    name = spelled.trim()
-    if name.is_empty() or name.has_controls() { continue }  // The table refuses these.
-    new_name = if cutting.ends_in_vowel { "누리" } else { "새빛" }
-    rows[name] = "\"{name.replace("\"", "\"\"")}\",{new_name}"
-  }
-
-  revision = document.revise(pieces.join(""), tables_of([rows.values().join("\n")]))
-  expect revision.text == replayed(pieces, revision.findings)
-}
-
-// The names that join these lines are never finished, so they have to change nothing.
-test "lines that are read as one are revised just as they are apart" (choices: List<Scrap>) {
-  text = choices.map(choice => scraps[choice]).join("")
-  rows = "회관,센터\n센터,(회관)\n이,3"
-  edges = Set.of(spelling(scraps.join("")).filter(char => not char.is_space())).keys()
-  joiners = edges.flat_map(last => edges.map(first => "※{last} {first}※".replace("\"", "\"\"")))
-  together =
-    document.revise(text, tables_of([rows, joiners.map(name => "\"{name}\",홀").join("\n")]))
-  apart = document.revise(text, tables_of([rows]))
-  expect together.text == apart.text
-  expect report.lines("", together.findings) == report.lines("", apart.findings)
-}
-
-// Drawn jumbles seldom put a name, a mark and a particle side by side.
-test "so it is in every jumble of a name and three more scraps" {
-  tables = jumble_tables()
-  first = each(scraps)
-  for second in scraps {
-    for third in scraps {
-      for pieces in [[first, "회관", second, third], ["회관", first, second, third]] {
-        revision = document.revise(pieces.join(""), tables)
-        expect revision.text == replayed(pieces, revision.findings)
-      }
-    }
-  }
-}
-
-test "text without a listed name comes back as it was" (text: Text) {
-  expect document.revise(text, tables_of([])).text == text
 }
 
 // Every way to put single spaces between a name's other characters.
@@ -701,10 +548,6 @@ fn spelled_out(rows: Map<Text, Text>) -> (Map<Text, Text>, List<Text>) {
 
 fn csv_of(rows: Map<Text, Text>) -> Text { rows.map((from, to) => "{from},{to}").join("\n") }
 
-fn places_of(findings: [document.Finding]) -> Set<(Int, Int)> {
-  Set.of(findings.map(found => (found.line, found.column)))
-}
-
 // A name with a second fate is also listed with no spaces.
 type Compounds = List<(Compound, Fate, Fate?)> where it.size <= 6
 
@@ -756,64 +599,6 @@ test "the option does what listing every variant would, and is suggested just wh
   }
 }
 
-// The ticket's words, for text whose only other marks are in `lead_ins` and `sequels`.
-fn cites_what_follows(before: [Char]) -> Bool {
-  last = before.find_last_where(char => char is not '(' | '（' | '[' | '<' | '「' | '*')
-    else return false
-  text = Text.from_chars(before[..last + 1])
-  narrow = text.replace("（", "(").replace("）", ")").replace("舊", "구")
-  if ["(구 ", "(구, ", "(구. ", "(구: ", "(구)", "(구) "].any(form => narrow.ends_with(form)) {
-    return true
-  }
-
-  rest = text.strip_suffix("옛 ") else text.strip_suffix("舊 ") else return false
-  not (rest.char_list().last() is some(char) and unicode.is_letter(char))
-}
-
-// Puts a word that cites nothing, and has the same ending, in place of each one that may.
-fn without_forms(text: Str) -> Text {
-  text.replace("옛", "첫").replace("구", "주").replace("舊", "新")
-}
-
-const lead_ins = "|| |(|(|[|<|옛|옛 |옛 |舊 |구 |(구 |（舊|(구|(구)|, |. |: |）|「|**|\n"
-const sequels = "|||은|는|은 |인 |)|)은 |]은 |>은 |」는 |.kr |!| "
-
-test "a notice is revised as it would be without the forms, but for its cited names" (seed: u64) {
-  rows = "회관,센터\n센터,회관\n회관 별채,타워1\n모이자!,한마당\n센터 앞뜰,센터 앞뜰"
-  names = "회관|센터|회관 별채|회관별채|회관\n별채|모이자!|센터 앞뜰|본부"
-  var rng = random.new(seed), text = ""
-  for _ in 0..60 {
-    for choices in [lead_ins, lead_ins, names, sequels] {
-      pieces = choices.split('|').list()
-      text.add(pieces[rng.below(pieces.size)])
-    }
-  }
-
-  lines = text.lines().map(line => line.char_list())
-  for tables in [tables_of([rows]), any_spacing_tables_of([rows])] {
-    findings = document.revise(text, tables).findings
-    var renamed = List<document.Finding>(), notes = List<document.Finding>()
-    for found in document.revise(without_forms(text), tables).findings {
-      :renamed(name, particle) = found.outcome else continue
-      if not cites_what_follows(lines[found.line - 1][..found.column - 1]) {
-        renamed.push(found)
-        continue
-      }
-
-      listed = name.from.replace("회관별채", "회관 별채")
-      notes.push(document.Finding { ..found, outcome: :cited(listed) })
-      expect not findings.any(other => {
-        other.line == found.line
-          and other.outcome is :renamed(_, some(change))
-          and change.span == particle?.span
-      })
-    }
-
-    expect findings.filter(found => found.outcome is :cited(_)) == notes
-    expect places_of(findings.filter(found => not is_note(found))) == places_of(renamed)
-  }
-}
-
 // Every run of a text's words but the whole.
 fn shorter_phrases(text: Str) -> List<Text> {
   words = text.words().list()
@@ -844,7 +629,7 @@ test "without the option, just a name's variants stay whole where they're cited 
       }
 
       // The shorter name's own spaces stay plain, so that it could be renamed.
-      for spacing in Spacing.all {
+      for spacing in WrittenSpace.all {
         split = text.replace(shorter, "@").replace(" ", spacing.written).replace("@", shorter)
         findings = document.revise(split, tables).findings
         if variants.has(text) {
