@@ -133,7 +133,7 @@ test "an unknown reading in one document holds up the others" with scenarios {
   })
 }
 
-test "so does a document that's unreadable, repeated or one of the tables" with scenarios {
+test "a document that's unreadable, repeated or a table holds up the others" with scenarios {
   with_tool(() => {
     write_file("old.txt", [0xc8, 0xb8, 0xb0, 0xfc])
     expect run_command("{tables} a.txt old.txt") == refusal("\"old.txt\": it isn't UTF-8 text")
@@ -207,7 +207,7 @@ test "a document that can't be saved is reported, and isn't listed as changed" w
   })
 }
 
-test "the documents after it are still saved" with scenarios {
+test "the documents after one that can't be saved are still saved" with scenarios {
   with_tool(() => {
     write_file("a.txt", "회관은 {" ".repeat(100)}")
     main_host().edit_disk(disk => { disk.free_bytes = 50 })
@@ -346,7 +346,7 @@ test "--any-spacing renames variants, and lists them as they're written" with sc
   })
 }
 
-test "without it, each variant that it would rename only gets a note" with scenarios {
+test "without --any-spacing, each variant that it would rename only gets a note" with scenarios {
   with_tool(() => {
     write_file("names.csv", "old,new\n운영위원회,주민운영단\n위원회,협의체\n청년 공방,LAB\n")
     input = "운영 위원회는 청년공방을 운영위원회가\n"

@@ -35,7 +35,7 @@ test "a reading isn't guessed from part of a number or a word" {
   expect parse(supplied).ending_of(name) is none
 }
 
-test "nor from part of a Hangul word, or of a code" {
+test "a reading isn't guessed from part of a Hangul word, or of a code" {
   readings = parse("written,reading\n관,가\n2,이\n000,영영영")
   expect readings.ending_of("누리관") == hangul.ending_of('관')
   expect readings.ending_of(each("구역3-2", "B-2", "1,000", "누리_2", "新2")) is none

@@ -10,7 +10,7 @@ test "a space may be dropped beside a Hangul syllable" {
   expect not is_spacing_for("B1", "B 1") and not is_spacing_for("B 1", "B  1")
 }
 
-test "but not before a word that's an ending" {
+test "a space isn't dropped before a word that's an ending" {
   name = each("센터 가", "센터  가", "센터 으로부터", "센터 가 동", "B 에서", "센터 가(동)")
   expect not is_spacing_for(name.replace(" ", ""), name)
   expect is_spacing_for("센터 가", "센터  가")
@@ -29,12 +29,12 @@ test "one space may be added, with two syllables on each side" {
   expect not is_spacing_for("한 빛", "한빛") and not is_spacing_for("타워 3동", "타워3동")
 }
 
-test "those syllables are counted in the variant, after any spaces are dropped" {
+test "the syllables beside an added space are counted after any spaces are dropped" {
   expect is_spacing_for("새한 빛관", "새 한빛 관")
   expect not is_spacing_for("새 한 빛관", "새 한빛 관")
 }
 
-test "nothing else may differ" {
+test "nothing but spaces may differ" {
   text = each("", "운영 위원", "운영 위원회의", "운영\t위원회", "운영 위윈회")
   expect not is_spacing_for(text, "운영위원회")
 }

@@ -8,41 +8,41 @@ import ../outcomes { Outcome }
 
 type Sound = vowel | rieul | other_consonant
 
-table Noun   | old_name: Str  | old_sound: Sound | new_name: Str | new_sound: Sound {
-  hall       | "회관"         | :other_consonant | "센터"        | :vowel
-  center     | "센터"         | :vowel           | "회관"        | :other_consonant
-  annex      | "회관 별채"    | :vowel           | "타워1"       | :rieul
-  old_annex  | "옛 회관 별채" | :vowel           | "타워3"       | :other_consonant
-  village    | "한빛마을"     | :rieul           | "「누리동」"  | :other_consonant
-  block      | "단지3"        | :other_consonant | "청년 HUB"    | :vowel
-  office     | "사무국"       | :other_consonant | "사무실"      | :rieul
-  union      | "조합"         | :other_consonant | "조합 사무소" | :vowel
-  company    | "대림㈜"       | :vowel           | "새빛"        | :other_consonant
-  unread_tag | "한울(주)"     | :rieul           | "다오리"      | :vowel
-  read_tag   | "한솔(주)"     | :vowel           | "가온"        | :other_consonant
-  wide_tag   | "쉼터（분관）" | :vowel           | "사랑방"      | :other_consonant
-  festival   | "모이자!"      | :vowel           | "한마당"      | :other_consonant
+pub table Noun | old_name: Str  | old_sound: Sound | new_name: Str | new_sound: Sound {
+  hall         | "회관"         | :other_consonant | "센터"        | :vowel
+  center       | "센터"         | :vowel           | "회관"        | :other_consonant
+  annex        | "회관 별채"    | :vowel           | "타워1"       | :rieul
+  old_annex    | "옛 회관 별채" | :vowel           | "타워3"       | :other_consonant
+  village      | "한빛마을"     | :rieul           | "「누리동」"  | :other_consonant
+  block        | "단지3"        | :other_consonant | "청년 HUB"    | :vowel
+  office       | "사무국"       | :other_consonant | "사무실"      | :rieul
+  union        | "조합"         | :other_consonant | "조합 사무소" | :vowel
+  company      | "대림㈜"       | :vowel           | "새빛"        | :other_consonant
+  unread_tag   | "한울(주)"     | :rieul           | "다오리"      | :vowel
+  read_tag     | "한솔(주)"     | :vowel           | "가온"        | :other_consonant
+  wide_tag     | "쉼터（분관）" | :vowel           | "사랑방"      | :other_consonant
+  festival     | "모이자!"      | :vowel           | "한마당"      | :other_consonant
 }
 
-table Suffix | vowel: Str | rieul: Str | other_consonant: Str {
-  bare       | ""         | ""         | ""
-  topic      | "는"       | "은"       | "은"
-  subject    | "가"       | "이"       | "이"
-  object     | "를"       | "을"       | "을"
-  together   | "와의"     | "과의"     | "과의"
-  toward     | "로"       | "로"       | "으로"
-  away       | "로부터"   | "로부터"   | "으로부터"
-  place      | "에서는"   | "에서는"   | "에서는"
-  was        | "였다"     | "이었다"   | "이었다"
-  called     | "라는"     | "이라는"   | "이라는"
-  either     | "을(를)"   | "을(를)"   | "을(를)"
+pub table Suffix | vowel: Str | rieul: Str | other_consonant: Str {
+  bare           | ""         | ""         | ""
+  topic          | "는"       | "은"       | "은"
+  subject        | "가"       | "이"       | "이"
+  object         | "를"       | "을"       | "을"
+  together       | "와의"     | "과의"     | "과의"
+  toward         | "로"       | "로"       | "으로"
+  away           | "로부터"   | "로부터"   | "으로부터"
+  place          | "에서는"   | "에서는"   | "에서는"
+  was            | "였다"     | "이었다"   | "이었다"
+  called         | "라는"     | "이라는"   | "이라는"
+  either         | "을(를)"   | "을(를)"   | "을(를)"
 }
 
-table Wrapping | opening: Str | closing: Str {
-  plain        | ""           | ""
-  quoted       | "“"          | "”"
-  nested       | "[『"        | "』]"
-  with_aside   | ""           | "(2층)"
+pub table Wrapping | opening: Str | closing: Str {
+  plain            | ""           | ""
+  quoted           | "“"          | "”"
+  nested           | "[『"        | "』]"
+  with_aside       | ""           | "(2층)"
 }
 
 // Words that contain a name, or look like a particle.
@@ -147,7 +147,7 @@ table Gap    | between: Str {
   line_break | ".\r\n"
 }
 
-type Phrase =
+pub type Phrase =
   | noun(Noun, Wrapping, Marks, Suffix)
   | decoy(Decoy)
   | run_on(LongName, Tail)
@@ -171,7 +171,7 @@ fn respaced(words: Str, spaces: Spaces, written: Str) -> Text {
   "{before}{written}{after}"
 }
 
-fn phrase_text(phrase: Phrase, is_renamed: Bool) -> Text {
+pub fn phrase_text(phrase: Phrase, is_renamed: Bool) -> Text {
   match phrase {
     :decoy(decoy) => decoy.word
     :run_on(name, tail) => name.words + tail.letters
@@ -207,7 +207,7 @@ fn would_make_code(before: (Phrase, Gap), after: Phrase) -> Bool {
     and phrase_text(after, is_renamed: false).char_list().first() is some('0'..='9')
 }
 
-fn notice_tables() -> Tables {
+pub fn notice_tables() -> Tables {
   rows = Noun.all.map(noun => "{noun.old_name},{noun.new_name}").join("\n")
   protections = protected_names.map(name => "{name},{name}").join("\n")
   tables_of([rows, protections])
@@ -282,128 +282,6 @@ test "every long name stays, however it's split" {
   for spaces in Spaces.all {
     for spacing in WrittenSpace.all {
       expect_revised(:split(name, spaces, spacing, :topic), tables)
-    }
-  }
-}
-
-// The tickets' words: spaces with at most one line break, which a quotation's marks may follow, and
-// asterisks only at either end.
-fn could_be_one_space(gap: Str) -> Bool {
-  blank = gap.trim_chars("*").replace("\r\n", "\n")
-  (before, after) = blank.replace(" ", "").cut('\n')
-  not blank.is_empty() and before == "" and (after else "").trim_chars(">") == ""
-}
-
-test "of all the gaps between two words, just those that could be one space hold them back" {
-  tables = tables_of(["한빛,누리", "회관,센터", "한빛 회관,누리홀"])
-  pieces = ["", " ", "*", "\n", "\r", "-", "\t", ">"]
-  start = "{each(pieces)}{each(pieces)}"
-  for third in pieces {
-    for fourth in pieces {
-      for fifth in pieces {
-        gap = "{start}{third}{fourth}{fifth}"
-        if gap is "" | " " { continue }  // These make a longer word, and the name itself.
-        revision = document.revise("한빛{gap}회관은", tables)
-        is_split = could_be_one_space(gap)
-        expect revision.text == if is_split { "한빛{gap}회관은" } else { "누리{gap}센터는" }
-        expect noted_columns(revision) == if is_split { [1] } else { [] }
-      }
-    }
-  }
-}
-
-// What a zone's number may be joined to, and whether the two then make one code.
-table Neighbor | word: Str | takes_hyphen: Bool | takes_dot: Bool {
-  digit        | "1"       | true               | true
-  wide_digit   | "１"      | true               | true
-  number       | "10"      | true               | true
-  latin        | "B"       | true               | false
-  first_label  | "가"      | true               | false
-  last_label   | "힣"      | true               | false
-  noun         | "본관"    | false              | false
-  hanja        | "東"      | false              | false
-  mixed        | "동1동"   | false              | false
-}
-
-test "a name is left, with a note, just where it's part of a code" {
-  tables = tables_of(["2구역,나구역", "단지3,누리"])
-  neighbor = each(Neighbor.all)
-  for (signs, is_code) in [
-    ("-－\u{2010}\u{2011}", neighbor.takes_hyphen),
-    ("·ㆍ~～．,，\u{223c}\u{301c}\u{2024}\u{2027}\u{30fb}\u{2219}", neighbor.takes_dot),
-    ("–/; ", false),
-  ] {
-    for sign in signs.chars {
-      for (name, new_name, code) in [
-        ("2구역", "나구역", "{neighbor.word}{sign}2구역"),
-        ("단지3", "누리", "단지3{sign}{neighbor.word}"),
-      ] {
-        for text in [code, "새 ‘{code}’", "본부·{code}·본부"] {
-          revision = document.revise(text, tables)
-          expect revision.text == if is_code { text } else { text.replace(name, new_name) }
-          expect revision.findings.any(found => found.outcome == :inside_word(name, code))
-            == is_code
-        }
-      }
-    }
-  }
-}
-
-// What stands on each side of a name, and whether that makes an address of it.
-table Setting | before: Str           | after: Str     | is_address: Bool {
-  picture     | "img/"                | ".png"         | true
-  file        | ""                    | ".HWP"         | true
-  folder      | "../"                 | "/안내-1.a"    | true
-  mail        | ""                    | "@example.org" | true
-  page        | "http://intranet/"    | ""             | true
-  query       | "example.org/찾기?q=" | "&쪽=2"        | true
-  redirect    | ""                    | "=ftp://서버"  | true
-  bare_path   | "docs/"               | "/안내"        | false
-  sentences   | "끝."                 | ".다음"        | false
-  numbered    | "1./"                 | "/v2.0"        | false
-  one_slash   | "C:/"                 | "//:/"         | false
-}
-
-test "a name stays with its particle just where it's in an address, and its neighbors don't" {
-  tables = notice_tables()
-  setting = each(Setting.all)
-  for bound in " \u{a0}\t\n\"'‘’「」<>\{},，*|`".chars {
-    for noun in Noun.all {
-      for suffix in [Suffix.bare, Suffix.topic] {
-        phrase = Phrase.noun(noun, :plain, [], suffix)
-        original = setting.before + phrase_text(phrase, is_renamed: false) + setting.after
-        renamed = setting.before + phrase_text(phrase, is_renamed: true) + setting.after
-        expected = if setting.is_address { original } else { renamed }
-        expect document.revise("회관은{bound}{original}{bound}회관은", tables).text
-          == "센터는{bound}{expected}{bound}센터는"
-      }
-    }
-  }
-}
-
-// The ticket's words: up to the first space, there's a sign outside all the parentheses that open.
-fn makes_address(sequel: Str) -> Bool {
-  var rest = sequel.cut(' ').0.replace("（", "(").replace("）", ")")
-  while rest.cut_last('(') is (before, some(inside)) {
-    rest = "{before}_{inside.cut(')').1 else ""}"
-  }
-
-  rest.contains(".a") or rest.contains("://")
-}
-
-test "of all that may follow a name, just a sign outside later parentheses makes an address" {
-  tables = tables_of(["회관,센터"])
-  pieces = ["", "(", ")", "（", "）", ".a", "://", "/1", " "]
-  start = "{each(pieces)}{each(pieces)}"
-  for third in pieces {
-    for fourth in pieces {
-      for fifth in pieces {
-        sequel = "{start}{third}{fourth}{fifth}"
-        revision = document.revise("회관{sequel}", tables)
-        is_address = makes_address(sequel)
-        expect revision.text == if is_address { "회관{sequel}" } else { "센터{sequel}" }
-        expect revision.findings.any(found => found.outcome == :in_address("회관")) == is_address
-      }
     }
   }
 }
