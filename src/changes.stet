@@ -1,8 +1,6 @@
 // Decides how each name in a line changes, and the particle with it.
 import ./addresses { is_in_address }
-import ./choices {
-  Choice, choose, is_due, is_fate, is_left_as_cited, names_with, prevents_renaming,
-}
+import ./choices { Choice, choose, is_due, is_left_as_cited, names_with, prevents_renaming }
 import ./citations { is_cited }
 import ./corrections {
   fits_particle, has_particle_at, is_correction, is_in_doubt, settles, takes_from_head,
@@ -155,10 +153,6 @@ pub fn decide(line: Line, tables: Tables) -> List<Decision> {
   }
 
   in_variants = names_with(choices, :held_by_variant)
-  prove every span: Span {
-    in_variants.has(span) == (found.has(span) and is_fate(line, tables, span, :held_by_variant))
-  }
-
   prove every variant: Holder {
     prevents_renaming(line, tables, found, variant)
       == (holders.variants.has(variant) and variant.encloses_any(in_variants))
@@ -169,10 +163,6 @@ pub fn decide(line: Line, tables: Tables) -> List<Decision> {
 
   // The positions where no particle can start: in a name, or at another name's particle.
   var taken = taken_by_names(mentions, holders.names)
-  prove every at in taken {
-    overlaps.is_in_any(found, at) or starts_split(line, tables, at)
-  }
-
   doubts = corrections.doubtful_particles(line, tables, to_rename, taken)
   prove every doubt in doubts { is_in_doubt(line, found, doubt.at) }
   taken.extend(doubts.map(doubt => doubt.at))
@@ -195,18 +185,14 @@ pub fn decide(line: Line, tables: Tables) -> List<Decision> {
   decisions.append(notes.on_inner_names(line, tables, occurrences, taken))
   decisions.append(notes.on_holding_names(line, tables, holders.names, choices, taken))
   decisions.append(doubts)
-  prove every decision in decisions { decision.outcome is not :cited(_) }
   decisions.append(notes.on_fates(line, tables, choices))
   decisions.append(notes.on_holding_variants(line, tables, holders.variants, in_variants))
   decisions.sort_by(decision => decision.at)
 
-  spec on_names = notes.on_holding_names(line, tables, holders.names, choices, taken)
+  // The rest only guides the proof.
   spec on_fates = notes.on_fates(line, tables, choices)
   spec on_variants = notes.on_holding_variants(line, tables, holders.variants, in_variants)
   prove every decision in renamings { decisions.has(decision) }
-  prove every note in on_names { decisions.has(note) }
-  prove every note in on_fates { decisions.has(note) }
-  prove every note in on_variants { decisions.has(note) }
   prove every decision in decisions {
     if decision.outcome is :renamed(_, _) | :unknown_reading(_, _) { renamings.has(decision) }
   }
@@ -220,17 +206,6 @@ pub fn decide(line: Line, tables: Tables) -> List<Decision> {
       if overlaps.lies_within(choice.span, holder.span) {
         any note in decisions { points_out(line, tables, holder, note) }
       }
-    }
-  }
-
-  prove every choice in choices {
-    (if choice.fate is :in_address { on_fates.has(address_note(line, tables, choice.span)) })
-      and (if choice.fate is :cited { on_fates.has(cited_note(line, tables, choice.span)) })
-  }
-
-  prove every note in on_variants {
-    any variant: Holder {
-      prevents_renaming(line, tables, found, variant) and points_out(line, tables, variant, note)
     }
   }
 
@@ -265,7 +240,7 @@ pub proof fn only_spaces_differ(line: Line, tables: Tables, decision: Decision) 
 
 // No part of a variant that starts a word is renamed, unless it has lost to an overlapping name.
 pub proof fn variants_stay_whole(line: Line, tables: Tables, variant: Span, decision: Decision) {
-  require tables.variants_are_names()
+  require tables.spacing is :any_spacing
   require tables.variants.is_at(line.chars, variant), not line.splits_word(variant.start)
 
   spec found = tables.mentions(line, tables.occurrences(line))

@@ -40,10 +40,6 @@ pub fn choose(
   in_addresses = Set.of(addresses.names_within(line.chars, names))
   held_by_names = names_held_by(holders.names, names)
   held_by_variants = names_held_by(holders.variants, names)
-  prove every span: Span {
-    names.has(span) == (mentions.has(span) and tables.has_new_name(line, span))
-  }
-
   prove every span in names {
     in_addresses.has(span) == is_in_address(line.chars, span)
       and held_by_names.has(span) == is_held_by_name(line, tables, span)

@@ -84,10 +84,10 @@ pub fn rename_each(
     }
   }
 
-  owners =
+  takers =
     choices.filter_map(choice => if choice.fate is :renamed | :cited { choice.span } else { none })
-  if owners.is_empty() { return [] }
-  site_after = sites.of_line(line, tables.particles, owners, to_rename)
+  if takers.is_empty() { return [] }
+  site_after = sites.of_line(line, tables.particles, takers, to_rename)
   var decisions = List<Decision>()
   for done, Choice { span, fate } in choices {
     invariant every seen in choices[..done] {
@@ -140,23 +140,12 @@ pub fn rename_each(
     sequel = take_particle(line, tables, span, site, edit taken)
     if fate is :cited { continue }
     decision = rename_at(line, tables, span, site, sequel)
-    prove to_rename.has(span)
-    prove if decision.outcome is :renamed(name, some(change)) {
-      change.span.start == site.start
-        and not site.is_another_words
-        and is_correction(line, tables, name.span, change)
-    }
-
     prove every start in 0..line.chars.size {
       if has_particle_at(line, tables, span, start)
           and not (old taken).has(start)
           and not choices[..done].has(Choice { span, fate }) {
         fits_particle(line, tables, span, start, decision)
       }
-    }
-
-    prove every pair: Brackets {
-      if not sites.is_head_in(to_rename, pair) { not takes_from_head(line, tables, pair, decision) }
     }
 
     spec earlier = decisions
